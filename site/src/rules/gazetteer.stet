@@ -1,0 +1,111 @@
+// The official list of places: villages within districts within provinces.
+import json { Json }
+
+pub table Level | title: Str | plural: Str | depth: Int {
+  province      | "Province" | "Provinces" | 1
+  district      | "District" | "Districts" | 2
+  village       | "Village"  | "Villages"  | 3
+}
+
+pub Level is Json
+
+// A place's position in the list. Wherever one is optional, none stands for the whole country.
+pub type PlaceId = Size
+
+// What names a place from one day to the next. Some lists number each level from 1, so a code's
+// text isn't enough by itself.
+pub data Code { level: Level, text: Text }
+pub Code is Json
+
+pub data Place { code: Code, name: Text, other_names: List<Text> = [], parent: PlaceId? }
+
+pub fn Place.names(self) -> List<Text> { [@name] + @other_names }
+
+// The code was already given to a place in another district or province.
+pub data CodeTaken { by: PlaceId }
+
+pub type Gazetteer { pub readonly places: List<Place> = [], by_code: Map<Code, PlaceId> = Map() }
+  claim every place in @places { has_right_parent(@places, place) }
+  claim every code, id in @by_code { id < @places.size and @places[id].code == code }
+
+// A village is in a district, a district is in a province, and a province is in nothing.
+fn has_right_parent(places: [Place], place: Place) -> Bool {
+  parent = place.parent else return place.code.level == :province
+  parent < places.size and places[parent].code.level.depth + 1 == place.code.level.depth
+}
+
+pub fn Gazetteer.new() -> Gazetteer { Gazetteer {} }
+
+// Adds a place, unless it's there already. In that case, any new names become its other names.
+pub fn Gazetteer.add(edit self, take place: Place) -> PlaceId {
+  require has_right_parent(@places, place)
+
+  if @by_code.get(place.code) is some(id) {
+    if @places[id].parent != place.parent { fail CodeTaken { by: id } }
+    known = @places[id].names()
+    @places[id].other_names.append(place.names().filter(name => not known.has(name)))
+    return id
+  }
+
+  @by_code[place.code] = @places.size
+  @places.push(place)
+  @places.size - 1
+}
+
+pub fn Gazetteer.find(self, code: Code) -> PlaceId? {
+  claim if result is some(id) { id < @places.size and @places[id].code == code }
+
+  @by_code.get(code)
+}
+
+pub fn Gazetteer.level(self, id: PlaceId) -> Level { @places[id].code.level }
+
+pub fn Gazetteer.count(self, level: Level) -> Int {
+  @places.count(place => place.code.level == level)
+}
+
+// Returns the province, district or village that a place is in, which may be the place itself.
+pub fn Gazetteer.enclosing(self, place: PlaceId?, level: Level) -> PlaceId? {
+  id = try place
+  if @level(id) == level { return id }
+  parent = try @places[id].parent
+  if @level(parent) == level { return parent }
+  grandparent = try @places[parent].parent
+  if @level(grandparent) == level { grandparent } else { none }
+}
+
+// Whether a place is the area itself, or lies inside it.
+pub fn Gazetteer.contains(self, area: PlaceId?, place: PlaceId?) -> Bool {
+  outer = area else return true
+  @enclosing(place, @level(outer)) == outer
+}
+
+// Whether a place is one of those that a name at this level, in this area, could stand for.
+pub fn Gazetteer.is_choice(self, id: PlaceId, level: Level, area: PlaceId?) -> Bool {
+  id < @places.size and @level(id) == level and @contains(area, id)
+}
+
+pub fn Gazetteer.choices(self, level: Level, area: PlaceId?) -> List<PlaceId> {
+  claim every id in result { @is_choice(id, level, area) }
+  claim every id in 0..@places.size {
+    if @is_choice(id, level, area) { result.has(id) }
+  }
+
+  var found = List<PlaceId>()
+  for id in 0..@places.size {
+    if @is_choice(id, level, area) { found.push(id) }
+  }
+
+  found
+}
+
+// Returns the name of the place's province, district or village, or "" if it has none.
+pub fn Gazetteer.name_at(self, place: PlaceId?, level: Level) -> Text {
+  id = @enclosing(place, level) else return ""
+  @places[id].name
+}
+
+pub fn Gazetteer.code_at(self, place: PlaceId?, level: Level) -> Text {
+  id = @enclosing(place, level) else return ""
+  @places[id].code.text
+}

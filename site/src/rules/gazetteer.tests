@@ -1,0 +1,39 @@
+fn place(level: Level, code: Str, name: Str, parent: PlaceId?) -> Place {
+  Place { code: Code { level, text: code }, name, parent }
+}
+
+fn two_valleys() -> Gazetteer {
+  var gazetteer = Gazetteer()
+  north = gazetteer.add(place(:province, "1", "North", none))
+  upper = gazetteer.add(place(:district, "1", "Upper", north))
+  lower = gazetteer.add(place(:district, "2", "Lower", north))
+  _ = gazetteer.add(place(:village, "1", "Bagh", upper))
+  _ = gazetteer.add(place(:village, "2", "Bagh", lower))
+  gazetteer
+}
+
+test "an area narrows the choices to the places inside it" {
+  gazetteer = two_valleys()
+  expect gazetteer.choices(:village, none) == [3, 4]
+  expect gazetteer.choices(:village, 0) == [3, 4]
+  expect gazetteer.choices(:village, 2) == [4]
+  expect gazetteer.choices(:province, 2) == []
+}
+
+test "a place knows what it's in, and not what's in it" {
+  gazetteer = two_valleys()
+  expect Level.all.map(level => gazetteer.name_at(4, level)) == ["North", "Lower", "Bagh"]
+  expect Level.all.map(level => gazetteer.code_at(2, level)) == ["1", "2", ""]
+}
+
+test "a code that comes again is the same place, under another name" {
+  var gazetteer = two_valleys()
+  expect gazetteer.add(place(:village, "1", "Baagh", 1)) == 3
+  expect gazetteer.add(place(:village, "1", "Bagh", 1)) == 3
+  expect gazetteer.places[3].names() == ["Bagh", "Baagh"]
+}
+
+test "a village can't be in two districts" {
+  var gazetteer = two_valleys()
+  expect gazetteer.add(place(:village, "1", "Bagh", 2)) fails CodeTaken { by: 3 }
+}
