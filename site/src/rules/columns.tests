@@ -1,0 +1,25 @@
+test "the usual headings are recognized" {
+  headings: List<Text> = [
+    "ADM1_PCODE", "ADM1_EN", "admin2Name_en", "District code", "Name", "P-code",
+  ]
+  expect guess(headings, :province_code) == 0 and guess(headings, :province) == 1
+  expect guess(headings, :district) == 2 and guess(headings, :district_code) == 3
+  expect guess(headings, :village) == 4 and guess(headings, :village_code) == 5
+  expect guess(headings, :households) is none
+  expect guess(["Head of household", "No. of households"], :households) == 1
+  expect guess(["Region", "Province"], :province) == 1
+}
+
+test "a picked heading replaces the guess for as long as the sheet has it" {
+  var picked = Map<Column, Text>()
+  picked[:village] = "Ort"
+  picked[:district] = ""
+  picked[:households] = "Yesterday's heading"
+  layout = Layout(["Village", "District", "Ort", "HH"], Column.all, picked)
+  expect layout.position(:village) == 2
+  expect layout.position(:district) is none
+  expect layout.position(:households) == 3
+  expect layout.insist_on([:village, :district, :team]) fails Unreadable {
+    message: "Choose the column for: District, Team.",
+  }
+}

@@ -1,0 +1,71 @@
+// Rows that were pasted from a spreadsheet, or read from a CSV file.
+import csv
+import unicode
+
+// Why some pasted text can't be used, in words for the person who pasted it.
+pub data Unreadable { message: Text }
+
+// `number` is the one that a spreadsheet shows beside the row.
+pub data Row { number: Size, cells: List<Text> }
+
+// Every row has a cell for each heading, and no two headings are the same.
+pub type Sheet { pub readonly headings: List<Text>, pub readonly rows: List<Row> }
+
+const leniency = csv.Leniency { quotes: :allow_stray, trim_around_quotes: true }
+
+pub fn Sheet.read(text: Str) -> Sheet fails Unreadable {
+  var rows = filled_rows(text) catch error {
+    fail Unreadable { message: "Line {error.line} can't be read: {error.kind.message()}." }
+  }
+
+  if rows.size < 2 {
+    fail Unreadable { message: "Paste a row of headings, and at least one row under it." }
+  }
+
+  headings = distinct_headings(rows.remove(0).cells)
+  if is_hashtags(rows[0]) { _ = rows.remove(0) }
+  for edit row in rows { row.fit(headings.size) }
+  Sheet { headings, rows }
+}
+
+fn filled_rows(text: Str) -> List<Row> {
+  separator = csv.guess_separator(text)
+  repaired = csv.repair(text, separator, leniency)
+  var reader = csv.reader(repaired, separator), rows = List<Row>()
+  while reader.next() {
+    cells = reader.row.map(cell => Text(unicode.trim(cell)))
+    if cells.any(cell => not cell.is_empty()) {
+      rows.push(Row { number: reader.row_number, cells })
+    }
+  }
+
+  rows
+}
+
+fn distinct_headings(cells: [Text]) -> List<Text> {
+  var headings = List<Text>()
+  for at, cell in cells {
+    var heading: Text = if cell.is_empty() { "Column {at + 1}" } else { cell }
+    while headings.has(heading) { heading.add(" ({at + 1})") }
+    headings.push(heading)
+  }
+
+  headings
+}
+
+// Humanitarian data often has a row of HXL tags, such as #adm1+name, under its headings.
+fn is_hashtags(row: Row) -> Bool {
+  row.cells.all(cell => cell.is_empty() or cell.starts_with("#"))
+}
+
+// A row that's too long is refused. If it were cut short, 1,200 households could be read as 1.
+fn Row.fit(edit self, width: Size) {
+  if @cells.size > width {
+    fail Unreadable {
+      message: "Row {@number} has {@cells.size} cells, but the headings have {width}. "
+        + "Check that the headings come first, and that any cell with a comma is in quotes.",
+    }
+  }
+
+  @cells.grow_by(width - @cells.size, "")
+}

@@ -1,0 +1,31 @@
+fn cells_of(text: Str) -> List<List<Text>> { Sheet.read(text).rows.map(row => row.cells) }
+
+test "tabs, commas and semicolons all separate cells" {
+  text = "Village|Households\n Bagh |12\nDeh Now".replace("|", each("\t", ",", ";"))
+  expect cells_of(text) == [["Bagh", "12"], ["Deh Now", ""]]
+}
+
+test "a blank cell beside a quoted one keeps its place between tabs" {
+  expect cells_of("A\tB\tC\tD\n\t\"x, y\"\t\t4") == [["", "x, y", "", "4"]]
+}
+
+test "blank rows and HXL tags are skipped, and the rest keep their numbers" {
+  rows = Sheet.read("Village,HH\n#loc,#affected\n\n,\nBagh,12\n").rows
+  expect rows == [Row { number: 5, cells: ["Bagh", "12"] }]
+}
+
+test "every column gets a heading of its own" {
+  expect Sheet.read("Name,,Name\na,b,c").headings == ["Name", "Column 2", "Name (3)"]
+}
+
+test "a stray comma or quote is refused, so that no count is misread" {
+  expect Sheet.read("Village,HH\nBagh,1,200") fails Unreadable { .. }
+  expect Sheet.read("Village,HH,Note\nBagh,1,200,") fails Unreadable { .. }
+  expect Sheet.read("Village,HH\n\"Bagh,12\nDeh,3") fails Unreadable { .. }
+}
+
+test "any text is either refused or read as a rectangle" (pieces: List<u8>) {
+  text = pieces.map(n => ["a", "#", ",", "\t", "\n", "\"", " ", "\r"][n % 8]).join("")
+  sheet = Sheet.read(text) catch _ { return }
+  expect sheet.rows.all(row => row.cells.size == sheet.headings.size)
+}
