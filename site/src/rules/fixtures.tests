@@ -1,0 +1,35 @@
+// A small country that the tests share. Two districts are called Markaz, three villages are called
+// Bagh, and Shorab has two that are called Aliabad.
+import ./columns { Layout }
+import ./gazetteer { Gazetteer }
+import ./gazetteer_sheet
+import ./reports { Batch }
+import ./sheet { Sheet }
+
+pub const places_heading =
+  "Province,Province code,District,District code,Village,Code,Other names\n"
+
+pub const place_rows = """
+  Darwan,P1,Markaz,D1,Bagh,V1
+  Darwan,P1,Markaz,D1,Qala,V2
+  Darwan,P1,Shorab,D2,Bagh,V3
+  Darwan,P1,Shorab,D2,Aliabad,V4
+  Darwan,P1,Shorab,D2,Aliabad,V5
+  Darwan,P1,Shorab,D2,Warsaj,V6,Old Mill; Asiab
+  Zarkoh,P2,Markaz,D3,Bagh,V7
+  Zarkoh,P2,Markaz,D3,Langar,V8
+  """
+
+pub const reports_heading = "Province,District,Village,Households\n"
+
+pub fn read_gazetteer(text: Str) -> Gazetteer {
+  source = Sheet.read(text)
+  gazetteer_sheet.read(source, Layout(source.headings, gazetteer_sheet.wanted, Map()))
+}
+
+pub fn country() -> Gazetteer { read_gazetteer(places_heading + place_rows) }
+
+pub fn read_batch(rows: Str) -> Batch {
+  source = Sheet.read(reports_heading + rows)
+  reports.read(source, Layout(source.headings, reports.wanted, Map()))
+}

@@ -1,0 +1,67 @@
+// Reads a gazetteer from a sheet that has a row for each village.
+import unicode
+import ./columns { Column, Layout, code_column, name_column }
+import ./gazetteer { Code, Gazetteer, Level, Place, PlaceId }
+import ./sheet { Row, Sheet, Unreadable }
+
+pub const wanted: List<Column> = [
+  :province, :province_code, :district, :district_code, :village, :village_code, :other_names,
+]
+
+// One bad row refuses the whole list. If it were skipped, a village's namesake would look like the
+// only one, and would be matched as certain.
+pub fn read(source: Sheet, layout: Layout) -> Gazetteer fails Unreadable {
+  layout.insist_on([:province, :district, :village, :village_code])
+
+  var list = Gazetteer()
+  for row in source.rows { add_row(edit list, row, layout) }
+  list
+}
+
+// A row may stop at its district or its province, for one that has no villages listed.
+fn add_row(edit list: Gazetteer, row: Row, layout: Layout) fails Unreadable {
+  deepest = Level.all.last_where(level => {
+    layout.cell(row, name_column(level)) != "" or layout.cell(row, code_column(level)) != ""
+  }) else return
+
+  var parent: PlaceId? = none
+  for level in Level.all[..deepest.depth] {
+    place = read_place(list, row, layout, level, parent)
+    parent = list.add(place) catch taken {
+      other = list.places[taken.by]
+      area = list.places[other.parent else panic("provinces all have the same parent")]
+      fail Unreadable {
+        message: "Row {row.number} gives {place.name} the code {place.code.text}, "
+          + "which already belongs to {other.name} in {area.name}.",
+      }
+    }
+  }
+}
+
+fn read_place(list: Gazetteer, row: Row, layout: Layout, level: Level, parent: PlaceId?) -> Place {
+  name = layout.cell(row, name_column(level))
+  if name == "" {
+    fail Unreadable { message: "Row {row.number} has no {level.name} name." }
+  }
+
+  // A list with no column for its provinces' or districts' codes has their names stand in.
+  text: Text = if layout.position(code_column(level)) is not none {
+    layout.cell(row, code_column(level))
+  } else if parent is some(id) {
+    "{list.places[id].code.text}/{name}"
+  } else {
+    name
+  }
+
+  if text == "" {
+    fail Unreadable { message: "Row {row.number} has no {level.name} code." }
+  }
+
+  other_names = if level == :village { split_names(layout.cell(row, :other_names)) } else { [] }
+  Place { code: Code { level, text }, name, other_names, parent }
+}
+
+fn split_names(cell: Str) -> List<Text> {
+  names = cell.replace(",", ";").split(';').list().map(name => Text(unicode.trim(name)))
+  names.filter(name => name != "")
+}

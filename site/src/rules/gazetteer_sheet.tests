@@ -1,0 +1,38 @@
+import ../example/example
+import ./fixtures { country, place_rows, places_heading, read_gazetteer }
+
+fn counts(list: Gazetteer) -> List<Int> { Level.all.map(level => list.count(level)) }
+
+test "each province and district is listed once, and namesakes are kept apart" {
+  expect counts(country()) == [2, 3, 8]
+  expect counts(read_gazetteer(example.gazetteer)) == [3, 8, 48]
+  expect country().places.any(place => place.names() == ["Warsaj", "Old Mill", "Asiab"])
+}
+
+test "a district may have no villages" {
+  expect counts(read_gazetteer("{places_heading}Darwan,P1,Markaz,D1")) == [1, 1, 0]
+}
+
+test "districts of the same name stay apart when only the villages have codes" {
+  list = read_gazetteer("Province,District,Village,Code\nA,Markaz,Bagh,1\nB,Markaz,Bagh,2")
+  expect list.places.map(place => place.code.text) == ["A", "A/Markaz", "1", "B", "B/Markaz", "2"]
+}
+
+test "a row that's incomplete or contradicts another is refused by its number" {
+  cases = [
+    ("Darwan,P1,,,Kotal,V9", "Row 10 has no district name."),
+    ("Darwan,P1,Markaz,D1,Kotal", "Row 10 has no village code."),
+    (
+      "Darwan,P1,Shorab,D2,Kotal,V2",
+      "Row 10 gives Kotal the code V2, which already belongs to Qala in Markaz.",
+    ),
+  ]
+  for (row, expected) in cases {
+    _ = read_gazetteer("{places_heading}{place_rows}\n{row}") catch problem {
+      expect problem.message == expected
+      continue
+    }
+
+    panic("the row was accepted")
+  }
+}

@@ -1,0 +1,97 @@
+// The teams' reports, as they wrote them.
+import json
+import unicode
+import ./columns { Column, Layout }
+import ./gazetteer { Level }
+import ./sheet { Row, Sheet, Unreadable }
+import ./spelling
+
+pub const wanted: List<Column> = [:province, :district, :village, :households, :team]
+
+// `id` is made from the row's cells, so it's the same after rows are added or sorted. `count` is
+// none if the households weren't written as a whole number.
+pub data Report {
+  id: Text,
+  row: Row,
+  team: Text,
+  province: Text,
+  district: Text,
+  village: Text,
+  written_count: Text,
+  count: u32?,
+}
+
+pub fn Report.name(self, level: Level) -> Str {
+  match level {
+    :province => @province
+    :district => @district
+    :village => @village
+  }
+}
+
+// A report with no count adds nothing to any total, and the page points it out.
+pub fn Report.households(self) -> Int { @count else 0 }
+
+// `total_rows` has the numbers of the rows that were left out for being a spreadsheet's own sums.
+pub data Batch { reports: List<Report> = [], total_rows: List<Size> = [] }
+
+pub fn read(source: Sheet, layout: Layout) -> Batch fails Unreadable {
+  layout.insist_on([:village, :households])
+
+  var batch = Batch {}, times_seen = Map<Text, Int>()
+  for row in source.rows {
+    if is_total(row, layout) {
+      batch.total_rows.push(row.number)
+      continue
+    }
+
+    content = json.encode(row.cells)
+    edit times = times_seen.get_or_insert(content, 0)
+    times += 1
+    batch.reports.push(read_report("{content}{times}", row, layout))
+  }
+
+  batch
+}
+
+fn read_report(id: Str, row: Row, layout: Layout) -> Report {
+  Report {
+    id,
+    row,
+    team: layout.cell(row, :team),
+    province: layout.cell(row, :province),
+    district: layout.cell(row, :district),
+    village: layout.cell(row, :village),
+    written_count: layout.cell(row, :households),
+    count: read_count(layout.cell(row, :households)),
+  }
+}
+
+fn is_total(row: Row, layout: Layout) -> Bool {
+  labels = row.cells[..1] + wanted.map(column => layout.cell(row, column))
+  labels.any(label => {
+    words = spelling.plain(label)
+    words is "total" | "totals" | "subtotal" or words.ends_with(" total")
+  })
+}
+
+// Reads 1200, 1,200, 1 200 or 1200.0, in the digits of any script. It refuses 1.200 and 12,5,
+// which mean different things in different countries.
+pub fn read_count(written: Str) -> u32? {
+  var ascii = ""
+  for letter in written.chars {
+    if unicode.digit_value(letter) is some(digit) {
+      ascii.add("{digit}")
+    } else {
+      ascii.push_char(if letter.is_space() { ',' } else { letter })
+    }
+  }
+
+  groups = (ascii.strip_suffix(".0") else ascii).split(',').list()
+  if groups.size > 1 and not are_thousands(groups) { return none }
+  u32.of(try groups.join("").parse_digits(10))
+}
+
+fn are_thousands(groups: [Str]) -> Bool {
+  1 <= groups[0].size <= 3 and groups[1..].all(group => group.size == 3)
+}
