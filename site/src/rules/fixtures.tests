@@ -1,7 +1,9 @@
 // A small country that the tests share. Two districts are called Markaz, three villages are called
 // Bagh, and Shorab has two that are called Aliabad.
 import ./columns { Layout }
-import ./gazetteer { Gazetteer }
+import ./gazetteer { Code, Gazetteer, Level }
+import ./index { Index }
+import ./spelling { Speller }
 import ./gazetteer_sheet
 import ./reports { Batch }
 import ./sheet { Sheet }
@@ -32,4 +34,18 @@ pub fn country() -> Gazetteer { read_gazetteer(places_heading + place_rows) }
 pub fn read_batch(rows: Str) -> Batch {
   source = Sheet.read(reports_heading + rows)
   reports.read(source, Layout(source.headings, reports.wanted, Map()))
+}
+
+// The small country, where q and k are the same letter.
+pub fn country_index() -> Index { Index(country(), Speller([:letters(["q", "k"])])) }
+
+// The first letter of a code in the small country says what it's a code for.
+pub fn code(text: Str) -> Code {
+  level: Level = match text[0] {
+    'P' => :province
+    'D' => :district
+    else => :village
+  }
+
+  Code { level, text }
 }

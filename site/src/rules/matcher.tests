@@ -1,0 +1,85 @@
+import ./fixtures { code, country_index, read_batch }
+
+// Returns the code of the place where a row such as "Darwan,Shorab,Bagh,1" ends up.
+fn placed(row: Str, given: Answers = Map()) -> Text {
+  names = country_index()
+  id = place(names, given, read_batch(row).reports[0]).place else return "nowhere"
+  names.list.places[id].code.text
+}
+
+// Answers the last question that the row comes to.
+fn answer(edit given: Answers, row: Str, reply: Answer) {
+  steps = place(country_index(), given, read_batch(row).reports[0]).steps
+  given[steps[steps.size - 1].topic] = reply
+}
+
+test "the district and the province tell namesakes apart" {
+  expect placed("Darwan,Markaz,Bagh,1") == "V1"
+  expect placed("Darwan,Shorab,Bagh,1") == "V3"
+  expect placed("Zarkoh,Markaz,Bagh,1") == "V7"
+}
+
+test "an equivalent spelling or another listed name is certain, and a near one isn't" {
+  expect placed("DARWAN,Marqaz,Kala,1") == "V2"
+  expect placed("Darwan,Shorab,old mill,1") == "V6"
+  expect placed("Darwan,Shorab,Varsaj,1") == "D2"
+}
+
+test "a village isn't matched outside its district, even by an answer" {
+  var given: Answers = Map()
+  expect placed("Darwan,Shorab,Qala,1") == "D2"
+  answer(edit given, "Darwan,Shorab,Qala,1", :place(code("V2")))
+  expect placed("Darwan,Shorab,Qala,1", given) == "D2"
+}
+
+test "a name waits until those above it are settled" {
+  var given: Answers = Map()
+  row = "Darvan,Shurab,Warsaj,1"
+  expect placed(row, given) == "nowhere"
+  answer(edit given, row, :place(code("P1")))
+  expect placed(row, given) == "P1"
+  answer(edit given, row, :place(code("D2")))
+  expect placed(row, given) == "V6"
+}
+
+test "a blank level is skipped" {
+  expect placed("Zarkoh,{each("", "-", "N/A", "Unknown")},Bagh,1") == "V7"
+  expect placed("Darwan,Shorab,,1") == "D2"
+  expect placed(",,,1") == "nowhere"
+}
+
+test "namesakes leave a report in the smallest area that has them all" {
+  expect placed(",,Aliabad,1") == "D2"
+  expect placed("Darwan,,Bagh,1") == "P1"
+  expect placed(",,Bagh,1") == "nowhere"
+  expect placed(",Markaz,Langar,1") == "nowhere"
+}
+
+test "a choice between namesakes is for one report" {
+  var given: Answers = Map()
+  answer(edit given, "Darwan,Shorab,Aliabad,1", :place(code("V5")))
+  expect placed("Darwan,Shorab,Aliabad,1", given) == "V5"
+  expect placed("Darwan,Shorab,Aliabad,2", given) == "D2"
+}
+
+test "a learned spelling holds for other reports, but only in its own district" {
+  var given: Answers = Map()
+  answer(edit given, "Darwan,Shorab,Bog,1", :place(code("V3")))
+  expect placed("Darwan,Shorab,BOG,2", given) == "V3"
+  expect placed("Darwan,Markaz,Bog,1", given) == "D1"
+}
+
+test "a learned spelling doesn't settle namesakes, or take another village's name" {
+  var given: Answers = Map()
+  answer(edit given, "Darwan,Shorab,Alyabad,1", :place(code("V4")))
+  answer(edit given, "Darwan,Shorab,Bagh,1", :place(code("V6")))
+  expect placed("Darwan,Shorab,{each("Alyabad", "Bagh")},2", given) == "D2"
+}
+
+test "can't tell overrules a match, and stops the report there" {
+  var given: Answers = Map()
+  answer(edit given, "Darwan,Markaz,Kala,1", :cannot_tell)
+  answer(edit given, "Darwan,Elsewhere,Qala,1", :cannot_tell)
+  expect placed("Darwan,Markaz,Kala,1", given) == "D1"
+  expect placed("Darwan,Elsewhere,Qala,1", given) == "P1"
+}
