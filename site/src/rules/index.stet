@@ -25,10 +25,29 @@ fn keys(speller: Speller, place: Place) -> List<Text> {
 pub fn Index.new(take list: Gazetteer, take speller: Speller) -> Index {
   var by_key = Map<Text, List<PlaceId>>()
   for id, place in list.places {
-    for key in keys(speller, place) { by_key.get_or_insert(key, []).push(id) }
+    invariant every key: Text {
+      every other: PlaceId {
+        is_filed(by_key, key, other) == (other < id and keys(speller, list.places[other]).has(key))
+      }
+    }
+
+    file(edit by_key, keys(speller, place), id)
   }
 
   Index { list, speller, by_key }
+}
+
+fn file(edit by_key: Map<Text, List<PlaceId>>, under: [Text], id: PlaceId) {
+  for at, new_key in under {
+    invariant every key: Text {
+      every other: PlaceId {
+        is_filed(by_key, key, other)
+          == (is_filed(old by_key, key, other) or (other == id and under[..at].has(key)))
+      }
+    }
+
+    by_key.get_or_insert(new_key, []).push(id)
+  }
 }
 
 // Whether this is one of the place's names, however it's spelled.
@@ -46,9 +65,23 @@ pub fn Index.named(self, names: [Text], level: Level, area: PlaceId?) -> List<Pl
   claim if result.size > 1 { result[0] != result[1] }
 
   var found = List<PlaceId>()
-  for name in names {
+  for done, name in names {
+    invariant if found.size > 1 { found[0] != found[1] }
+    invariant every other: PlaceId {
+      found.has(other)
+        == (@list.is_choice(other, level, area)
+          and any earlier in names[..done] { @is_called(other, earlier) })
+    }
+
     ids = @by_key.get(@speller.key(name)) else continue
-    for id in ids {
+    spec before = found
+    for at, id in ids {
+      invariant if found.size > 1 { found[0] != found[1] }
+      invariant every other: PlaceId {
+        found.has(other)
+          == (before.has(other) or (@list.is_choice(other, level, area) and ids[..at].has(other)))
+      }
+
       if @list.is_choice(id, level, area) and not found.has(id) { found.push(id) }
     }
   }

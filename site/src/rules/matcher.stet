@@ -1,32 +1,67 @@
 // Places a report from the top down: its province, then its district, and then its village. Each
 // name is looked for only inside the area that the names above it have made certain.
-import ./answers { Answer, Answers, Topic }
+import ./answers { Answers }
 import ./gazetteer { Gazetteer, Level, PlaceId }
 import ./index { Index }
 import ./reports { Report }
-import ./spelling
-
-// A name is `open` while it waits for an answer, and `left` if the answer was "can't tell".
-pub type Verdict = blank | matched(PlaceId) | open | left
-
-// What became of one of a report's names. `area` is where it was looked for, and `contenders` are
-// the places there that go by it.
-pub data Step { topic: Topic, area: PlaceId?, contenders: List<PlaceId>, verdict: Verdict }
+import ./step { Step, decide }
 
 // `place` is the deepest one that's certain. The steps end at the first name that isn't settled.
 pub data Placement { steps: List<Step>, place: PlaceId? }
 
 pub fn place(names: Index, given: Answers, report: Report) -> Placement {
+  // A village is never matched outside its confirmed district.
+  claim every step in result.steps {
+    if step.topic.level == :district and step.verdict is :matched(district) {
+      result.place is some(id) and (id == district or names.list.places[id].parent == district)
+    }
+  }
+
+  // Nor does a report end up outside anything else that was matched on the way.
+  claim every step in result.steps { names.list.contains(step.narrowed(), result.place) }
+
+  // Each level is decided in turn, inside the area that the one above has narrowed it to.
+  claim 1 <= result.steps.size <= 3
+  claim every at in 0..result.steps.size {
+    result.steps[at] == decide(names, given, report, Level.all[at], area_before(result.steps, at))
+  }
+
+  // It goes on until a name isn't settled, and no further.
+  spec last = result.steps[result.steps.size - 1]
+  claim every at in 0..result.steps.size - 1 { result.steps[at].is_settled() }
+  claim if last.is_settled() {
+    result.steps.size == 3 and result.place == last.narrowed()
+  } else if last.contenders.size < 2 {
+    result.place == last.area
+  } else {
+    is_smallest_with_all(names.list, result.place, last.contenders)
+  }
+
   var steps = List<Step>(), area: PlaceId? = none
-  for level in Level.all {
+  for done, level in Level.all {
+    invariant steps.size == done and area == area_before(steps, done)
+    invariant if area is some(id) {
+      id < names.list.places.size and names.list.level(id).depth <= done
+    }
+
+    invariant every at in 0..done {
+      identical(steps[at], decide(names, given, report, Level.all[at], area_before(steps, at)))
+    }
+
+    invariant every earlier in steps {
+      earlier.is_settled()
+        and earlier.is_in_bounds(names.list)
+        and names.list.contains(earlier.narrowed(), area)
+    }
+
     step = decide(names, given, report, level, area)
     steps.push(step)
     match step.verdict {
       :blank => {}
       :matched(id) => area = id
-      :open | :left => return Placement {
-        steps,
-        place: shared_area(names.list, step.contenders) else area,
+      :open | :left => {
+        if step.contenders.size < 2 { return Placement { steps, place: area } }
+        return Placement { steps, place: shared_area(names.list, step.contenders) }
       }
     }
   }
@@ -34,63 +69,31 @@ pub fn place(names: Index, given: Answers, report: Report) -> Placement {
   Placement { steps, place: area }
 }
 
-fn decide(names: Index, given: Answers, report: Report, level: Level, area: PlaceId?) -> Step {
-  within = area.map(id => names.list.places[id].code)
-  shared = Topic { level, within, spelling: spelling.plain(report.name(level)) }
-  if is_blank(shared.spelling) {
-    return Step { topic: shared, area, contenders: [], verdict: :blank }
-  }
-
-  contenders = find_contenders(names, given, shared, area)
-  own = Topic { ..shared, report: report.id }
-  (topic, verdict): (Topic, Verdict) = if chosen(names.list, given, own, area) is some(id) {
-    (own, :matched(id))
-  } else if given.get(own) == :cannot_tell {
-    (own, :left)
-  } else if contenders.size > 1 {
-    // Two reports of the same name may be from different namesakes, so each is asked about.
-    (own, :open)
-  } else if contenders is [only] {
-    (shared, :matched(only))
-  } else {
-    (shared, if given.get(shared) == :cannot_tell { :left } else { :open })
-  }
-
-  Step { topic, area, contenders, verdict }
-}
-
-fn is_blank(plain: Str) -> Bool { plain is "" | "n a" | "unknown" }
-
-// An answer teaches which name a spelling stands for. If several places have that name, they're
-// all still contenders.
-pub fn find_contenders(
-  names: Index,
-  given: Answers,
-  topic: Topic,
-  area: PlaceId?,
-) -> List<PlaceId> {
-  if given.get(topic) == :cannot_tell { return [] }
-
-  var spellings: List<Text> = [topic.spelling]
-  if chosen(names.list, given, topic, area) is some(id) {
-    spellings.push(names.list.places[id].name)
-  }
-
-  names.named(spellings, topic.level, area)
-}
-
-// Returns the place that an answer names. It counts only if the place is inside the area, since the
-// answer may have come from a file, or the gazetteer may have changed.
-fn chosen(list: Gazetteer, given: Answers, topic: Topic, area: PlaceId?) -> PlaceId? {
-  :place(code) = try given.get(topic) else return none
-  id = try list.find(code)
-  if list.is_choice(id, topic.level, area) { id } else { none }
-}
-
 // Returns the smallest area that has all of these namesakes. It's certain whichever was meant.
 fn shared_area(list: Gazetteer, namesakes: [PlaceId]) -> PlaceId? {
-  parent = try list.places[try namesakes.first()].parent
+  proved require namesakes.size > 1 and namesakes[0] != namesakes[1]
+  proved require every id in namesakes {
+    id < list.places.size and list.level(id) == list.level(namesakes[0])
+  }
+
+  claim is_smallest_with_all(list, result, namesakes)
+
+  parent = try list.places[namesakes[0]].parent
   if namesakes.all(id => list.contains(parent, id)) { return parent }
   grandparent = try list.places[parent].parent
   if namesakes.all(id => list.contains(grandparent, id)) { grandparent } else { none }
+}
+
+spec fn area_before(steps: [Step], at: Int) -> PlaceId? {
+  if 0 < at <= steps.size { steps[at - 1].narrowed() } else { none }
+}
+
+spec fn is_smallest_with_all(list: Gazetteer, area: PlaceId?, ids: [PlaceId]) -> Bool {
+  has_all(list, area, ids) and every other in 0..list.places.size {
+    if has_all(list, other, ids) { list.contains(other, area) }
+  }
+}
+
+spec fn has_all(list: Gazetteer, area: PlaceId?, ids: [PlaceId]) -> Bool {
+  every id in ids { list.contains(area, id) }
 }

@@ -1,3 +1,4 @@
+import ./answers { Answer }
 import ./fixtures { code, country_index, read_batch }
 
 // Returns the code of the place where a row such as "Darwan,Shorab,Bagh,1" ends up.

@@ -1,0 +1,111 @@
+// Decides what one of a report's names stands for, inside the area that's certain so far.
+import ./answers { Answer, Answers, Topic }
+import ./gazetteer { Gazetteer, Level, PlaceId }
+import ./index { Index }
+import ./reports { Report }
+import ./spelling
+
+// A name is `open` while it waits for an answer, and `left` if the answer was "can't tell".
+pub type Verdict = blank | matched(PlaceId) | open | left
+
+// What became of one of a report's names. `area` is where it was looked for, and `contenders` are
+// the places there that go by it.
+pub data Step { topic: Topic, area: PlaceId?, contenders: List<PlaceId>, verdict: Verdict }
+
+pub spec fn Step.is_settled(self) -> Bool { @verdict is :blank | :matched(_) }
+
+pub spec fn Step.narrowed(self) -> PlaceId? {
+  if @verdict is :matched(id) { id } else { @area }
+}
+
+pub spec fn Step.is_in_bounds(self, list: Gazetteer) -> Bool {
+  if @verdict is :matched(id) { list.is_choice(id, @topic.level, @area) } else { true }
+}
+
+pub fn decide(names: Index, given: Answers, report: Report, level: Level, area: PlaceId?) -> Step {
+  claim result.area == area and result.topic.level == level
+  spec asked = topic_for(names.list, report.name(level), level, area)
+  claim (result.verdict == :blank) == is_blank(asked.spelling)
+  claim result.verdict == :blank or result.contenders == find_contenders(names, given, asked, area)
+  claim every id in result.contenders { names.list.is_choice(id, level, area) }
+
+  // Nothing is guessed. A match is the only contender, or else it was picked for this very report.
+  claim if result.verdict is :matched(id) {
+    names.list.is_choice(id, level, area)
+      and (result.contenders == [id]
+        or given.get(Topic { ..result.topic, report: report.id })
+          == :place(names.list.places[id].code))
+  }
+
+  // A name that only one place goes by is matched, unless the person has said otherwise.
+  claim if result.verdict == :open { result.contenders.size != 1 }
+  claim if result.verdict == :left { given.get(result.topic) == :cannot_tell }
+  claim if result.contenders.size > 1 { result.contenders[0] != result.contenders[1] }
+
+  shared = topic_for(names.list, report.name(level), level, area)
+  if is_blank(shared.spelling) {
+    return Step { topic: shared, area, contenders: [], verdict: :blank }
+  }
+
+  contenders = find_contenders(names, given, shared, area)
+  own = Topic { ..shared, report: report.id }
+  (topic, verdict): (Topic, Verdict) = if chosen(names.list, given, own, area) is some(id) {
+    (own, :matched(id))
+  } else if given.get(own) == :cannot_tell {
+    (own, :left)
+  } else if contenders.size > 1 {
+    // Two reports of the same name may be from different namesakes, so each is asked about.
+    (own, :open)
+  } else if contenders is [only] {
+    (shared, :matched(only))
+  } else {
+    (shared, if given.get(shared) == :cannot_tell { :left } else { :open })
+  }
+
+  Step { topic, area, contenders, verdict }
+}
+
+fn topic_for(list: Gazetteer, name: Str, level: Level, area: PlaceId?) -> Topic {
+  Topic { level, within: area.map(id => list.places[id].code), spelling: spelling.plain(name) }
+}
+
+fn is_blank(plain: Str) -> Bool { plain is "" | "n a" | "unknown" }
+
+// An answer teaches which name a spelling stands for. If several places have that name, they're
+// all still contenders.
+pub fn find_contenders(
+  names: Index,
+  given: Answers,
+  topic: Topic,
+  area: PlaceId?,
+) -> List<PlaceId> {
+  claim every id in result { names.list.is_choice(id, topic.level, area) }
+  claim if result.size > 1 { result[0] != result[1] }
+
+  // No namesake is overlooked, and no place is in the running without a reason.
+  claim every id: PlaceId {
+    if names.list.is_choice(id, topic.level, area) and given.get(topic) != :cannot_tell {
+      result.has(id)
+        == (names.is_called(id, topic.spelling)
+          or (chosen(names.list, given, topic, area) is some(taught)
+            and names.is_called(id, names.list.places[taught].name)))
+    }
+  }
+
+  if given.get(topic) == :cannot_tell { return [] }
+
+  var spellings: List<Text> = [topic.spelling]
+  if chosen(names.list, given, topic, area) is some(id) {
+    spellings.push(names.list.places[id].name)
+  }
+
+  names.named(spellings, topic.level, area)
+}
+
+// Returns the place that an answer names. It counts only if the place is inside the area, since the
+// answer may have come from a file, or the gazetteer may have changed.
+fn chosen(list: Gazetteer, given: Answers, topic: Topic, area: PlaceId?) -> PlaceId? {
+  :place(code) = try given.get(topic) else return none
+  id = try list.find(code)
+  if list.is_choice(id, topic.level, area) { id } else { none }
+}
