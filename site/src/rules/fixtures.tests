@@ -1,8 +1,10 @@
 // A small country that the tests share. Two districts are called Markaz, three villages are called
 // Bagh, and Shorab has two that are called Aliabad.
+import ./answers { Answers }
 import ./columns { Layout }
 import ./gazetteer { Code, Gazetteer, Level }
 import ./index { Index }
+import ./matcher { Placed }
 import ./spelling { Speller }
 import ./gazetteer_sheet
 import ./reports { Batch }
@@ -48,4 +50,8 @@ pub fn code(text: Str) -> Code {
   }
 
   Code { level, text }
+}
+
+pub fn match_rows(rows: Str, given: Answers = Map()) -> List<Placed> {
+  matcher.place_all(country_index(), given, read_batch(rows).reports)
 }

@@ -9,6 +9,20 @@ import ./step { Step, decide }
 // `place` is the deepest one that's certain. The steps end at the first name that isn't settled.
 pub data Placement { steps: List<Step>, place: PlaceId? }
 
+pub data Placed { report: Report, placement: Placement }
+
+pub fn place_all(names: Index, given: Answers, all: [Report]) -> List<Placed> {
+  // No report is lost, repeated or changed, and neither is any household.
+  claim result.size == all.size
+  claim every at in 0..all.size {
+    result[at].report == all[at] and result[at].placement == place(names, given, all[at])
+  }
+
+  claim result.sum(it => it.report.households()) == all.sum(report => report.households())
+
+  all.map(report => Placed { report, placement: place(names, given, report) })
+}
+
 pub fn place(names: Index, given: Answers, report: Report) -> Placement {
   // A village is never matched outside its confirmed district.
   claim every step in result.steps {
