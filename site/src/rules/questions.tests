@@ -1,0 +1,78 @@
+import ./fixtures { code, country_index, match_rows }
+
+fn open_questions(rows: Str, given: Answers) -> List<Question> {
+  gather(match_rows(rows, given)).filter(question => question.is_open())
+}
+
+fn asked(rows: Str, given: Answers = Map()) -> List<Text> {
+  open_questions(rows, given).map(it => "{it.written()} {it.households()}")
+}
+
+fn answer_first(edit given: Answers, rows: Str, place_code: Str) {
+  question = open_questions(rows, given)[0]
+  answer_all(edit given, country_index(), question, :place(code(place_code)))
+}
+
+test "a spelling is asked once in each area, from the top down and the largest first" {
+  rows = "Darwan,Markaz,Bog,50\nDarwan,Shorab,Bog,30\nDarwan,Shorab,BOG,40\nDarvan,Shurab,Bog,1"
+  expect asked(rows) == ["Darvan 1", "Bog 70", "Bog 50"]
+}
+
+test "a misspelled namesake is settled at once for one report, and asked again for several" {
+  var given: Answers = Map()
+  answer_first(edit given, "Darwan,Shorab,Alyabad,5", "V5")
+  expect asked("Darwan,Shorab,Alyabad,5", given) == []
+
+  given = Map()
+  rows = "Darwan,Shorab,Alyabad,5\nDarwan,Shorab,Alyabad,7"
+  answer_first(edit given, rows, "V5")
+  expect asked(rows, given) == ["Alyabad 7", "Alyabad 5"]
+}
+
+test "an answer for one report leaves the question open for the rest" {
+  var given: Answers = Map()
+  rows = "Darwan,Shorab,Upper,5\nDarwan,Shorab,Upper,7"
+  question = open_questions(rows, given)[0]
+  answer_one(edit given, question, question.reports[1].id, :place(code("V3")))
+  expect asked(rows, given) == ["Upper 5"]
+}
+
+test "each match says what it rests on" {
+  var given: Answers = Map()
+  rows = ",,Qala,5\n,,Asiab,4\n,,Kala,3\n,,Lungar,2\n,,Aliabad,1"
+  answer_first(edit given, rows, "V8")
+  answer_first(edit given, rows, "V4")
+  bases = gather(match_rows(rows, given)).map(question => {
+    :matched(id) = question.step.verdict else panic("every name is settled")
+    basis(country_index(), given, question.step.topic, id)
+  })
+
+  expect bases == Basis.all
+}
+
+test "whatever is answered, the questions run out" (picks: [(u8, u8, u8); 4], replies: [u8; 24]) {
+  provinces = ["", "Darwan", "Zarkoh", "Darvan"]
+  districts = ["", "Markaz", "Shorab", "Markas"]
+  villages = ["", "Bagh", "Aliabad", "Bog"]
+  rows =
+    picks.map(((p, d, v)) => "{provinces[p % 4]},{districts[d % 4]},{villages[v % 4]},1").join("\n")
+  names = country_index()
+
+  // Each of a report's three names is asked about twice at most.
+  var given: Answers = Map()
+  for reply in replies {
+    open = open_questions(rows, given)
+    question = open.first() else return
+    choices = names.list.choices(question.step.topic.level, question.step.area)
+    choice = choices.get(reply % (choices.size + 1))
+    answer: Answer = if choice is some(id) {
+      :place(names.list.places[id].code)
+    } else {
+      :cannot_tell
+    }
+
+    answer_all(edit given, names, question, answer)
+  }
+
+  expect asked(rows, given) == []
+}
