@@ -62,7 +62,7 @@ test "whatever is answered, the questions run out" (picks: [(u8, u8, u8); 4], re
   var given: Answers = Map()
   for reply in replies {
     open = open_questions(rows, given)
-    question = open.first() else return
+    question = open.first() else break
     choices = names.list.choices(question.step.topic.level, question.step.area)
     choice = choices.get(reply % (choices.size + 1))
     answer: Answer = if choice is some(id) {
