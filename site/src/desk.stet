@@ -1,0 +1,40 @@
+// Everything that's worked out from what's saved. None of it is stored, so it can't go stale.
+import ./rules/columns { Column, Layout }
+import ./rules/gazetteer { Gazetteer }
+import ./rules/gazetteer_sheet
+import ./rules/reports { Batch }
+import ./rules/sheet { Sheet, Unreadable }
+import ./saved { Pasted }
+
+// How far the reading of some pasted text got. It has its headings even if a row was refused, so
+// that the person can pick other columns.
+pub data Reading<T> {
+  headings: List<Text> = [],
+  layout: Layout? = none,
+  content: T? = none,
+  problem: Text? = none,
+}
+
+fn read<T: Owned>(
+  pasted: Pasted,
+  wanted: [Column],
+  read_rows: fn(Sheet, Layout) -> T fails Unreadable,
+) -> Reading<T> {
+  if pasted.text.is_blank() { return Reading {} }
+  source = Sheet.read(pasted.text) catch problem { return Reading { problem: problem.message } }
+  layout = Layout(source.headings, wanted, pasted.picked)
+  content = read_rows(source, layout) catch problem {
+    return Reading { headings: source.headings, layout, problem: problem.message }
+  }
+
+  Reading { headings: source.headings, layout, content }
+}
+
+pub live gazetteer_reading = read(saved.gazetteer, gazetteer_sheet.wanted, gazetteer_sheet.read)
+pub live reports_reading = read(saved.reports, reports.wanted, reports.read)
+
+pub live is_ready = @gazetteer_reading.content is not none and @reports_reading.content is not none
+pub live list = @gazetteer_reading.content else Gazetteer()
+pub live batch = @reports_reading.content else Batch {}
+pub live reported = @batch.reports.sum(report => report.households())
+pub live uncounted = @batch.reports.filter(report => report.count is none)

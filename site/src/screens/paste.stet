@@ -1,0 +1,216 @@
+// The first screen, where the gazetteer and the reports come in.
+import icons { Icon }
+import uploads
+import widgets/toasts
+import ../app { Frame }
+import ../desk
+import ../rules/columns { Column, Layout }
+import ../rules/gazetteer_sheet
+import ../rules/reports
+import ../saved { Source }
+
+// A browser takes seconds to lay out a text box that's much longer than this.
+const max_editable_bytes = 200_000
+
+view Paste() at "/" in Frame {
+  <title>"Place Name Matcher"</title>
+  if saved.gazetteer.text.is_blank() and saved.reports.text.is_blank() {
+    <Welcome/>
+  } else {
+    <header class="screen-heading">
+      <hgroup>
+        <h1>"Paste your two lists"</h1>
+        <p>"Copy each from a spreadsheet with its headings, or drop a CSV file on it."</p>
+      </hgroup>
+    </header>
+  }
+  <div class="sources">
+    <GazetteerCard/>
+    <ReportsCard/>
+  </div>
+}
+
+view Welcome() {
+  <section class="welcome">
+    <div class="stack">
+      <h1>"Every team spells it differently. It’s still one village."</h1>
+      <p>
+        "Tie the names in relief reports to the official place list, from the province down. "
+        "Nothing is guessed, no household goes missing, and your data stays in this browser."
+      </p>
+      <div class="row">
+        <button class="primary" on.click={saved.load_example()}>"Try it with an example"</button>
+        <span class="muted">"or paste your own lists below"</span>
+      </div>
+    </div>
+    <div class="converging" role="img" aria-label="Four spellings lead to one coded village">
+      <ul>
+        for written in ["Kala-i-Sourkh", "QALA SURKH", "Qalaye Sorkh", "Kalla Surkh village"] {
+          <li>{written}</li>
+        }
+      </ul>
+      <svg viewBox="0 0 80 160" preserveAspectRatio="none">
+        for y in [20, 60, 100, 140] { <path d="M0 {y} C45 {y} 35 80 80 80"/> }
+      </svg>
+      <div class="official">
+        <small>"Darwan › Markaz"</small>
+        <strong>"Qala-ye Surkh"</strong>
+        <span class="code">"XA0101004"</span>
+      </div>
+    </div>
+  </section>
+}
+
+view GazetteerCard() {
+  live reading = desk.gazetteer_reading
+
+  <SourceCard
+    source={:gazetteer}
+    title="Gazetteer"
+    hint="The official list, with a row for each village."
+    placeholder="Province,District,Village,Village code\nDarwan,Markaz,Qala-ye Surkh,XA0101004"
+    problem={@reading.problem}
+  >
+    if @reading.content is some(list) {
+      <p class="status success">
+        "{list.count(:village).with_noun("village", "villages")} in "
+        "{list.count(:district).with_noun("district", "districts")} and "
+        {list.count(:province).with_noun("province", "provinces")}
+      </p>
+    }
+    if @reading.layout is some(layout) {
+      <ColumnPicker
+        source={:gazetteer}
+        wanted={gazetteer_sheet.wanted}
+        headings={@reading.headings}
+        layout={layout}
+      />
+    }
+  </SourceCard>
+}
+
+view ReportsCard() {
+  live reading = desk.reports_reading
+
+  <SourceCard
+    source={:reports}
+    title="Reports"
+    hint="What the teams sent, spelled their own way."
+    placeholder="Team,Province,District,Village,Households\nClinic,Darvan,Markaz,Kala-i-Sourkh,120"
+    problem={@reading.problem}
+  >
+    if @reading.content is some(batch) {
+      <p class="status success">
+        "{batch.reports.size.with_noun("report", "reports")} of "
+        {desk.reported.with_noun("household", "households")}
+      </p>
+    }
+    if @reading.layout is some(layout) {
+      <ColumnPicker
+        source={:reports}
+        wanted={reports.wanted}
+        headings={@reading.headings}
+        layout={layout}
+      />
+    }
+    if not desk.uncounted.is_empty() {
+      <p class="alert warning">
+        "In {name_rows(desk.uncounted.map(it => it.row.number))}, the households aren’t a whole "
+        "number, so they’re in no total until that’s corrected."
+      </p>
+    }
+    if not desk.batch.total_rows.is_empty() {
+      <p class="alert warning">
+        "Left out as the sheet’s own totals: {name_rows(desk.batch.total_rows)}."
+      </p>
+    }
+  </SourceCard>
+}
+
+fn name_rows(numbers: [Size]) -> Text {
+  named = numbers[..min(numbers.size, 8)].map(number => "{number}")
+  more = if named.size < numbers.size { " and {numbers.size - named.size} more" } else { "" }
+  "{if numbers.size == 1 { "row" } else { "rows" }} {named.join(", ")}{more}"
+}
+
+action open_file(source: Source, files: List<File>) {
+  queue if running
+
+  file = files.first() else return
+  if await Files.read_text(file) is some(text) {
+    saved.set_text(source, text)
+  } else {
+    toasts.show("That file can’t be read. Save it as CSV UTF-8, or paste its cells.", kind: :error)
+  }
+}
+
+view SourceCard(
+  source: Source,
+  title: Str,
+  hint: Str,
+  placeholder: Str,
+  problem: Text?,
+  children: view(),
+) {
+  live text = saved.pasted(source).text
+
+  <section class="card stack source source-{source.name}" aria-label="{title} card">
+    <header class="row">
+      <hgroup><h2>{title}</h2><p>{hint}</p></hgroup>
+      <uploads.FileButton
+        class="small end"
+        aria-label="Open a {source.name} file"
+        accept=".csv,.tsv,.txt"
+        multiple={false}
+        on.files={open_file(source, value)}
+      >
+        <Icon name={icons.folder_open}/>"Open"
+      </uploads.FileButton>
+      <button
+        class="small ghost"
+        aria-label="Clear the {source.name}"
+        disabled={@text.is_empty()}
+        on.click={saved.set_text(source, "")}
+      >
+        "Clear"
+      </button>
+    </header>
+    <uploads.DropZone on.files={open_file(source, value)}>
+      if @text.size > max_editable_bytes {
+        <pre>{@text.first_bytes(1000)}</pre>
+        <small class="muted">"This is too long to edit here. Clear it to paste another."</small>
+      } else {
+        <textarea
+          aria-label={title}
+          placeholder={placeholder}
+          wrap="off"
+          spellcheck="false"
+          value={@text}
+          on.input={saved.set_text(source, value)}
+        ></textarea>
+      }
+    </uploads.DropZone>
+    if problem is some(message) { <p class="alert danger" role="alert">{message}</p> }
+    children()
+  </section>
+}
+
+view ColumnPicker(source: Source, wanted: [Column], headings: [Text], layout: Layout) {
+  <fieldset class="column-picker">
+    <legend>"Which column is which"</legend>
+    for column in wanted {
+      chosen: Text = if layout.position(column) is some(at) { headings[at] } else { "" }
+      <label>
+        {column.label}
+        <select
+          aria-label="{column.label} column of the {source.name}"
+          value={chosen}
+          on.change={saved.pick_column(source, column, value)}
+        >
+          <option value="">"(none)"</option>
+          for heading in headings { <option value={heading}>{heading}</option> }
+        </select>
+      </label>
+    }
+  </fieldset>
+}

@@ -1,0 +1,42 @@
+import test_tabs { css, open_tab, role }
+
+with test_tabs
+
+test "the example is read, and is still there after a reload" {
+  tab = open_tab("/")
+  tab.click("Try it with an example")
+  tab.reload()
+  expect tab.texts(css(".source .status"))
+    == ["48 villages in 8 districts and 3 provinces", "35 reports of 2,498 households"]
+  expect not tab.is_visible("Try it with an example")
+}
+
+test "a column with an unknown heading can be picked by hand" {
+  tab = open_tab("/")
+  tab.type("Reports", "Localité\tPersonnes\tMénages\nBagh\t70\t12")
+  expect tab.is_visible("Choose the column for: Village, Households.")
+  tab.type("Village column of the reports", "Localité")
+  tab.type("Households column of the reports", "Ménages")
+  expect tab.texts(css(".source .status")) == ["1 report of 12 households"]
+}
+
+test "rows that add nothing to the total are pointed out" {
+  tab = open_tab("/")
+  tab.type("Reports", "Village,HH\nBagh,12\nQala,lots\nNawa,\nTotal,12")
+  expect tab.texts(css(".source .alert")) == [
+    "In rows 3, 4, the households aren’t a whole number, so they’re in no total until that’s corrected.",
+    "Left out as the sheet’s own totals: row 5.",
+  ]
+}
+
+test "a dropped file is read, and one that isn't text changes nothing" {
+  tab = open_tab("/")
+  tab.add_file("day.csv", "text/csv", "Village;HH\nBagh;12".bytes)
+  tab.add_file("day.xlsx", "application/zip", [0x50, 0x4b, 0xff, 0xfe])
+  tab.drop_files("Reports", ["day.csv"])
+  tab.drop_files("Reports", ["day.xlsx"])
+  expect tab.is_visible("That file can’t be read. Save it as CSV UTF-8, or paste its cells.")
+  expect tab.is_visible("1 report of 12 households")
+  tab.click("Clear the reports")
+  expect tab.value("Reports") == ""
+}
