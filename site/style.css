@@ -5,13 +5,13 @@
 :root {
   --font-heading: "Iowan Old Style", Charter, "Sitka Text", Georgia, serif;
   --font-code: ui-monospace, "SF Mono", Menlo, Consolas, monospace;
-
-  /* The deeper a report is placed, the stronger its color. */
-  --village: light-dark(#0f6b66, #5fd4c7);
-  --district: light-dark(#56aaa0, #35948b);
-  --province: light-dark(#b0d8d0, #2b5c58);
-  --unplaced: light-dark(#e9a23b, #e0a04a);
 }
+
+/* The deeper a report is placed, the stronger its color. */
+.to-village { --depth: light-dark(#0f6b66, #5fd4c7) }
+.to-district { --depth: light-dark(#56aaa0, #35948b) }
+.to-province { --depth: light-dark(#a9d3cb, #2b5c58) }
+.unplaced { --depth: light-dark(#e9a23b, #e0a04a) }
 
 body { background: var(--sidebar) }
 

@@ -3,6 +3,8 @@ import calls { CallError }
 import icons { Icon }
 import router
 import widgets/toasts
+import ./desk
+import ./screens/confirm
 import ./screens/paste
 
 pub view Frame(children: view()) {
@@ -11,6 +13,10 @@ pub view Frame(children: view()) {
       <a class="brand" href="/"><Icon name={icons.map_pin_check}/>"Place Name Matcher"</a>
       <nav aria-label="Steps">
         <a href="/" aria-current={current("")}><Icon name={icons.clipboard_paste}/>"Paste"</a>
+        <a href="/confirm" aria-label="Confirm" aria-current={current("confirm")}>
+          <Icon name={icons.list_checks}/>"Confirm"
+          if desk.open_count > 0 { <span class="badge warning">{desk.open_count}</span> }
+        </a>
       </nav>
     </header>
     <main class="desk">children()</main>

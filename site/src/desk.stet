@@ -4,6 +4,12 @@ import ./rules/gazetteer { Gazetteer }
 import ./rules/gazetteer_sheet
 import ./rules/reports { Batch }
 import ./rules/sheet { Sheet, Unreadable }
+import ./rules/index { Index }
+import ./rules/matcher
+import ./rules/questions
+import ./rules/spelling { Speller }
+import ./rules/totals
+import ./rules/tuning
 import ./saved { Pasted }
 
 // How far the reading of some pasted text got. It has its headings even if a row was refused, so
@@ -22,7 +28,7 @@ fn read<T: Owned>(
 ) -> Reading<T> {
   if pasted.text.is_blank() { return Reading {} }
   source = Sheet.read(pasted.text) catch problem { return Reading { problem: problem.message } }
-  layout = Layout(source.headings, wanted, pasted.picked)
+  layout = Layout(source.headings, wanted, pasted.picked_among(source.headings))
   content = read_rows(source, layout) catch problem {
     return Reading { headings: source.headings, layout, problem: problem.message }
   }
@@ -38,3 +44,15 @@ pub live list = @gazetteer_reading.content else Gazetteer()
 pub live batch = @reports_reading.content else Batch {}
 pub live reported = @batch.reports.sum(report => report.households())
 pub live uncounted = @batch.reports.filter(report => report.count is none)
+
+pub live names = Index(@list, Speller(tuning.turned_on(saved.settings)))
+
+pub live placed = if @is_ready {
+  matcher.place_all(@names, saved.given, @batch.reports)
+} else {
+  []
+}
+
+pub live tally = totals.tally(@list, @placed)
+pub live all_questions = questions.gather(@placed)
+pub live open_count = @all_questions.count(question => question.is_open())

@@ -78,17 +78,33 @@ fn merge(edit groups: List<List<Text>>, spellings: [Text]) {
 
 // Two spellings are the same name when they have the same key.
 pub fn Speller.key(self, name: Str) -> Text {
-  replaced = @replace_letters(@join_words(plain(name)))
-  if @ignores_doubles { without_doubles(replaced) } else { replaced }
+  var words = @kept_words(plain(name))
+  label = if words.size > 1 and is_label(words[words.size - 1]) { words.pop() } else { none }
+  replaced = @replace_letters(@join_words(words))
+  key = if @ignores_doubles { without_doubles(replaced) } else { replaced }
+  if label is some(last) { "{key} {last}" } else { key }
 }
 
-fn Speller.join_words(self, name: Str) -> Text {
-  // A place may really be called "Village", so a name never loses all of its words.
-  keeps_all = name.words().all(word => @ignored_words.has(word))
-  var joined = "", follows_number = false
-  for word in name.words() {
-    if @ignored_words.has(word) and not keeps_all { continue }
+// A letter or a Roman numeral that ends a name, as in "Block E" or "Ward II", is all that tells the
+// place from its neighbors. So no equivalence applies to it.
+fn is_label(word: Str) -> Bool {
+  (word.size == 1 and not word[0].is_digit()) or word.bytes.all(it => it is 'i' | 'v' | 'x')
+}
 
+fn Speller.kept_words(self, name: Str) -> List<Text> {
+  words = name.words().list().map(word => Text(word))
+  var kept = List<Text>()
+  for word in reverse words {
+    if not @ignored_words.has(word) or (kept.is_empty() and is_label(word)) { kept.insert(0, word) }
+  }
+
+  // A place may really be called "Village", so a name never loses all of its words.
+  if kept.is_empty() { words } else { kept }
+}
+
+fn Speller.join_words(self, words: [Text]) -> Text {
+  var joined = "", follows_number = false
+  for word in words {
     // "Block 1-2" isn't "Block 12".
     is_number = word.chars.any(unicode.is_digit)
     keeps_space = not @ignores_spacing or (follows_number and is_number)

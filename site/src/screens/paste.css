@@ -12,7 +12,7 @@
 .converging { display: flex; align-items: center; justify-content: center }
 .converging ul { display: grid; justify-items: end; align-items: center; height: 12rem; margin: 0; padding: 0; list-style: none }
 .converging svg { flex: 0 1 6rem; min-width: 1rem; height: 12rem }
-.converging path { fill: none; stroke: var(--district); stroke-width: 2; vector-effect: non-scaling-stroke }
+.converging path { fill: none; stroke: var(--ring); stroke-width: 2; vector-effect: non-scaling-stroke }
 
 .converging li {
   margin: 0;

@@ -113,6 +113,9 @@ view ReportsCard() {
         layout={layout}
       />
     }
+    if @reading.layout is some(layout) and layout.position(:district) is none {
+      <p class="alert warning">"Without a district column, namesakes are harder to tell apart."</p>
+    }
     if not desk.uncounted.is_empty() {
       <p class="alert warning">
         "In {name_rows(desk.uncounted.map(it => it.row.number))}, the households aren’t a whole "
@@ -205,7 +208,7 @@ view ColumnPicker(source: Source, wanted: [Column], headings: [Text], layout: La
         <select
           aria-label="{column.label} column of the {source.name}"
           value={chosen}
-          on.change={saved.pick_column(source, column, value)}
+          on.change={saved.pick_column(source, headings, column, value)}
         >
           <option value="">"(none)"</option>
           for heading in headings { <option value={heading}>{heading}</option> }

@@ -20,9 +20,20 @@ test "a column with an unknown heading can be picked by hand" {
   expect tab.texts(css(".source .status")) == ["1 report of 12 households"]
 }
 
+test "picked columns last until the headings change" {
+  warning = "Without a district column, namesakes are harder to tell apart."
+  tab = open_tab("/")
+  tab.type("Reports", "District,Village,HH\nMarkaz,Bagh,12")
+  tab.type("District column of the reports", "(none)")
+  tab.type("Reports", "District,Village,HH\nMarkaz,Bagh,13")
+  expect tab.is_visible(warning)
+  tab.type("Reports", "District,Village,Families\nMarkaz,Bagh,13")
+  expect not tab.is_visible(warning)
+}
+
 test "rows that add nothing to the total are pointed out" {
   tab = open_tab("/")
-  tab.type("Reports", "Village,HH\nBagh,12\nQala,lots\nNawa,\nTotal,12")
+  tab.type("Reports", "Village,HH,District\nBagh,12\nQala,lots\nNawa,\nTotal,12")
   expect tab.texts(css(".source .alert")) == [
     "In rows 3, 4, the households aren’t a whole number, so they’re in no total until that’s corrected.",
     "Left out as the sheet’s own totals: row 5.",

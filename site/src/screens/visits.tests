@@ -1,0 +1,15 @@
+// Steps that the screens' tests share.
+import test_tabs { BrowserTab, css, open_tab }
+import ../rules/fixtures { place_rows, places_heading, reports_heading }
+
+// Pastes the small country and these reports, and goes to a screen.
+pub fn open_with(rows: Str, screen: Str) -> BrowserTab {
+  tab = open_tab("/")
+  tab.type("Gazetteer", places_heading + place_rows)
+  tab.type("Reports", reports_heading + rows)
+  tab.click(screen)
+  tab
+}
+
+// The households that were reported, and then those in a village, a district, a province and none.
+pub fn ledger(tab: BrowserTab) -> Text { tab.texts(css(".ledger dd")).join(" ") }
