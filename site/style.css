@@ -31,3 +31,5 @@ body { background: var(--sidebar) }
 .screen-heading h1 { font-size: 1.5rem }
 
 .code { font-family: var(--font-code); font-size: 0.8rem; color: var(--muted-foreground) }
+
+mark { padding: 0; border-radius: 2px; background: var(--warning-soft); color: var(--warning); box-shadow: 0 2px var(--warning-mark) }

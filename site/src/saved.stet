@@ -2,7 +2,7 @@
 import json { Json }
 import storage
 import ./example/example
-import ./rules/answers { Answers }
+import ./rules/answers { Answers, Topic }
 import ./rules/columns { Column, Picked }
 import ./rules/tuning
 
@@ -52,4 +52,12 @@ pub fn pick_column(source: Source, headings: [Text], column: Column, heading: St
 pub fn load_example() {
   store(:gazetteer, Pasted { text: example.gazetteer })
   store(:reports, Pasted { text: example.reports })
+}
+
+pub fn set_answers(take answered: Answers) { @answers_slot.set(answered) }
+
+pub fn forget(topic: Topic) {
+  var kept = @given
+  kept.retain((other, _) => other != topic)
+  set_answers(kept)
 }

@@ -73,20 +73,22 @@ pub fn place(names: Index, given: Answers, report: Report) -> Placement {
     match step.verdict {
       :blank => {}
       :matched(id) => area = id
-      :open | :left => {
-        if step.contenders.size < 2 { return Placement { steps, place: area } }
-        return Placement { steps, place: shared_area(names.list, step.contenders) }
-      }
+      :open | :left => return Placement { steps, place: resting_place(names.list, step) }
     }
   }
 
   Placement { steps, place: area }
 }
 
+// Returns where a report stays for as long as this step isn't settled.
+pub fn resting_place(list: Gazetteer, last: Step) -> PlaceId? {
+  if last.contenders.size < 2 { last.area } else { shared_area(list, last.contenders) }
+}
+
 // Returns the smallest area that has all of these namesakes. It's certain whichever was meant.
 fn shared_area(list: Gazetteer, namesakes: [PlaceId]) -> PlaceId? {
-  proved require namesakes.size > 1 and namesakes[0] != namesakes[1]
-  proved require every id in namesakes {
+  require namesakes.size > 1 and namesakes[0] != namesakes[1]
+  require every id in namesakes {
     id < list.places.size and list.level(id) == list.level(namesakes[0])
   }
 

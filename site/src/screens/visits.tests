@@ -13,3 +13,10 @@ pub fn open_with(rows: Str, screen: Str) -> BrowserTab {
 
 // The households that were reported, and then those in a village, a district, a province and none.
 pub fn ledger(tab: BrowserTab) -> Text { tab.texts(css(".ledger dd")).join(" ") }
+
+pub fn asked(tab: BrowserTab) -> Text { tab.texts(css(".question h2")).join("") }
+
+pub fn answer(tab: BrowserTab, option: Str) {
+  tab.click(option)
+  tab.click("Confirm answer")
+}

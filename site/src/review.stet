@@ -1,0 +1,66 @@
+// Which question is being looked at, and the answer that's being put together for it.
+import ./desk
+import ./rules/answers { Answer, Topic }
+import ./rules/gazetteer { Level }
+import ./rules/questions { Question }
+import ./saved
+
+// `only_for` is a report's id, if the answer isn't for all of the question's reports.
+pub data Draft { answer: Answer? = none, only_for: Text? = none }
+
+// Until the person picks a level or a question, the page leads with the highest open one.
+var picked_level: Level? = none
+var picked_topic: Topic? = none
+
+// A draft names its topic, so that it can't be confirmed for a question that has taken its place.
+var drafted: (Topic, Draft)? = none
+
+pub live level: Level = @picked_level
+  else desk.all_questions.first_where(it => it.is_open())?.step.topic.level
+  else :village
+
+pub live at_level = desk.all_questions.filter(it => it.step.topic.level == @level)
+
+pub live current: Question? = @at_level.first_where(it => @picked_topic == it.step.topic)
+  else @at_level.first_where(it => it.is_open())
+
+pub live draft = if @drafted is some((topic, kept)) and @current?.step.topic == topic {
+  kept
+} else {
+  Draft {}
+}
+
+pub fn open_at(wanted: Level) -> Int {
+  desk.all_questions.count(it => it.is_open() and it.step.topic.level == wanted)
+}
+
+pub fn show_level(wanted: Level?) {
+  @picked_level = wanted
+  @picked_topic = none
+  @drafted = none
+}
+
+pub fn show_question(topic: Topic) {
+  show_level(topic.level)
+  @picked_topic = topic
+}
+
+pub fn set_draft(take changed: Draft) {
+  question = @current else return
+  @drafted = (question.step.topic, changed)
+}
+
+pub fn confirm() {
+  question = copy (@current else return)
+  answer = copy (@draft.answer else return)
+  var given = saved.given
+  if @draft.only_for is some(report_id) {
+    questions.answer_one(edit given, question, report_id, answer)
+  } else {
+    questions.answer_all(edit given, desk.names, question, answer)
+  }
+
+  saved.set_answers(given)
+  answered = question.step.topic.level
+  show_level(if open_at(answered) > 0 { @picked_level } else { none })
+}

@@ -1,0 +1,34 @@
+.question { max-width: none; --gap: 0.9rem }
+.question h2 { font: 400 1.7rem/1.25 var(--font-heading); overflow-wrap: anywhere }
+.written { padding-inline: 0.3rem; border-radius: 4px; background: var(--warning-soft); color: var(--warning); font-style: italic }
+
+.narrowing { display: flex; flex-wrap: wrap; margin: 0; padding: 0; list-style: none; font-size: 0.82rem; color: var(--muted-foreground) }
+.narrowing li { margin: 0 }
+.narrowing li + li::before { content: "›"; margin-inline: 0.6rem }
+.narrowing li:last-child { color: var(--primary-text); font-weight: 600 }
+
+.options { display: grid; gap: 0.4rem }
+
+.option {
+  display: grid;
+  grid-template-columns: auto minmax(0, 1fr);
+  grid-auto-flow: column;
+  align-items: center;
+  gap: 0.8rem;
+  width: 100%;
+  padding: 0.5rem 0.8rem;
+  border: 1px solid var(--border);
+  border-radius: var(--radius);
+  font-weight: 400;
+  cursor: pointer;
+}
+
+.option:hover { background: var(--muted) }
+.option:has(:checked) { border-color: var(--ring); background: var(--selected) }
+.option input { margin: 0 }
+.option strong { font: 600 1.15rem var(--font-heading) }
+.option small { display: block; color: var(--muted-foreground) }
+.option .support { color: var(--primary-text) }
+
+.likeness { font-size: 0.82rem; font-weight: 600; color: var(--primary-text) }
+.likeness.is-faint { font-weight: 400; color: var(--muted-foreground) }

@@ -1,0 +1,114 @@
+// One question: a name as it was written, and the places that it could stand for.
+import ../desk
+import ../review { Draft }
+import ../rules/answers { Answer }
+import ../rules/candidates { Candidate }
+import ../rules/gazetteer { Level, PlaceId }
+import ../rules/matcher
+import ../rules/questions { Question }
+import ../saved
+import ./names { Compared, path }
+
+const shortlist_size = 4
+
+pub view QuestionCard(question: Question) {
+  live ranked = candidates.rank(desk.names, question)
+  live offered = @ranked[..min(@ranked.size, max(shortlist_size, question.step.contenders.size))]
+
+  <form class="card stack question" aria-label="Question" on.submit={review.confirm()}>
+    <Narrowing level={question.step.topic.level} area={question.step.area}/>
+    <hgroup>
+      <h2>
+        "Which {question.step.topic.level.name} is "
+        <bdi class="written">{question.written()}</bdi> "?"
+      </h2>
+      <p>{explain(question)}</p>
+    </hgroup>
+    <div class="options" role="radiogroup" aria-label="Places">
+      for candidate in @offered { <PlaceOption question={question} candidate={candidate}/> }
+      <Option answer={:cannot_tell} label="Can’t tell">
+        <span>"Can’t tell, or it isn’t listed" <small>{if_left(question)}</small></span>
+      </Option>
+    </div>
+    <div class="row">
+      <button class="primary" disabled={review.draft.answer is none}>"Confirm answer"</button>
+      if saved.given.has(question.step.topic) {
+        <button type="button" class="ghost" on.click={saved.forget(question.step.topic)}>
+          "Take back my answer"
+        </button>
+      }
+    </div>
+  </form>
+}
+
+fn explain(question: Question) -> Text {
+  step = question.step
+  stake = "{question.households().with_noun("household", "households")} in {question.reports.size.with_noun("report", "reports")}."
+  match step.verdict {
+    :matched(id) =>
+      "{stake} It’s matched to {desk.list.places[id].name}, {desk.list.places[id].code.text}."
+    :open if step.contenders.size > 1 =>
+      "{stake} {step.contenders.size} places go by this name, so each report is asked about."
+    :open => "{stake} No {step.topic.level.name} here is spelled this way."
+    :left | :blank => "{stake} You said that you can’t tell."
+  }
+}
+
+fn if_left(question: Question) -> Text {
+  area = matcher.resting_place(desk.list, question.step) else return "The households stay unplaced."
+  "The households stay in {desk.list.places[area].name} {desk.list.level(area).name}."
+}
+
+// Shows how the levels above have cut down the choices.
+view Narrowing(level: Level, area: PlaceId?) {
+  <ol class="narrowing" aria-label="Choices">
+    <li>"{desk.list.count(level).with_noun(level.name, "{level.name}s")} in all"</li>
+    for above in Level.all {
+      id = desk.list.enclosing(area, above) else continue
+      <li>"{desk.list.choices(level, id).size.with_commas()} in {desk.list.places[id].name}"</li>
+    }
+  </ol>
+}
+
+view Option(answer: Answer, label: Str, children: view()) {
+  <label class="option">
+    <input
+      type="radio"
+      name="answer"
+      aria-label={label}
+      checked={review.draft.answer == answer}
+      on.change={review.set_draft(Draft { ..review.draft, answer })}
+    />
+    children()
+  </label>
+}
+
+view PlaceOption(question: Question, candidate: Candidate) {
+  live place = desk.list.places[candidate.id]
+  live support = candidates.supporting_names(desk.names, question, candidate.id)
+
+  <Option answer={:place(@place.code)} label="{@place.name}, {@place.code.text}">
+    <span>
+      <strong>
+        if candidate.likeness < candidates.plausible {
+          {@place.name}
+        } else {
+          <Compared name={@place.name} other={question.written()}/>
+        }
+      </strong>
+      <small>
+        <span class="code">{@place.code.text}</span>
+        if @place.parent is not none { " · {path(@place.parent)}" }
+        if not @place.other_names.is_empty() { " · also called {@place.other_names.join(", ")}" }
+      </small>
+      if not @support.is_empty() {
+        <small class="support">
+          "Has {@support[..min(@support.size, 4)].join(", ")}, as reported"
+        </small>
+      }
+    </span>
+    <span class="likeness" class.is-faint={candidate.likeness < candidates.plausible}>
+      "{candidate.likeness}% alike"
+    </span>
+  </Option>
+}
