@@ -1,9 +1,13 @@
 // Which question is being looked at, and the answer that's being put together for it.
+import widgets/toasts
 import ./desk
+import ./rules/candidates
 import ./rules/answers { Answer, Topic }
 import ./rules/gazetteer { Level }
 import ./rules/questions { Question }
 import ./saved
+
+const shortlist_size = 4
 
 // `only_for` is a report's id, if the answer isn't for all of the question's reports.
 pub data Draft { answer: Answer? = none, only_for: Text? = none }
@@ -30,6 +34,18 @@ pub live draft = if @drafted is some((topic, kept)) and @current?.step.topic == 
   Draft {}
 }
 
+pub live ranked = if @current is some(question) {
+  candidates.rank(desk.names, question)
+} else {
+  []
+}
+
+pub live shortlisted = min(@ranked.size, max(shortlist_size, @current?.step.contenders.size else 0))
+
+// The likeliest places and all namesakes are offered, and so is one that was found by searching.
+pub live offered = @ranked[..@shortlisted]
+  + @ranked[@shortlisted..].filter(it => @draft.answer == :place(desk.list.places[it.id].code))
+
 pub fn open_at(wanted: Level) -> Int {
   desk.all_questions.count(it => it.is_open() and it.step.topic.level == wanted)
 }
@@ -45,7 +61,11 @@ pub fn show_question(topic: Topic) {
   @picked_topic = topic
 }
 
-pub fn set_draft(take changed: Draft) {
+pub fn choose(answer: Answer?) { set_draft(Draft { ..@draft, answer }) }
+
+pub fn limit_to(only_for: Text?) { set_draft(Draft { ..@draft, only_for }) }
+
+fn set_draft(take changed: Draft) {
   question = @current else return
   @drafted = (question.step.topic, changed)
 }
@@ -61,6 +81,23 @@ pub fn confirm() {
   }
 
   saved.set_answers(given)
-  answered = question.step.topic.level
-  show_level(if open_at(answered) > 0 { @picked_level } else { none })
+  move_on_from(question)
+}
+
+fn move_on_from(answered: Question) {
+  topic = answered.step.topic
+  follow_up = copy desk.all_questions.first_where(it => {
+    it.is_open()
+      and it.step.topic.report is not none
+      and Topic { ..it.step.topic, report: none } == topic
+  })
+
+  if follow_up is some(question) {
+    toasts.show(
+      "“{answered.written()}” could still mean several places, so each report is asked about."
+    )
+    show_question(question.step.topic)
+  } else {
+    show_level(if open_at(topic.level) > 0 { @picked_level } else { none })
+  }
 }

@@ -32,3 +32,20 @@
 
 .likeness { font-size: 0.82rem; font-weight: 600; color: var(--primary-text) }
 .likeness.is-faint { font-weight: 400; color: var(--muted-foreground) }
+
+.question select { width: auto; max-width: 100% }
+.question :global([role="combobox"]) { width: 100%; max-width: none }
+
+.written-rows {
+  max-height: 9rem;
+  margin: 0;
+  padding: 0.7rem 0 0;
+  overflow: auto;
+  border-top: 1px solid var(--border);
+  list-style: none;
+  font-size: 0.82rem;
+  color: var(--muted-foreground);
+}
+
+.written-rows li { display: flex; align-items: baseline; gap: 0.7rem; margin: 0; padding-block: 0.15rem }
+.written-rows b { flex: 0 0 auto; min-width: 3.2rem; font-weight: 600 }

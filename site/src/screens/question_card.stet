@@ -1,6 +1,7 @@
 // One question: a name as it was written, and the places that it could stand for.
+import widgets/combobox
 import ../desk
-import ../review { Draft }
+import ../review
 import ../rules/answers { Answer }
 import ../rules/candidates { Candidate }
 import ../rules/gazetteer { Level, PlaceId }
@@ -9,12 +10,10 @@ import ../rules/questions { Question }
 import ../saved
 import ./names { Compared, path }
 
-const shortlist_size = 4
+// The most rows that are drawn in a list that could have thousands.
+const max_listed = 50
 
 pub view QuestionCard(question: Question) {
-  live ranked = candidates.rank(desk.names, question)
-  live offered = @ranked[..min(@ranked.size, max(shortlist_size, question.step.contenders.size))]
-
   <form class="card stack question" aria-label="Question" on.submit={review.confirm()}>
     <Narrowing level={question.step.topic.level} area={question.step.area}/>
     <hgroup>
@@ -24,21 +23,102 @@ pub view QuestionCard(question: Question) {
       </h2>
       <p>{explain(question)}</p>
     </hgroup>
+    if question.is_open() and question.step.contenders.is_empty() {
+      <RuledOut question={question}/>
+    }
     <div class="options" role="radiogroup" aria-label="Places">
-      for candidate in @offered { <PlaceOption question={question} candidate={candidate}/> }
+      for candidate in review.offered { <PlaceOption question={question} candidate={candidate}/> }
       <Option answer={:cannot_tell} label="Can’t tell">
         <span>"Can’t tell, or it isn’t listed" <small>{if_left(question)}</small></span>
       </Option>
     </div>
+    if review.ranked.size > review.shortlisted { <Search level={question.step.topic.level}/> }
     <div class="row">
-      <button class="primary" disabled={review.draft.answer is none}>"Confirm answer"</button>
+      <button id="confirm" class="primary" disabled={review.draft.answer is none}>
+        "Confirm answer"
+      </button>
+      if question.step.topic.report is none { <AppliesTo question={question}/> }
       if saved.given.has(question.step.topic) {
         <button type="button" class="ghost" on.click={saved.forget(question.step.topic)}>
           "Take back my answer"
         </button>
       }
     </div>
+    <ReportList question={question}/>
   </form>
+}
+
+view RuledOut(question: Question) {
+  live outside = candidates.ruled_out(desk.names, question)
+
+  first = @outside.first() else return
+
+  <p class="alert">
+    <span>
+      "There’s a {desk.list.places[first].name} in {path(desk.list.places[first].parent)}"
+      if @outside.size > 1 { ", and {@outside.size - 1} more elsewhere" }
+      ". Nothing outside {path(question.step.area)} can be matched here."
+    </span>
+  </p>
+}
+
+view Search(level: Level) {
+  var typed = ""
+  live found =
+    review.ranked.map(it => it.id).filter(id => candidates.is_found_by(desk.names, id, @typed))
+
+  <combobox.Combobox
+    aria-label="Search the choices"
+    placeholder="Search all {review.ranked.size.with_commas()} {level.name}s by name or code"
+    mode={:auto_highlight}
+    text={@typed}
+    options={@found[..min(@found.size, max_listed)]}
+    on.input={
+      @typed = value
+      // Enter in a search that finds nothing would otherwise confirm the earlier choice.
+      review.choose(none)
+    }
+    on.pick={
+      @typed = ""
+      review.choose(:place(desk.list.places[value].code))
+      Window.focus("confirm")
+    }
+  >
+    view row(id) {
+      place = desk.list.places[id]
+      "{place.name} "
+      <span class="code">{place.code.text}</span> <small class="muted">
+        " {path(place.parent)}"
+      </small>
+    }
+  </combobox.Combobox>
+}
+
+view AppliesTo(question: Question) {
+  <select
+    aria-label="Applies to"
+    value={review.draft.only_for else ""}
+    on.change={review.limit_to(if value == "" { none } else { value })}
+  >
+    <option value="">"For every report with this spelling"</option>
+    for report in question.reports key report.id {
+      <option value={report.id}>"Only for row {report.row.number}, without learning it"</option>
+    }
+  </select>
+}
+
+view ReportList(question: Question) {
+  <ul class="written-rows" aria-label="Reports with this name">
+    for report in question.reports[..min(question.reports.size, max_listed)] key report.id {
+      <li>
+        <b>"Row {report.row.number}"</b>
+        <span>{report.row.cells.filter(cell => cell != "").join(" · ")}</span>
+      </li>
+    }
+    if question.reports.size > max_listed {
+      <li>"and {question.reports.size - max_listed} more"</li>
+    }
+  </ul>
 }
 
 fn explain(question: Question) -> Text {
@@ -77,7 +157,7 @@ view Option(answer: Answer, label: Str, children: view()) {
       name="answer"
       aria-label={label}
       checked={review.draft.answer == answer}
-      on.change={review.set_draft(Draft { ..review.draft, answer })}
+      on.change={review.choose(answer)}
     />
     children()
   </label>

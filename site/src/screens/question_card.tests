@@ -1,0 +1,45 @@
+import test_tabs { css }
+import ./visits { answer, asked, ledger, open_with }
+
+with test_tabs
+
+test "a search reaches a place that isn't on the shortlist, but none outside the area" {
+  tab = open_with("Darwan,,Aliabagh,5", "Confirm")
+  expect not tab.is_visible("Warsaj, V6")
+  tab.click("Aliabad, V4")
+  tab.type("Search the choices", "langar")
+  tab.press("enter")
+  expect ledger(tab) == "5 0 0 5 0"
+
+  tab.type("Search the choices", "old mill")
+  tab.press("enter")
+  expect tab.is_checked("Warsaj, V6")
+  tab.press("enter")
+  expect ledger(tab) == "5 5 0 0 0"
+}
+
+test "a namesake in another district is mentioned, but not offered" {
+  tab = open_with("Darwan,Markaz,Langar,5", "Confirm")
+  expect tab.is_visible(
+    "There’s a Langar in Zarkoh › Markaz. Nothing outside Darwan › Markaz can be matched here."
+  )
+  expect tab.texts(css(".option .code")).sorted() == ["V1", "V2"]
+  expect tab.texts(css(".written-rows span")) == ["Darwan · Markaz · Langar · 5"]
+}
+
+test "an answer can be for just one row" {
+  tab = open_with("Darwan,Markaz,Upper,5\nDarwan,Markaz,Upper,30", "Confirm")
+  tab.type("Applies to", "Only for row 3, without learning it")
+  answer(tab, "Qala, V2")
+  expect ledger(tab) == "35 30 5 0 0"
+  expect asked(tab) == "Which village is Upper?" and tab.value("Applies to") == ""
+}
+
+test "reports that share a misspelled namesake are asked about one by one" {
+  tab = open_with("Darwan,Shorab,Alyabad,5\nDarwan,Shorab,Alyabad,30", "Confirm")
+  answer(tab, "Aliabad, V4")
+  expect tab.is_visible("“Alyabad” could still mean several places, so each report is asked about.")
+  expect ledger(tab) == "35 0 35 0 0"
+  answer(tab, "Aliabad, V5")
+  expect ledger(tab) == "35 30 5 0 0"
+}
