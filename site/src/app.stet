@@ -2,13 +2,17 @@
 import calls { CallError }
 import icons { Icon }
 import router
+import widgets/dialog
 import widgets/toasts
+import widgets/tooltips
+import ./keys
+import ./saved
 import ./desk
 import ./screens/confirm
 import ./screens/paste
 
 pub view Frame(children: view()) {
-  <div class="shell">
+  <div class="shell" on.keydown={keys.press(event)}>
     <header>
       <a class="brand" href="/"><Icon name={icons.map_pin_check}/>"Place Name Matcher"</a>
       <nav aria-label="Steps">
@@ -18,9 +22,31 @@ pub view Frame(children: view()) {
           if desk.open_count > 0 { <span class="badge warning">{desk.open_count}</span> }
         </a>
       </nav>
+      <div class="row history">
+        <button
+          class="ghost icon"
+          aria-label="Undo"
+          data-tip="Undo"
+          disabled={not saved.can_undo}
+          on.click={saved.undo_last()}
+        >
+          <Icon name={icons.undo_2}/>
+        </button>
+        <button
+          class="ghost icon"
+          aria-label="Redo"
+          data-tip="Redo"
+          disabled={not saved.can_redo}
+          on.click={saved.redo_last()}
+        >
+          <Icon name={icons.redo_2}/>
+        </button>
+      </div>
     </header>
     <main class="desk">children()</main>
+    <dialog.ConfirmDialog/>
     <toasts.ToastList/>
+    <tooltips.Tooltips/>
   </div>
 }
 

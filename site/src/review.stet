@@ -3,7 +3,7 @@ import widgets/toasts
 import ./desk
 import ./rules/candidates
 import ./rules/answers { Answer, Topic }
-import ./rules/gazetteer { Level }
+import ./rules/gazetteer { Level, PlaceId }
 import ./rules/questions { Question }
 import ./saved
 
@@ -62,6 +62,8 @@ pub fn show_question(topic: Topic) {
 }
 
 pub fn choose(answer: Answer?) { set_draft(Draft { ..@draft, answer }) }
+
+pub fn choose_place(id: PlaceId) { choose(:place(desk.list.places[id].code)) }
 
 pub fn limit_to(only_for: Text?) { set_draft(Draft { ..@draft, only_for }) }
 

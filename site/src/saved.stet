@@ -1,10 +1,11 @@
 // Everything that's kept in the browser, and the only functions that change it.
 import json { Json }
 import storage
+import extra/undo
 import ./example/example
 import ./rules/answers { Answers, Topic }
 import ./rules/columns { Column, Picked }
-import ./rules/tuning
+import ./rules/tuning { Setting }
 
 pub data Pasted { text: Text = "", picked: Picked = Map(), picked_for: List<Text> = [] }
 Pasted is Json
@@ -17,10 +18,13 @@ pub fn Pasted.picked_among(self, headings: [Text]) -> Picked {
 pub type Source = gazetteer | reports
 
 // Each part has its own slot, so that an answer doesn't save or read the whole gazetteer again.
-live gazetteer_slot = storage.slot("gazetteer", Pasted {})
-live reports_slot = storage.slot("reports", Pasted {})
-live settings_slot = storage.slot("settings", tuning.usual())
-live answers_slot = storage.slot("answers", Answers(), area: :unsent)
+// Another tab's change ends the history, or Undo here would erase the work that was done there.
+live gazetteer_slot = storage.slot("gazetteer", Pasted {}, on.outside_change: end_history())
+live reports_slot = storage.slot("reports", Pasted {}, on.outside_change: end_history())
+live settings_slot = storage.slot("settings", tuning.usual(), on.outside_change: end_history())
+
+live answers_slot =
+  storage.slot("answers", Answers(), area: :unsent, on.outside_change: end_history())
 
 pub live gazetteer = @gazetteer_slot.value
 pub live reports = @reports_slot.value
@@ -34,30 +38,89 @@ pub fn pasted(source: Source) -> Pasted {
   }
 }
 
-fn store(source: Source, value: Pasted) {
+data Snapshot {
+  gazetteer: Pasted = Pasted {},
+  reports: Pasted = Pasted {},
+  settings: List<Setting> = tuning.usual(),
+  given: Answers = Map(),
+}
+
+var history = undo.History<Snapshot>.new(100)
+
+// The box that the last change was typed in. More typing there joins the same step of the history.
+var typing_in: Source? = none
+
+pub live can_undo = @history.can_undo()
+pub live can_redo = @history.can_redo()
+
+fn snapshot() -> Snapshot {
+  Snapshot { gazetteer: @gazetteer, reports: @reports, settings: @settings, given: @given }
+}
+
+fn store(wanted: Snapshot) {
+  if wanted.gazetteer != @gazetteer { @gazetteer_slot.set(wanted.gazetteer) }
+  if wanted.reports != @reports { @reports_slot.set(wanted.reports) }
+  if wanted.settings != @settings { @settings_slot.set(wanted.settings) }
+  if wanted.given != @given { @answers_slot.set(wanted.given) }
+  stop_typing()
+}
+
+// Every change goes through here, and so can be undone.
+fn change(make_change: fn(edit Snapshot), joins_last_step: Bool = false) {
+  var changed = snapshot()
+  make_change(edit changed)
+  if not joins_last_step and changed != snapshot() { @history.record(snapshot()) }
+  store(changed)
+}
+
+pub fn undo_last() {
+  var restored = snapshot()
+  @history.undo(edit restored)
+  store(restored)
+}
+
+pub fn redo_last() {
+  var restored = snapshot()
+  @history.redo(edit restored)
+  store(restored)
+}
+
+fn end_history() {
+  @history.clear()
+  stop_typing()
+}
+
+fn Snapshot.set_pasted(edit self, source: Source, take value: Pasted) {
   match source {
-    :gazetteer => @gazetteer_slot.set(value)
-    :reports => @reports_slot.set(value)
+    :gazetteer => @gazetteer = value
+    :reports => @reports = value
   }
 }
 
-pub fn set_text(source: Source, text: Str) { store(source, Pasted { ..pasted(source), text }) }
+pub fn set_text(source: Source, text: Str, is_typed: Bool = false) {
+  changed = Pasted { ..pasted(source), text }
+  change(it => it.set_pasted(source, changed), joins_last_step: is_typed and @typing_in == source)
+  if is_typed { @typing_in = source }
+}
+
+pub fn stop_typing() { @typing_in = none }
 
 pub fn pick_column(source: Source, headings: [Text], column: Column, heading: Str) {
   var picked = pasted(source).picked_among(headings)
   picked[column] = heading
-  store(source, Pasted { ..pasted(source), picked, picked_for: headings })
+  changed = Pasted { ..pasted(source), picked, picked_for: headings }
+  change(it => it.set_pasted(source, changed))
 }
 
 pub fn load_example() {
-  store(:gazetteer, Pasted { text: example.gazetteer })
-  store(:reports, Pasted { text: example.reports })
+  change(it => {
+    it.gazetteer = Pasted { text: example.gazetteer }
+    it.reports = Pasted { text: example.reports }
+  })
 }
 
-pub fn set_answers(take answered: Answers) { @answers_slot.set(answered) }
+pub fn start_over() { change(it => it = Snapshot {}) }
 
-pub fn forget(topic: Topic) {
-  var kept = @given
-  kept.retain((other, _) => other != topic)
-  set_answers(kept)
-}
+pub fn set_answers(take answered: Answers) { change(it => it.given = answered) }
+
+pub fn forget(topic: Topic) { change(it => it.given.retain((other, _) => other != topic)) }

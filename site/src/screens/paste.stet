@@ -1,6 +1,7 @@
 // The first screen, where the gazetteer and the reports come in.
 import icons { Icon }
 import uploads
+import widgets/dialog
 import widgets/toasts
 import ../app { Frame }
 import ../desk
@@ -22,12 +23,27 @@ view Paste() at "/" in Frame {
         <h1>"Paste your two lists"</h1>
         <p>"Copy each from a spreadsheet with its headings, or drop a CSV file on it."</p>
       </hgroup>
+      <button class="ghost" on.click={start_over()}>"Start over"</button>
     </header>
   }
   <div class="sources">
     <GazetteerCard/>
     <ReportsCard/>
   </div>
+}
+
+action start_over() {
+  skip if running
+
+  detail = "Both lists, your equivalences and all of the learned spellings will be removed from this browser."
+  if await dialog.confirm(
+    "Start over?",
+    detail: detail,
+    accept: "Remove everything",
+    is_destructive: true,
+  ) {
+    saved.start_over()
+  }
 }
 
 view Welcome() {
@@ -189,7 +205,8 @@ view SourceCard(
           wrap="off"
           spellcheck="false"
           value={@text}
-          on.input={saved.set_text(source, value)}
+          on.input={saved.set_text(source, value, is_typed: true)}
+          on.blur={saved.stop_typing()}
         ></textarea>
       }
     </uploads.DropZone>

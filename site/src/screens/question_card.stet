@@ -1,6 +1,7 @@
 // One question: a name as it was written, and the places that it could stand for.
 import widgets/combobox
 import ../desk
+import ../keys
 import ../review
 import ../rules/answers { Answer }
 import ../rules/candidates { Candidate }
@@ -27,8 +28,10 @@ pub view QuestionCard(question: Question) {
       <RuledOut question={question}/>
     }
     <div class="options" role="radiogroup" aria-label="Places">
-      for candidate in review.offered { <PlaceOption question={question} candidate={candidate}/> }
-      <Option answer={:cannot_tell} label="Can’t tell">
+      for at, candidate in review.offered {
+        <PlaceOption number={at + 1} question={question} candidate={candidate}/>
+      }
+      <Option number={0} answer={:cannot_tell} label="Can’t tell">
         <span>"Can’t tell, or it isn’t listed" <small>{if_left(question)}</small></span>
       </Option>
     </div>
@@ -43,6 +46,7 @@ pub view QuestionCard(question: Question) {
           "Take back my answer"
         </button>
       }
+      <small class="muted end wide-only">"Press a number, then " <kbd>"Enter"</kbd></small>
     </div>
     <ReportList question={question}/>
   </form>
@@ -80,7 +84,7 @@ view Search(level: Level) {
     }
     on.pick={
       @typed = ""
-      review.choose(:place(desk.list.places[value].code))
+      review.choose_place(value)
       Window.focus("confirm")
     }
   >
@@ -150,24 +154,26 @@ view Narrowing(level: Level, area: PlaceId?) {
   </ol>
 }
 
-view Option(answer: Answer, label: Str, children: view()) {
+view Option(number: Int, answer: Answer, label: Str, children: view()) {
   <label class="option">
     <input
       type="radio"
+      id="option-{number}"
       name="answer"
       aria-label={label}
       checked={review.draft.answer == answer}
       on.change={review.choose(answer)}
     />
     children()
+    if number <= keys.highest_number { <kbd class="wide-only">{number}</kbd> }
   </label>
 }
 
-view PlaceOption(question: Question, candidate: Candidate) {
+view PlaceOption(number: Int, question: Question, candidate: Candidate) {
   live place = desk.list.places[candidate.id]
   live support = candidates.supporting_names(desk.names, question, candidate.id)
 
-  <Option answer={:place(@place.code)} label="{@place.name}, {@place.code.text}">
+  <Option number={number} answer={:place(@place.code)} label="{@place.name}, {@place.code.text}">
     <span>
       <strong>
         if candidate.likeness < candidates.plausible {
