@@ -5,8 +5,8 @@ import ../rules/fixtures { place_rows, places_heading, reports_heading }
 // Pastes the small country and these reports, and goes to a screen.
 pub fn open_with(rows: Str, screen: Str) -> BrowserTab {
   tab = open_tab("/")
-  tab.type("Gazetteer", places_heading + place_rows)
-  tab.type("Reports", reports_heading + rows)
+  tab.paste("Gazetteer", places_heading + place_rows)
+  tab.paste("Reports", reports_heading + rows)
   tab.click(screen)
   tab
 }
