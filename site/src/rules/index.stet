@@ -88,3 +88,6 @@ pub fn Index.named(self, names: [Text], level: Level, area: PlaceId?) -> List<Pl
 
   found
 }
+
+// Returns each group of places that go by one name.
+pub fn Index.namesakes(self) -> List<List<PlaceId>> { @by_key.values().filter(ids => ids.size > 1) }

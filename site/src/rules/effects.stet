@@ -1,0 +1,97 @@
+// What the equivalences are doing, and what others would do, so that they can be tuned by evidence.
+import unicode
+import ./answers { Answers }
+import ./candidates
+import ./gazetteer { PlaceId }
+import ./index { Index }
+import ./questions { Question }
+import ./spelling { Equivalence, Speller }
+
+// A name as it was written, and the place that it's being compared with.
+pub data Pair { written: Text, place: PlaceId }
+
+fn joins(speller: Speller, names: Index, pair: Pair) -> Bool {
+  key = speller.key(pair.written)
+  names.list.places[pair.place].names().any(name => speller.key(name) == key)
+}
+
+// A match that rests on the equivalences. Without any one of `needs`, it would be a question.
+pub data Join { question: Question, place: PlaceId, needs: List<Equivalence> }
+
+pub fn find_joins(
+  names: Index,
+  given: Answers,
+  in_use: [Equivalence],
+  all: [Question],
+) -> List<Join> {
+  without_each = in_use.map(left_out => (left_out, Speller(in_use.filter(it => it != left_out))))
+  var found = List<Join>()
+  for question in all {
+    :matched(place) = question.step.verdict else continue
+    if questions.basis(names, given, question.step.topic, place) != :equivalent { continue }
+    pair = Pair { written: question.written(), place }
+    needs = without_each.filter(((_, speller)) => not joins(speller, names, pair)).map(it => it.0)
+    found.push(Join { question, place, needs })
+  }
+
+  found
+}
+
+// Returns the neighbors whose different official names the equivalences can no longer tell apart.
+pub fn find_blurred(names: Index) -> List<(PlaceId, PlaceId)> {
+  var found = List<(PlaceId, PlaceId)>()
+  for group in names.namesakes() {
+    var first_in = Map<PlaceId?, PlaceId>()
+    for id in group {
+      first = copy first_in.get_or_insert(names.list.places[id].parent, id)
+      if first != id and not share_a_plain_name(names, first, id) { found.push((first, id)) }
+    }
+  }
+
+  found
+}
+
+fn share_a_plain_name(names: Index, first: PlaceId, second: PlaceId) -> Bool {
+  spellings = names.list.places[first].names().map(name => spelling.plain(name))
+  names.list.places[second].names().any(name => spellings.has(spelling.plain(name)))
+}
+
+pub data Suggestion { equivalence: Equivalence, pairs: List<Pair> }
+
+// Each question's choices have to be ranked, so only the first few are studied.
+const max_studied = 40
+
+// Returns the new equivalences that would each join several unknown names to their nearest places.
+pub fn suggest(names: Index, in_use: [Equivalence], all: [Question]) -> List<Suggestion> {
+  unknown = all.filter(it => it.is_open() and it.step.contenders.is_empty())
+  nearest = unknown[..min(unknown.size, max_studied)].filter_map(question => {
+    some(Pair {
+      written: question.written(),
+      place: (try candidates.rank(names, question).first()).id,
+    })
+  })
+
+  var found = List<Suggestion>()
+  for equivalence in Set.of(nearest.filter_map(pair => difference(names, pair))) {
+    speller = Speller(in_use + [equivalence])
+    pairs = nearest.filter(pair => joins(speller, names, pair))
+    if pairs.size > 1 { found.push(Suggestion { equivalence, pairs }) }
+  }
+
+  found.sorted_by(it => -it.pairs.size)
+}
+
+// Returns the letters that differ, if it's just one or two of them at one spot.
+fn difference(names: Index, pair: Pair) -> Equivalence? {
+  var ours = names.speller.key(pair.written).chars.list()
+  var theirs = names.speller.key(names.list.places[pair.place].name).chars.list()
+  for _ in 0..2 {
+    while not ours.is_empty() and ours.last() == theirs.last() { _ = (ours.pop(), theirs.pop()) }
+    ours.reverse()
+    theirs.reverse()
+  }
+
+  runs = [ours, theirs]
+  if not runs.all(run => 1 <= run.size <= 2 and run.all(unicode.is_letter)) { return none }
+  :letters(runs.map(run => run.map(letter => "{letter}").join("")).sorted())
+}
