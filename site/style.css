@@ -30,6 +30,12 @@ body { background: var(--sidebar) }
 .screen-heading hgroup { flex: 1 1 20rem }
 .screen-heading h1 { font-size: 1.5rem }
 
+.two-panels { display: grid; grid-template-columns: 23rem minmax(0, 1fr); gap: 1.25rem; align-items: start }
+
+@media (max-width: 52rem) {
+  .two-panels { grid-template-columns: minmax(0, 1fr) }
+}
+
 .code { font-family: var(--font-code); font-size: 0.8rem; color: var(--muted-foreground) }
 
 mark { padding: 0; border-radius: 2px; background: var(--warning-soft); color: var(--warning); box-shadow: 0 2px var(--warning-mark) }

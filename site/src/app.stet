@@ -10,6 +10,7 @@ import ./saved
 import ./desk
 import ./screens/confirm
 import ./screens/paste
+import ./screens/tune
 
 pub view Frame(children: view()) {
   <div class="shell" on.keydown={keys.press(event)}>
@@ -17,6 +18,9 @@ pub view Frame(children: view()) {
       <a class="brand" href="/"><Icon name={icons.map_pin_check}/>"Place Name Matcher"</a>
       <nav aria-label="Steps">
         <a href="/" aria-current={current("")}><Icon name={icons.clipboard_paste}/>"Paste"</a>
+        <a href="/tune" aria-current={current("tune")}>
+          <Icon name={icons.sliders_horizontal}/>"Tune"
+        </a>
         <a href="/confirm" aria-label="Confirm" aria-current={current("confirm")}>
           <Icon name={icons.list_checks}/>"Confirm"
           if desk.open_count > 0 { <span class="badge warning">{desk.open_count}</span> }

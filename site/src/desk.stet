@@ -45,7 +45,8 @@ pub live batch = @reports_reading.content else Batch {}
 pub live reported = @batch.reports.sum(report => report.households())
 pub live uncounted = @batch.reports.filter(report => report.count is none)
 
-pub live names = Index(@list, Speller(tuning.turned_on(saved.settings)))
+pub live in_use = tuning.turned_on(saved.settings)
+pub live names = Index(@list, Speller(@in_use))
 
 pub live placed = if @is_ready {
   matcher.place_all(@names, saved.given, @batch.reports)

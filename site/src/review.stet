@@ -1,4 +1,5 @@
 // Which question is being looked at, and the answer that's being put together for it.
+import router
 import widgets/toasts
 import ./desk
 import ./rules/candidates
@@ -59,6 +60,11 @@ pub fn show_level(wanted: Level?) {
 pub fn show_question(topic: Topic) {
   show_level(topic.level)
   @picked_topic = topic
+}
+
+pub fn go_to(topic: Topic) {
+  show_question(topic)
+  router.push("/confirm")
 }
 
 pub fn choose(answer: Answer?) { set_draft(Draft { ..@draft, answer }) }

@@ -5,6 +5,7 @@ import extra/undo
 import ./example/example
 import ./rules/answers { Answers, Topic }
 import ./rules/columns { Column, Picked }
+import ./rules/spelling { Equivalence }
 import ./rules/tuning { Setting }
 
 pub data Pasted { text: Text = "", picked: Picked = Map(), picked_for: List<Text> = [] }
@@ -124,3 +125,15 @@ pub fn start_over() { change(it => it = Snapshot {}) }
 pub fn set_answers(take answered: Answers) { change(it => it.given = answered) }
 
 pub fn forget(topic: Topic) { change(it => it.given.retain((other, _) => other != topic)) }
+
+pub fn turn(equivalence: Equivalence, is_on: Bool) {
+  change(it => tuning.turn(edit it.settings, equivalence, is_on))
+}
+
+pub fn remove_equivalence(equivalence: Equivalence) {
+  change(it => it.settings.retain(setting => setting.equivalence != equivalence))
+}
+
+pub fn set_ignored_words(typed: [Text]) {
+  change(it => tuning.set_ignored_words(edit it.settings, typed))
+}

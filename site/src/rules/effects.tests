@@ -7,7 +7,7 @@ test "a join lists just the equivalences that it needs" {
   placed = matcher.place_all(names, Map(), read_batch(",,Kalla,3\n,,Lan Gar,2\n,,Qala,1").reports)
   found = find_joins(names, Map(), in_use, questions.gather(placed))
   expect found.map(it => it.needs.map(need => need.label()).join(", "))
-    == ["q = k, doubled letters", "spaces and hyphens"]
+    == ["q = k, doubled letters", "word breaks"]
 }
 
 test "only neighbors with different names count as blurred" {

@@ -36,7 +36,7 @@ pub fn Equivalence.label(self) -> Text {
     :letters(spellings) => spellings.join(" = ")
     :ignored_word(word) => "without “{word}”"
     :doubled_letters => "doubled letters"
-    :spacing => "spaces and hyphens"
+    :spacing => "word breaks"
   }
 }
 

@@ -34,3 +34,13 @@ pub fn turn(edit settings: List<Setting>, equivalence: Equivalence, is_on: Bool)
     settings.push(Setting { equivalence, is_on })
   }
 }
+
+pub fn ignored_words(settings: [Setting]) -> List<Text> {
+  settings.filter_map(it => if it.equivalence is :ignored_word(word) { some(word) } else { none })
+}
+
+pub fn set_ignored_words(edit settings: List<Setting>, typed: [Text]) {
+  settings.retain(it => it.equivalence is not :ignored_word(_))
+  all_words = spelling.plain(typed.join(" "))
+  for word in all_words.words() { turn(edit settings, :ignored_word(word), true) }
+}

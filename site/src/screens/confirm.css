@@ -1,5 +1,4 @@
-.workbench { display: grid; grid-template-columns: 23rem minmax(0, 1fr); gap: 1.25rem; align-items: start }
-.workbench > .empty { align-self: stretch; align-content: center }
+.two-panels > .empty { align-self: stretch; align-content: center }
 
 .queue { padding: 0.5rem }
 .queue :global([role="tablist"]) { margin-inline: 0.6rem }
@@ -30,6 +29,5 @@
 .name-row.is-open bdi { font-weight: 600 }
 
 @media (max-width: 52rem) {
-  .workbench { grid-template-columns: minmax(0, 1fr) }
   .queue { order: 1 }
 }

@@ -15,7 +15,7 @@ view Confirm() at "/confirm" in Frame {
     title="Confirm the matches"
     hint="Start at the top. Each answer narrows the choices below it."
   >
-    <div class="workbench">
+    <div class="two-panels">
       <Queue/>
       if review.current is some(question) {
         <QuestionCard key={question.step.topic} question={question}/>

@@ -24,6 +24,11 @@ view Paste() at "/" in Frame {
         <p>"Copy each from a spreadsheet with its headings, or drop a CSV file on it."</p>
       </hgroup>
       <button class="ghost" on.click={start_over()}>"Start over"</button>
+      if desk.is_ready {
+        <a class="button primary" href="/tune">
+          "Tune the spellings"<Icon name={icons.arrow_right}/>
+        </a>
+      }
     </header>
   }
   <div class="sources">
