@@ -1,0 +1,102 @@
+// The coded reports and the totals by district, as rows to show or to take away.
+import csv
+import ./gazetteer { Gazetteer, Level, PlaceId }
+import ./matcher { Placed }
+import ./totals { Tally }
+
+// A row of headings, and then the rows under it.
+pub type Grid = List<List<Text>>
+
+// A cell that a spreadsheet would run as a formula is marked as text.
+pub fn write(grid: Grid, separator: csv.Separator) -> Text {
+  var writer = csv.Writer.for_people(separator)
+  for cells in grid { writer.write_row(cells) }
+  writer.take_text()
+}
+
+pub fn placed_at(list: Gazetteer, placed: Placed) -> Text {
+  totals.level_reached(list, placed)?.title else "Unplaced"
+}
+
+// Says why a report didn't reach a village, or is empty if it did.
+pub fn shortfall(placed: Placed) -> Text {
+  last = placed.placement.steps.last() else panic("a placement has a step")
+  level = last.topic.level
+  match last.verdict {
+    :matched(_) => ""
+    :blank => "No village given"
+    :open => "{level.title} not yet confirmed"
+    :left => "Can’t tell which {level.name}"
+  }
+}
+
+// Every column that the teams sent is kept, and the official names and codes follow it.
+pub fn coded_reports(list: Gazetteer, headings: [Text], all: [Placed]) -> Grid {
+  var top: List<Text> = headings
+  for level in Level.all {
+    top.append(["Official {level.name}", "Official {level.name} code"])
+  }
+
+  top.append(["Households counted", "Placed at", "Why no deeper"])
+
+  var grid: Grid = [top]
+  for placed in all {
+    var cells = placed.report.row.cells
+    place = placed.placement.place
+    for level in Level.all {
+      cells.append([list.name_at(place, level), list.code_at(place, level)])
+    }
+
+    counted = placed.report.count.map(count => "{count}") else ""
+    cells.append([counted, placed_at(list, placed), shortfall(placed)])
+    grid.push(cells)
+  }
+
+  grid
+}
+
+pub data AreaTotal {
+  province: Text,
+  district: Text,
+  province_code: Text,
+  district_code: Text,
+  tally: Tally,
+}
+
+// Each province has its districts, the largest first, and then the households whose district isn't
+// known. The unplaced ones come last.
+pub fn area_totals(list: Gazetteer, all: [Placed]) -> List<AreaTotal> {
+  rows = totals.by_district(list, all).map((area, tally) => area_total(list, area, tally))
+  rows.sorted_by(
+    it => (it.province_code == "", it.province[..], it.district_code == "", -it.tally.total())
+  )
+}
+
+fn area_total(list: Gazetteer, area: PlaceId?, tally: Tally) -> AreaTotal {
+  district = list.name_at(area, :district)
+  AreaTotal {
+    province: if area is none { "Unplaced" } else { list.name_at(area, :province) },
+    district: if district == "" { "District not known" } else { district },
+    province_code: list.code_at(area, :province),
+    district_code: list.code_at(area, :district),
+    tally,
+  }
+}
+
+pub fn district_totals(rows: [AreaTotal]) -> Grid {
+  var grid: Grid = [
+    ["Province", "Province code", "District", "District code", "Households", "Placed in a village"],
+  ]
+  for row in rows {
+    grid.push([
+      row.province,
+      row.province_code,
+      row.district,
+      row.district_code,
+      "{row.tally.total()}",
+      "{row.tally.village}",
+    ])
+  }
+
+  grid
+}
