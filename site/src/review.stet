@@ -81,7 +81,7 @@ fn set_draft(take changed: Draft) {
 pub fn confirm() {
   question = copy (@current else return)
   answer = copy (@draft.answer else return)
-  var given = saved.given
+  var given = copy saved.given
   if @draft.only_for is some(report_id) {
     questions.answer_one(edit given, question, report_id, answer)
   } else {
