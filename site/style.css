@@ -13,6 +13,16 @@
 .to-province { --depth: light-dark(#a9d3cb, #2b5c58) }
 .unplaced { --depth: light-dark(#e9a23b, #e0a04a) }
 
+.depth::before {
+  content: "";
+  display: inline-block;
+  width: 0.6rem;
+  height: 0.6rem;
+  margin-right: 0.35rem;
+  border-radius: 2px;
+  background: var(--depth);
+}
+
 body { background: var(--sidebar) }
 
 .desk {

@@ -10,6 +10,7 @@ import ./saved
 import ./desk
 import ./screens/confirm
 import ./screens/paste
+import ./screens/results
 import ./screens/tune
 
 pub view Frame(children: view()) {
@@ -24,6 +25,9 @@ pub view Frame(children: view()) {
         <a href="/confirm" aria-label="Confirm" aria-current={current("confirm")}>
           <Icon name={icons.list_checks}/>"Confirm"
           if desk.open_count > 0 { <span class="badge warning">{desk.open_count}</span> }
+        </a>
+        <a href="/results" aria-current={current("results")}>
+          <Icon name={icons.table_2}/>"Results"
         </a>
       </nav>
       <div class="row history">

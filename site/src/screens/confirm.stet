@@ -91,6 +91,7 @@ view NothingOpen() {
     if desk.open_count == 0 {
       <h2>"Every name is settled"</h2>
       <p>"Pick any name in the list to look at it again."</p>
+      <a class="button primary" href="/results">"See the results"</a>
     } else {
       <h2>"No {review.level.name} is waiting"</h2>
       <button class="primary" on.click={review.show_level(none)}>"Go to the next question"</button>

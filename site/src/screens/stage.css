@@ -18,16 +18,6 @@
 
 .ledger .reported + div dd::before { content: "=" }
 
-.ledger div + div dt::before {
-  content: "";
-  display: inline-block;
-  width: 0.6rem;
-  height: 0.6rem;
-  margin-right: 0.35rem;
-  border-radius: 2px;
-  background: var(--depth);
-}
-
 .bar { display: flex; width: 100%; height: 0.75rem; overflow: hidden; border-radius: 4px }
 .bar span { background: var(--depth) }
 

@@ -41,7 +41,9 @@ view Ledger() {
 }
 
 view Figure(kind: Literal, label: Str, households: Int) {
-  <div class={kind}><dt>{label}</dt><dd>{households.with_commas()}</dd></div>
+  <div class={kind}>
+    <dt class.depth={kind != "reported"}>{label}</dt><dd>{households.with_commas()}</dd>
+  </div>
 }
 
 // `scale` is the number of households that would fill the bar.

@@ -96,6 +96,7 @@ view JoinTable(joins: List<Join>) {
       view cell(row, field) {
         match field {
           "written" => <Compared name={row.written} other={row.official}/>
+          "households" => "{row.households.with_commas()}"
           "actions" => <button
             class="link"
             aria-label="Review {row.written}"

@@ -20,3 +20,8 @@ pub fn answer(tab: BrowserTab, option: Str) {
   tab.click(option)
   tab.click("Confirm answer")
 }
+
+pub fn table_rows(tab: BrowserTab, width: Size) -> List<Text> {
+  cells = tab.texts(css("tbody td:not([colspan])"))
+  cells.chunks(width).list().map(row => row.join("|"))
+}

@@ -1,0 +1,55 @@
+import test_tabs { css }
+import ./visits { asked, open_with, table_rows }
+
+with test_tabs
+
+const rows = """
+  Darwan,Shorab,Bagh,750
+  Darwan,Shorab,Aliabad,250
+  Zarkoh,Markaz,Bagh,8
+  Darwan,Markaz,Kala,many
+  Darwan,,Bagh,30
+  ,,Bagh,100
+  """
+
+test "the totals and their bars account for every household" {
+  tab = open_with(rows, "Results")
+  expect table_rows(tab, 6) == [
+    "Shorab|Darwan|D2|1,000|750|",
+    "Markaz|Darwan|D1|0|0|",
+    "District not known|Darwan||30|0|",
+    "Markaz|Zarkoh|D3|8|8|",
+    "District not known|Unplaced||100|0|",
+  ]
+  expect tab.is_visible("These rows add up to 1,138 households.")
+  expect tab.is_visible("3 names still to confirm")
+  for (kind, percent) in [
+    ("to-village", 75), ("to-district", 25), ("to-province", 3), ("unplaced", 10),
+  ] {
+    expect tab.count(css("td .{kind}[style='width: {percent}%;']")) == 1
+  }
+
+  tab.click("Copy all")
+  expect (tab.copied() else "").contains("Darwan\tP1\tShorab\tD2\t1000\t750")
+}
+
+test "each report shows how far it got, and leads back to its question" {
+  tab = open_with(rows, "Results")
+  tab.click("Coded reports")
+  expect tab.texts(css("td .code")) == ["V3", "D2", "V7", "V2", "P1", ""]
+  expect tab.texts(css("td .depth"))
+    == ["Village", "District", "Village", "Village", "Province", "Unplaced"]
+  expect tab.texts(css("tbody td:nth-child(4)")) == ["750", "250", "8", "No count", "30", "100"]
+  tab.click("Review row 6")
+  expect asked(tab) == "Which village is Bagh?" and tab.texts(css(".written-rows b")) == ["Row 6"]
+}
+
+test "a download has every report, even during a search" {
+  tab = open_with(rows, "Results")
+  tab.click("Coded reports")
+  tab.type(css("input[type=search]"), "Zarkoh")
+  tab.click("Download CSV")
+  lines = tab.downloads()[0].text().lines()
+  expect lines.size == 7
+  expect lines[1] == "Darwan,Shorab,Bagh,750,Darwan,P1,Shorab,D2,Bagh,V3,750,Village,"
+}
