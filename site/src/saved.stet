@@ -5,6 +5,7 @@ import extra/undo
 import ./example/example
 import ./rules/answers { Answers, Topic }
 import ./rules/columns { Column, Picked }
+import ./rules/learned
 import ./rules/spelling { Equivalence }
 import ./rules/tuning { Setting }
 
@@ -136,4 +137,11 @@ pub fn remove_equivalence(equivalence: Equivalence) {
 
 pub fn set_ignored_words(typed: [Text]) {
   change(it => tuning.set_ignored_words(edit it.settings, typed))
+}
+
+pub fn start_new_day() {
+  change(it => {
+    it.reports.text = ""
+    it.given = learned.carry_over(it.given)
+  })
 }

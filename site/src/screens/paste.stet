@@ -24,6 +24,7 @@ view Paste() at "/" in Frame {
         <p>"Copy each from a spreadsheet with its headings, or drop a CSV file on it."</p>
       </hgroup>
       <button class="ghost" on.click={start_over()}>"Start over"</button>
+      <button on.click={start_new_day()}><Icon name={icons.sunrise}/>"New day"</button>
       if desk.is_ready {
         <a class="button primary" href="/tune">
           "Tune the spellings"<Icon name={icons.arrow_right}/>
@@ -35,6 +36,16 @@ view Paste() at "/" in Frame {
     <GazetteerCard/>
     <ReportsCard/>
   </div>
+}
+
+action start_new_day() {
+  skip if running
+
+  detail =
+    "Today’s reports will be cleared. The gazetteer, equivalences and learned spellings stay."
+  if await dialog.confirm("Start a new day?", detail: detail, accept: "Start the new day") {
+    saved.start_new_day()
+  }
 }
 
 action start_over() {

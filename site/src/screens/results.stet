@@ -4,11 +4,13 @@ import ../app { Frame }
 import ../desk
 import ./coded_reports { CodedReports }
 import ./district_totals { DistrictTotals }
+import ./learned_spellings { LearnedSpellings }
 import ./stage { Stage }
 
 table Output | label: Str {
   totals     | "Totals by district"
   reports    | "Coded reports"
+  spellings  | "Learned spellings"
 }
 
 view Results(edit show: Output = :totals) at "/results" in Frame {
@@ -37,6 +39,7 @@ view Results(edit show: Output = :totals) at "/results" in Frame {
         match @show {
           :totals => <DistrictTotals/>
           :reports => <CodedReports/>
+          :spellings => <LearnedSpellings/>
         }
       </tabs.Panel>
     </section>

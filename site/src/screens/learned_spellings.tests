@@ -1,0 +1,41 @@
+import test_tabs { css }
+import ../rules/fixtures { reports_heading }
+import ./visits { answer, ledger, open_with, table_rows }
+
+with test_tabs
+
+const rows = "Darwan,Shorab,Bog,400\nDarwan,Shorab,Aliabad,30\nDarwan,Shorab,Camp,2"
+
+test "a new day keeps the spellings, and asks again about namesakes and doubts" {
+  set_time_limit(120s)
+  tab = open_with(rows, "Confirm")
+  for option in ["Bagh, V3", "Aliabad, V5", "Can’t tell"] { answer(tab, option) }
+  expect ledger(tab) == "432 430 2 0 0"
+
+  tab.click("Paste")
+  tab.click("New day")
+  tab.click("Start the new day")
+  expect tab.value("Reports") == ""
+  tab.paste("Reports", reports_heading + rows)
+  tab.click("Confirm")
+  expect ledger(tab) == "432 400 32 0 0"
+  expect tab.texts(css(".is-open bdi")) == ["Aliabad", "Camp"]
+}
+
+test "a spelling can be forgotten, and a downloaded list brings it back" {
+  set_time_limit(120s)
+  tab = open_with(rows, "Confirm")
+  answer(tab, "Bagh, V3")
+  tab.click("Results")
+  tab.click("Learned spellings")
+  expect table_rows(tab, 6) == ["bog|Bagh|V3|Village|Darwan › Shorab|Forget"]
+  tab.click("Download CSV")
+  tab.click("Forget bog")
+  expect ledger(tab) == "432 0 432 0 0"
+
+  list = tab.downloads()[0].text() + "village,camp,Qala,V2,district,Shorab,D2"
+  tab.add_file("list.csv", "text/csv", list.bytes)
+  tab.type(css("input[type=file]"), "list.csv")
+  expect tab.is_visible("Added 1 spelling. 1 didn’t fit this gazetteer.")
+  expect ledger(tab) == "432 400 32 0 0"
+}
