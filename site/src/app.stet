@@ -9,6 +9,7 @@ import ./keys
 import ./saved
 import ./desk
 import ./screens/confirm
+import ./screens/correction { CorrectionDialog }
 import ./screens/paste
 import ./screens/results
 import ./screens/tune
@@ -52,6 +53,7 @@ pub view Frame(children: view()) {
       </div>
     </header>
     <main class="desk">children()</main>
+    <CorrectionDialog/>
     <dialog.ConfirmDialog/>
     <toasts.ToastList/>
     <tooltips.Tooltips/>

@@ -69,3 +69,13 @@ fn Row.fit(edit self, width: Size) {
 
   @cells.grow_by(width - @cells.size, "")
 }
+
+// Returns the text with one of its rows replaced. It has to be text that the row was read from.
+pub fn with_row(text: Str, row: Row) -> Text {
+  separator = csv.guess_separator(text)
+  changes: List<csv.Change> = [:insert(row.number, row.cells), :remove(row.number)]
+  repaired = csv.repair(text, separator, leniency)
+  csv.with_changes(repaired, csv.Writer.for_programs(separator), changes) catch _ {
+    panic("the row was read from this text")
+  }
+}

@@ -29,3 +29,12 @@ test "any text is either refused or read as a rectangle" (pieces: List<u8>) {
   sheet = Sheet.read(text) catch _ { return }
   expect sheet.rows.all(row => row.cells.size == sheet.headings.size)
 }
+
+test "replacing a row leaves the others as they were" {
+  text = "\nVillage,HH\n#loc,#affected\n\"Deh\nNow\",3\n\nBagh\n5\" well,7"
+  at = each(0..3)
+  var rows = copy Sheet.read(text).rows
+  rows[at].cells = ["Qala", "1,200"]
+  expect Sheet.read(with_row(text, rows[at])).rows.map(row => row.cells)
+    == rows.map(row => row.cells)
+}

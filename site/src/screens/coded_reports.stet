@@ -5,6 +5,7 @@ import ../review
 import ../rules/gazetteer { Level }
 import ../rules/outputs
 import ../rules/totals
+import ./correction { CorrectButton }
 import ./names { path }
 import ./take_away { TakeAway }
 
@@ -92,6 +93,7 @@ view Cell(row: ReportRow, field: Str) {
           "Review"
         </button>
       }
+      <CorrectButton report={placed.report}/>
     </div>
   }
 }

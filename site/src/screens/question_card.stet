@@ -9,6 +9,7 @@ import ../rules/gazetteer { Level, PlaceId }
 import ../rules/matcher
 import ../rules/questions { Question }
 import ../saved
+import ./correction { CorrectButton }
 import ./names { Compared, path }
 
 // The most rows that are drawn in a list that could have thousands.
@@ -61,7 +62,8 @@ view RuledOut(question: Question) {
     <span>
       "There’s a {desk.list.places[first].name} in {path(desk.list.places[first].parent)}"
       if @outside.size > 1 { ", and {@outside.size - 1} more elsewhere" }
-      ". Nothing outside {path(question.step.area)} can be matched here."
+      ". Nothing outside {path(question.step.area)} can be matched here, so if the team meant "
+      "that one, correct the report below."
     </span>
   </p>
 }
@@ -117,6 +119,7 @@ view ReportList(question: Question) {
       <li>
         <b>"Row {report.row.number}"</b>
         <span>{report.row.cells.filter(cell => cell != "").join(" · ")}</span>
+        <CorrectButton report={report}/>
       </li>
     }
     if question.reports.size > max_listed {

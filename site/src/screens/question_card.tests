@@ -21,7 +21,8 @@ test "a search reaches a place that isn't on the shortlist, but none outside the
 test "a namesake in another district is mentioned, but not offered" {
   tab = open_with("Darwan,Markaz,Langar,5", "Confirm")
   expect tab.is_visible(
-    "There’s a Langar in Zarkoh › Markaz. Nothing outside Darwan › Markaz can be matched here."
+    "There’s a Langar in Zarkoh › Markaz. Nothing outside Darwan › Markaz can be matched here, "
+      + "so if the team meant that one, correct the report below."
   )
   expect tab.texts(css(".option .code")).sorted() == ["V1", "V2"]
   expect tab.texts(css(".written-rows span")) == ["Darwan · Markaz · Langar · 5"]

@@ -1,0 +1,62 @@
+// Correcting a report, which is the only way to move it out of a district that it names.
+import widgets/dialog
+import ../desk
+import ../rules/reports { Report }
+import ../rules/sheet { Row }
+import ../saved
+
+var report_id: Text? = none
+
+pub view CorrectButton(report: Report) {
+  <button
+    type="button"
+    class="link"
+    aria-label="Correct row {report.row.number}"
+    on.click={@report_id = report.id}
+  >
+    "Correct"
+  </button>
+}
+
+// It's none if the report has gone, as after an Undo or a change in another tab.
+live correcting = if @report_id is some(id) {
+  desk.batch.reports.first_where(it => it.id == id)
+} else {
+  none
+}
+
+// Without this, the dialog would open again by itself if the report came back.
+task close_when_gone {
+  run while @report_id is not none and @correcting is none
+
+  @report_id = none
+}
+
+pub view CorrectionDialog() {
+  if @correcting is some(report) { <RowEditor key={report.id} row={report.row}/> }
+}
+
+view RowEditor(row: Row) {
+  var cells = row.cells
+
+  fn save() {
+    saved.set_text(:reports, sheet.with_row(saved.reports.text, Row { ..row, cells: @cells }))
+    @report_id = none
+  }
+
+  <dialog.AlertDialog aria-label="Correct a report" on.close={@report_id = none}>
+    <form on.submit={save()}>
+      <hgroup>
+        <h2>"Correct row {row.number}"</h2>
+        <p>"This changes the pasted report, which is then matched afresh."</p>
+      </hgroup>
+      for at, heading in desk.reports_reading.headings key at {
+        <label>{heading}<input value={edit @cells[at]}/></label>
+      }
+      <footer>
+        <button type="button" on.click={@report_id = none}>"Cancel"</button>
+        <button class="primary">"Save the correction"</button>
+      </footer>
+    </form>
+  </dialog.AlertDialog>
+}

@@ -1,0 +1,40 @@
+import test_tabs { open_tab }
+import ./visits { ledger, open_with }
+
+with test_tabs
+
+test "correcting a report's district lets its village be matched" {
+  set_time_limit(120s)
+  tab = open_with("Darwan,Shorab,Bagh,1\nDarwan,Shorab,Qala,20", "Confirm")
+  tab.click("Correct row 3")
+  tab.type("Households", "999")
+  tab.click("Cancel")
+  expect ledger(tab) == "21 1 20 0 0"
+
+  tab.click("Correct row 3")
+  tab.type("District", "Markaz")
+  tab.click("Save the correction")
+  expect ledger(tab) == "21 21 0 0 0"
+  tab.click("Undo")
+  expect ledger(tab) == "21 1 20 0 0"
+}
+
+test "a corrected count joins the totals" {
+  tab = open_with(",,Qala,about 40", "Results")
+  tab.click("Coded reports")
+  tab.click("Correct row 2")
+  tab.type("Households", "40")
+  tab.press("enter")
+  expect ledger(tab) == "40 40 0 0 0"
+}
+
+test "the dialog closes if another tab takes its report away" {
+  tab = open_with(",,Kotal,5", "Confirm")
+  tab.click("Correct row 2")
+  expect tab.is_visible("Save the correction")
+  other = open_tab("/")
+  other.click("Clear the reports")
+  expect not tab.is_visible("Save the correction")
+  other.click("Undo")
+  expect not tab.is_visible("Save the correction")
+}
