@@ -47,6 +47,13 @@ pub live shortlisted = min(@ranked.size, max(shortlist_size, @current?.step.cont
 pub live offered = @ranked[..@shortlisted]
   + @ranked[@shortlisted..].filter(it => @draft.answer == :place(desk.list.places[it.id].code))
 
+// Each visit to the screen starts from the top again.
+task forget_position {
+  run while router.segments() != ["confirm"]
+
+  show_level(none)
+}
+
 pub fn open_at(wanted: Level) -> Int {
   desk.all_questions.count(it => it.is_open() and it.step.topic.level == wanted)
 }

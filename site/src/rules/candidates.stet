@@ -6,7 +6,7 @@ import ./likeness
 import ./questions { Question }
 
 // Below this likeness, a name is more likely another place than a misspelling.
-pub const plausible = 50
+pub const plausible = 60
 
 pub data Candidate { key id: PlaceId, likeness: Int }
 

@@ -1,5 +1,7 @@
 .two-panels > .empty { align-self: stretch; align-content: center }
 
+#asked { outline: none }
+
 .queue { padding: 0.5rem }
 .queue :global([role="tablist"]) { margin-inline: 0.6rem }
 .queue :global([role="tabpanel"]) { padding: 0.5rem 0 0 }

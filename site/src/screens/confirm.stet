@@ -61,7 +61,10 @@ view QueueItem(question: Question) {
     class="plain name-row"
     class.is-open={question.is_open()}
     aria-current={if review.current?.step.topic == question.step.topic { "true" }}
-    on.click={review.show_question(question.step.topic)}
+    on.click={
+      review.show_question(question.step.topic)
+      Window.focus("asked")
+    }
   >
     match question.step.verdict {
       :matched(_) => <Icon name={icons.circle_check}/>
@@ -89,7 +92,7 @@ view NothingOpen() {
   <section class="card empty">
     <Icon name={icons.circle_check}/>
     if desk.open_count == 0 {
-      <h2>"Every name is settled"</h2>
+      <h2 id="asked" tabindex="-1">"Every name is settled"</h2>
       <p>"Pick any name in the list to look at it again."</p>
       <a class="button primary" href="/results">"See the results"</a>
     } else {

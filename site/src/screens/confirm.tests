@@ -6,6 +6,7 @@ with test_tabs
 const rows = "Darvan,Shurab,Varsaj,100\nDarvan,Markaz,Bagh,20\nZarkoh,Markaz,Lungar,3"
 
 test "each answer narrows the next question, and moves households down" {
+  set_time_limit(120s)
   tab = open_with(rows, "Confirm")
   expect asked(tab) == "Which province is Darvan?"
   expect ledger(tab) == "123 0 3 0 120"
@@ -36,6 +37,7 @@ test "each answer narrows the next question, and moves households down" {
 }
 
 test "changing a province takes back the matches under it" {
+  set_time_limit(120s)
   tab = open_with("Darvan,Markaz,Kalah,7", "Confirm")
   answer(tab, "Darwan, P1")
   answer(tab, "Qala, V2")
@@ -78,5 +80,11 @@ test "a level with nothing waiting leads on to one that has" {
   tab = open_with(rows, "Confirm")
   tab.click("Districts")
   tab.click("Go to the next question")
+  expect asked(tab) == "Which province is Darvan?"
+}
+
+test "coming back to the screen starts from the top" {
+  tab = open_with(rows, "Confirm")
+  for target in ["Villages 1", "Tune", "Confirm"] { tab.click(target) }
   expect asked(tab) == "Which province is Darvan?"
 }

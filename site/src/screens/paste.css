@@ -38,6 +38,7 @@
 .sources { display: grid; grid-template-columns: repeat(auto-fit, minmax(min(26rem, 100%), 1fr)); gap: 1.25rem }
 .source { min-width: 0; align-content: start }
 .source hgroup { flex: 1 1 10rem }
+.source :global(.drop-zone) { margin: 0; padding: 0 }
 
 textarea, pre {
   width: 100%;

@@ -1,5 +1,5 @@
 .question { max-width: none; --gap: 0.9rem }
-.question h2 { font: 400 1.7rem/1.25 var(--font-heading); overflow-wrap: anywhere }
+.question h2 { font: 400 1.7rem/1.25 var(--font-heading); overflow-wrap: anywhere; outline: none }
 .written { padding-inline: 0.3rem; border-radius: 4px; background: var(--warning-soft); color: var(--warning); font-style: italic }
 
 .narrowing { display: flex; flex-wrap: wrap; margin: 0; padding: 0; list-style: none; font-size: 0.82rem; color: var(--muted-foreground) }
@@ -10,9 +10,7 @@
 .options { display: grid; gap: 0.4rem }
 
 .option {
-  display: grid;
-  grid-template-columns: auto minmax(0, 1fr);
-  grid-auto-flow: column;
+  display: flex;
   align-items: center;
   gap: 0.8rem;
   width: 100%;
@@ -25,10 +23,11 @@
 
 .option:hover { background: var(--muted) }
 .option:has(:checked) { border-color: var(--ring); background: var(--selected) }
-.option input { margin: 0 }
+.option input { flex: none; margin: 0 }
+.option input + span { display: flex; flex: 1; flex-wrap: wrap; align-items: baseline; gap: 0 0.75rem }
 .option strong { font: 600 1.15rem var(--font-heading) }
-.option small { display: block; color: var(--muted-foreground) }
-.option .support { color: var(--primary-text) }
+.option small { color: var(--muted-foreground) }
+.option .support { flex-basis: 100%; color: var(--primary-text) }
 
 .likeness { font-size: 0.82rem; font-weight: 600; color: var(--primary-text) }
 .likeness.is-faint { font-weight: 400; color: var(--muted-foreground) }

@@ -16,10 +16,17 @@ import ./names { Compared, path }
 const max_listed = 50
 
 pub view QuestionCard(question: Question) {
-  <form class="card stack question" aria-label="Question" on.submit={review.confirm()}>
+  <form
+    class="card stack question"
+    aria-label="Question"
+    on.submit={
+      review.confirm()
+      Window.focus("asked")
+    }
+  >
     <Narrowing level={question.step.topic.level} area={question.step.area}/>
     <hgroup>
-      <h2>
+      <h2 id="asked" tabindex="-1">
         "Which {question.step.topic.level.name} is "
         <bdi class="written">{question.written()}</bdi> "?"
       </h2>

@@ -18,6 +18,12 @@
 
 .ledger .reported + div dd::before { content: "=" }
 
+@media (max-width: 40rem) {
+  .ledger dl { flex-wrap: wrap; row-gap: 0.4rem }
+  .ledger dt { width: min-content; min-width: 100%; border-top: 3px solid var(--depth, transparent); font-size: 0.72rem; line-height: 1.3 }
+  .ledger dt::before { content: none }
+}
+
 .bar { display: flex; width: 100%; height: 0.75rem; overflow: hidden; border-radius: 4px }
 .bar span { background: var(--depth) }
 

@@ -26,7 +26,7 @@ view Ledger() {
   <section class="ledger" aria-label="Households">
     <dl>
       <Figure kind="reported" label="households reported" households={desk.reported}/>
-      <Figure kind="to-village" label="placed in a village" households={desk.tally.village}/>
+      <Figure kind="to-village" label="in a village" households={desk.tally.village}/>
       <Figure kind="to-district" label="district only" households={desk.tally.district}/>
       <Figure kind="to-province" label="province only" households={desk.tally.province}/>
       <Figure kind="unplaced" label="unplaced" households={desk.tally.unplaced}/>
