@@ -67,12 +67,13 @@ fn read_report(id: Str, row: Row, layout: Layout) -> Report {
   }
 }
 
+// A sum's label stands in place of the deepest name. A row that goes on to name a place is a
+// report, even if it's from a team called Total.
 fn is_total(row: Row, layout: Layout) -> Bool {
-  labels = row.cells[..1] + wanted.map(column => layout.cell(row, column))
-  labels.any(label => {
-    words = spelling.plain(label)
-    words is "total" | "totals" | "subtotal" or words.ends_with(" total")
-  })
+  top_down: List<Column> = [:team, :province, :district, :village]
+  labels = row.cells[..1] + top_down.map(column => layout.cell(row, column))
+  words = spelling.plain(labels.last_where(label => label != "") else "")
+  words is "total" | "totals" | "subtotal" or words.ends_with(" total")
 }
 
 // Reads 1200, 1,200, 1 200 or 1200.0, in the digits of any script. It refuses 1.200 and 12,5,

@@ -18,6 +18,10 @@ test "a report with no count is kept, and a spreadsheet's own totals aren't" {
   expect batch.total_rows == [4, 5]
 }
 
+test "a row that names a place is never taken for a total" {
+  expect read_batch("Fondation Total,Markaz,,12\nTotal,,Bagh,3").reports.size == 2
+}
+
 test "a report keeps its id when rows are added, and twins have their own" {
   before = read_batch(",,Bagh,12\n,,Bagh,12").reports
   after = read_batch(",,Qala,3\n,,Bagh,12\n,,Bagh,12").reports
