@@ -7,12 +7,14 @@ import ../saved
 
 var report_id: Text? = none
 
+pub fn open(report: Report) { @report_id = report.id }
+
 pub view CorrectButton(report: Report) {
   <button
     type="button"
     class="link"
     aria-label="Correct row {report.row.number}"
-    on.click={@report_id = report.id}
+    on.click={open(report)}
   >
     "Correct"
   </button>

@@ -20,12 +20,17 @@ test "correcting a report's district lets its village be matched" {
 }
 
 test "a corrected count joins the totals" {
-  tab = open_with(",,Qala,about 40", "Results")
+  set_time_limit(120s)
+  tab = open_with(",,Qala,about 40\n,,Bagh,", "Results")
   tab.click("Coded reports")
   tab.click("Correct row 2")
   tab.type("Households", "40")
   tab.press("enter")
   expect ledger(tab) == "40 40 0 0 0"
+  tab.click("Enter a count")
+  tab.type("Households", "2")
+  tab.press("enter")
+  expect ledger(tab) == "42 40 0 0 2" and not tab.is_visible("Enter a count")
 }
 
 test "the dialog closes if another tab takes its report away" {

@@ -40,7 +40,13 @@ pub view QuestionCard(question: Question) {
         <PlaceOption number={at + 1} question={question} candidate={candidate}/>
       }
       <Option number={0} answer={:cannot_tell} label="Can’t tell">
-        <span>"Can’t tell, or it isn’t listed" <small>{if_left(question)}</small></span>
+        <span>
+          if question.step.contenders.size > 1 {
+            "Can’t tell which"
+          } else {
+            "Can’t tell, or it isn’t listed"
+          } <small>{if_left(question)}</small>
+        </span>
       </Option>
     </div>
     if review.ranked.size > review.shortlisted { <Search level={question.step.topic.level}/> }

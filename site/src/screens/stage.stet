@@ -1,6 +1,7 @@
 // What the screens after the first have in common: a heading, and the ledger of households.
 import ../desk
 import ../rules/totals { Tally }
+import ./correction
 
 // Its children are drawn only once both lists have been read.
 pub view Stage(title: Str, hint: Str, buttons: view(), children: view()) {
@@ -31,10 +32,13 @@ view Ledger() {
       <Figure kind="to-province" label="province only" households={desk.tally.province}/>
       <Figure kind="unplaced" label="unplaced" households={desk.tally.unplaced}/>
     </dl>
-    if not desk.uncounted.is_empty() {
-      <small>
-        "Not in these totals: {desk.uncounted.size.with_noun("report", "reports")} with no count"
-      </small>
+    if desk.uncounted.first() is some(report) {
+      <div class="row">
+        <small>
+          "Not in these totals: {desk.uncounted.size.with_noun("report", "reports")} with no count"
+        </small>
+        <button class="small" on.click={correction.open(report)}>"Enter a count"</button>
+      </div>
     }
     <Bar tally={desk.tally} scale={desk.reported}/>
   </section>
