@@ -1,4 +1,5 @@
 import test_tabs { css, open_tab }
+import ./screens/visits { ledger, table_rows }
 
 with test_tabs
 
@@ -6,6 +7,42 @@ test "a wrong address leads back to the start" {
   tab = open_tab("/nowhere")
   tab.click("Back to the start")
   expect tab.is_visible("Try it with an example")
+}
+
+// The key that someone who knew the valley would press for a name in the example.
+table right_key(written: Str) -> Str {
+  "Aliabad" or "Ali Abad" or "Deh Now" or "Kariz" or "Warsaj" => "0"
+  "Barfak" or "Camp by the bridge" or "Upper valley" => "0"
+  "Markaz" => "2"
+  else     => "1"
+}
+
+test "the whole example comes to the totals that were worked out by hand" {
+  set_time_limit(300s)
+  tab = open_tab("/")
+  for target in ["Try it with an example", "Tune the spellings", "Use v = w", "Confirm the rest"] {
+    tab.click(target)
+  }
+
+  while tab.texts(css(".written")) is [written] {
+    tab.press(right_key(written))
+    tab.press("enter")
+  }
+
+  tab.click("See the results")
+  expect ledger(tab) == "2,498 1,868 426 66 138"
+  expect table_rows(tab, 6) == [
+    "Shorab|Darwan|XA0102|601|547|",
+    "Khoshdara|Darwan|XA0103|281|52|",
+    "Markaz|Darwan|XA0101|228|228|",
+    "District not known|Darwan||66|0|",
+    "Markaz|Qarasu|XA0201|367|367|",
+    "Yakhchal|Qarasu|XA0202|166|166|",
+    "Sang-e Safid|Qarasu|XA0203|137|109|",
+    "Wakhsar|Zarkoh|XA0302|289|174|",
+    "Gulrez|Zarkoh|XA0301|225|225|",
+    "District not known|Unplaced||138|0|",
+  ]
 }
 
 test "every screen fits a phone" {
