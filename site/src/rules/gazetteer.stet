@@ -76,8 +76,18 @@ pub fn Gazetteer.enclosing(self, place: PlaceId?, level: Level) -> PlaceId? {
 
 // Whether a place is the area itself, or lies inside it.
 pub fn Gazetteer.contains(self, area: PlaceId?, place: PlaceId?) -> Bool {
+  claim result
+    == (area is none
+      or place == area
+      or parent_of(self, place) == area
+      or parent_of(self, parent_of(self, place)) == area)
+
   outer = area else return true
   @enclosing(place, @level(outer)) == outer
+}
+
+spec fn parent_of(list: Gazetteer, place: PlaceId?) -> PlaceId? {
+  if place is some(id) and id < list.places.size { list.places[id].parent } else { none }
 }
 
 // Whether a place is one of those that a name at this level, in this area, could stand for.

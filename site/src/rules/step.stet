@@ -105,6 +105,8 @@ pub fn find_contenders(
 // Returns the place that an answer names. It counts only if the place is inside the area, since the
 // answer may have come from a file, or the gazetteer may have changed.
 fn chosen(list: Gazetteer, given: Answers, topic: Topic, area: PlaceId?) -> PlaceId? {
+  claim if result is some(it) { given.get(topic) == :place(list.places[it].code) }
+
   :place(code) = try given.get(topic) else return none
   id = try list.find(code)
   if list.is_choice(id, topic.level, area) { id } else { none }
