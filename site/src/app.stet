@@ -2,6 +2,7 @@
 import calls { CallError }
 import icons { Icon }
 import router
+import site
 import widgets/dialog
 import widgets/toasts
 import widgets/tooltips
@@ -13,6 +14,9 @@ import ./screens/correction { CorrectionDialog }
 import ./screens/paste
 import ./screens/results
 import ./screens/tune
+
+// Relief offices often lose their connection, so the page opens without one after its first visit.
+const config = site.Config { offline: site.Offline {} }
 
 pub view Frame(children: view()) {
   <div class="shell" on.keydown={keys.press(event)}>

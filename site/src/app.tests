@@ -1,4 +1,4 @@
-import test_tabs { css, open_tab }
+import test_tabs { css, open_tab, wait }
 import ./screens/visits { ledger, table_rows }
 
 with test_tabs
@@ -43,6 +43,17 @@ test "the whole example comes to the totals that were worked out by hand" {
     "Gulrez|Zarkoh|XA0301|225|225|",
     "District not known|Unplaced||138|0|",
   ]
+}
+
+test "the page and its work open again without a network" {
+  set_time_limit(120s)
+  tab = open_tab("/")
+  tab.click("Try it with an example")
+  wait(10s)
+  tab.set_network(:offline)
+  tab.reload()
+  tab.click("Results")
+  expect tab.is_visible("These rows add up to 2,498 households.")
 }
 
 test "every screen fits a phone" {
