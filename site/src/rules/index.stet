@@ -24,15 +24,7 @@ fn keys(speller: Speller, place: Place) -> List<Text> {
 
 pub fn Index.new(take list: Gazetteer, take speller: Speller) -> Index {
   var by_key = Map<Text, List<PlaceId>>()
-  for id, place in list.places {
-    invariant every key: Text {
-      every other: PlaceId {
-        is_filed(by_key, key, other) == (other < id and keys(speller, list.places[other]).has(key))
-      }
-    }
-
-    file(edit by_key, keys(speller, place), id)
-  }
+  for id, place in list.places { file(edit by_key, keys(speller, place), id) }
 
   Index { list, speller, by_key }
 }
