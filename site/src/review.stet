@@ -29,7 +29,7 @@ pub live at_level = desk.all_questions.filter(it => it.step.topic.level == @leve
 pub live current: Question? = @at_level.first_where(it => @picked_topic == it.step.topic)
   else @at_level.first_where(it => it.is_open())
 
-pub live draft = if @drafted is some((topic, kept)) and @current?.step.topic == topic {
+pub live draft = if @drafted is some((topic, kept)) and is_still_asked(topic, kept.only_for) {
   kept
 } else {
   Draft {}
@@ -46,6 +46,11 @@ pub live shortlisted = min(@ranked.size, max(shortlist_size, @current?.step.cont
 // The likeliest places and all namesakes are offered, and so is one that was found by searching.
 pub live offered = @ranked[..@shortlisted]
   + @ranked[@shortlisted..].filter(it => @draft.answer == :place(desk.list.places[it.id].code))
+
+fn is_still_asked(topic: Topic, only_for: Text?) -> Bool {
+  question = @current else return false
+  question.step.topic == topic and question.reports.any(it => only_for is none or only_for == it.id)
+}
 
 // Each visit to the screen starts from the top again.
 task forget_position {

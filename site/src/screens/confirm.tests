@@ -76,6 +76,13 @@ test "a half-made choice doesn't follow the person to another question" {
   expect not tab.is_checked("Darwan, P1") and tab.is_disabled("Confirm answer")
 }
 
+test "nor does it stay when Undo brings back an earlier question" {
+  tab = open_with("Darvan,,,2\nZarko,,,1", "Confirm")
+  answer(tab, "Darwan, P1")
+  for target in ["Zarkoh, P2", "Undo"] { tab.click(target) }
+  expect asked(tab) == "Which province is Darvan?" and tab.is_disabled("Confirm answer")
+}
+
 test "a level with nothing waiting leads on to one that has" {
   tab = open_with(rows, "Confirm")
   tab.click("Districts")

@@ -33,6 +33,16 @@ test "a corrected count joins the totals" {
   expect ledger(tab) == "42 40 0 0 2" and not tab.is_visible("Enter a count")
 }
 
+test "a choice for one row is dropped when that row is corrected" {
+  set_time_limit(120s)
+  tab = open_with("Darwan,Markaz,Upper,5", "Confirm")
+  tab.type("Applies to", "Only for row 2, without learning it")
+  for target in ["Qala, V2", "Correct row 2"] { tab.click(target) }
+  tab.type("Households", "6")
+  tab.press("enter")
+  expect tab.is_disabled("Confirm answer")
+}
+
 test "the dialog closes if another tab takes its report away" {
   tab = open_with(",,Kotal,5", "Confirm")
   tab.click("Correct row 2")

@@ -40,6 +40,10 @@ test "each report shows how far it got, and leads back to its question" {
   expect tab.texts(css("td .depth"))
     == ["Village", "District", "Village", "Village", "Province", "Unplaced"]
   expect tab.texts(css("tbody td:nth-child(4)")) == ["750", "250", "8", "No count", "30", "100"]
+  expect table_rows(tab, 5)[3..5] == [
+    "Darwan › Markaz › Kala Row 5|Darwan › Markaz › Qala V2|Village|No count|Review Correct",
+    "Darwan › ? › Bagh Row 6|Darwan P1|Province Village not yet confirmed|30|Review Correct",
+  ]
   tab.click("Review row 6")
   expect asked(tab) == "Which village is Bagh?" and tab.texts(css(".written-rows b")) == ["Row 6"]
 }
