@@ -36,3 +36,30 @@ test "a row that's incomplete or contradicts another is refused by its number" {
     panic("the row was accepted")
   }
 }
+
+const first_row = "North,P1,East,D1,Bagh,V1,Old Mill\n"
+
+// Returns why the gazetteer is refused when this row follows the first.
+fn refusal(row: Str) -> Text? {
+  _ = read_gazetteer(places_heading + first_row + row) catch problem { return problem.message }
+  none
+}
+
+test "a code that comes again with another name is refused, at any level" {
+  expect refusal("South,P1,West,D2,Qala,V2")
+    == "Row 3 gives South the code P1, which already belongs to North."
+  expect refusal("North,P1,West,D1,Qala,V2")
+    == "Row 3 gives West the code D1, which already belongs to East in North."
+
+  // Neither an equivalent spelling nor one of its other names will do.
+  name = each("Qala", "Baagh", "Bagh village", "Old Mill")
+  expect refusal("North,P1,East,D1,{name},V1")
+    == "Row 3 gives {name} the code V1, which already belongs to Bagh in East. "
+      + "A village’s second name belongs in Other names."
+}
+
+test "a repeated row is accepted, whatever its capitals, accents and punctuation" {
+  list = read_gazetteer(places_heading + first_row + "NORTH,P1,East.,D1,Bāgh,V1,Asiab")
+  expect counts(list) == [1, 1, 1]
+  expect list.places[2].names() == ["Bagh", "Old Mill", "Bāgh", "Asiab"]
+}
