@@ -1,5 +1,6 @@
 // The official list of places: villages within districts within provinces.
 import json { Json }
+import ./spelling
 
 pub table Level | title: Str | plural: Str | depth: Int {
   province      | "Province" | "Provinces" | 1
@@ -40,6 +41,12 @@ pub fn Gazetteer.new() -> Gazetteer { Gazetteer {} }
 pub fn Gazetteer.add(edit self, take place: Place) -> PlaceId {
   require has_right_parent(@places, place)
 
+  // Two places are never merged: each is listed as it was given, and stays that way.
+  claim if succeeds { result < @places.size and is_same_place(@places[result], old place) }
+  claim every id in 0..old @places.size {
+    id < @places.size and is_same_place(@places[id], (old @places)[id])
+  }
+
   if @by_code.get(place.code) is some(id) {
     if @places[id].parent != place.parent { fail CodeTaken { by: id } }
     known = @places[id].names()
@@ -50,6 +57,12 @@ pub fn Gazetteer.add(edit self, take place: Place) -> PlaceId {
   @by_code[place.code] = @places.size
   @places.push(place)
   @places.size - 1
+}
+
+spec fn is_same_place(first: Place, second: Place) -> Bool {
+  first.code == second.code
+    and first.parent == second.parent
+    and spelling.plain(first.name) == spelling.plain(second.name)
 }
 
 pub fn Gazetteer.find(self, code: Code) -> PlaceId? {

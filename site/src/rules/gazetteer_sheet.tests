@@ -63,3 +63,31 @@ test "a repeated row is accepted, whatever its capitals, accents and punctuation
   expect counts(list) == [1, 1, 1]
   expect list.places[2].names() == ["Bagh", "Old Mill", "Bāgh", "Asiab"]
 }
+
+// With two names and two codes for each level, rows often repeat or contradict each other.
+type Cell = a | b
+type Cells = [Cell; 6]
+
+// Whether the rows have a code in common, and differ in its name or in anything above it.
+fn contradict(first: Cells, second: Cells) -> Bool {
+  [1, 3, 5].any(
+    code_at => first[code_at] == second[code_at] and first[..code_at] != second[..code_at]
+  )
+}
+
+test "every row reads back as it was listed, unless two contradict" (rows: [Cells; 3]) {
+  listed = rows[..each(2, 3)]
+  lines = listed.map(cells => cells.map(cell => Text(cell.name)).join(","))
+  text = places_heading + lines.join("\n")
+  if listed.any(first => listed.any(second => contradict(first, second))) {
+    expect read_gazetteer(text) fails Unreadable { .. }
+    return
+  }
+
+  list = read_gazetteer(text)
+  for at, cells in listed {
+    id = list.find(Code { level: :village, text: cells[5].name })
+    expect Level.all.map(level => "{list.name_at(id, level)},{list.code_at(id, level)}").join(",")
+      == lines[at]
+  }
+}
