@@ -22,7 +22,7 @@ pub data Place { code: Code, name: Text, other_names: List<Text> = [], parent: P
 
 pub fn Place.names(self) -> List<Text> { [@name] + @other_names }
 
-// The code was already given to a place in another district or province.
+// The code was already given to a place of another name, or in another district or province.
 pub data CodeTaken { by: PlaceId }
 
 pub type Gazetteer { pub readonly places: List<Place> = [], by_code: Map<Code, PlaceId> = Map() }
@@ -42,13 +42,17 @@ pub fn Gazetteer.add(edit self, take place: Place) -> PlaceId {
   require has_right_parent(@places, place)
 
   // Two places are never merged: each is listed as it was given, and stays that way.
-  claim if succeeds { result < @places.size and is_same_place(@places[result], old place) }
+  claim if succeeds {
+    result < @places.size and is_same_place(@places[result], old place)
+  }
+
   claim every id in 0..old @places.size {
     id < @places.size and is_same_place(@places[id], (old @places)[id])
   }
 
   if @by_code.get(place.code) is some(id) {
-    if @places[id].parent != place.parent { fail CodeTaken { by: id } }
+    is_renamed = spelling.plain(@places[id].name) != spelling.plain(place.name)
+    if is_renamed or @places[id].parent != place.parent { fail CodeTaken { by: id } }
     known = @places[id].names()
     @places[id].other_names.append(place.names().filter(name => not known.has(name)))
     return id

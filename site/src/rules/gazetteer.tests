@@ -26,11 +26,12 @@ test "a place knows what it's in, and not what's in it" {
   expect Level.all.map(level => gazetteer.code_at(2, level)) == ["1", "2", ""]
 }
 
-test "a code that comes again is the same place, under another name" {
+test "a code that comes again is the same place only if it has the same name" {
   var gazetteer = two_valleys()
-  expect gazetteer.add(place(:village, "1", "Baagh", 1)) == 3
+  expect gazetteer.add(place(:village, "1", "Baagh", 1)) fails CodeTaken { by: 3 }
+  expect gazetteer.add(place(:village, "1", "Bāgh", 1)) == 3
   expect gazetteer.add(place(:village, "1", "Bagh", 1)) == 3
-  expect gazetteer.places[3].names() == ["Bagh", "Baagh"]
+  expect gazetteer.places[3].names() == ["Bagh", "Bāgh"]
 }
 
 test "a village can't be in two districts" {

@@ -28,14 +28,17 @@ fn add_row(edit list: Gazetteer, row: Row, layout: Layout) fails Unreadable {
   for level in Level.all[..deepest.depth] {
     place = read_place(list, row, layout, level, parent)
     parent = list.add(place) catch taken {
-      other = list.places[taken.by]
-      area = list.places[other.parent else panic("provinces all have the same parent")]
-      fail Unreadable {
-        message: "Row {row.number} gives {place.name} the code {place.code.text}, "
-          + "which already belongs to {other.name} in {area.name}.",
-      }
+      fail Unreadable { message: describe_clash(list, row, place, list.places[taken.by]) }
     }
   }
+}
+
+fn describe_clash(list: Gazetteer, row: Row, place: Place, owner: Place) -> Text {
+  area: Text = if owner.parent is some(id) { " in {list.places[id].name}" } else { "" }
+  may_be_one_village = place.code.level == :village and place.parent == owner.parent
+  advice = if may_be_one_village { " A village’s second name belongs in Other names." } else { "" }
+  "Row {row.number} gives {place.name} the code {place.code.text}, "
+    + "which already belongs to {owner.name}{area}.{advice}"
 }
 
 fn read_place(list: Gazetteer, row: Row, layout: Layout, level: Level, parent: PlaceId?) -> Place {
