@@ -1,4 +1,6 @@
 import test_tabs { css, open_tab, role }
+import ../example/example
+import ./visits { ledger }
 
 with test_tabs
 
@@ -50,4 +52,23 @@ test "a dropped file is read, and one that isn't text changes nothing" {
   expect tab.is_visible("1 report of 12 households")
   tab.click("Clear the reports")
   expect tab.value("Reports") == ""
+}
+
+test "a sheet's own totals are named, and aren't added to its reports" {
+  tab = open_tab("/")
+  tab.paste("Gazetteer", example.gazetteer)
+  rows = """
+    Team,Province,District,Village,Households
+    A,Darwan,Shorab,Kariz,10
+    A,Darwan,Shorab,Deh Now,20
+    ,,Total Shorab,,30
+    Total households,,,,30
+    Total,-,-,-,30
+    Total Relief,Darwan,,,5
+    A,Darwan,Shorab,Total Camp,2
+    """
+  tab.paste("Reports", rows)
+  expect tab.texts(css(".source .alert")) == ["Left out as the sheet’s own totals: rows 4, 5, 6."]
+  tab.click("Confirm")
+  expect ledger(tab) == "37 30 2 5 0"
 }
