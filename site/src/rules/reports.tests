@@ -28,3 +28,42 @@ test "a report keeps its id when rows are added, and twins have their own" {
   expect before[0].id != before[1].id
   expect after[1..].map(report => report.id) == before.map(report => report.id)
 }
+
+// `column` holds the row's last label, from 0 for the first cell to 4 for the village.
+data DrawnRow {
+  is_sum: Bool,
+  column: u8,
+  label: u8,
+  blanks: [u8; 5],
+  is_filled_above: Bool,
+  count: u16,
+}
+
+fn DrawnRow.line(self) -> Text {
+  sums: List<Text> = ["Total", "TOTALS:", "Subtotal", "Grand total"]
+  names: List<Text> = ["Bagh", "Totalabad", "Camp Total Two", "-"]
+  either: List<Text> = ["Total Shorab", "TOTAL: households"]
+  column = @column % 5
+  labels = match (@is_sum, column) {
+    (true, 4) => sums
+    (true, _) => sums + either
+    (false, 4) => names + either
+    (false, _) => names
+  }
+
+  blanks = ["", "-", "—", "N/A", "unknown", "?"]
+  var cells = @blanks.map(pick => Text(blanks[pick % blanks.size]))
+  if @is_filled_above { cells[..column].fill("Darwan") }
+  cells[column] = labels[@label % labels.size]
+  "{cells.join(",")},{@count}\n"
+}
+
+test "the sheet's sums are all named, and just the reports are counted" (rows: [DrawnRow; 8]) {
+  source = Sheet.read(
+    "Note,Team,Province,District,Village,Households\n" + rows.map(it => it.line()).join("")
+  )
+  batch = read(source, Layout(source.headings, wanted, Map()))
+  for at, row in rows { expect batch.total_rows.has(at + 2) == row.is_sum }
+  expect batch.reports.map(it => it.households())
+    == rows.filter(it => not it.is_sum).map(it => Int(it.count))
+}
