@@ -71,9 +71,13 @@ fn read_report(id: Str, row: Row, layout: Layout) -> Report {
 // report, even if it's from a team called Total.
 fn is_total(row: Row, layout: Layout) -> Bool {
   top_down: List<Column> = [:team, :province, :district, :village]
-  labels = row.cells[..1] + top_down.map(column => layout.cell(row, column))
-  words = spelling.plain(labels.last_where(label => label != "") else "")
-  words is "total" | "totals" | "subtotal" or words.ends_with(" total")
+  cells = row.cells[..1] + top_down.map(column => layout.cell(row, column))
+  labels = cells.map(cell => spelling.plain(cell))
+  words = labels.last_where(label => not spelling.is_blank(label)) else return false
+  if words is "total" | "totals" | "subtotal" or words.ends_with(" total") { return true }
+
+  // A village may really be called "Total Camp".
+  words.starts_with("total ") and spelling.is_blank(spelling.plain(layout.cell(row, :village)))
 }
 
 // Reads 1200, 1,200, 1 200 or 1200.0, in the digits of any script. It refuses 1.200 and 12,5,

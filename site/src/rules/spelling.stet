@@ -19,6 +19,9 @@ pub fn plain(name: Str) -> Text {
   spaced.words().list().join(" ")
 }
 
+// Whether a plain spelling is just a way of leaving the cell empty.
+pub fn is_blank(spelled: Str) -> Bool { spelled is "" | "n a" | "unknown" }
+
 // Reads a line such as "ou = oo = u". It's none unless there are two different spellings.
 pub fn read_letters(typed: Str) -> Equivalence? {
   var spellings = List<Text>()

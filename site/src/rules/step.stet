@@ -25,7 +25,7 @@ pub spec fn Step.is_in_bounds(self, list: Gazetteer) -> Bool {
 pub fn decide(names: Index, given: Answers, report: Report, level: Level, area: PlaceId?) -> Step {
   claim result.area == area and result.topic.level == level
   spec asked = topic_for(names.list, report.name(level), level, area)
-  claim (result.verdict == :blank) == is_blank(asked.spelling)
+  claim (result.verdict == :blank) == spelling.is_blank(asked.spelling)
   claim result.verdict == :blank or result.contenders == find_contenders(names, given, asked, area)
   claim every id in result.contenders { names.list.is_choice(id, level, area) }
 
@@ -43,7 +43,7 @@ pub fn decide(names: Index, given: Answers, report: Report, level: Level, area: 
   claim if result.contenders.size > 1 { result.contenders[0] != result.contenders[1] }
 
   shared = topic_for(names.list, report.name(level), level, area)
-  if is_blank(shared.spelling) {
+  if spelling.is_blank(shared.spelling) {
     return Step { topic: shared, area, contenders: [], verdict: :blank }
   }
 
@@ -68,8 +68,6 @@ pub fn decide(names: Index, given: Answers, report: Report, level: Level, area: 
 fn topic_for(list: Gazetteer, name: Str, level: Level, area: PlaceId?) -> Topic {
   Topic { level, within: area.map(id => list.places[id].code), spelling: spelling.plain(name) }
 }
-
-fn is_blank(plain: Str) -> Bool { plain is "" | "n a" | "unknown" }
 
 // An answer teaches which name a spelling stands for. If several places have that name, they're
 // all still contenders.
