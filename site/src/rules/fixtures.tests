@@ -5,10 +5,11 @@ import ./columns { Layout }
 import ./gazetteer { Code, Gazetteer, Level }
 import ./index { Index }
 import ./matcher { Placed }
-import ./spelling { Speller }
+import ./spelling { Equivalence, Speller }
 import ./gazetteer_sheet
 import ./reports { Batch }
 import ./sheet { Sheet }
+import ./tuning
 
 pub const places_heading =
   "Province,Province code,District,District code,Village,Code,Other names\n"
@@ -40,6 +41,19 @@ pub fn read_batch(rows: Str) -> Batch {
 
 // The small country, where q and k are the same letter.
 pub fn country_index() -> Index { Index(country(), Speller([:letters(["q", "k"])])) }
+
+// A gazetteer under the starting equivalences.
+pub fn usual_index(text: Str, without: Equivalence? = none) -> Index {
+  in_use = tuning.turned_on(tuning.usual()).filter(it => without != it)
+  Index(read_gazetteer(text), Speller(in_use))
+}
+
+// Returns a gazetteer whose one district, East in North, has these villages, as V1, V2 and so on.
+pub fn one_district(villages: [Text]) -> Text {
+  var text: Text = places_heading
+  for at, village in villages { text.add("North,P1,East,D1,{village},V{at + 1}\n") }
+  text
+}
 
 // The first letter of a code in the small country says what it's a code for.
 pub fn code(text: Str) -> Code {

@@ -1,5 +1,6 @@
+import ../example/example
 import ./answers { Answer }
-import ./fixtures { code, country_index, read_batch }
+import ./fixtures { code, country_index, one_district, places_heading, read_batch, usual_index }
 
 // Returns the code of the place where a row such as "Darwan,Shorab,Bagh,1" ends up.
 fn placed(row: Str, given: Answers = Map()) -> Text {
@@ -83,4 +84,54 @@ test "can't tell overrules a match, and stops the report there" {
   answer(edit given, "Darwan,Elsewhere,Qala,1", :cannot_tell)
   expect placed("Darwan,Markaz,Kala,1", given) == "D1"
   expect placed("Darwan,Elsewhere,Qala,1", given) == "P1"
+}
+
+// Returns the code of the place where a row ends up, and the contenders of any question it raises.
+fn outcome(names: Index, row: Str) -> Text {
+  placement = place(names, Map(), read_batch(row).reports[0])
+  reached = placement.place.map(id => names.list.places[id].code.text) else "nowhere"
+  last = placement.steps[placement.steps.size - 1]
+  contenders = last.contenders.map(id => names.list.places[id].code.text).sorted()
+  if last.verdict == :open { "{reached}, asking [{contenders.join(" ")}]" } else { reached }
+}
+
+test "word breaks and doubled letters are overlooked beside the other equivalences" {
+  names = usual_index(example.gazetteer)
+  expect outcome(names, "Darwan,Shorab,Sare Pul,1") == "XA0102002"
+  expect outcome(names, "Darwan,Shorab,Sarepul village,2") == "XA0102002"
+  expect outcome(names, "Darwan,Markaz,Kalaye Sourkh,4") == "XA0101004"
+  expect outcome(names, "Qarasu,Sange Safid,Marmar,8") == "XA0203001"
+  expect outcome(names, "Qarasu,Yakhchal,Kootal,16") == "XA0202004"
+  expect outcome(names, "Darwan,Shorab,Sar-i-Pul,32") == "XA0102002"
+  expect outcome(names, "Darwan,Markaz,Noorabad,64") == "XA0101006"
+}
+
+test "every name in the example is found when it's written as one word" {
+  names = usual_index(example.gazetteer)
+  for id, official in names.list.places {
+    squeezed = official.name.replace(" ", "").replace("-", "")
+    expect names.named([squeezed], official.code.level, official.parent).has(id)
+  }
+}
+
+test "a spelling that fits places in two districts needs its district, or an answer" {
+  names = usual_index("{places_heading}North,P1,East,D1,Sar-e Pul,V1\nNorth,P1,West,D2,Sarepul,V2")
+  expect outcome(names, "North,,Sare Pul,1") == "P1, asking [V1 V2]"
+  expect outcome(names, "North,East,Sare Pul,2") == "V1"
+  expect outcome(names, "North,West,Sar-e Pul,4") == "V2"
+}
+
+test "a spelling that fits two neighbors doesn't make their names the same" {
+  names = usual_index(one_district(["Kotal", "Kutal"]))
+  expect outcome(names, "North,East,Kootal,1") == "D1, asking [V1 V2]"
+  expect outcome(names, "North,East,Kotal,1") == "V1"
+  expect outcome(names, "North,East,Kutal,1") == "V2"
+}
+
+test "only whole words are dropped, and labels and numbers still count" {
+  names = usual_index(one_district(["Al Nur", "Amal", "Block I", "Camp 1"]))
+  expect outcome(names, "North,East,{each("Alnur", "Nur")},1") == "V1"
+  expect outcome(names, "North,East,Al Amal,1") == "V2"
+  expect outcome(names, "North,East,{each("Alamal", "Block", "Block II", "Camp 11")},1")
+    == "D1, asking []"
 }

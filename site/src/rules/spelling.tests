@@ -51,3 +51,8 @@ test "a typed equivalence needs two different spellings" {
   expect read_letters(" OU = oo, u") == :letters(["ou", "oo", "u"])
   expect read_letters(each("", "q", "q =", "q = Q", "a b = c")) is none
 }
+
+test "a name is still the same once its last word is ignored too" {
+  expect are_same([:ignored_word("e")], "Bagh-e Bala", "Bagh Bala")
+  expect are_same([:ignored_word("e"), :ignored_word("bala")], "Bagh-e Bala", "Bagh Bala")
+}
