@@ -56,3 +56,157 @@ test "a name is still the same once its last word is ignored too" {
   expect are_same([:ignored_word("e")], "Bagh-e Bala", "Bagh Bala")
   expect are_same([:ignored_word("e"), :ignored_word("bala")], "Bagh-e Bala", "Bagh Bala")
 }
+
+// The drawn tests use few letters and words, chosen so that the equivalences get in each other's
+// way.
+const drawn_letters: List<List<Text>> = [["u", "ou", "oo"], ["i", "ee"], ["k", "q"], ["y", "ll"]]
+
+type Switches = [Bool; 10]
+
+fn switched_on(switches: Switches) -> List<Equivalence> {
+  var all: List<Equivalence> = [:spacing, :doubled_letters], on = List<Equivalence>()
+  for group in drawn_letters { all.push(:letters(group)) }
+  for word in ["e", "i", "al", "village"] { all.push(:ignored_word(word)) }
+  for at, is_on in switches {
+    if is_on { on.push(all[at]) }
+  }
+
+  on
+}
+
+type Letter = a | e | i | l | o | u | q
+
+test "spellings that differ only in their breaks are the same" (
+  switches: Switches,
+  letters: [(Letter, Bool, Bool); 12],
+) {
+  ours = letters.map(it => "{it.0.name}{if it.1 { " " } else { "" }}").join("")
+  theirs = letters.map(it => "{it.0.name}{if it.2 { "-" } else { "" }}").join("")
+  expect are_same(switched_on(switches) + [:spacing], "{ours}pul", "{theirs}pul")
+}
+
+test "spellings that differ only in doubled letters are the same" (
+  switches: Switches,
+  letters: [(Letter, u8, u8, Bool); 12],
+) {
+  var ours = "", theirs = ""
+  for (letter, our_repeats, their_repeats, ends_word) in letters {
+    gap = if ends_word { " " } else { "" }
+    ours.add(letter.name.repeat(1 + our_repeats % 3) + gap)
+    theirs.add(letter.name.repeat(1 + their_repeats % 3) + gap)
+  }
+
+  expect are_same(switched_on(switches) + [:doubled_letters], "{ours}pul", "{theirs}pul")
+}
+
+// One word of a name, and how each of two people wrote it.
+type Word = sar | e | i | ii | al | village | koo | ol | number
+type Written = apart | joined | doubled | left_out
+data Part { word: Word, ours: Written, theirs: Written }
+
+fn write(parts: [Part], manner: fn(Part) -> Written) -> Text {
+  var name = ""
+  for part in parts {
+    word = if part.word == :number { "1" } else { part.word.name }
+    match manner(part) {
+      :apart => name.add(" {word}")
+      :joined => name.add(word)
+      :doubled => name.add(" {word}{word.last_bytes(1)}")
+      :left_out => {}
+    }
+  }
+
+  name
+}
+
+// Each run of up to four parts makes a pair of spellings. A long pair is seldom the same.
+fn pairs(parts: [Part]) -> List<(Text, Text)> {
+  var found = List<(Text, Text)>()
+  for from in 0..parts.size {
+    for to in from + 1..=min(from + 4, parts.size) {
+      found.push((write(parts[from..to], it => it.ours), write(parts[from..to], it => it.theirs)))
+    }
+  }
+
+  found
+}
+
+test "ignoring another word never makes two spellings differ" (
+  switches: Switches,
+  parts: [Part; 12],
+) {
+  before = switched_on(switches)
+  for (ours, theirs) in pairs(parts).filter(it => are_same(before, it.0, it.1)) {
+    for word in Word.all {
+      expect are_same(before + [:ignored_word(word.name)], ours, theirs)
+    }
+  }
+}
+
+test "spellings are the same just when a slow model finds a key for both" (
+  switches: Switches,
+  parts: [Part; 12],
+) {
+  in_use = switched_on(switches)
+  for (ours, theirs) in pairs(parts) {
+    expect are_same(in_use, ours, theirs)
+      == model_keys(in_use, ours).has_any(model_keys(in_use, theirs))
+  }
+}
+
+// Writes out the name with every choice of dropped words, and every choice of undoubled letters.
+fn model_keys(in_use: [Equivalence], name: Str) -> Set<Text> {
+  var choices: List<List<Text>> = [[]], keys = Set<Text>()
+  for word in reverse name.words().list() {
+    dropped = choices.filter(later => {
+      in_use.has(:ignored_word(word))
+        and not (is_model_label(word) and later.all(it => it == "village"))
+    })
+
+    choices = dropped + choices.map(later => [Text(word)] + later)
+  }
+
+  for kept in choices.filter(it => it.is_empty() == name.is_blank()) {
+    last = kept.find_last_where(it => it != "village") else 0
+    end = if last > 0 and is_model_label(kept[last]) { last } else { kept.size }
+    for body in model_bodies(in_use, kept[..end].join(" ")) {
+      keys.add(([model_letters(in_use, body)] + kept[end..]).join(" "))
+    }
+  }
+
+  keys
+}
+
+fn is_model_label(word: Str) -> Bool { word == "e" or word.replace("i", "") == "" }
+
+fn model_bodies(in_use: [Equivalence], spaced: Str) -> List<Text> {
+  var bodies: List<Text> = [""]
+  for at, letter in spaced.bytes {
+    is_break = letter == ' ' and not (spaced[at - 1] == '1' and spaced[at + 1] == '1')
+    if is_break and in_use.has(:spacing) { continue }
+    is_double = at > 0 and spaced[at - 1] == letter and letter != '1'
+    longer = bodies.map(body => body + spaced[at..at + 1])
+    bodies = if is_double and in_use.has(:doubled_letters) { bodies + longer } else { longer }
+  }
+
+  bodies
+}
+
+fn model_letters(in_use: [Equivalence], body: Str) -> Text {
+  var key = "", rest = body
+  while not rest.is_empty() {
+    var run = rest[..1], written = rest[..1]
+    for group in drawn_letters {
+      if in_use.has(:letters(group))
+          and group.first_where(it => rest.starts_with(it)) is some(found) {
+        (run, written) = (found, group[0])
+      }
+    }
+
+    is_double = in_use.has(:doubled_letters) and key.ends_with(written) and written != "1"
+    if not is_double { key.add(written) }
+    rest = rest[run.size..]
+  }
+
+  key
+}
