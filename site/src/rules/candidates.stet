@@ -17,7 +17,7 @@ pub fn rank(names: Index, question: Question) -> List<Candidate> {
   }
 
   step = question.step
-  key = names.speller.key(step.topic.spelling)
+  key = names.speller.bare_key(step.topic.spelling)
   var ranked = names.list.choices(step.topic.level, step.area)
     .map(id => Candidate { id, likeness: best_likeness(names, id, key) })
   ranked.sort_by(
@@ -28,7 +28,7 @@ pub fn rank(names: Index, question: Question) -> List<Candidate> {
 
 fn best_likeness(names: Index, id: PlaceId, key: Str) -> Int {
   each_name =
-    names.list.places[id].names().map(name => likeness.percent(key, names.speller.key(name)))
+    names.list.places[id].names().map(name => likeness.percent(key, names.speller.bare_key(name)))
   each_name.max() else panic("a place has a name")
 }
 

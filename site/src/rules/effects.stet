@@ -11,8 +11,8 @@ import ./spelling { Equivalence, Speller }
 pub data Pair { written: Text, place: PlaceId }
 
 fn joins(speller: Speller, names: Index, pair: Pair) -> Bool {
-  key = speller.key(pair.written)
-  names.list.places[pair.place].names().any(name => speller.key(name) == key)
+  written = speller.spell(pair.written)
+  names.list.places[pair.place].names().any(name => speller.are_same(speller.spell(name), written))
 }
 
 // A match that rests on the equivalences. Without any one of `needs`, it would be a question.
@@ -39,16 +39,8 @@ pub fn find_joins(
 
 // Returns the neighbors whose different official names the equivalences can no longer tell apart.
 pub fn find_blurred(names: Index) -> List<(PlaceId, PlaceId)> {
-  var found = List<(PlaceId, PlaceId)>()
-  for group in names.namesakes() {
-    var first_in = Map<PlaceId?, PlaceId>()
-    for id in group {
-      first = copy first_in.get_or_insert(names.list.places[id].parent, id)
-      if first != id and not share_a_plain_name(names, first, id) { found.push((first, id)) }
-    }
-  }
-
-  found
+  names.neighboring_namesakes()
+    .filter(((first, second)) => not share_a_plain_name(names, first, second))
 }
 
 fn share_a_plain_name(names: Index, first: PlaceId, second: PlaceId) -> Bool {
@@ -83,8 +75,8 @@ pub fn suggest(names: Index, in_use: [Equivalence], all: [Question]) -> List<Sug
 
 // Returns the letters that differ, if it's just one or two of them at one spot.
 fn difference(names: Index, pair: Pair) -> Equivalence? {
-  var ours = names.speller.key(pair.written).chars.list()
-  var theirs = names.speller.key(names.list.places[pair.place].name).chars.list()
+  var ours = names.speller.bare_key(pair.written).chars.list()
+  var theirs = names.speller.bare_key(names.list.places[pair.place].name).chars.list()
   for _ in 0..2 {
     while not ours.is_empty() and ours.last() == theirs.last() { _ = (ours.pop(), theirs.pop()) }
     ours.reverse()

@@ -1,4 +1,7 @@
-import ./fixtures { country, match_rows, country_index, places_heading, read_batch, read_gazetteer }
+import ./fixtures {
+  country, match_rows, country_index, one_district, places_heading, read_batch, read_gazetteer,
+  usual_index,
+}
 import ./matcher
 
 test "a join lists just the equivalences that it needs" {
@@ -22,4 +25,22 @@ test "a difference is suggested once two names have it" {
   found = suggest(country_index(), [:letters(["q", "k"])], all)
   expect found.map(it => it.equivalence.label()) == ["v = w"]
   expect found[0].pairs.map(it => it.written) == ["Darvan", "Varsaj"]
+}
+
+// The first village is at 2, after its province and its district.
+fn blurred(villages: [Text]) -> List<(PlaceId, PlaceId)> {
+  find_blurred(usual_index(one_district(villages))).sorted()
+}
+
+test "neighbors are blurred by any key that they share, once, and not through a third" {
+  expect blurred(["Sar-e Pul", "Sarepul"]) == [(2, 3)]
+  expect blurred(["Qala-ye Now", "Kala-ye Now"]) == [(2, 3)]
+  expect blurred(["Kotal", "Kutal"]) == []
+  expect blurred(["Kotal", "Kutal", "Kootal"]) == [(2, 4), (3, 4)]
+}
+
+test "long names are blurred only if they're the same to the end" {
+  start = each("The hamlet that stands by the bridge on the road to", "al e koo ".repeat(8))
+  expect blurred(["{start} Bagh", "{start} Qala", "{start} Kala"]) == [(3, 4)]
+  expect blurred(["Bagh", "{"al e ".repeat(20)} Bagh"]) == [(2, 3)]
 }

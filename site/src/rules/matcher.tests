@@ -135,3 +135,13 @@ test "only whole words are dropped, and labels and numbers still count" {
   expect outcome(names, "North,East,{each("Alamal", "Block", "Block II", "Camp 11")},1")
     == "D1, asking []"
 }
+
+test "a sentence with countless readings is matched by the same rules, in either list" {
+  sentence = "the village of Sar-e Pul al Noor needs food ".repeat(12)
+  names = usual_index(one_district(["Bagh", sentence, "{"al e ".repeat(30)} Qala", "Qala"]))
+  expect outcome(names, "North,East,{"village al e ".repeat(30)} Bagh,1") == "V1"
+  expect outcome(names, "North,East,{sentence.replace(" ", "")},1") == "V2"
+  expect outcome(names, "North,East,{sentence.replace("-e Pul al Noor", "epul Nur")},1") == "V2"
+  expect outcome(names, "North,East,{sentence} soon,1") == "D1, asking []"
+  expect outcome(names, "North,East,Kala,1") == "D1, asking [V3 V4]"
+}

@@ -2,13 +2,16 @@
 import json { Json }
 import text_search
 import unicode
+import ./key_reading { Reading }
 
 // One way in which spellings may differ and still be the same name.
 pub type Equivalence = letters(List<Text>) | ignored_word(Text) | doubled_letters | spacing
 pub Equivalence is Json
 
 // Returns a name without its capitals, accents and punctuation, which never matter.
-pub fn plain(name: Str) -> Text {
+pub fn plain(name: Str) -> Text { plain_words(name).join(" ") }
+
+fn plain_words(name: Str) -> List<Text> {
   var spaced = ""
   for letter in text_search.fold(name).chars {
     // An apostrophe stands for a sound inside a word, so it doesn't split the word.
@@ -16,7 +19,7 @@ pub fn plain(name: Str) -> Text {
     spaced.push_char(if unicode.is_word_char(letter) { letter } else { ' ' })
   }
 
-  spaced.words().list().join(" ")
+  spaced.words().list().map(word => Text(word))
 }
 
 // Whether a plain spelling is just a way of leaving the cell empty.
@@ -43,13 +46,16 @@ pub fn Equivalence.label(self) -> Text {
   }
 }
 
+// A run of letters, the first of them, and what the run is written as in a key.
+pub data Replacement { run: Text, first: Char?, key: Text }
+
 // A set of equivalences, made ready to apply to many names.
 pub type Speller {
-  // Each run of letters and what it's written as in a key, with the longest runs first.
-  replacements: List<(Text, Text)> = [],
-  ignored_words: Set<Text> = Set(),
-  ignores_doubles: Bool = false,
-  ignores_spacing: Bool = false,
+  // The longest runs come first.
+  pub readonly replacements: List<Replacement> = [],
+  pub readonly ignored_words: Set<Text> = Set(),
+  pub readonly ignores_doubles: Bool = false,
+  pub readonly ignores_spacing: Bool = false,
 }
 
 pub fn Speller.new(equivalences: [Equivalence]) -> Speller {
@@ -65,10 +71,12 @@ pub fn Speller.new(equivalences: [Equivalence]) -> Speller {
 
   for group in groups {
     shortest = group.min_by(run => (run.size, run[..])) else continue
-    for run in group { speller.replacements.push((run, shortest)) }
+    for run in group {
+      speller.replacements.push(Replacement { run, first: run.char_list().first(), key: shortest })
+    }
   }
 
-  speller.replacements.sort_by(((run, _)) => -run.size)
+  speller.replacements.sort_by(it => -it.run.size)
   speller
 }
 
@@ -79,68 +87,103 @@ fn merge(edit groups: List<List<Text>>, spellings: [Text]) {
   groups.push(overlapping.flat_map(group => group) + spellings)
 }
 
-// Two spellings are the same name when they have the same key.
-pub fn Speller.key(self, name: Str) -> Text {
-  var words = @kept_words(plain(name))
-  label = if words.size > 1 and is_label(words[words.size - 1]) { words.pop() } else { none }
-  replaced = @replace_letters(@join_words(words))
-  key = if @ignores_doubles { without_doubles(replaced) } else { replaced }
-  if label is some(last) { "{key} {last}" } else { key }
+// A name can be read in several ways, and two spellings are the same name when some reading of each
+// gives the same key. So Kootal is both Kotal and Kutal, though those two differ.
+pub type Spelling {
+  // The start of every key, for an index. It's none if there are too many to list.
+  pub readonly openings: List<Text>?,
+  words: List<Text>,
+  letters: Text,
+  // The letters of the words that can't be dropped.
+  kept_letters: Text,
 }
 
-// A letter or a Roman numeral that ends a name, as in "Block E" or "Ward II", is all that tells the
-// place from its neighbors. So no equivalence applies to it.
-fn is_label(word: Str) -> Bool {
-  (word.size == 1 and not word[0].is_digit()) or word.bytes.all(it => it is 'i' | 'v' | 'x')
-}
+// These only decide how two spellings are compared, and never whether they're the same.
+const opening_bytes = 32
+const max_listing_steps = 200
 
-fn Speller.kept_words(self, name: Str) -> List<Text> {
-  words = name.words().list().map(word => Text(word))
-  var kept = List<Text>()
-  for word in reverse words {
-    if not @ignored_words.has(word) or (kept.is_empty() and is_label(word)) { kept.insert(0, word) }
+pub fn Speller.spell(self, name: Str) -> Spelling {
+  words = plain_words(name)
+  Spelling {
+    openings: @list_openings(words),
+    letters: words.join(""),
+    kept_letters: words.filter(word => not @ignored_words.has(word)).join(""),
+    words,
   }
-
-  // A place may really be called "Village", so a name never loses all of its words.
-  if kept.is_empty() { words } else { kept }
 }
 
-fn Speller.join_words(self, words: [Text]) -> Text {
-  var joined = "", follows_number = false
-  for word in words {
-    // "Block 1-2" isn't "Block 12".
-    is_number = word.chars.any(unicode.is_digit)
-    keeps_space = not @ignores_spacing or (follows_number and is_number)
-    if keeps_space and not joined.is_empty() { joined.add(" ") }
-    joined.add(word)
-    follows_number = is_number
-  }
-
-  joined
-}
-
-fn Speller.replace_letters(self, name: Str) -> Text {
-  var replaced = "", done = 0
-  for (at, letter) in unicode.char_indices(name) {
-    if at < done { continue }
-    if @replacements.first_where(((run, _)) => name[at..].starts_with(run)) is some((run, key)) {
-      replaced.add(key)
-      done = at + run.size
+fn Speller.list_openings(self, words: [Text]) -> List<Text>? {
+  var openings = List<Text>(), readings: List<Reading> = [Reading()]
+  for _ in 0..max_listing_steps {
+    reading = readings.pop() else return openings
+    if reading.is_done or reading.key.size >= opening_bytes {
+      opening = reading.key.first_bytes(opening_bytes)
+      if not openings.has(opening) { openings.push(opening) }
     } else {
-      replaced.push_char(letter)
+      readings.append(reading.go_on(self, words))
     }
   }
 
-  replaced
+  none
 }
 
-// Digits stay as they are, since "Camp 11" isn't "Camp 1".
-fn without_doubles(name: Str) -> Text {
-  var single = "", previous: Char? = none
-  for letter in name.chars {
-    if previous != letter or unicode.is_digit(letter) { single.push_char(letter) }
-    previous = letter
+pub fn Speller.are_same(self, first: Spelling, second: Spelling) -> Bool {
+  claim if result and first.openings is some(ours) and second.openings is some(theirs) {
+    any opening in ours { theirs.has(opening) }
   }
 
-  single
+  if first.openings is some(ours) and second.openings is some(theirs) {
+    common = ours.first_where(opening => theirs.has(opening)) else return false
+
+    // A letter takes up to four bytes, and an opening with room for another is a whole key.
+    if common.size + 4 <= opening_bytes { return true }
+  }
+
+  @has_letters_for(first, second)
+    and @has_letters_for(second, first)
+    and @have_common_key(first.words, second.words)
+}
+
+// Whether the first has each letter of the second that can't be dropped or replaced. This is a
+// quick way to tell a sentence from nearly every name in a gazetteer.
+fn Speller.has_letters_for(self, first: Spelling, second: Spelling) -> Bool {
+  second.kept_letters.chars.all(
+    letter => first.letters.contains("{letter}") or @is_in_a_run(letter)
+  )
+}
+
+pub fn Speller.is_in_a_run(self, letter: Char) -> Bool {
+  @replacements.any(it => it.run.chars.any(other => other == letter))
+}
+
+// Reads two names side by side. What their keys agree on is forgotten, so that choices which lead
+// to the same point are followed only once, where a list would double with each of them.
+fn Speller.have_common_key(self, first: [Text], second: [Text]) -> Bool {
+  var pairs: List<(Reading, Reading)> = [(Reading(), Reading())], seen = Set<(Reading, Reading)>()
+  while pairs.pop() is some(pair) {
+    var (ours, theirs) = pair
+    agreed = ours.key.common_prefix(theirs.key).size
+    if agreed < min(ours.key.size, theirs.key.size) { continue }
+    ours.forget(agreed)
+    theirs.forget(agreed)
+    if not seen.add((ours, theirs)) { continue }
+
+    if ours.key.is_empty() and not ours.is_done {
+      for next in ours.go_on(self, first) { pairs.push((next, theirs)) }
+    } else if theirs.key.is_empty() and not theirs.is_done {
+      for next in theirs.go_on(self, second) { pairs.push((ours, next)) }
+    } else if ours.key == theirs.key {
+      return true
+    }
+  }
+
+  false
+}
+
+// Returns the key that leaves out the ignored words, for judging how near two names are.
+pub fn Speller.bare_key(self, name: Str) -> Text {
+  words = plain_words(name)
+  var reading = Reading()
+  while not reading.is_done { reading = reading.go_on(self, words)[0] }
+  reading.key
 }

@@ -1,6 +1,6 @@
 fn are_same(equivalences: [Equivalence], first: Str, second: Str) -> Bool {
   speller = Speller(equivalences)
-  speller.key(first) == speller.key(second)
+  speller.are_same(speller.spell(first), speller.spell(second))
 }
 
 test "capitals, accents and punctuation never matter" {
@@ -35,16 +35,17 @@ test "different numbers stay different" {
   expect not are_same([:doubled_letters], "Camp 11", "Camp 1")
   expect not are_same([:spacing], "Block 1-2", "Block 12")
   expect are_same([:spacing], "Camp 4", "Camp4")
+  expect are_same([:spacing], "Camp 4 Block 2", "Camp4 Block2")
 }
 
 test "only whole words are ignored, and never the whole name" {
   speller = Speller([:ignored_word("e"), :ignored_word("village")])
-  expect speller.key("Deh-e Bala") == "deh bala"
-  expect speller.key("Village") == "village"
+  expect speller.bare_key("Deh-e Bala") == "deh bala"
+  expect speller.bare_key("Village") == "village"
 }
 
 test "no equivalence wipes out a name" (equivalences: List<Equivalence>, name: Text) {
-  expect Speller(equivalences).key(name).is_empty() == plain(name).is_empty()
+  expect Speller(equivalences).bare_key(name).is_empty() == plain(name).is_empty()
 }
 
 test "a typed equivalence needs two different spellings" {
@@ -154,6 +155,18 @@ test "spellings are the same just when a slow model finds a key for both" (
   }
 }
 
+test "a long opening, or one with many readings, changes nothing" (
+  switches: Switches,
+  parts: [Part; 4],
+) {
+  in_use = switched_on(switches)
+  opening = each("the hamlet that stands by the bridge", "al e koo ".repeat(8))
+  for (ours, theirs) in pairs(parts) {
+    expect are_same(in_use, "{opening} bagh {ours}", "{opening} bagh {theirs}")
+      == model_keys(in_use, "bagh {ours}").has_any(model_keys(in_use, "bagh {theirs}"))
+  }
+}
+
 // Writes out the name with every choice of dropped words, and every choice of undoubled letters.
 fn model_keys(in_use: [Equivalence], name: Str) -> Set<Text> {
   var choices: List<List<Text>> = [[]], keys = Set<Text>()
@@ -184,7 +197,7 @@ fn model_bodies(in_use: [Equivalence], spaced: Str) -> List<Text> {
   for at, letter in spaced.bytes {
     is_break = letter == ' ' and not (spaced[at - 1] == '1' and spaced[at + 1] == '1')
     if is_break and in_use.has(:spacing) { continue }
-    is_double = at > 0 and spaced[at - 1] == letter and letter != '1'
+    is_double = bodies[0].bytes.last() == letter and letter != '1'
     longer = bodies.map(body => body + spaced[at..at + 1])
     bodies = if is_double and in_use.has(:doubled_letters) { bodies + longer } else { longer }
   }
@@ -209,4 +222,12 @@ fn model_letters(in_use: [Equivalence], body: Str) -> Text {
   }
 
   key
+}
+
+test "a label isn't lost along with the ignored words after it" {
+  in_use: List<Equivalence> = [
+    :spacing, :doubled_letters, :ignored_word("i"), :ignored_word("camp"),
+  ]
+  expect are_same(in_use, "Block I camp", "Block I")
+  expect not are_same(in_use, "Block I camp", each("Block", "Block II", "Blocki"))
 }

@@ -37,6 +37,16 @@ pub fn decide(names: Index, given: Answers, report: Report, level: Level, area: 
           == :place(names.list.places[id].code))
   }
 
+  // A name that fits two places in its area is never matched without asking.
+  claim every other: PlaceId {
+    if result.verdict is :matched(id)
+        and other != id
+        and names.list.is_choice(other, level, area)
+        and names.is_called(other, asked.spelling) {
+      given.get(Topic { ..result.topic, report: report.id }) == :place(names.list.places[id].code)
+    }
+  }
+
   // A name that only one place goes by is matched, unless the person has said otherwise.
   claim if result.verdict == :open { result.contenders.size != 1 }
   claim if result.verdict == :left { given.get(result.topic) == :cannot_tell }

@@ -2,7 +2,7 @@ import ./spelling { Speller }
 
 fn are_usually_same(first: Str, second: Str) -> Bool {
   speller = Speller(turned_on(usual()))
-  speller.key(first) == speller.key(second)
+  speller.are_same(speller.spell(first), speller.spell(second))
 }
 
 test "the usual equivalences cover the common transliterations" {
@@ -17,7 +17,8 @@ test "the usual equivalences cover the common transliterations" {
 test "they keep lettered and numbered places apart" {
   expect not are_usually_same("Block I", each("Block E", "Block II", "Block III", "Block"))
   expect not are_usually_same("Ward VII village", "Ward VIII village")
-  expect not are_usually_same("Block I village", "Block E village")
+  expect not are_usually_same("Block I village", each("Block E village", "Block village", "Block"))
+  expect are_usually_same("Block I village", "Block I")
 }
 
 test "an equivalence is only listed once" {

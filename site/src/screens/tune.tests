@@ -1,5 +1,7 @@
 import test_tabs { css }
-import ./visits { answer, asked, ledger, open_with }
+import ../example/example
+import ../rules/fixtures { one_district }
+import ./visits { answer, asked, ledger, open_with, table_rows }
 
 with test_tabs
 
@@ -54,4 +56,40 @@ test "a match by equivalence can be overruled" {
   expect asked(tab) == "Which village is Kala?"
   answer(tab, "Bagh, V1")
   expect tab.is_visible("Picked: Bagh · in Markaz")
+}
+
+test "word breaks and doubled letters get the credit for their matches" {
+  set_time_limit(120s)
+  rows = """
+    Darwan,Shorab,Sare Pul,1
+    Darwan,Shorab,Sarepul village,2
+    Darwan,Markaz,Kalaye Sourkh,4
+    Qarasu,Sange Safid,Marmar,8
+    Qarasu,Yakhchal,Kootal,16
+    Darwan,Shorab,Sar-i-Pul,32
+    Darwan,Markaz,Noorabad,64
+    """
+  tab = open_with(rows, "Tune", gazetteer: example.gazetteer)
+  expect ledger(tab) == "127 127 0 0 0"
+  expect table_rows(tab, 5) == [
+    "Sange Safid|Sang-e Safid|word breaks|8|Review",
+    "Noorabad|Nurabad|ou = oo = u|64|Review",
+    "Sar-i-Pul|Sar-e Pul|without “e”, without “i”|32|Review",
+    "Kootal|Kotal|doubled letters|16|Review",
+    "Kalaye Sourkh|Qala-ye Surkh|word breaks, q = k, ou = oo = u|4|Review",
+    "Sarepul village|Sar-e Pul|word breaks, without “village”|2|Review",
+    "Sare Pul|Sar-e Pul|word breaks|1|Review",
+  ]
+  tab.click("word breaks")
+  expect ledger(tab) == "127 112 7 8 0"
+}
+
+test "a spelling that fits two different names is asked about, with no warning that they're blurred" {
+  tab = open_with("North,East,Kootal,1", "Tune", gazetteer: one_district(["Kotal", "Kutal"]))
+  expect ledger(tab) == "1 0 1 0 0" and tab.count(css(".alert.warning")) == 0
+  tab.click("Confirm the rest")
+  expect tab.is_visible(
+    "1 household in 1 report. 2 places go by this name, so each report is asked about."
+  )
+  expect tab.texts(css(".option .code")).sorted() == ["V1", "V2"]
 }

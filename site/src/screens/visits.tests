@@ -2,10 +2,14 @@
 import test_tabs { BrowserTab, css, open_tab }
 import ../rules/fixtures { place_rows, places_heading, reports_heading }
 
-// Pastes the small country and these reports, and goes to a screen.
-pub fn open_with(rows: Str, screen: Str) -> BrowserTab {
+// Pastes these reports, with the small country unless another is given, and goes to a screen.
+pub fn open_with(
+  rows: Str,
+  screen: Str,
+  gazetteer: Str = places_heading + place_rows,
+) -> BrowserTab {
   tab = open_tab("/")
-  tab.paste("Gazetteer", places_heading + place_rows)
+  tab.paste("Gazetteer", gazetteer)
   tab.paste("Reports", reports_heading + rows)
   tab.click(screen)
   tab

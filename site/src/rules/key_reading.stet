@@ -1,0 +1,151 @@
+// Reads a name into a key, a step at a time. There's a choice at each ignored word, which may be
+// dropped or kept, and at each doubled letter, which may be read once or twice.
+import unicode
+import ./spelling { Speller }
+
+// A reading that doesn't take a label as the name's end `needs_word`, which has to come later.
+type Ending = ordinary | labeled | needs_word
+
+// One way of reading a name, as far as it has got. A word's letters go from `unread` to `waiting`,
+// where they stay while they could begin a run such as "ou", and from there into the key.
+pub type Reading {
+  words_begun: Size = 0,
+  unread: Text = "",
+  waiting: Text = "",
+  pub readonly key: Text = "",
+  last_read: Char? = none,
+  last_written: Char? = none,
+  ending: Ending = :ordinary,
+  pub readonly is_done: Bool = false,
+}
+
+pub fn Reading.new() -> Reading { Reading {} }
+
+// Returns each way to take the next step. Always taking the first drops every word that it can.
+pub fn Reading.go_on(take self, speller: Speller, words: [Text]) -> List<Reading> {
+  if not @unread.is_empty() { return @read_double(speller) }
+  if @words_begun < words.size { return @begin_word(speller, words) }
+  if @ending == :needs_word { return [] }
+  @replace_letters(speller, is_last: true)
+  @is_done = true
+  [self]
+}
+
+// Removes the start of the key.
+pub fn Reading.forget(edit self, bytes: Size) { @key.replace_range(0, bytes, "") }
+
+// A letter or a Roman numeral that ends a name, as in "Block E" or "Ward II", is all that tells the
+// place from its neighbors. So no equivalence applies to it.
+fn is_label(word: Str) -> Bool {
+  (word.size == 1 and not word[0].is_digit()) or word.bytes.all(it => it is 'i' | 'v' | 'x')
+}
+
+// "Block E village" still ends with its label. That can't go for every ignored word, or ignoring
+// "Bala" would part "Bagh-e Bala" from "Bagh-i Bala".
+fn is_level(word: Str) -> Bool { word is "province" | "district" | "village" }
+
+fn Reading.begin_word(take self, speller: Speller, words: [Text]) -> List<Reading> {
+  word = words[@words_begun]
+  @words_begun += 1
+  later = words[@words_begun..]
+  may_end_name = is_label(word)
+    and later.all(it => is_level(it) or (speller.ignored_words.has(it) and not is_label(it)))
+
+  var ways = List<Reading>()
+  if may_end_name {
+    // With nothing before it, it's the name itself and not a label.
+    ending: Ending = if @last_read is none { :ordinary } else { :labeled }
+    ways.push(Reading { ..self, ending }.keep_word(speller, word))
+    @ending = :needs_word
+  }
+
+  // A place may really be called "Village", so a name never loses all of its words.
+  is_all_that_is_left = later.is_empty() and @last_read is none
+  if speller.ignored_words.has(word) and not is_all_that_is_left { ways.push(self) }
+
+  if not may_end_name and not is_level(word) {
+    // Keeping this word means that no label before it ends the name.
+    if @ending == :labeled { return ways }
+    @ending = :ordinary
+  }
+
+  ways.push(@keep_word(speller, word))
+  ways
+}
+
+fn Reading.keep_word(take self, speller: Speller, word: Str) -> Reading {
+  if @ending == :labeled {
+    @replace_letters(speller, is_last: true)
+    @key.add(" {word}")
+    return self
+  }
+
+  previous = @last_read else return @read_letters(speller, word)
+
+  // "Block 1-2" isn't "Block 12".
+  parts_numbers = unicode.is_digit(previous) and word.first_chars(1).chars.all(unicode.is_digit)
+  keeps_space = parts_numbers or not speller.ignores_spacing
+  @read_letters(speller, if keeps_space { " {word}" } else { word })
+}
+
+// Stops at a doubled letter, if it could matter whether that's read once or twice.
+fn Reading.read_letters(take self, speller: Speller, letters: Str) -> Reading {
+  var stop = letters.size
+  for (at, letter) in unicode.char_indices(letters) {
+    if is_double(speller, @last_read, letter) and speller.is_in_a_run(letter) {
+      stop = at
+      break
+    }
+
+    @last_read = letter
+  }
+
+  @waiting.add(letters[..stop])
+  @unread = letters[stop..]
+  @replace_letters(speller)
+  self
+}
+
+fn Reading.read_double(self, speller: Speller) -> List<Reading> {
+  double = @unread.first_chars(1)
+  rest = @unread[double.size..]
+  twice = Reading { ..self, waiting: @waiting + double }
+  [twice.read_letters(speller, rest), @read_letters(speller, rest)]
+}
+
+// Digits stay as they are, since "Camp 11" isn't "Camp 1".
+fn is_double(speller: Speller, previous: Char?, letter: Char) -> Bool {
+  speller.ignores_doubles and previous == letter and not unicode.is_digit(letter)
+}
+
+// Moves the waiting letters into the key, up to any that the next ones could make a longer run of.
+fn Reading.replace_letters(edit self, speller: Speller, is_last: Bool = false) {
+  letters = replace(edit @waiting, "")
+  var done = 0
+  for (at, letter) in unicode.char_indices(letters) {
+    if at < done { continue }
+    found = speller.replacements.first_where(it => {
+      it.first == letter and may_start_with(letters[at..], it.run, is_last)
+    }) else {
+      @write(speller, letter)
+      continue
+    }
+
+    done = at + found.run.size
+    if done > letters.size {
+      @waiting = letters[at..]
+      return
+    }
+
+    for replaced in found.key.chars { @write(speller, replaced) }
+  }
+}
+
+fn may_start_with(letters: Str, run: Str, is_last: Bool) -> Bool {
+  letters.starts_with(run) or (not is_last and run.starts_with(letters))
+}
+
+fn Reading.write(edit self, speller: Speller, letter: Char) {
+  if not is_double(speller, @last_written, letter) { @key.push_char(letter) }
+  @last_written = letter
+}
