@@ -35,3 +35,8 @@ test "a village of that name in another district is ruled out" {
   expect codes(ruled_out(country_index(), first_open("Darwan,Shorab,Langar,1"))) == ["V8"]
   expect codes(ruled_out(country_index(), first_open("Darwan,,Bagh,1"))) == ["V7"]
 }
+
+test "only the start of a sentence is compared with the choices" {
+  ranked = rank(country_index(), first_open("Darwan,Markaz,Kala {"no ".repeat(300)},1"))
+  expect ranked.map(it => it.likeness) == [6, 1]
+}

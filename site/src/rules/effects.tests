@@ -44,3 +44,9 @@ test "long names are blurred only if they're the same to the end" {
   expect blurred(["{start} Bagh", "{start} Qala", "{start} Kala"]) == [(3, 4)]
   expect blurred(["Bagh", "{"al e ".repeat(20)} Bagh"]) == [(2, 3)]
 }
+
+test "sentences aren't studied, so they don't crowd out the names" {
+  sentences = List.filled_by(max_studied, n => "{"the road is under water ".repeat(3)}{n},,,9\n")
+  all = questions.gather(match_rows(sentences.join("") + "Darvan,,,1\n,,Varsaj,1"))
+  expect suggest(country_index(), [], all).map(it => it.equivalence.label()) == ["v = w"]
+}
