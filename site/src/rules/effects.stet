@@ -4,6 +4,7 @@ import ./answers { Answers }
 import ./candidates
 import ./gazetteer { PlaceId }
 import ./index { Index }
+import ./likeness
 import ./questions { Question }
 import ./spelling { Equivalence, Speller }
 
@@ -50,12 +51,14 @@ fn share_a_plain_name(names: Index, first: PlaceId, second: PlaceId) -> Bool {
 
 pub data Suggestion { equivalence: Equivalence, pairs: List<Pair> }
 
-// Each question's choices have to be ranked, so only the first few are studied.
+// Each question's choices have to be ranked, so only the first few are studied, and no sentences.
 const max_studied = 40
 
 // Returns the new equivalences that would each join several unknown names to their nearest places.
 pub fn suggest(names: Index, in_use: [Equivalence], all: [Question]) -> List<Suggestion> {
-  unknown = all.filter(it => it.is_open() and it.step.contenders.is_empty())
+  unknown = all
+    .filter(it => it.is_open() and it.step.contenders.is_empty())
+    .filter(it => it.written().char_count() <= likeness.max_letters)
   nearest = unknown[..min(unknown.size, max_studied)].filter_map(question => {
     some(Pair {
       written: question.written(),

@@ -2,11 +2,16 @@
 import diff
 import text_search
 
+// A cell may hold a whole sentence, which would take too long to compare with every place.
+pub const max_letters = 60
+
 // Returns 100 for the same letters, and 0 for nothing in common.
 pub fn percent(first: Str, second: Str) -> Int {
-  longest = max(first.char_count(), second.char_count())
+  ours = first.first_chars(max_letters).chars.list()
+  theirs = second.first_chars(max_letters).chars.list()
+  longest = max(ours.size, theirs.size)
   if longest == 0 { return 100 }
-  100 * (longest - edits(first.chars.list(), second.chars.list())) / longest
+  100 * (longest - edits(ours, theirs)) / longest
 }
 
 // Counts the letters to add, drop, change or swap with a neighbor, to turn one word into the other.

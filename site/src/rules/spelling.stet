@@ -93,7 +93,6 @@ pub type Spelling {
   // The start of every key, for an index. It's none if there are too many to list.
   pub readonly openings: List<Text>?,
   words: List<Text>,
-  letters: Text,
   // The letters of the words that can't be dropped.
   kept_letters: Text,
 }
@@ -106,7 +105,6 @@ pub fn Speller.spell(self, name: Str) -> Spelling {
   words = plain_words(name)
   Spelling {
     openings: @list_openings(words),
-    letters: words.join(""),
     kept_letters: words.filter(word => not @ignored_words.has(word)).join(""),
     words,
   }
@@ -148,13 +146,15 @@ pub fn Speller.are_same(self, first: Spelling, second: Spelling) -> Bool {
 // quick way to tell a sentence from nearly every name in a gazetteer.
 fn Speller.has_letters_for(self, first: Spelling, second: Spelling) -> Bool {
   second.kept_letters.chars.all(
-    letter => first.letters.contains("{letter}") or @is_in_a_run(letter)
+    letter => first.words.any(word => has_letter(word, letter)) or @is_in_a_run(letter)
   )
 }
 
 pub fn Speller.is_in_a_run(self, letter: Char) -> Bool {
-  @replacements.any(it => it.run.chars.any(other => other == letter))
+  @replacements.any(it => has_letter(it.run, letter))
 }
+
+fn has_letter(text: Str, letter: Char) -> Bool { text.chars.any(it => it == letter) }
 
 // Reads two names side by side. What their keys agree on is forgotten, so that choices which lead
 // to the same point are followed only once, where a list would double with each of them.
