@@ -18,8 +18,12 @@ pub fn rank(names: Index, question: Question) -> List<Candidate> {
 
   step = question.step
   key = names.speller.bare_key(step.topic.spelling)
-  var ranked = names.list.choices(step.topic.level, step.area)
-    .map(id => Candidate { id, likeness: best_likeness(names, id, key) })
+  fitting = names.named([step.topic.spelling], step.topic.level, step.area)
+  var ranked = names.list.choices(step.topic.level, step.area).map(id => Candidate {
+    id,
+    likeness: if fitting.has(id) { 100 } else { best_likeness(names, id, key) },
+  })
+
   ranked.sort_by(
     it => (step.verdict != :matched(it.id), not step.contenders.has(it.id), -it.likeness)
   )

@@ -1,4 +1,7 @@
-import ./fixtures { code, country, country_index, match_rows }
+import ./fixtures {
+  code, country, country_index, match_rows, one_district, read_batch, usual_index,
+}
+import ./matcher
 
 fn first_open(rows: Str) -> Question {
   all = questions.gather(match_rows(rows))
@@ -39,4 +42,10 @@ test "a village of that name in another district is ruled out" {
 test "only the start of a sentence is compared with the choices" {
   ranked = rank(country_index(), first_open("Darwan,Markaz,Kala {"no ".repeat(300)},1"))
   expect ranked.map(it => it.likeness) == [6, 1]
+}
+
+test "of two places that a spelling fits, neither is shown as likelier" {
+  names = usual_index(one_district(["Sar-e Pul", "Sarepul"]))
+  placed = matcher.place_all(names, Map(), read_batch(",,Sare Pul,1").reports)
+  expect rank(names, questions.gather(placed)[0]).map(it => it.likeness) == [100, 100]
 }
