@@ -231,3 +231,9 @@ test "a label isn't lost along with the ignored words after it" {
   expect are_same(in_use, "Block I camp", "Block I")
   expect not are_same(in_use, "Block I camp", each("Block", "Block II", "Blocki"))
 }
+
+test "names in any script are compared to their ends, wherever the opening is cut" {
+  start = "{"a".repeat(each(0..4))}{each("دهن", "ဗကလ", "𞤢𞤣𞤤").repeat(each(2..7))}"
+  expect are_same([:spacing], "{start} نو", "{start}نو")
+  expect not are_same([:spacing], "{start} نو", "{start} ون")
+}
