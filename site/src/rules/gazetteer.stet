@@ -83,6 +83,12 @@ pub fn Gazetteer.count(self, level: Level) -> Int {
 
 // Returns the province, district or village that a place is in, which may be the place itself.
 pub fn Gazetteer.enclosing(self, place: PlaceId?, level: Level) -> PlaceId? {
+  claim every area in 0..@places.size {
+    (result == area) == (@level(area) == level and is_within(self, place, area))
+  }
+
+  claim if result is some(area) { area < @places.size }
+
   id = try place
   if @level(id) == level { return id }
   parent = try @places[id].parent
@@ -93,14 +99,14 @@ pub fn Gazetteer.enclosing(self, place: PlaceId?, level: Level) -> PlaceId? {
 
 // Whether a place is the area itself, or lies inside it.
 pub fn Gazetteer.contains(self, area: PlaceId?, place: PlaceId?) -> Bool {
-  claim result
-    == (area is none
-      or place == area
-      or parent_of(self, place) == area
-      or parent_of(self, parent_of(self, place)) == area)
+  claim result == (area is none or is_within(self, place, area))
 
   outer = area else return true
   @enclosing(place, @level(outer)) == outer
+}
+
+spec fn is_within(list: Gazetteer, place: PlaceId?, area: PlaceId?) -> Bool {
+  place == area or parent_of(list, place) == area or parent_of(list, parent_of(list, place)) == area
 }
 
 spec fn parent_of(list: Gazetteer, place: PlaceId?) -> PlaceId? {

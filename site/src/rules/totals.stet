@@ -9,6 +9,9 @@ pub fn Tally.total(self) -> Int { @village + @district + @province + @unplaced }
 
 // The level is none for the households that aren't placed at all.
 pub fn Tally.at(self, level: Level?) -> Int {
+  // The claims below find a figure by its level, and the screens find it by its name.
+  claim result == [@unplaced, @province, @district, @village][level?.depth else 0]
+
   match level {
     some(:village) => @village
     some(:district) => @district
@@ -27,10 +30,17 @@ fn Tally.add(edit self, level: Level?, households: Int) {
 }
 
 pub fn level_reached(list: Gazetteer, placed: Placed) -> Level? {
+  claim (result is none) == (placed.placement.place is none)
+  claim if placed.placement.place is some(id) { result == list.places[id].code.level }
+
   list.level(try placed.placement.place)
 }
 
-fn households(placed: Placed) -> Int { placed.report.households() }
+fn households(placed: Placed) -> Int {
+  claim result == (placed.report.count else 0)
+
+  placed.report.households()
+}
 
 pub fn tally(list: Gazetteer, all: [Placed]) -> Tally {
   claim result.total() == all.sum(households)
@@ -54,14 +64,37 @@ pub fn tally(list: Gazetteer, all: [Placed]) -> Tally {
 // A report is totaled under its district. If that isn't known it goes under its province, and if
 // that isn't either, under none.
 pub fn totaled_under(list: Gazetteer, placed: Placed) -> PlaceId? {
+  claim match placed.placement.place {
+    some(id) if list.places[id].code.level == :village => result == list.places[id].parent
+    else => result == placed.placement.place
+  }
+
+  // No household is credited to an area that it isn't in, and no village has a row to itself.
+  claim list.contains(result, placed.placement.place)
+  claim if result is some(area) { list.level(area) != :village }
+
   list.enclosing(placed.placement.place, :district) else placed.placement.place
 }
 
 pub fn by_district(list: Gazetteer, all: [Placed]) -> Map<PlaceId?, Tally> {
   claim result.values().sum(whole) == all.sum(households)
+
+  // An area's total is the sum of its own reports.
   claim every area: PlaceId? {
     whole(result.get(area) else Tally {})
       == all.filter(it => totaled_under(list, it) == area).sum(households)
+  }
+
+  // So is each of its figures, such as the households that are in a village.
+  claim every area: PlaceId? {
+    every level: Level? {
+      (result.get(area) else Tally {}).at(level) == figure(list, all, area, level)
+    }
+  }
+
+  // An area has a row just if it has a report, even one with no count.
+  claim every area: PlaceId? {
+    result.has(area) == all.any(it => totaled_under(list, it) == area)
   }
 
   var areas = Map<PlaceId?, Tally>()
@@ -72,11 +105,28 @@ pub fn by_district(list: Gazetteer, all: [Placed]) -> Map<PlaceId?, Tally> {
         == all[..done].filter(it => totaled_under(list, it) == area).sum(households)
     }
 
+    invariant every area: PlaceId? {
+      every level: Level? {
+        (areas.get(area) else Tally {}).at(level) == figure(list, all[..done], area, level)
+      }
+    }
+
+    invariant every area: PlaceId? {
+      areas.has(area) == all[..done].any(it => totaled_under(list, it) == area)
+    }
+
     edit sums = areas.get_or_insert(totaled_under(list, placed), Tally {})
     sums.add(level_reached(list, placed), households(placed))
   }
 
   areas
+}
+
+// The households that are totaled under this area, and were placed down to just this level.
+spec fn figure(list: Gazetteer, all: [Placed], area: PlaceId?, level: Level?) -> Int {
+  all
+    .filter(it => totaled_under(list, it) == area and level_reached(list, it) == level)
+    .sum(households)
 }
 
 // This is `Tally.total` for the claims, where a sum can't overflow.
