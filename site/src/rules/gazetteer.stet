@@ -28,6 +28,7 @@ pub data CodeTaken { by: PlaceId }
 pub type Gazetteer { pub readonly places: List<Place> = [], by_code: Map<Code, PlaceId> = Map() }
   claim every place in @places { has_right_parent(@places, place) }
   claim every code, id in @by_code { id < @places.size and @places[id].code == code }
+  claim every id in 0..@places.size { @by_code.get(@places[id].code) == id }
 
 // A village is in a district, a district is in a province, and a province is in nothing.
 fn has_right_parent(places: [Place], place: Place) -> Bool {
@@ -71,6 +72,9 @@ spec fn is_same_place(first: Place, second: Place) -> Bool {
 
 pub fn Gazetteer.find(self, code: Code) -> PlaceId? {
   claim if result is some(id) { id < @places.size and @places[id].code == code }
+  claim every id in 0..@places.size {
+    if @places[id].code == code { result == id }
+  }
 
   @by_code.get(code)
 }

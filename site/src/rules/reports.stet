@@ -22,6 +22,8 @@ pub data Report {
 }
 
 pub fn Report.name(self, level: Level) -> Str {
+  claim result == [@province, @district, @village][level.depth - 1]
+
   match level {
     :province => @province
     :district => @district

@@ -47,6 +47,32 @@ pub fn decide(names: Index, given: Answers, report: Report, level: Level, area: 
     }
   }
 
+  // A pick or a "can't tell" for this report is obeyed, whatever the spelling fits or has been
+  // taught, and it's the answer that a review of the step would change.
+  spec personal = Topic { ..asked, report: report.id }
+  claim every id: PlaceId {
+    if result.verdict != :blank
+        and names.list.is_choice(id, level, area)
+        and given.get(personal) == :place(names.list.places[id].code) {
+      result.verdict == :matched(id) and result.topic == personal
+    }
+  }
+
+  claim if result.verdict != :blank and given.get(personal) == :cannot_tell {
+    result.verdict == :left and result.topic == personal
+  }
+
+  // So is a "can't tell" for the spelling, by each report that has no answer of its own.
+  claim if result.verdict != :blank
+      and given.get(asked) == :cannot_tell
+      and not given.has(personal) {
+    result.verdict == :left and result.topic == asked
+  }
+
+  // Namesakes are asked about for each report, and an unknown name once for them all.
+  claim result.topic == asked or result.topic == personal
+  claim if result.verdict == :open { (result.topic == personal) == (result.contenders.size > 1) }
+
   // A name that only one place goes by is matched, unless the person has said otherwise.
   claim if result.verdict == :open { result.contenders.size != 1 }
   claim if result.verdict == :left { given.get(result.topic) == :cannot_tell }
@@ -76,6 +102,12 @@ pub fn decide(names: Index, given: Answers, report: Report, level: Level, area: 
 }
 
 fn topic_for(list: Gazetteer, name: Str, level: Level, area: PlaceId?) -> Topic {
+  claim result.level == level and result.spelling == spelling.plain(name) and result.report is none
+
+  // No two areas have the same topics, so an answer can't reach beyond its own.
+  claim (result.within is none) == (area is none)
+  claim if result.within is some(code) { list.find(code) == area }
+
   Topic { level, within: area.map(id => list.places[id].code), spelling: spelling.plain(name) }
 }
 
@@ -114,6 +146,11 @@ pub fn find_contenders(
 // answer may have come from a file, or the gazetteer may have changed.
 fn chosen(list: Gazetteer, given: Answers, topic: Topic, area: PlaceId?) -> PlaceId? {
   claim if result is some(it) { given.get(topic) == :place(list.places[it].code) }
+  claim every it, place in list.places {
+    if given.get(topic) == :place(place.code) and list.is_choice(it, topic.level, area) {
+      result == it
+    }
+  }
 
   :place(code) = try given.get(topic) else return none
   id = try list.find(code)
