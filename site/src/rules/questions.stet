@@ -51,6 +51,17 @@ pub fn basis(names: Index, given: Answers, topic: Topic, id: PlaceId) -> Basis {
 
 // Answers the question for all of its reports, and for any that come later.
 pub fn answer_all(edit given: Answers, names: Index, question: Question, answer: Answer) {
+  claim given.get(question.step.topic) == answer
+
+  // No other answer changes, except that a lone report may be given this one too.
+  claim every other: Topic {
+    other == question.step.topic
+      or given.get(other) == (old given).get(other)
+      or (question.reports is [lone]
+        and other == Topic { ..question.step.topic, report: lone.id }
+        and given.get(other) == answer)
+  }
+
   topic = question.step.topic
   given[topic] = answer
 
@@ -64,5 +75,11 @@ pub fn answer_all(edit given: Answers, names: Index, question: Question, answer:
 
 // Answers the question for just one report, and learns nothing from it.
 pub fn answer_one(edit given: Answers, question: Question, report_id: Str, answer: Answer) {
+  spec personal = Topic { ..question.step.topic, report: report_id }
+  claim given.get(personal) == answer
+  claim every other: Topic {
+    other == personal or given.get(other) == (old given).get(other)
+  }
+
   given[Topic { ..question.step.topic, report: report_id }] = answer
 }

@@ -1,4 +1,6 @@
-import ./fixtures { code, country_index, match_rows }
+import ./fixtures { code, country_index, match_rows, one_district, read_batch, read_gazetteer }
+import ./spelling { Speller }
+import ./tuning
 
 fn open_questions(rows: Str, given: Answers) -> List<Question> {
   gather(match_rows(rows, given)).filter(question => question.is_open())
@@ -75,4 +77,19 @@ test "whatever is answered, the questions run out" (picks: [(u8, u8, u8); 4], re
   }
 
   expect asked(rows, given) == []
+}
+
+// The proof that a pick is obeyed supposes that a place goes by its own name.
+test "any place can be picked, however odd its name" (pieces: List<u8>, is_on: [Bool; 16]) {
+  parts = ["al", "e", "I", "village", "oo", "ou", "q", "11", "ā", "ده", "’", " ", "-", "N/A"]
+  name = "?" + pieces.map(pick => parts[pick % parts.size]).join("")
+  var settings = tuning.usual()
+  for at in 0..settings.size { settings[at].is_on = is_on[at] }
+  names = Index(read_gazetteer(one_district(["Bagh", name])), Speller(tuning.turned_on(settings)))
+
+  var given = Answers()
+  all = read_batch("North,East,Upper,1").reports
+  question = gather(matcher.place_all(names, given, all))[2]
+  answer_all(edit given, names, question, :place(code("V2")))
+  expect matcher.place(names, given, all[0]).place == names.list.find(code("V2"))
 }
