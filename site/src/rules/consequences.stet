@@ -3,6 +3,7 @@
 import ./answers { Answer, Answers }
 import ./gazetteer { Gazetteer, Level, PlaceId }
 import ./index { Index }
+import ./learned
 import ./questions { Question, answer_all, answer_one }
 import ./reports { Report }
 import ./step { Step, decide }
@@ -84,4 +85,13 @@ pub fn of_shared_answer(
   question = Question { step: lookup.step(names, given), reports: asked }
   answer_all(edit given, names, question, answer)
   lookup.step(names, given)
+}
+
+// On a new day, a report is never stopped by yesterday's doubt, or sent to yesterday's namesake,
+// even if its row is the very same.
+pub fn of_a_new_day(names: Index, take given: Answers, lookup: Lookup) -> Step {
+  claim result.verdict != :left
+  claim if result.verdict is :matched(id) { result.contenders == [id] }
+
+  lookup.step(names, learned.carry_over(given))
 }

@@ -11,6 +11,16 @@ pub data Lesson { topic: Topic, area: PlaceId?, place: PlaceId }
 // Returns what's left for a new day. A choice for one report says nothing about the next, and a
 // name that couldn't be told today is worth asking about again.
 pub fn carry_over(take given: Answers) -> Answers {
+  // Every learned spelling is kept as it was.
+  claim every topic, answer in old given {
+    if topic.report is none and answer is :place(_) { result.get(topic) == answer }
+  }
+
+  // Nothing else is kept, and nothing is made up.
+  claim every topic, answer in result {
+    topic.report is none and answer is :place(_) and (old given).get(topic) == answer
+  }
+
   given.retain((topic, answer) => topic.report is none and answer != :cannot_tell)
   given
 }
