@@ -19,9 +19,40 @@ pub fn Question.is_open(self) -> Bool { @step.verdict == :open }
 
 // Returns the questions from the top level down, and within a level, the most households first.
 pub fn gather(all: [Placed]) -> List<Question> {
+  // No name goes unasked, and a question lists no report that didn't come to it.
+  claim every placed in all {
+    every reached in placed.placement.steps {
+      reached.verdict == :blank
+        or any question in result { question.covers(reached, placed.report) }
+    }
+  }
+
+  claim every question in result {
+    question.reports.size > 0
+      and every report in question.reports { came_to(all, question.step.topic, report) }
+  }
+
+  claim every at in 1..result.size {
+    result[at - 1].step.topic.level.depth <= result[at].step.topic.level.depth
+  }
+
   var by_topic = Map<Topic, Question>()
-  for placed in all {
-    for reached in placed.placement.steps {
+  for done, placed in all {
+    invariant is_founded(by_topic, all)
+    invariant every earlier in all[..done] {
+      every reached in earlier.placement.steps { is_gathered(by_topic, reached, earlier.report) }
+    }
+
+    for at, reached in placed.placement.steps {
+      invariant is_founded(by_topic, all)
+      invariant every earlier in all[..done] {
+        every other in earlier.placement.steps { is_gathered(by_topic, other, earlier.report) }
+      }
+
+      invariant every other in placed.placement.steps[..at] {
+        is_gathered(by_topic, other, placed.report)
+      }
+
       if reached.verdict == :blank { continue }
       edit question = by_topic.get_or_insert(reached.topic, Question { step: reached, reports: [] })
       question.reports.push(placed.report)
@@ -29,6 +60,29 @@ pub fn gather(all: [Placed]) -> List<Question> {
   }
 
   by_topic.values().sorted_by(it => (it.step.topic.level.depth, -it.households()))
+}
+
+spec fn Question.covers(self, reached: Step, report: Report) -> Bool {
+  @step.topic == reached.topic and @reports.has(report)
+}
+
+spec fn came_to(all: [Placed], topic: Topic, report: Report) -> Bool {
+  any placed in all {
+    placed.report == report and any reached in placed.placement.steps { reached.topic == topic }
+  }
+}
+
+spec fn is_gathered(by_topic: Map<Topic, Question>, reached: Step, report: Report) -> Bool {
+  reached.verdict == :blank
+    or (by_topic.get(reached.topic) is some(question) and question.covers(reached, report))
+}
+
+spec fn is_founded(by_topic: Map<Topic, Question>, all: [Placed]) -> Bool {
+  every topic, question in by_topic {
+    question.step.topic == topic
+      and question.reports.size > 0
+      and every report in question.reports { came_to(all, topic, report) }
+  }
 }
 
 // Why a name was matched.
