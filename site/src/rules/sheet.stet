@@ -54,8 +54,13 @@ fn distinct_headings(cells: [Text]) -> List<Text> {
 }
 
 // Humanitarian data often has a row of HXL tags, such as #adm1+name, under its headings.
-fn is_hashtags(row: Row) -> Bool {
-  row.cells.all(cell => cell.is_empty() or cell.starts_with("#"))
+fn is_hashtags(row: Row) -> Bool { row.cells.all(cell => cell.is_empty() or is_hashtag(cell)) }
+
+// A spreadsheet's #N/A isn't one, and nor is a camp that's called #5.
+fn is_hashtag(cell: Str) -> Bool {
+  tag = cell.strip_prefix("#") else return false
+  tag.bytes.first() is some('a'..='z' | 'A'..='Z')
+    and tag.bytes.all(it => it is 'a'..='z' | 'A'..='Z' | '0'..='9' | '_' | '+' | ' ')
 }
 
 // A row that's too long is refused. If it were cut short, 1,200 households could be read as 1.

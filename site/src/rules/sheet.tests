@@ -14,6 +14,13 @@ test "blank rows and HXL tags are skipped, and the rest keep their numbers" {
   expect rows == [Row { number: 5, cells: ["Bagh", "12"] }]
 }
 
+test "a first row is skipped only if it really is HXL tags" {
+  expect cells_of("Village,HH\n{each("#N/A,#N/A", "#REF!,", "#5,", "#2 Camp,###")}\nBagh,3").size
+    == 2
+  expect cells_of("Village,HH\n{each("#adm3+name,", "#Loc +name +i_en,#affected+hh")}\nBagh,3").size
+    == 1
+}
+
 test "every column gets a heading of its own" {
   expect Sheet.read("Name,,Name\na,b,c").headings == ["Name", "Column 2", "Name (3)"]
 }
