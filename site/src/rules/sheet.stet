@@ -14,7 +14,7 @@ pub type Sheet { pub readonly headings: List<Text>, pub readonly rows: List<Row>
 const leniency = csv.Leniency { quotes: :allow_stray, trim_around_quotes: true }
 
 pub fn Sheet.read(text: Str) -> Sheet fails Unreadable {
-  var rows = filled_rows(text) catch error {
+  var rows = filled_rows(text) catch csv.ParseError(error) {
     fail Unreadable { message: "Line {error.line} can't be read: {error.kind.message()}." }
   }
 
@@ -33,6 +33,13 @@ fn filled_rows(text: Str) -> List<Row> {
   repaired = csv.repair(text, separator, leniency)
   var reader = csv.reader(repaired, separator), rows = List<Row>()
   while reader.next() {
+    if reader.row.any(cell => is_run_together(cell, separator)) {
+      fail Unreadable {
+        message: "Row {reader.row_number} has a quote (\") that runs its cells together. "
+          + "Remove it, or if it’s a ditto mark, write the cell out.",
+      }
+    }
+
     cells = reader.row.map(cell => Text(unicode.trim(cell)))
     if cells.any(cell => not cell.is_empty()) {
       rows.push(Row { number: reader.row_number, cells })
@@ -40,6 +47,16 @@ fn filled_rows(text: Str) -> List<Row> {
   }
 
   rows
+}
+
+// All that's between two stray quotes reads as one cell, and its households would be lost. Ditto
+// marks leave a cell's boundary at each end of it. A real note may have commas and line breaks, but
+// seldom tabs and line breaks.
+fn is_run_together(cell: Str, separator: csv.Separator) -> Bool {
+  if not cell.has(separator) { return false }
+  if separator == '\t' and cell.has('\n') { return true }
+  ends = [cell.bytes.first_where(it => it != ' '), cell.bytes.last_where(it => it != ' ')]
+  ends.all(end => end == separator or end is some('\r' | '\n'))
 }
 
 fn distinct_headings(cells: [Text]) -> List<Text> {

@@ -31,6 +31,32 @@ test "a stray comma or quote is refused, so that no count is misread" {
   expect Sheet.read("Village,HH\n\"Bagh,12\nDeh,3") fails Unreadable { .. }
 }
 
+test "quotes that would run two rows or two cells together are refused" {
+  rows = each(
+    `Darwan|"|Qala|2/Darwan|"|Warsaj|4`,
+    `"|Shorab|Qala|2/"|Shorab|Warsaj|4`,
+    `Darwan|Shorab|Qala|"/Darwan|Shorab|Warsaj|"`,
+    `Darwan| " |Qala|2/Darwan| " |Warsaj|4`,
+    `"|"|Qala|2`,
+  )
+  text = "P|D|V|HH/Darwan|Shorab|Bagh|1/{rows}".replace("/", each("\n", "\r\n"))
+  expect Sheet.read(text.replace("|", each("\t", ",", ";"))) fails Unreadable {
+    message: "Row 3 has a quote (\") that runs its cells together. Remove it, or if it’s a ditto mark, write the cell out.",
+  }
+}
+
+test "a quote that's closed by an inch mark doesn't swallow the pasted rows between them" {
+  expect Sheet.read(
+    "V\tHH\tNote\nBagh\t1\t\"urgent\nQala\t2\t\nWarsaj\t4\tsnow 5\""
+  ) fails Unreadable { .. }
+}
+
+test "a note may still have commas and line breaks" {
+  note = "Needs:\nfood, water, tents,\nsoap,"
+  text = "V|HH|Note\nBagh|1|\"{note}\"".replace("|", each("\t", ",", ";"))
+  expect cells_of(text) == [["Bagh", "1", note]]
+}
+
 test "any text is either refused or read as a rectangle" (pieces: List<u8>) {
   text = pieces.map(n => ["a", "#", ",", "\t", "\n", "\"", " ", "\r"][n % 8]).join("")
   sheet = Sheet.read(text) catch _ { return }
