@@ -80,6 +80,8 @@ pub fn Layout.position(self, column: Column) -> Size? { @positions.get(column) }
 
 // A column that the sheet doesn't have reads as blank.
 pub fn Layout.cell(self, row: Row, column: Column) -> Text {
+  claim result == if @position(column) is some(found) { row.cells[found] } else { "" }
+
   at = @positions.get(column) else return ""
   row.cells[at]
 }

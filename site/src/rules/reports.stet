@@ -38,6 +38,24 @@ pub fn Report.households(self) -> Int { @count else 0 }
 pub data Batch { reports: List<Report> = [], total_rows: List<Size> = [] }
 
 pub fn read(source: Sheet, layout: Layout) -> Batch fails Unreadable {
+  claim fails == (layout.position(:village) is none or layout.position(:households) is none)
+
+  // Each row becomes one report, or else is listed among the totals that were left out.
+  claim if succeeds {
+    result.reports.size + result.total_rows.size == source.rows.size
+  }
+
+  claim if succeeds {
+    result.reports.map(it => it.row) == source.rows.filter(row => not is_total(row, layout))
+      and result.total_rows
+        == source.rows.filter(row => is_total(row, layout)).map(row => row.number)
+  }
+
+  // A report's names and count are those of its own row.
+  claim if succeeds {
+    every report in result.reports { report.is_as_written(layout) }
+  }
+
   layout.insist_on([:village, :households])
 
   var batch = Batch {}, times_seen = Map<Text, Int>()
@@ -56,6 +74,13 @@ pub fn read(source: Sheet, layout: Layout) -> Batch fails Unreadable {
   batch
 }
 
+spec fn Report.is_as_written(self, layout: Layout) -> Bool {
+  @province == layout.cell(@row, :province)
+    and @district == layout.cell(@row, :district)
+    and @village == layout.cell(@row, :village)
+    and @count == read_count(layout.cell(@row, :households))
+}
+
 fn read_report(id: Str, row: Row, layout: Layout) -> Report {
   Report {
     id,
@@ -72,6 +97,12 @@ fn read_report(id: Str, row: Row, layout: Layout) -> Report {
 // A sum's label stands in place of the deepest name. A row that goes on to name a place is a
 // report, even if it's from a team called Total.
 fn is_total(row: Row, layout: Layout) -> Bool {
+  // A row that names a village is never left out, unless that name ends in "total" or is "totals".
+  spec village = spelling.plain(layout.cell(row, :village))
+  claim if result and not spelling.is_blank(village) {
+    village.ends_with("total") or village == "totals"
+  }
+
   top_down: List<Column> = [:team, :province, :district, :village]
   cells = row.cells[..1] + top_down.map(column => layout.cell(row, column))
   labels = cells.map(cell => spelling.plain(cell))

@@ -10,10 +10,18 @@ pub data Row { number: Size, cells: List<Text> }
 
 // Every row has a cell for each heading, and no two headings are the same.
 pub type Sheet { pub readonly headings: List<Text>, pub readonly rows: List<Row> }
+  claim every row in @rows { row.cells.size == @headings.size }
+  claim every at, heading in @headings { not @headings[..at].has(heading) }
 
 const leniency = csv.Leniency { quotes: :allow_stray, trim_around_quotes: true }
 
 pub fn Sheet.read(text: Str) -> Sheet fails Unreadable {
+  // Only the headings and a row of tags are skipped. The rest keep their order, numbers and cells.
+  claim if succeeds and filled_rows(text) returns filled {
+    kept = filled[if is_hashtags(filled[1]) { 2 } else { 1 }..]
+    result.rows.size == kept.size and every at, row in kept { result.rows[at].extends(row) }
+  }
+
   var rows = filled_rows(text) catch csv.ParseError(error) {
     fail Unreadable { message: "Line {error.line} can't be read: {error.kind.message()}." }
   }
@@ -78,6 +86,10 @@ fn is_hashtag(cell: Str) -> Bool {
   tag = cell.strip_prefix("#") else return false
   tag.bytes.first() is some('a'..='z' | 'A'..='Z')
     and tag.bytes.all(it => it is 'a'..='z' | 'A'..='Z' | '0'..='9' | '_' | '+' | ' ')
+}
+
+spec fn Row.extends(self, shorter: Row) -> Bool {
+  @number == shorter.number and shorter.cells.is_prefix_of(@cells)
 }
 
 // A row that's too long is refused. If it were cut short, 1,200 households could be read as 1.
