@@ -6,6 +6,7 @@ import ./example/example
 import ./rules/answers { Answers, Topic }
 import ./rules/columns { Column, Picked }
 import ./rules/learned
+import ./rules/report_ids
 import ./rules/spelling { Equivalence }
 import ./rules/tuning { Setting }
 
@@ -95,7 +96,10 @@ fn end_history() {
 fn Snapshot.set_pasted(edit self, source: Source, take value: Pasted) {
   match source {
     :gazetteer => @gazetteer = value
-    :reports => @reports = value
+    :reports => {
+      @given = report_ids.follow_edit(@given, @reports.text, value.text)
+      @reports = value
+    }
   }
 }
 

@@ -1,15 +1,14 @@
 // The teams' reports, as they wrote them.
-import json
 import unicode
 import ./columns { Column, Layout }
 import ./gazetteer { Level }
+import ./report_ids
 import ./sheet { Row, Sheet, Unreadable }
 import ./spelling
 
 pub const wanted: List<Column> = [:province, :district, :village, :households, :team]
 
-// `id` is made from the row's cells, so it's the same after rows are added or sorted. `count` is
-// none if the households weren't written as a whole number.
+// `count` is none if the households weren't written as a whole number.
 pub data Report {
   id: Text,
   row: Row,
@@ -58,17 +57,14 @@ pub fn read(source: Sheet, layout: Layout) -> Batch fails Unreadable {
 
   layout.insist_on([:village, :households])
 
-  var batch = Batch {}, times_seen = Map<Text, Int>()
-  for row in source.rows {
+  ids = report_ids.of(source.rows)
+  var batch = Batch {}
+  for at, row in source.rows {
     if is_total(row, layout) {
       batch.total_rows.push(row.number)
-      continue
+    } else {
+      batch.reports.push(read_report(ids[at], row, layout))
     }
-
-    content = json.encode(row.cells)
-    edit times = times_seen.get_or_insert(content, 0)
-    times += 1
-    batch.reports.push(read_report("{content}{times}", row, layout))
   }
 
   batch

@@ -1,5 +1,5 @@
-import test_tabs { open_tab }
-import ./visits { ledger, open_with }
+import test_tabs { css, open_tab }
+import ./visits { answer, ledger, open_with }
 
 with test_tabs
 
@@ -41,6 +41,21 @@ test "a choice for one row is dropped when that row is corrected" {
   tab.type("Households", "6")
   tab.press("enter")
   expect tab.is_disabled("Confirm answer")
+}
+
+test "correcting one of two identical rows leaves the other where it was picked to be" {
+  set_time_limit(120s)
+  tab = open_with("Darwan,Shorab,Aliabad,10\nDarwan,Shorab,Aliabad,10", "Confirm")
+  for option in ["Aliabad, V4", "Aliabad, V5"] { answer(tab, option) }
+  for target in ["Results", "Coded reports"] { tab.click(target) }
+  expect tab.texts(css("td .code")) == ["V4", "V5"]
+
+  tab.click("Correct row 2")
+  tab.type("Households", "12")
+  tab.press("enter")
+  expect tab.texts(css("td .code")) == ["D2", "V5"]
+  tab.click("Undo")
+  expect tab.texts(css("td .code")) == ["V4", "V5"]
 }
 
 test "the dialog closes if another tab takes its report away" {

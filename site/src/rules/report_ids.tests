@@ -1,0 +1,58 @@
+import ./gazetteer
+
+type Village = bagh | qala
+
+// `pick` is the answer that the row should have.
+data ModelRow { village: Village, pick: Int? }
+
+// A row of its own follows each, so that there's no doubt which of two twins was edited.
+fn as_text(rows: [ModelRow?]) -> Text {
+  var text = "Village,HH\n"
+  for at, row in rows {
+    if row is some(it) { text.add("{it.village.name},1\n") }
+    text.add("spacer,{at}\n")
+  }
+
+  text
+}
+
+fn topics(text: Str) -> List<Topic> {
+  ids = of(Sheet.read(text).rows).filter(id => not id.contains("spacer"))
+  ids.map(id => Topic { level: :village, within: none, spelling: "x", report: id })
+}
+
+fn picked(pick: Int?) -> answers.Answer? {
+  :place(gazetteer.Code { level: :village, text: "{try pick}" })
+}
+
+test "adding, changing or removing a row leaves every other with its own answer" (
+  villages: [Village?; 6],
+  is_answered: [Bool; 6],
+  position: u8,
+  edited: Village?,
+) {
+  var rows: List<ModelRow?> = List.filled_by(6, at => {
+    some(ModelRow { village: try villages[at], pick: if is_answered[at] { at } else { none } })
+  })
+
+  old_text = as_text(rows)
+  lesson = Topic { level: :village, within: none, spelling: "x" }
+  var given = Answers()
+  given[lesson] = :cannot_tell
+  for at, row in rows.filter_map(it => it) {
+    given[topics(old_text)[at]] = picked(row.pick) else continue
+  }
+
+  if edited != villages[position % 6] {
+    rows[position % 6] = edited.map(village => ModelRow { village, pick: none })
+  }
+
+  followed = follow_edit(given, old_text, as_text(rows))
+  expect topics(as_text(rows)).map(topic => followed.get(topic))
+    == rows.filter_map(it => it).map(row => picked(row.pick))
+  expect followed.get(lesson) == :cannot_tell
+}
+
+test "an id is written as it was when today's answers were saved" {
+  expect of(Sheet.read("Village,HH\nBagh,12\nBagh,12").rows) == [`["Bagh","12"]1`, `["Bagh","12"]2`]
+}
