@@ -6,17 +6,39 @@ import ./sheet { Row, Sheet }
 
 pub fn of(rows: [Row]) -> List<Text> {
   claim result.size == rows.size
-  tested claim Set.of(result).size == rows.size
+  claim every at, id in result { not result[..at].has(id) }
 
   var ids = List<Text>(), times_seen = Map<Text, Int>()
   for row in rows {
+    invariant every at, id in ids { not ids[..at].has(id) }
+    invariant every id in ids {
+      any earlier, count in times_seen {
+        any number in 1..=count { is_id(id, earlier, number) }
+      }
+    }
+
+    invariant every _, count in times_seen { count > 0 }
+
     content = json.encode(row.cells)
+    prove content.ends_with("]")
     edit times = times_seen.get_or_insert(content, 0)
     times += 1
     ids.push("{content}{times}")
   }
 
   ids
+}
+
+spec fn is_id(id: [u8], content: [u8], number: Int) -> Bool {
+  content.ends_with("]") and id == content + signed_decimal(number)
+}
+
+// A number has no bracket, so there's just one way to take an id apart.
+proof fn id_has_one_reading(id: [u8], content: [u8], number: Int, other: [u8], other_number: Int) {
+  about is_id(id, content, number), is_id(id, other, other_number)
+  claim if is_id(id, content, number) and is_id(id, other, other_number) {
+    content == other and number == other_number
+  }
 }
 
 // An edit to one row renumbers its twins below it. Their answers have to move with them, or each

@@ -55,11 +55,20 @@ pub fn read(source: Sheet, layout: Layout) -> Batch fails Unreadable {
     every report in result.reports { report.is_as_written(layout) }
   }
 
+  // No two have the same id, so an answer for one can't reach another.
+  claim if succeeds {
+    every at, report in result.reports {
+      every earlier in result.reports[..at] { earlier.id != report.id }
+    }
+  }
+
   layout.insist_on([:village, :households])
 
   ids = report_ids.of(source.rows)
   var batch = Batch {}
   for at, row in source.rows {
+    invariant every report in batch.reports { ids[..at].has(report.id) }
+
     if is_total(row, layout) {
       batch.total_rows.push(row.number)
     } else {
