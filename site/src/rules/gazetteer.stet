@@ -138,11 +138,15 @@ pub fn Gazetteer.choices(self, level: Level, area: PlaceId?) -> List<PlaceId> {
 
 // Returns the name of the place's province, district or village, or "" if it has none.
 pub fn Gazetteer.name_at(self, place: PlaceId?, level: Level) -> Text {
+  claim result == if @enclosing(place, level) is some(area) { @places[area].name } else { "" }
+
   id = @enclosing(place, level) else return ""
   @places[id].name
 }
 
 pub fn Gazetteer.code_at(self, place: PlaceId?, level: Level) -> Text {
+  claim result == if @enclosing(place, level) is some(area) { @places[area].code.text } else { "" }
+
   id = @enclosing(place, level) else return ""
   @places[id].code.text
 }

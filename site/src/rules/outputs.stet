@@ -2,15 +2,32 @@
 import csv
 import ./gazetteer { Gazetteer, Level, PlaceId }
 import ./matcher { Placed }
-import ./totals { Tally }
+import ./totals { Tally, households, totaled_under, whole }
 
 // A row of headings, and then the rows under it.
 pub type Grid = List<List<Text>>
 
 // A cell that a spreadsheet would run as a formula is marked as text.
 pub fn write(grid: Grid, separator: csv.Separator) -> Text {
+  // Every row and cell reads back, whatever quotes, separators or line breaks it has.
+  claim if csv.has_valid_row_sizes(grid) { csv.is_written_table(result, grid, separator, true) }
+
   var writer = csv.Writer.for_people(separator)
-  for cells in grid { writer.write_row(cells) }
+  for done, cells in grid {
+    invariant writer.escapes_formulas() and writer.separator_byte() == separator
+    invariant if csv.has_valid_row_sizes(grid) {
+      csv.is_written_table(writer.pending_text(), grid[..done], separator, true)
+    }
+
+    spec before = writer.pending_text()
+    writer.write_row(cells)
+    prove if csv.has_valid_row_sizes(grid) {
+      csv.is_written_table(writer.pending_text(), grid[..done + 1], separator, true)
+    } by {
+      csv.written_table_grows(writer.pending_text(), before, grid, done, writer)
+    }
+  }
+
   writer.take_text()
 }
 
@@ -32,6 +49,18 @@ pub fn shortfall(placed: Placed) -> Text {
 
 // Every column that the teams sent is kept, and the official names and codes follow it.
 pub fn coded_reports(list: Gazetteer, headings: [Text], all: [Placed]) -> Grid {
+  claim result[0]
+    == headings + [
+      "Official province", "Official province code", "Official district", "Official district code",
+      "Official village", "Official village code", "Households counted", "Placed at",
+      "Why no deeper",
+    ]
+
+  // Each report has one row, in its order, and the column of households adds up to their total.
+  claim result.size == all.size + 1
+  claim every at, placed in all { is_coded_row(list, result[at + 1], placed) }
+  claim result[1..].sum(cells => number_in(cells, cells.size - 3) else 0) == all.sum(households)
+
   var top: List<Text> = headings
   for level in Level.all {
     top.append(["Official {level.name}", "Official {level.name} code"])
@@ -54,6 +83,19 @@ pub fn coded_reports(list: Gazetteer, headings: [Text], all: [Placed]) -> Grid {
 
   grid
 }
+
+spec fn is_coded_row(list: Gazetteer, cells: [Text], placed: Placed) -> Bool {
+  sent = placed.report.row.cells
+  cells.size == sent.size + 9
+    and sent.is_prefix_of(cells)
+    and number_in(cells, sent.size + 6) == placed.report.count.map(count => Int(count))
+    and every at, level in Level.all {
+      cells[sent.size + 2 * at] == list.name_at(placed.placement.place, level)
+        and cells[sent.size + 2 * at + 1] == list.code_at(placed.placement.place, level)
+    }
+}
+
+spec fn number_in(cells: [Text], column: Int) -> Int? { parsed_int(try cells.get(column)) }
 
 pub data AreaTotal {
   province: Text,

@@ -36,7 +36,7 @@ pub fn level_reached(list: Gazetteer, placed: Placed) -> Level? {
   list.level(try placed.placement.place)
 }
 
-fn households(placed: Placed) -> Int {
+pub fn households(placed: Placed) -> Int {
   claim result == (placed.report.count else 0)
 
   placed.report.households()
@@ -123,11 +123,13 @@ pub fn by_district(list: Gazetteer, all: [Placed]) -> Map<PlaceId?, Tally> {
 }
 
 // The households that are totaled under this area, and were placed down to just this level.
-spec fn figure(list: Gazetteer, all: [Placed], area: PlaceId?, level: Level?) -> Int {
+pub spec fn figure(list: Gazetteer, all: [Placed], area: PlaceId?, level: Level?) -> Int {
   all
     .filter(it => totaled_under(list, it) == area and level_reached(list, it) == level)
     .sum(households)
 }
 
 // This is `Tally.total` for the claims, where a sum can't overflow.
-spec fn whole(sums: Tally) -> Int { sums.village + sums.district + sums.province + sums.unplaced }
+pub spec fn whole(sums: Tally) -> Int {
+  sums.village + sums.district + sums.province + sums.unplaced
+}
