@@ -98,6 +98,7 @@ spec fn is_coded_row(list: Gazetteer, cells: [Text], placed: Placed) -> Bool {
 spec fn number_in(cells: [Text], column: Int) -> Int? { parsed_int(try cells.get(column)) }
 
 pub data AreaTotal {
+  area: PlaceId?,
   province: Text,
   district: Text,
   province_code: Text,
@@ -108,15 +109,54 @@ pub data AreaTotal {
 // Each province has its districts, the largest first, and then the households whose district isn't
 // known. The unplaced ones come last.
 pub fn area_totals(list: Gazetteer, all: [Placed]) -> List<AreaTotal> {
-  rows = totals.by_district(list, all).map((area, tally) => area_total(list, area, tally))
+  claim result.sum(row => whole(row.tally)) == all.sum(households)
+
+  // Each report has just one row to be counted in.
+  claim every placed in all {
+    any row in result { row.area == totaled_under(list, placed) }
+  }
+
+  claim every at, row in result {
+    every earlier in result[..at] { earlier.area != row.area }
+  }
+
+  // A row has the names, codes and figures of its own area.
+  claim every row in result {
+    row.is_labeled_right(list) and every level: Level? {
+      row.tally.at(level) == totals.figure(list, all, row.area, level)
+    }
+  }
+
+  areas = totals.by_district(list, all)
+  rows = areas.map((area, tally) => area_total(list, area, tally))
+  prove every area, _ in areas {
+    any row in rows { row.area == area }
+  }
+
+  prove every placed in all { areas.has(totaled_under(list, placed)) }
+  prove every row in rows {
+    row.is_labeled_right(list) and areas.get(row.area) == row.tally
+  }
+
   rows.sorted_by(
     it => (it.province_code == "", it.province[..], it.district_code == "", -it.tally.total())
   )
 }
 
+spec fn AreaTotal.is_labeled_right(self, list: Gazetteer) -> Bool {
+  (province, district) = (list.name_at(@area, :province), list.name_at(@area, :district))
+  @province_code == list.code_at(@area, :province)
+    and @district_code == list.code_at(@area, :district)
+    and (province == "" or @province == province)
+    and (district == "" or @district == district)
+}
+
 fn area_total(list: Gazetteer, area: PlaceId?, tally: Tally) -> AreaTotal {
+  claim result.area == area and result.tally == tally and result.is_labeled_right(list)
+
   district = list.name_at(area, :district)
   AreaTotal {
+    area,
     province: if area is none { "Unplaced" } else { list.name_at(area, :province) },
     district: if district == "" { "District not known" } else { district },
     province_code: list.code_at(area, :province),
@@ -126,6 +166,16 @@ fn area_total(list: Gazetteer, area: PlaceId?, tally: Tally) -> AreaTotal {
 }
 
 pub fn district_totals(rows: [AreaTotal]) -> Grid {
+  claim result.size == rows.size + 1
+  claim result[1..].sum(cells => number_in(cells, 4) else 0) == rows.sum(row => whole(row.tally))
+  claim every at, row in rows {
+    cells = result[at + 1]
+    cells.size == 6
+      and cells[..4] == [row.province, row.province_code, row.district, row.district_code]
+      and number_in(cells, 4) == whole(row.tally)
+      and number_in(cells, 5) == row.tally.village
+  }
+
   var grid: Grid = [
     ["Province", "Province code", "District", "District code", "Households", "Placed in a village"],
   ]
