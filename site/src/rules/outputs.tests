@@ -1,4 +1,7 @@
-import ./fixtures { country, match_rows }
+import ./columns { Layout }
+import ./fixtures { country, country_index, match_rows }
+import ./reports
+import ./sheet { Sheet }
 
 const rows = """
   ,,Bagh,64
@@ -34,3 +37,40 @@ test "the totals have rows for what isn't in any district, so they still add up"
 }
 
 expect write([["=1+1"]], ',').contains("'=1+1")
+
+data DrawnReport { village: u8, count: u32, note: List<u8>, follows_blank_row: Bool }
+
+fn DrawnReport.cells(self) -> List<Text> {
+  villages = ["Qala", "Bagh", "Aliabad", "Nowhere", "", "#N/A", "=A1"]
+  pieces = [",", ";", "\t", "\n", "\"", "'", "=", "ده", " "]
+  note = @note.map(pick => pieces[pick % pieces.size]).join("")
+  [villages[@village % villages.size], "{@count}", "({note})"]
+}
+
+// No proof covers how the pasted text is split into cells.
+test "every pasted report comes back in the download, whatever its note holds" (
+  drawn: [DrawnReport; 4],
+) {
+  separator: csv.Separator = each('\t', ',', ';')
+  var writer = csv.Writer.for_programs(separator)
+  writer.write_row(["Village", "Households", "Note"])
+  for report in drawn {
+    if report.follows_blank_row { writer.write_row(["", " ", ""]) }
+    writer.write_row(report.cells())
+  }
+
+  pasted = writer.take_text()
+  sent = drawn.map(it => it.cells())
+  if separator == '\t' and sent.any(cells => cells[2].has('\t') and cells[2].has('\n')) {
+    expect Sheet.read(pasted) fails sheet.Unreadable { .. }
+    return
+  }
+
+  source = Sheet.read(pasted)
+  batch = reports.read(source, Layout(source.headings, reports.wanted, Map()))
+  placed = matcher.place_all(country_index(), Map(), batch.reports)
+  download = write(coded_reports(country(), source.headings, placed), ',')
+  read_back = csv.rows(download, ',')[1..]
+  expect read_back.map(cells => cells[..3].map(cell => Text(csv.unescape_formula(cell)))) == sent
+  expect read_back.map(cells => cells[9]) == sent.map(cells => cells[1])
+}

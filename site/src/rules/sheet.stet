@@ -37,7 +37,7 @@ pub fn Sheet.read(text: Str) -> Sheet fails Unreadable {
 }
 
 fn filled_rows(text: Str) -> List<Row> {
-  separator = csv.guess_separator(text)
+  separator = find_separator(text)
   repaired = csv.repair(text, separator, leniency)
   var reader = csv.reader(repaired, separator), rows = List<Row>()
   while reader.next() {
@@ -55,6 +55,16 @@ fn filled_rows(text: Str) -> List<Row> {
   }
 
   rows
+}
+
+// Notes can mislead the usual guess into a separator that doesn't even split the headings.
+fn find_separator(text: Str) -> csv.Separator {
+  guess = csv.guess_separator(text)
+  var reader = csv.reader(text, guess)
+  _ = reader.next() catch _ { return guess }
+  [unsplit] = reader.row else return guess
+  in_headings = csv.guess_separator(unsplit)
+  if unsplit.has(in_headings) { in_headings } else { guess }
 }
 
 // All that's between two stray quotes reads as one cell, and its households would be lost. Ditto
@@ -106,7 +116,7 @@ fn Row.fit(edit self, width: Size) {
 
 // Returns the text with one of its rows replaced. It has to be text that the row was read from.
 pub fn with_row(text: Str, row: Row) -> Text {
-  separator = csv.guess_separator(text)
+  separator = find_separator(text)
   changes: List<csv.Change> = [:insert(row.number, row.cells), :remove(row.number)]
   repaired = csv.repair(text, separator, leniency)
   csv.with_changes(repaired, csv.Writer.for_programs(separator), changes) catch _ {

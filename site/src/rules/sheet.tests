@@ -57,6 +57,12 @@ test "a note may still have commas and line breaks" {
   expect cells_of(text) == [["Bagh", "1", note]]
 }
 
+test "notes with semicolons or tabs don't change the separator" {
+  note = "food|9\nwater|8\ntents|7".replace("|", each(";", "\t"))
+  row = "Bagh,1,\"{note}\"\n"
+  expect cells_of("V,HH,Note\n{row}{row}") == [["Bagh", "1", note], ["Bagh", "1", note]]
+}
+
 test "any text is either refused or read as a rectangle" (pieces: List<u8>) {
   text = pieces.map(n => ["a", "#", ",", "\t", "\n", "\"", " ", "\r"][n % 8]).join("")
   sheet = Sheet.read(text) catch _ { return }

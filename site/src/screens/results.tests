@@ -57,3 +57,15 @@ test "a download has every report, even during a search" {
   expect lines.size == 7
   expect lines[1] == "Darwan,Shorab,Bagh,750,Darwan,P1,Shorab,D2,Bagh,V3,750,Village,"
 }
+
+test "the downloaded totals have every row that's shown" {
+  tab = open_with(rows, "Results")
+  tab.click("Download CSV")
+  expect tab.downloads()[0].text().lines()[1..] == [
+    "Darwan,P1,Shorab,D2,1000,750",
+    "Darwan,P1,Markaz,D1,0,0",
+    "Darwan,P1,District not known,,30,0",
+    "Zarkoh,P2,Markaz,D3,8,8",
+    "Unplaced,,District not known,,100,0",
+  ]
+}
