@@ -37,7 +37,7 @@ fn names_of(village: Int) -> List<Text> {
   [province_of(village), district_of(village) % districts_each, name_number(village)].map(name)
 }
 
-fn gazetteer_text() -> Text {
+pub fn gazetteer_text() -> Text {
   var text: Text = places_heading
   for village in 0..village_count {
     (called, coded) = (names_of(village), codes(village))
@@ -92,17 +92,32 @@ fn Sent.right_codes(self) -> List<Text> {
   codes(@village)[..depth] + List.filled(3 - depth, Text(""))
 }
 
-test "4,000 reports are coded and totaled rightly among 39,600 villages" {
-  set_time_limit(300s)
-  all_sent = List.filled_by(report_count, at => Sent {
+fn all_sent() -> List<Sent> {
+  List.filled_by(report_count, at => Sent {
     village: at * 7919 % village_count,
     manner: Manner.all[at % Manner.all.size],
     households: at + 1,
   })
+}
 
+pub fn report_rows() -> Text { all_sent().map(it => it.line()).join("\n") }
+
+// The households in a village, a district, a province and none, before anything is answered.
+pub fn unanswered_households() -> List<Int> {
+  var sums = List.filled(4, 0)
+  for sent in all_sent() {
+    levels_short = if sent.manner == :misspelled { 1 } else { sent.right_codes().count(it => it == "") }
+    sums[levels_short] += sent.households
+  }
+
+  sums
+}
+
+test "4,000 reports are coded and totaled rightly among 39,600 villages" {
+  set_time_limit(300s)
   names = usual_index(gazetteer_text())
   expect names.list.count(:village) == 39_600
-  all = read_batch(all_sent.map(it => it.line()).join("\n")).reports
+  all = read_batch(report_rows()).reports
 
   var given = Answers()
   for question in questions.gather(matcher.place_all(names, given, all)) {
@@ -120,7 +135,7 @@ test "4,000 reports are coded and totaled rightly among 39,600 villages" {
 
   // By its two codes, an area's households and those of them that are in a village.
   var sums = Map<(Text, Text), (Int, Int)>()
-  for at, sent in all_sent {
+  for at, sent in all_sent() {
     right = sent.right_codes()
     expect [coded[at][5], coded[at][7], coded[at][9]] == right
     expect coded[at][10] == "{sent.households}"

@@ -1,0 +1,47 @@
+import csv
+import test_tabs { css, open_tab }
+import ./rules/fixtures { reports_heading }
+import ./rules/large_country
+import ./screens/visits { asked, ledger }
+
+with test_tabs
+
+// The reports have from 1 to 4,000 households.
+const reported = 8_002_000
+
+fn as_ledger(sums: [Int]) -> Text { ([reported] + sums).map(it => it.with_commas()).join(" ") }
+
+test "every screen works with 39,600 villages and 4,000 reports, and they're saved" {
+  set_time_limit(120s)
+  tab = open_tab("/")
+  tab.add_file("places.csv", "text/csv", large_country.gazetteer_text().bytes)
+  tab.add_file("day.csv", "text/csv", (reports_heading + large_country.report_rows()).bytes)
+  tab.drop_files("Gazetteer", ["places.csv"])
+  tab.drop_files("Reports", ["day.csv"])
+  expect tab.texts(css(".source .status")) == [
+    "39,600 villages in 396 districts and 33 provinces",
+    "4,000 reports of 8,002,000 households",
+  ]
+
+  var sums = large_country.unanswered_households()
+  tab.click("Tune")
+  expect ledger(tab) == as_ledger(sums)
+
+  for target in ["Confirm", "Villages 1363"] { tab.click(target) }
+  expect asked(tab) == "Which village is Near 27681?"
+  expect tab.texts(css(".narrowing li"))
+    == ["39,600 villages in all", "1,200 in Qugaha", "100 in Quba"]
+  tab.type("Search the choices", "V27681")
+  for _ in 0..2 { tab.press("enter") }
+  sums[1] -= 4000
+  sums[0] += 4000
+
+  tab.reload()
+  tab.click("Results")
+  expect ledger(tab) == as_ledger(sums)
+  for target in ["Download CSV", "Coded reports", "Download CSV"] { tab.click(target) }
+  [totaled, coded] =
+    tab.downloads().map(file => csv.rows(file.text(), ',')) else panic("two were asked for")
+  expect totaled[1..].sum(cells => cells[4].to_int() else 0) == reported
+  expect coded[1..].map(cells => cells[10]) == List.filled_by(4000, at => "{at + 1}")
+}
