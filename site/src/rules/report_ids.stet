@@ -45,14 +45,13 @@ proof fn id_has_one_reading(id: [u8], content: [u8], number: Int, other: [u8], o
 // would be sent to the place that was picked for another.
 pub fn follow_edit(take given: Answers, old_text: Str, new_text: Str) -> Answers {
   if given.all((topic, _) => topic.report is none) { return given }
-  moves = renumbered(Sheet.read(old_text).rows, Sheet.read(new_text).rows) catch _ { return given }
+  changes = changed_ids(rows_in(old_text), rows_in(new_text))
 
-  taken_over = Set.of(moves.values())
   var followed = Answers()
   for topic, answer in given {
-    if topic.report is some(id) and moves.get(id) is some(new_id) {
-      followed[Topic { ..topic, report: new_id }] = answer
-    } else if not (topic.report is some(id) and taken_over.has(id)) {
+    if topic.report is some(id) and changes.get(id) is some(new_id) {
+      if new_id is not none { followed[Topic { ..topic, report: new_id }] = answer }
+    } else {
       followed[topic] = answer
     }
   }
@@ -60,18 +59,38 @@ pub fn follow_edit(take given: Answers, old_text: Str, new_text: Str) -> Answers
   followed
 }
 
-// Returns the new id for each old one that has changed, among the rows below the edit.
-fn renumbered(before: [Row], after: [Row]) -> Map<Text, Text> {
+fn rows_in(text: Str) -> List<Row> {
+  source = Sheet.read(text) catch _ { return [] }
+  source.rows
+}
+
+// Returns what becomes of each id whose answers can't stay as they are. With none, they're dropped.
+fn changed_ids(before: [Row], after: [Row]) -> Map<Text, Text?> {
   (old_cells, new_cells) = (before.map(row => row.cells), after.map(row => row.cells))
+  (old_ids, new_ids) = (of(before), of(after))
   above = old_cells.common_prefix(new_cells).size
   below = old_cells[above..].common_suffix(new_cells[above..]).size
 
-  (old_ids, new_ids) = (of(before), of(after))
-  var moves = Map<Text, Text>()
-  for from_end in 1..=below {
-    (old_id, new_id) = (old_ids[before.size - from_end], new_ids[after.size - from_end])
-    if old_id != new_id { moves[old_id] = new_id }
+  // If there are fewer twins than there were, there's no telling which of the edited ones are left.
+  var changes = Map<Text, Text?>()
+  (old_counts, new_counts) = (count_twins(before), count_twins(after))
+  for at in above..before.size - below {
+    had = old_counts[old_cells[at]]
+    if had > 1 and (new_counts.get(old_cells[at]) else 0) < had { changes[old_ids[at]] = none }
   }
 
-  moves
+  for from_end in 1..=below {
+    (old_id, new_id) = (old_ids[before.size - from_end], new_ids[after.size - from_end])
+    if old_id == new_id { continue }
+    changes[old_id] = some(new_id)
+    if not changes.has(new_id) { changes[new_id] = none }
+  }
+
+  changes
+}
+
+fn count_twins(rows: [Row]) -> Map<List<Text>, Int> {
+  var counts = Map<List<Text>, Int>()
+  for row in rows { counts.get_or_insert(row.cells, 0) += 1 }
+  counts
 }

@@ -53,6 +53,25 @@ test "adding, changing or removing a row leaves every other with its own answer"
   expect followed.get(lesson) == :cannot_tell
 }
 
+// Returns which of the first text's rows each row of the last has the answer of, or "-" if none.
+fn after_edits(texts: [Str]) -> Text {
+  sheets = texts.map(rows => "Village\n{rows.replace(" ", "\n")}")
+  var given = Answers()
+  for at, topic in topics(sheets[0]) { given[topic] = picked(at) else continue }
+  for at in 1..sheets.size { given = follow_edit(given, sheets[at - 1], sheets[at]) }
+  picks = topics(sheets[sheets.size - 1]).map(topic => given.get(topic))
+  picks.map(pick => if pick is some(:place(code)) { code.text } else { "-" }).join(" ")
+}
+
+test "twins are asked about again if there's no telling which is left" {
+  expect after_edits(["bagh qala bagh", "nawa qala bagh deh"]) == "- 1 - -"
+  expect after_edits(["bagh qala bagh", "", "qala bagh"]) == "1 -"
+}
+
+test "sorting the rows, or adding to them, drops no answer" {
+  expect after_edits(["bagh qala bagh deh", "bagh bagh deh nawa qala bagh"]) == "0 2 3 - 1 -"
+}
+
 test "an id is written as it was when today's answers were saved" {
   expect of(Sheet.read("Village,HH\nBagh,12\nBagh,12").rows) == [`["Bagh","12"]1`, `["Bagh","12"]2`]
 }
