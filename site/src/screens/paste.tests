@@ -72,3 +72,11 @@ test "a sheet's own totals are named, and aren't added to its reports" {
   tab.click("Confirm")
   expect ledger(tab) == "37 30 2 5 0"
 }
+
+test "the totals that aren't named are counted" {
+  tab = open_tab("/")
+  tab.paste("Reports", "Village,HH,District\n{"Bagh,1\nTotal,1\n".repeat(11)}")
+  expect tab.is_visible("11 reports of 11 households")
+  expect tab.texts(css(".source .alert"))
+    == ["Left out as the sheet’s own totals: rows 3, 5, 7, 9, 11, 13, 15, 17 and 3 more."]
+}
