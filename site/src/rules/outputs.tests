@@ -1,3 +1,4 @@
+import ./answers { Answers }
 import ./columns { Layout }
 import ./fixtures { country, country_index, match_rows }
 import ./reports
@@ -23,6 +24,13 @@ test "a coded report has codes only as deep as is certain" {
     `Darwan,Shorab,Bagh,"1,000",Darwan,P1,Shorab,D2,Bagh,V3,1000,Village,`,
     "Darwan,Shorab,Aliabad,some,Darwan,P1,Shorab,D2,,,,District,Village not yet confirmed",
   ]
+}
+
+test "a coded report says which name couldn't be told" {
+  row = "Darwan,Shurab,Bagh,32"
+  var given = Answers()
+  given[match_rows(row)[0].placement.steps[1].topic] = :cannot_tell
+  expect shortfall(match_rows(row, given)[0]) == "Can’t tell which district"
 }
 
 test "the totals have rows for what isn't in any district, so they still add up" {

@@ -132,6 +132,8 @@ pub fn find_contenders(
     }
   }
 
+  claim if given.get(topic) == :cannot_tell { result.is_empty() }
+
   if given.get(topic) == :cannot_tell { return [] }
 
   var spellings: List<Text> = [topic.spelling]

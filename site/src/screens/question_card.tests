@@ -36,6 +36,15 @@ test "an answer can be for just one row" {
   expect asked(tab) == "Which village is Upper?" and tab.value("Applies to") == ""
 }
 
+test "can't tell for one row takes back just that row's match" {
+  tab = open_with("Darwan,Markaz,Qala,5\nDarwan,Markaz,Qala,30", "Confirm")
+  tab.click(css(".name-row"))
+  tab.type("Applies to", "Only for row 3, without learning it")
+  answer(tab, "Can’t tell")
+  tab.reload()
+  expect ledger(tab) == "35 5 30 0 0"
+}
+
 test "reports that share a misspelled namesake are asked about one by one" {
   tab = open_with("Darwan,Shorab,Alyabad,5\nDarwan,Shorab,Alyabad,30", "Confirm")
   answer(tab, "Aliabad, V4")
