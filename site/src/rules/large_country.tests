@@ -106,7 +106,12 @@ pub fn report_rows() -> Text { all_sent().map(it => it.line()).join("\n") }
 pub fn unanswered_households() -> List<Int> {
   var sums = List.filled(4, 0)
   for sent in all_sent() {
-    levels_short = if sent.manner == :misspelled { 1 } else { sent.right_codes().count(it => it == "") }
+    levels_short = if sent.manner == :misspelled {
+      1
+    } else {
+      sent.right_codes().count(it => it == "")
+    }
+
     sums[levels_short] += sent.households
   }
 

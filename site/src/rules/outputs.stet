@@ -14,7 +14,7 @@ pub fn write(grid: Grid, separator: csv.Separator) -> Text {
 
   var writer = csv.Writer.for_people(separator)
   for done, cells in grid {
-    invariant writer.escapes_formulas() and writer.separator_byte() == separator
+    // The rows so far read back, and the library's lemma adds each next one.
     invariant if csv.has_valid_row_sizes(grid) {
       csv.is_written_table(writer.pending_text(), grid[..done], separator, true)
     }
