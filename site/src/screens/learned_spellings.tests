@@ -1,5 +1,5 @@
 import test_tabs { css }
-import ../rules/fixtures { reports_heading }
+import ../rules/fixtures { places_heading, reports_heading }
 import ./visits { answer, ledger, open_with, table_rows }
 
 with test_tabs
@@ -38,4 +38,20 @@ test "a spelling can be forgotten, and a downloaded list brings it back" {
   tab.type(css("input[type=file]"), "list.csv")
   expect tab.is_visible("Added 1 spelling. 1 didn’t fit this gazetteer.")
   expect ledger(tab) == "432 400 32 0 0"
+}
+
+test "a learned spelling is asked about again if its code has gone to another village" {
+  set_time_limit(120s)
+  tab = open_with("Darwan,Shorab,Bog,50", "Confirm")
+  answer(tab, "Bagh, V3")
+  for target in ["Paste", "Clear the gazetteer"] { tab.click(target) }
+  tab.paste(
+    "Gazetteer",
+    "{places_heading}Darwan,P1,Shorab,D2,Warsaj,V3\nDarwan,P1,Shorab,D2,Bagh,V4",
+  )
+  tab.reload()
+  tab.click("Confirm")
+  expect ledger(tab) == "50 0 50 0 0"
+  answer(tab, "Bagh, V4")
+  expect ledger(tab) == "50 50 0 0 0"
 }
