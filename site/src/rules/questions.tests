@@ -1,4 +1,8 @@
-import ./fixtures { code, country_index, match_rows, one_district, read_batch, read_gazetteer }
+import ./fixtures {
+  code, country_index, match_rows, one_district, places_heading, read_batch, read_gazetteer,
+  usual_index,
+}
+import ./gazetteer { Code, Level }
 import ./spelling { Speller }
 import ./tuning
 
@@ -92,4 +96,48 @@ test "any place can be picked, however odd its name" (pieces: List<u8>, is_on: [
   question = gather(matcher.place_all(names, given, all))[2]
   answer_all(edit given, names, question, :place(code("V2")))
   expect matcher.place(names, given, all[0]).place == names.list.find(code("V2"))
+}
+
+// A place in one edition of a gazetteer, where a few names and codes come in any combination.
+type Name = bagh | langar | warsaj
+data Listed { name: Name, is_shouted: Bool }
+
+// Returns an edition whose provinces, districts or villages are these, numbered in their order.
+fn edition(level: Level, places: [Listed]) -> Index {
+  var text: Text = places_heading
+  for at, listed in places {
+    name = if listed.is_shouted { listed.name.name.upper_ascii() } else { listed.name.name }
+    text.add("{"Above,A,".repeat(level.depth - 1)}{name},{at}\n")
+  }
+
+  usual_index(text)
+}
+
+test "in another edition, a pick holds just where its code still has its name" (
+  level: Level,
+  before: [Listed; 3],
+  after: [Listed; 3],
+  is_for_one_row: Bool,
+) {
+  all = read_batch("{",".repeat(level.depth - 1)}Upper{",".repeat(4 - level.depth)}1").reports
+  (old_names, new_names) = (edition(level, before), edition(level, after))
+  question = gather(matcher.place_all(old_names, Map(), all))[0]
+  picked = Code { level, text: "0" }
+  answer: Answer = :place(picked)
+  var given = Answers()
+  if is_for_one_row {
+    answer_one(edit given, question, all[0].id, answer)
+  } else {
+    answer_all(edit given, old_names, question, answer)
+  }
+
+  reached = matcher.place(new_names, given, all[0]).steps[level.depth - 1]
+  if after[0].name != before[0].name {
+    expect reached.verdict == :open and reached.contenders.is_empty()
+  } else if reached.verdict is :matched(id) {
+    expect new_names.list.places[id].code == picked
+  } else {
+    // Only a new namesake is a reason to ask again.
+    expect not is_for_one_row and after[1..].any(it => it.name == after[0].name)
+  }
 }
