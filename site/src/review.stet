@@ -45,7 +45,7 @@ pub live shortlisted = min(@ranked.size, max(shortlist_size, @current?.step.cont
 
 // The likeliest places and all namesakes are offered, and so is one that was found by searching.
 pub live offered = @ranked[..@shortlisted]
-  + @ranked[@shortlisted..].filter(it => @draft.answer == :place(desk.list.places[it.id].code))
+  + @ranked[@shortlisted..].filter(it => @draft.answer == answers.pick(desk.list.places[it.id]))
 
 fn is_still_asked(topic: Topic, only_for: Text?) -> Bool {
   question = @current else return false
@@ -81,7 +81,7 @@ pub fn go_to(topic: Topic) {
 
 pub fn choose(answer: Answer?) { set_draft(Draft { ..@draft, answer }) }
 
-pub fn choose_place(id: PlaceId) { choose(:place(desk.list.places[id].code)) }
+pub fn choose_place(id: PlaceId) { choose(answers.pick(desk.list.places[id])) }
 
 pub fn limit_to(only_for: Text?) { set_draft(Draft { ..@draft, only_for }) }
 

@@ -1,14 +1,40 @@
-// What the information officer has decided. Answers name places by their codes, so that they still
-// mean the same with tomorrow's reports, or a new edition of the gazetteer.
+// What the information officer has decided. Answers name places by their codes and names, so that
+// they still mean the same with tomorrow's reports, or a new edition of the gazetteer.
 import json { Json }
-import ./gazetteer { Code, Level }
+import ./gazetteer { Code, Level, Place }
+import ./spelling
 
 // What an answer is about: a plain spelling at one level, within the area that was certain by then.
 // It covers every report that has the spelling there, unless it has one report's id.
 pub data Topic { level: Level, within: Code?, spelling: Text, report: Text? = none }
 pub Topic is Json
 
-pub type Answer = place(Code) | cannot_tell
+// A place as it was listed when it was picked. `level` and `text` are its code. `name` is none in
+// an answer that was saved before names were kept.
+pub data Pick { level: Level, text: Text, name: Text? = none }
+pub Pick is Json
+
+pub fn Pick.code(self) -> Code { Code { level: @level, text: @text } }
+
+pub type Answer = place(Pick) | cannot_tell
 pub Answer is Json
 
 pub type Answers = Map<Topic, Answer>
+
+pub fn pick(place: Place) -> Answer {
+  claim picks(result, place)
+  claim result is :place(picked) and picked.name == place.name
+
+  :place(Pick { level: place.code.level, text: place.code.text, name: place.name })
+}
+
+// Whether the answer is this place. The code isn't enough, since another edition of the gazetteer
+// may have given it to a different one.
+pub fn picks(answer: Answer?, place: Place) -> Bool {
+  claim if result { answer is some(:place(it)) and it.code() == place.code }
+
+  some(:place(picked)) = answer else return false
+  if picked.code() != place.code { return false }
+  name = picked.name else return true
+  place.names().any(listed => spelling.plain(listed) == spelling.plain(name))
+}

@@ -17,7 +17,7 @@ fn Lookup.step(self, names: Index, given: Answers) -> Step {
 
 // Whether the answer picks this place, from among those that the name could stand for.
 spec fn Lookup.is_picked(self, list: Gazetteer, answer: Answer, id: PlaceId) -> Bool {
-  list.is_choice(id, @level, @area) and answer == :place(list.places[id].code)
+  list.is_choice(id, @level, @area) and answers.picks(answer, list.places[id])
 }
 
 // An answer for one report is obeyed by that report.

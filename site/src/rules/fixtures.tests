@@ -1,6 +1,6 @@
 // A small country that the tests share. Two districts are called Markaz, three villages are called
 // Bagh, and Shorab has two that are called Aliabad.
-import ./answers { Answers }
+import ./answers { Answer, Answers }
 import ./columns { Layout }
 import ./gazetteer { Code, Gazetteer, Level }
 import ./index { Index }
@@ -64,6 +64,11 @@ pub fn code(text: Str) -> Code {
   }
 
   Code { level, text }
+}
+
+// The answer that picks the place with this code, in the small country unless another is given.
+pub fn pick(text: Str, list: Gazetteer = country()) -> Answer {
+  answers.pick(list.places[list.find(code(text)) else panic("the code is listed")])
 }
 
 pub fn match_rows(rows: Str, given: Answers = Map()) -> List<Placed> {

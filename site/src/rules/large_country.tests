@@ -2,8 +2,7 @@
 // where each report belongs is worked out from those, without the matcher or any spelling.
 import csv
 import ./answers { Answers }
-import ./fixtures { places_heading, read_batch, usual_index }
-import ./gazetteer { Code }
+import ./fixtures { pick, places_heading, read_batch, usual_index }
 import ./matcher
 import ./outputs
 import ./questions
@@ -128,10 +127,7 @@ test "4,000 reports are coded and totaled rightly among 39,600 villages" {
   for question in questions.gather(matcher.place_all(names, given, all)) {
     number = question.written().strip_prefix("Near ") else continue
     expect question.is_open()
-    questions.answer_all(edit given, names, question, :place(Code {
-      level: :village,
-      text: "V{number}",
-    }))
+    questions.answer_all(edit given, names, question, pick("V{number}", list: names.list))
   }
 
   placed = matcher.place_all(names, given, all)

@@ -1,6 +1,6 @@
 // The spellings that carry over to tomorrow, and the list that takes them to another computer.
 import csv
-import ./answers { Answers, Topic }
+import ./answers { Answers, Pick, Topic, picks }
 import ./gazetteer { Code, Gazetteer, Level, PlaceId }
 import ./outputs { Grid }
 import ./sheet { Sheet, Unreadable }
@@ -29,15 +29,16 @@ pub fn carry_over(take given: Answers) -> Answers {
 pub fn lessons(list: Gazetteer, given: Answers) -> List<Lesson> {
   var found = List<Lesson>()
   for topic, answer in carry_over(given) {
-    :place(code) = answer else continue
-    found.push(check(list, topic, code) else continue)
+    :place(picked) = answer else continue
+    found.push(check(list, topic, picked) else continue)
   }
 
   found.sorted_by(it => (it.topic.level.depth, it.topic.spelling[..]))
 }
 
-fn check(list: Gazetteer, topic: Topic, code: Code) -> Lesson? {
-  place = try list.find(code)
+fn check(list: Gazetteer, topic: Topic, picked: Pick) -> Lesson? {
+  place = try list.find(picked.code())
+  if not picks(:place(picked), list.places[place]) { return none }
   area: PlaceId? = if topic.within is some(within) { try list.find(within) } else { none }
   if list.is_choice(place, topic.level, area) { Lesson { topic, area, place } } else { none }
 }
@@ -89,11 +90,11 @@ pub fn merge(edit given: Answers, list: Gazetteer, text: Str) -> Merged fails Un
       continue
     }
 
-    code = list.places[lesson.place].code
+    place = list.places[lesson.place]
     if not given.has(lesson.topic) {
-      given[lesson.topic] = :place(code)
+      given[lesson.topic] = answers.pick(place)
       merged.added += 1
-    } else if given.get(lesson.topic) != :place(code) {
+    } else if not picks(given.get(lesson.topic), place) {
       merged.conflicting += 1
     }
   }
@@ -111,8 +112,5 @@ fn read_lesson(list: Gazetteer, cells: [Text]) -> Lesson? {
   }
 
   topic = Topic { level, within, spelling: spelling.plain(written) }
-  lesson = try check(list, topic, Code { level, text: code })
-
-  // Another gazetteer may use the same code for a different place.
-  if list.places[lesson.place].names().has(name) { lesson } else { none }
+  check(list, topic, Pick { level, text: code, name })
 }

@@ -1,4 +1,5 @@
-import ./fixtures { code, country }
+import json
+import ./fixtures { code, country, pick, place_rows, places_heading, read_gazetteer }
 
 fn village_in(district: Str, written: Str) -> Topic {
   Topic { level: :village, within: code(district), spelling: written }
@@ -6,10 +7,10 @@ fn village_in(district: Str, written: Str) -> Topic {
 
 fn a_days_answers() -> Answers {
   var given = Answers()
-  given[village_in("D2", "bog")] = :place(code("V3"))
-  given[Topic { level: :province, within: none, spelling: "darvan" }] = :place(code("P1"))
+  given[village_in("D2", "bog")] = pick("V3")
+  given[Topic { level: :province, within: none, spelling: "darvan" }] = pick("P1")
   given[village_in("D2", "camp")] = :cannot_tell
-  given[Topic { ..village_in("D2", "aliabad"), report: "1" }] = :place(code("V4"))
+  given[Topic { ..village_in("D2", "aliabad"), report: "1" }] = pick("V4")
   given
 }
 
@@ -43,4 +44,19 @@ test "rows that don't fit the gazetteer, or today's answers, are counted and lef
   expect merge(edit given, country(), text) == Merged { unfit: 5, conflicting: 1 }
   expect given == a_days_answers()
   expect merge(edit given, country(), "Village,HH\nBagh,3") fails Unreadable { .. }
+}
+
+test "a spelling whose code has gone to another place isn't listed, unless that has the old name" {
+  given = a_days_answers()
+  renamed = place_rows.replace("Bagh,V3", "Kotal,V3")
+  expect lessons(read_gazetteer(places_heading + renamed), given).size == 1
+  expect lessons(read_gazetteer(places_heading + renamed.replace("V3", "V3,Bagh")), given).size == 2
+}
+
+test "an answer that was saved without its place's name still holds" {
+  given: Answers = Map.of([village_in("D2", "bog")], topic => {
+    (topic, json.decode<answers.Answer>(`{"place":{"level":"village","text":"V3"}}`))
+  })
+
+  expect as_text(given).lines()[1..] == ["village,bog,Bagh,V3,district,Shorab,D2"]
 }

@@ -1,6 +1,6 @@
 import ../example/example
 import ./answers { Answer }
-import ./fixtures { code, country_index, one_district, places_heading, read_batch, usual_index }
+import ./fixtures { country_index, one_district, pick, places_heading, read_batch, usual_index }
 
 // Returns the code of the place where a row such as "Darwan,Shorab,Bagh,1" ends up.
 fn placed(row: Str, given: Answers = Map()) -> Text {
@@ -30,7 +30,7 @@ test "an equivalent spelling or another listed name is certain, and a near one i
 test "a village isn't matched outside its district, even by an answer" {
   var given: Answers = Map()
   expect placed("Darwan,Shorab,Qala,1") == "D2"
-  answer(edit given, "Darwan,Shorab,Qala,1", :place(code("V2")))
+  answer(edit given, "Darwan,Shorab,Qala,1", pick("V2"))
   expect placed("Darwan,Shorab,Qala,1", given) == "D2"
 }
 
@@ -38,9 +38,9 @@ test "a name waits until those above it are settled" {
   var given: Answers = Map()
   row = "Darvan,Shurab,Warsaj,1"
   expect placed(row, given) == "nowhere"
-  answer(edit given, row, :place(code("P1")))
+  answer(edit given, row, pick("P1"))
   expect placed(row, given) == "P1"
-  answer(edit given, row, :place(code("D2")))
+  answer(edit given, row, pick("D2"))
   expect placed(row, given) == "V6"
 }
 
@@ -59,22 +59,22 @@ test "namesakes leave a report in the smallest area that has them all" {
 
 test "a choice between namesakes is for one report" {
   var given: Answers = Map()
-  answer(edit given, "Darwan,Shorab,Aliabad,1", :place(code("V5")))
+  answer(edit given, "Darwan,Shorab,Aliabad,1", pick("V5"))
   expect placed("Darwan,Shorab,Aliabad,1", given) == "V5"
   expect placed("Darwan,Shorab,Aliabad,2", given) == "D2"
 }
 
 test "a learned spelling holds for other reports, but only in its own district" {
   var given: Answers = Map()
-  answer(edit given, "Darwan,Shorab,Bog,1", :place(code("V3")))
+  answer(edit given, "Darwan,Shorab,Bog,1", pick("V3"))
   expect placed("Darwan,Shorab,BOG,2", given) == "V3"
   expect placed("Darwan,Markaz,Bog,1", given) == "D1"
 }
 
 test "a learned spelling doesn't settle namesakes, or take another village's name" {
   var given: Answers = Map()
-  answer(edit given, "Darwan,Shorab,Alyabad,1", :place(code("V4")))
-  answer(edit given, "Darwan,Shorab,Bagh,1", :place(code("V6")))
+  answer(edit given, "Darwan,Shorab,Alyabad,1", pick("V4"))
+  answer(edit given, "Darwan,Shorab,Bagh,1", pick("V6"))
   expect placed("Darwan,Shorab,{each("Alyabad", "Bagh")},2", given) == "D2"
 }
 

@@ -98,7 +98,7 @@ pub fn basis(names: Index, given: Answers, topic: Topic, id: PlaceId) -> Basis {
   place = names.list.places[id]
   if topic.report is not none { return :picked }
   if spelling.plain(place.name) == topic.spelling { return :exact }
-  if given.get(topic) == :place(place.code) { return :learned }
+  if answers.picks(given.get(topic), place) { return :learned }
   is_listed = place.other_names.any(name => spelling.plain(name) == topic.spelling)
   if is_listed { :other_name } else { :equivalent }
 }

@@ -1,5 +1,5 @@
 import ./fixtures {
-  code, country_index, match_rows, one_district, places_heading, read_batch, read_gazetteer,
+  code, country_index, match_rows, one_district, pick, places_heading, read_batch, read_gazetteer,
   usual_index,
 }
 import ./gazetteer { Code, Level }
@@ -16,7 +16,7 @@ fn asked(rows: Str, given: Answers = Map()) -> List<Text> {
 
 fn answer_first(edit given: Answers, rows: Str, place_code: Str) {
   question = open_questions(rows, given)[0]
-  answer_all(edit given, country_index(), question, :place(code(place_code)))
+  answer_all(edit given, country_index(), question, pick(place_code))
 }
 
 test "a spelling is asked once in each area, from the top down and the largest first" {
@@ -39,7 +39,7 @@ test "an answer for one report leaves the question open for the rest" {
   var given: Answers = Map()
   rows = "Darwan,Shorab,Upper,5\nDarwan,Shorab,Upper,7"
   question = open_questions(rows, given)[0]
-  answer_one(edit given, question, question.reports[1].id, :place(code("V3")))
+  answer_one(edit given, question, question.reports[1].id, pick("V3"))
   expect asked(rows, given) == ["Upper 5"]
 }
 
@@ -72,7 +72,7 @@ test "whatever is answered, the questions run out" (picks: [(u8, u8, u8); 4], re
     choices = names.list.choices(question.step.topic.level, question.step.area)
     choice = choices.get(reply % (choices.size + 1))
     answer: Answer = if choice is some(id) {
-      :place(names.list.places[id].code)
+      answers.pick(names.list.places[id])
     } else {
       :cannot_tell
     }
@@ -86,7 +86,7 @@ test "whatever is answered, the questions run out" (picks: [(u8, u8, u8); 4], re
 // The proof that a pick is obeyed supposes that a place goes by its own name.
 test "any place can be picked, however odd its name" (pieces: List<u8>, is_on: [Bool; 16]) {
   parts = ["al", "e", "I", "village", "oo", "ou", "q", "11", "ā", "ده", "’", " ", "-", "N/A"]
-  name = "?" + pieces.map(pick => parts[pick % parts.size]).join("")
+  name = "?" + pieces.map(at => parts[at % parts.size]).join("")
   var settings = tuning.usual()
   for at in 0..settings.size { settings[at].is_on = is_on[at] }
   names = Index(read_gazetteer(one_district(["Bagh", name])), Speller(tuning.turned_on(settings)))
@@ -94,7 +94,7 @@ test "any place can be picked, however odd its name" (pieces: List<u8>, is_on: [
   var given = Answers()
   all = read_batch("North,East,Upper,1").reports
   question = gather(matcher.place_all(names, given, all))[2]
-  answer_all(edit given, names, question, :place(code("V2")))
+  answer_all(edit given, names, question, pick("V2", list: names.list))
   expect matcher.place(names, given, all[0]).place == names.list.find(code("V2"))
 }
 
@@ -123,7 +123,8 @@ test "in another edition, a pick holds just where its code still has its name" (
   (old_names, new_names) = (edition(level, before), edition(level, after))
   question = gather(matcher.place_all(old_names, Map(), all))[0]
   picked = Code { level, text: "0" }
-  answer: Answer = :place(picked)
+  answer =
+    answers.pick(old_names.list.places[old_names.list.find(picked) else panic("it’s listed")])
   var given = Answers()
   if is_for_one_row {
     answer_one(edit given, question, all[0].id, answer)

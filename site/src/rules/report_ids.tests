@@ -1,5 +1,3 @@
-import ./gazetteer
-
 type Village = bagh | qala
 
 // `pick` is the answer that the row should have.
@@ -22,7 +20,7 @@ fn topics(text: Str) -> List<Topic> {
 }
 
 fn picked(pick: Int?) -> answers.Answer? {
-  :place(gazetteer.Code { level: :village, text: "{try pick}" })
+  :place(answers.Pick { level: :village, text: "{try pick}" })
 }
 
 test "adding, changing or removing a row leaves every other with its own answer" (

@@ -1,5 +1,5 @@
 // Decides what one of a report's names stands for, inside the area that's certain so far.
-import ./answers { Answer, Answers, Topic }
+import ./answers { Answers, Topic, picks }
 import ./gazetteer { Gazetteer, Level, PlaceId }
 import ./index { Index }
 import ./reports { Report }
@@ -33,8 +33,7 @@ pub fn decide(names: Index, given: Answers, report: Report, level: Level, area: 
   claim if result.verdict is :matched(id) {
     names.list.is_choice(id, level, area)
       and (result.contenders == [id]
-        or given.get(Topic { ..result.topic, report: report.id })
-          == :place(names.list.places[id].code))
+        or picks(given.get(Topic { ..result.topic, report: report.id }), names.list.places[id]))
   }
 
   // A name that fits two places in its area is never matched without asking.
@@ -43,7 +42,7 @@ pub fn decide(names: Index, given: Answers, report: Report, level: Level, area: 
         and other != id
         and names.list.is_choice(other, level, area)
         and names.is_called(other, asked.spelling) {
-      given.get(Topic { ..result.topic, report: report.id }) == :place(names.list.places[id].code)
+      picks(given.get(Topic { ..result.topic, report: report.id }), names.list.places[id])
     }
   }
 
@@ -53,7 +52,7 @@ pub fn decide(names: Index, given: Answers, report: Report, level: Level, area: 
   claim every id: PlaceId {
     if result.verdict != :blank
         and names.list.is_choice(id, level, area)
-        and given.get(personal) == :place(names.list.places[id].code) {
+        and picks(given.get(personal), names.list.places[id]) {
       result.verdict == :matched(id) and result.topic == personal
     }
   }
@@ -147,14 +146,16 @@ pub fn find_contenders(
 // Returns the place that an answer names. It counts only if the place is inside the area, since the
 // answer may have come from a file, or the gazetteer may have changed.
 fn chosen(list: Gazetteer, given: Answers, topic: Topic, area: PlaceId?) -> PlaceId? {
-  claim if result is some(it) { given.get(topic) == :place(list.places[it].code) }
+  claim if result is some(it) { picks(given.get(topic), list.places[it]) }
   claim every it, place in list.places {
-    if given.get(topic) == :place(place.code) and list.is_choice(it, topic.level, area) {
-      result == it
-    }
+    if picks(given.get(topic), place) and list.is_choice(it, topic.level, area) { result == it }
   }
 
-  :place(code) = try given.get(topic) else return none
-  id = try list.find(code)
-  if list.is_choice(id, topic.level, area) { id } else { none }
+  :place(picked) = try given.get(topic) else return none
+  id = try list.find(picked.code())
+  if list.is_choice(id, topic.level, area) and picks(given.get(topic), list.places[id]) {
+    id
+  } else {
+    none
+  }
 }

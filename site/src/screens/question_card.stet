@@ -189,7 +189,7 @@ view PlaceOption(number: Int, question: Question, candidate: Candidate) {
   live place = desk.list.places[candidate.id]
   live support = candidates.supporting_names(desk.names, question, candidate.id)
 
-  <Option number={number} answer={:place(@place.code)} label="{@place.name}, {@place.code.text}">
+  <Option number={number} answer={answers.pick(@place)} label="{@place.name}, {@place.code.text}">
     <span>
       <strong>
         if candidate.likeness < candidates.plausible {
