@@ -68,3 +68,16 @@ test "the dialog closes if another tab takes its report away" {
   other.click("Undo")
   expect not tab.is_visible("Save the correction")
 }
+
+test "entering a count doesn't bring back a match that was overruled for that row" {
+  set_time_limit(120s)
+  tab = open_with("Darwan,Markaz,Qala,5\nDarwan,Markaz,Qala,about 30", "Confirm")
+  tab.click(css(".name-row"))
+  tab.type("Applies to", "Only for row 3, without learning it")
+  answer(tab, "Bagh, V1")
+  tab.click("Enter a count")
+  tab.type("Households", "30")
+  tab.press("enter")
+  for target in ["Results", "Coded reports"] { tab.click(target) }
+  expect tab.texts(css("td .code")) == ["V2", "V1"]
+}
