@@ -81,3 +81,26 @@ test "entering a count doesn't bring back a match that was overruled for that ro
   for target in ["Results", "Coded reports"] { tab.click(target) }
   expect tab.texts(css("td .code")) == ["V2", "V1"]
 }
+
+test "a correction changes a row's place just if it changes a name, and moves no other row" {
+  set_time_limit(300s)
+  tab = open_with(
+    "Darwan,Shorab,Aliabad,10\nDarwan,Shorab,Aliabad,10\nDarwan,Shorab,Aliabad,7",
+    "Confirm",
+  )
+  for option in ["Aliabad, V4", "Aliabad, V5", "Aliabad, V4"] { answer(tab, option) }
+  for target in ["Results", "Coded reports"] { tab.click(target) }
+
+  // These make twins and part them, both above and below.
+  for (row, count) in [(4, 10), (2, 7), (3, 7), (4, 7), (3, 1)] {
+    tab.click("Correct row {row}")
+    tab.type("Households", "{count}")
+    tab.press("enter")
+    expect tab.texts(css("td .code")) == ["V4", "V5", "V4"]
+  }
+
+  tab.click("Correct row 2")
+  tab.type("Village", "Warsaj")
+  tab.press("enter")
+  expect tab.texts(css("td .code")) == ["V6", "V5", "V4"]
+}
