@@ -7,6 +7,7 @@ import ./rules/answers { Answers, Topic }
 import ./rules/columns { Column, Picked }
 import ./rules/learned
 import ./rules/report_ids
+import ./rules/sheet { Row }
 import ./rules/spelling { Equivalence }
 import ./rules/tuning { Setting }
 
@@ -107,6 +108,14 @@ pub fn set_text(source: Source, text: Str, is_typed: Bool = false) {
   changed = Pasted { ..pasted(source), text }
   change(it => it.set_pasted(source, changed), joins_last_step: is_typed and @typing_in == source)
   if is_typed { @typing_in = source }
+}
+
+pub fn correct_report(row: Row) {
+  text = sheet.with_row(@reports.text, row)
+  change(it => {
+    it.given = report_ids.follow_correction(it.given, it.reports.text, text)
+    it.reports.text = text
+  })
 }
 
 pub fn stop_typing() { @typing_in = none }

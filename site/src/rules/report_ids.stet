@@ -45,8 +45,29 @@ proof fn id_has_one_reading(id: [u8], content: [u8], number: Int, other: [u8], o
 // would be sent to the place that was picked for another.
 pub fn follow_edit(take given: Answers, old_text: Str, new_text: Str) -> Answers {
   if given.all((topic, _) => topic.report is none) { return given }
-  changes = changed_ids(rows_in(old_text), rows_in(new_text))
+  follow(given, changed_ids(rows_in(old_text), rows_in(new_text)))
+}
 
+// A correction leaves each row at its number, so even the corrected one keeps its answers. They're
+// about its names, and cease to apply if those have changed.
+pub fn follow_correction(take given: Answers, old_text: Str, new_text: Str) -> Answers {
+  (old_ids, new_ids) = (by_number(rows_in(old_text)), by_number(rows_in(new_text)))
+  var changes = Changes()
+  for _, id in new_ids { changes[id] = none }
+  for number, id in old_ids { changes[id] = new_ids.get(number) }
+  follow(given, changes)
+}
+
+fn by_number(rows: [Row]) -> Map<Size, Text> {
+  var numbered = Map<Size, Text>()
+  for at, id in of(rows) { numbered[rows[at].number] = id }
+  numbered
+}
+
+// What becomes of the answers for an id. With none they're dropped, and if it isn't here they stay.
+type Changes = Map<Text, Text?>
+
+fn follow(given: Answers, changes: Changes) -> Answers {
   var followed = Answers()
   for topic, answer in given {
     if topic.report is some(id) and changes.get(id) is some(new_id) {
@@ -64,15 +85,14 @@ fn rows_in(text: Str) -> List<Row> {
   source.rows
 }
 
-// Returns what becomes of each id whose answers can't stay as they are. With none, they're dropped.
-fn changed_ids(before: [Row], after: [Row]) -> Map<Text, Text?> {
+fn changed_ids(before: [Row], after: [Row]) -> Changes {
   (old_cells, new_cells) = (before.map(row => row.cells), after.map(row => row.cells))
   (old_ids, new_ids) = (of(before), of(after))
   above = old_cells.common_prefix(new_cells).size
   below = old_cells[above..].common_suffix(new_cells[above..]).size
 
   // If there are fewer twins than there were, there's no telling which of the edited ones are left.
-  var changes = Map<Text, Text?>()
+  var changes = Changes()
   (old_counts, new_counts) = (count_twins(before), count_twins(after))
   for at in above..before.size - below {
     had = old_counts[old_cells[at]]

@@ -42,7 +42,7 @@ view RowEditor(row: Row) {
   var cells = row.cells
 
   fn save() {
-    saved.set_text(:reports, sheet.with_row(saved.reports.text, Row { ..row, cells: @cells }))
+    saved.correct_report(Row { ..row, cells: @cells })
     @report_id = none
   }
 
@@ -50,7 +50,7 @@ view RowEditor(row: Row) {
     <form on.submit={save()}>
       <hgroup>
         <h2>"Correct row {row.number}"</h2>
-        <p>"This changes the pasted report, which is then matched afresh."</p>
+        <p>"This changes the pasted report. If you change a name, it’s matched afresh."</p>
       </hgroup>
       for at, heading in desk.reports_reading.headings key at {
         <label>{heading}<input value={edit @cells[at]}/></label>

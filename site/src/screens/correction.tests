@@ -33,7 +33,7 @@ test "a corrected count joins the totals" {
   expect ledger(tab) == "42 40 0 0 2" and not tab.is_visible("Enter a count")
 }
 
-test "a choice for one row is dropped when that row is corrected" {
+test "a half-made choice for one row is dropped when that row is corrected" {
   set_time_limit(120s)
   tab = open_with("Darwan,Markaz,Upper,5", "Confirm")
   tab.type("Applies to", "Only for row 2, without learning it")
@@ -53,9 +53,9 @@ test "correcting one of two identical rows leaves the other where it was picked 
   tab.click("Correct row 2")
   tab.type("Households", "12")
   tab.press("enter")
-  expect tab.texts(css("td .code")) == ["D2", "V5"]
+  expect tab.texts(css("td .code")) == ["V4", "V5"] and ledger(tab) == "22 22 0 0 0"
   tab.click("Undo")
-  expect tab.texts(css("td .code")) == ["V4", "V5"]
+  expect tab.texts(css("td .code")) == ["V4", "V5"] and ledger(tab) == "20 20 0 0 0"
 }
 
 test "the dialog closes if another tab takes its report away" {
