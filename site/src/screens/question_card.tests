@@ -53,3 +53,14 @@ test "reports that share a misspelled namesake are asked about one by one" {
   answer(tab, "Aliabad, V5")
   expect ledger(tab) == "35 30 5 0 0"
 }
+
+test "taking back a pick among namesakes takes back what it taught" {
+  set_time_limit(120s)
+  tab = open_with("Darwan,,Aliabagh,50", "Confirm")
+  answer(tab, "Aliabad, V4")
+  tab.click(css(".name-row"))
+  tab.click("Take back my answer")
+  expect ledger(tab) == "50 0 0 50 0"
+  for target in ["Results", "Learned spellings"] { tab.click(target) }
+  expect tab.is_visible("Each spelling that you confirm will be listed here.")
+}
