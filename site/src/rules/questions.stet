@@ -137,3 +137,5 @@ pub fn answer_one(edit given: Answers, question: Question, report_id: Str, answe
 
   given[Topic { ..question.step.topic, report: report_id }] = answer
 }
+
+pub fn take_back(edit given: Answers, topic: Topic) { given.retain((other, _) => other != topic) }

@@ -56,12 +56,38 @@ test "each match says what it rests on" {
   expect bases == Basis.all
 }
 
-test "whatever is answered, the questions run out" (picks: [(u8, u8, u8); 4], replies: [u8; 24]) {
+fn drawn_rows(picks: [(u8, u8, u8)]) -> Text {
   provinces = ["", "Darwan", "Zarkoh", "Darvan"]
   districts = ["", "Markaz", "Shorab", "Markas"]
   villages = ["", "Bagh", "Aliabad", "Bog"]
-  rows =
-    picks.map(((p, d, v)) => "{provinces[p % 4]},{districts[d % 4]},{villages[v % 4]},1").join("\n")
+  picks.map(((p, d, v)) => "{provinces[p % 4]},{districts[d % 4]},{villages[v % 4]},1").join("\n")
+}
+
+fn drawn_answer(names: Index, question: Question, reply: u8) -> Answer {
+  choices = names.list.choices(question.step.topic.level, question.step.area)
+  id = choices.get(reply % (choices.size + 1)) else return :cannot_tell
+  answers.pick(names.list.places[id])
+}
+
+test "any answer that's taken back leaves no trace" (picks: [(u8, u8, u8); 3], reply: u8) {
+  (rows, names) = (drawn_rows(picks), country_index())
+  for question in gather(match_rows(rows)) {
+    var given = Answers()
+    answer_all(edit given, names, question, drawn_answer(names, question, reply))
+    all = gather(match_rows(rows, given))
+    now = all.first_where(it => {
+      it.step.topic.level == question.step.topic.level and it.reports.has(question.reports[0])
+    }) else panic("the report still comes to this level")
+
+    // Several reports that could mean namesakes have yet to be answered for.
+    if now.is_open() { continue }
+    take_back(edit given, now.step.topic)
+    expect given == Answers()
+  }
+}
+
+test "whatever is answered, the questions run out" (picks: [(u8, u8, u8); 4], replies: [u8; 24]) {
+  rows = drawn_rows(picks)
   names = country_index()
 
   // Each of a report's three names is asked about twice at most.
@@ -69,15 +95,7 @@ test "whatever is answered, the questions run out" (picks: [(u8, u8, u8); 4], re
   for reply in replies {
     open = open_questions(rows, given)
     question = open.first() else break
-    choices = names.list.choices(question.step.topic.level, question.step.area)
-    choice = choices.get(reply % (choices.size + 1))
-    answer: Answer = if choice is some(id) {
-      answers.pick(names.list.places[id])
-    } else {
-      :cannot_tell
-    }
-
-    answer_all(edit given, names, question, answer)
+    answer_all(edit given, names, question, drawn_answer(names, question, reply))
   }
 
   expect asked(rows, given) == []

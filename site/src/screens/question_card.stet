@@ -56,7 +56,7 @@ pub view QuestionCard(question: Question) {
       </button>
       if question.step.topic.report is none { <AppliesTo question={question}/> }
       if saved.given.has(question.step.topic) {
-        <button type="button" class="ghost" on.click={saved.forget(question.step.topic)}>
+        <button type="button" class="ghost" on.click={saved.take_back(question.step.topic)}>
           "Take back my answer"
         </button>
       }
