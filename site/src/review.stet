@@ -104,12 +104,18 @@ pub fn confirm() {
   move_on_from(question)
 }
 
+pub fn take_back(topic: Topic) {
+  var given = copy saved.given
+  questions.take_back(edit given, topic, desk.all_questions)
+  saved.set_answers(given)
+}
+
 fn move_on_from(answered: Question) {
   topic = answered.step.topic
   follow_up = copy desk.all_questions.first_where(it => {
     it.is_open()
       and it.step.topic.report is not none
-      and Topic { ..it.step.topic, report: none } == topic
+      and it.step.topic.for_every_report() == topic
   })
 
   if follow_up is some(question) {

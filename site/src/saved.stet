@@ -6,7 +6,6 @@ import ./example/example
 import ./rules/answers { Answers, Topic }
 import ./rules/columns { Column, Picked }
 import ./rules/learned
-import ./rules/questions
 import ./rules/report_ids
 import ./rules/sheet { Row }
 import ./rules/spelling { Equivalence }
@@ -140,8 +139,6 @@ pub fn start_over() { change(it => it = Snapshot {}) }
 pub fn set_answers(take answered: Answers) { change(it => it.given = answered) }
 
 pub fn forget(topic: Topic) { change(it => it.given.retain((other, _) => other != topic)) }
-
-pub fn take_back(topic: Topic) { change(it => questions.take_back(edit it.given, topic)) }
 
 pub fn turn(equivalence: Equivalence, is_on: Bool) {
   change(it => tuning.turn(edit it.settings, equivalence, is_on))

@@ -9,6 +9,8 @@ import ./spelling
 pub data Topic { level: Level, within: Code?, spelling: Text, report: Text? = none }
 pub Topic is Json
 
+pub fn Topic.for_every_report(self) -> Topic { Topic { ..self, report: none } }
+
 // A place as it was listed when it was picked. `level` and `text` are its code. `name` is none in
 // an answer that was saved before names were kept.
 pub data Pick { level: Level, text: Text, name: Text? = none }

@@ -28,12 +28,14 @@ pub fn carry_over(take given: Answers) -> Answers {
 // Returns the learned spellings that make sense with this gazetteer.
 pub fn lessons(list: Gazetteer, given: Answers) -> List<Lesson> {
   var found = List<Lesson>()
-  for topic, answer in carry_over(given) {
-    :place(picked) = answer else continue
-    found.push(check(list, topic, picked) else continue)
-  }
+  for topic, _ in carry_over(given) { found.push(lesson_for(list, given, topic) else continue) }
 
   found.sorted_by(it => (it.topic.level.depth, it.topic.spelling[..]))
+}
+
+pub fn lesson_for(list: Gazetteer, given: Answers, topic: Topic) -> Lesson? {
+  :place(picked) = try given.get(topic) else return none
+  check(list, topic, picked)
 }
 
 fn check(list: Gazetteer, topic: Topic, picked: Pick) -> Lesson? {

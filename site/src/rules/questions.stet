@@ -138,4 +138,10 @@ pub fn answer_one(edit given: Answers, question: Question, report_id: Str, answe
   given[Topic { ..question.step.topic, report: report_id }] = answer
 }
 
-pub fn take_back(edit given: Answers, topic: Topic) { given.retain((other, _) => other != topic) }
+// Removes an answer. A lone report's pick may have taught its spelling too, which goes with it.
+pub fn take_back(edit given: Answers, topic: Topic, all: [Question]) {
+  shared = topic.for_every_report()
+  is_lone = all.all(it => it.step.topic == topic or it.step.topic.for_every_report() != shared)
+  has_taught = is_lone and given.get(shared) == given.get(topic)
+  given.retain((other, _) => other != topic and not (has_taught and other == shared))
+}

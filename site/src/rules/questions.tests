@@ -81,7 +81,7 @@ test "any answer that's taken back leaves no trace" (picks: [(u8, u8, u8); 3], r
 
     // Several reports that could mean namesakes have yet to be answered for.
     if now.is_open() { continue }
-    take_back(edit given, now.step.topic)
+    take_back(edit given, now.step.topic, all)
     expect given == Answers()
   }
 }

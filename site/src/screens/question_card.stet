@@ -6,6 +6,7 @@ import ../review
 import ../rules/answers { Answer }
 import ../rules/candidates { Candidate }
 import ../rules/gazetteer { Level, PlaceId }
+import ../rules/learned
 import ../rules/matcher
 import ../rules/questions { Question }
 import ../saved
@@ -35,6 +36,7 @@ pub view QuestionCard(question: Question) {
     if question.is_open() and question.step.contenders.is_empty() {
       <RuledOut question={question}/>
     }
+    if question.step.topic.report is not none { <Taught question={question}/> }
     <div class="options" role="radiogroup" aria-label="Places">
       for at, candidate in review.offered {
         <PlaceOption number={at + 1} question={question} candidate={candidate}/>
@@ -56,7 +58,7 @@ pub view QuestionCard(question: Question) {
       </button>
       if question.step.topic.report is none { <AppliesTo question={question}/> }
       if saved.given.has(question.step.topic) {
-        <button type="button" class="ghost" on.click={saved.take_back(question.step.topic)}>
+        <button type="button" class="ghost" on.click={review.take_back(question.step.topic)}>
           "Take back my answer"
         </button>
       }
@@ -77,6 +79,22 @@ view RuledOut(question: Question) {
       if @outside.size > 1 { ", and {@outside.size - 1} more elsewhere" }
       ". Nothing outside {path(question.step.area)} can be matched here, so if the team meant "
       "that one, correct the report below."
+    </span>
+  </p>
+}
+
+// A question for one report can't change what its spelling has been taught, which may be why it has
+// these contenders.
+view Taught(question: Question) {
+  lesson =
+    learned.lesson_for(desk.list, saved.given, question.step.topic.for_every_report()) else return
+
+  <p class="alert">
+    <span>
+      "This spelling has been learned as {desk.list.places[lesson.place].name}. "
+      <button type="button" class="link" on.click={saved.forget(lesson.topic)}>
+        "Forget that"
+      </button>
     </span>
   </p>
 }

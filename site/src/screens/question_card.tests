@@ -64,3 +64,15 @@ test "taking back a pick among namesakes takes back what it taught" {
   for target in ["Results", "Learned spellings"] { tab.click(target) }
   expect tab.is_visible("Each spelling that you confirm will be listed here.")
 }
+
+test "a spelling that was wrongly taught for several reports can be forgotten from any of them" {
+  set_time_limit(120s)
+  tab = open_with("Darwan,,Upper,5\nDarwan,,Upper,30", "Confirm")
+  tab.type("Search the choices", "V4")
+  for _ in 0..2 { tab.press("enter") }
+  expect ledger(tab) == "35 0 35 0 0"
+  expect tab.is_visible("This spelling has been learned as Aliabad. Forget that")
+  tab.click("Forget that")
+  expect ledger(tab) == "35 0 0 35 0"
+  expect tab.is_visible("35 households in 2 reports. No village here is spelled this way.")
+}
