@@ -18,6 +18,11 @@ test "a report with no count is kept, and a spreadsheet's own totals aren't" {
   expect batch.total_rows == [4, 5]
 }
 
+test "a district's subtotal isn't counted beside its reports" {
+  batch = read_batch("Darwan,Shorab,Bagh,10\nDarwan,Shorab,Kariz,20\nDarwan,Subtotal Shorab,,30")
+  expect batch.reports.sum(it => it.households()) == 30
+}
+
 test "a row that names a place is never taken for a total" {
   expect read_batch("Fondation Total,Markaz,,12\nTotal,,Bagh,3").reports.size == 2
 }
