@@ -39,15 +39,18 @@ data DrawnRow {
   is_sum: Bool,
   column: u8,
   label: u8,
+  word: u8,
   blanks: [u8; 5],
   is_filled_above: Bool,
   count: u16,
 }
 
 fn DrawnRow.line(self) -> Text {
-  sums: List<Text> = ["Total", "TOTALS:", "Subtotal", "Grand total"]
-  names: List<Text> = ["Bagh", "Totalabad", "Camp Total Two", "-"]
-  either: List<Text> = ["Total Shorab", "TOTAL: households"]
+  words = ["Total", "TOTALS:", "Subtotal", "Sub-total", "Subtotals", "Grand total", "Grand Totals"]
+  word = words[@word % words.size]
+  sums: List<Text> = [word, "Shorab {word}"]
+  names: List<Text> = ["Bagh", "Totalabad", "Camp Total Two", "Teetotal", "-"]
+  either: List<Text> = ["{word} Shorab", "{word} for households"]
   column = @column % 5
   labels = match (@is_sum, column) {
     (true, 4) => sums
