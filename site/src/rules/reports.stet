@@ -99,23 +99,29 @@ fn read_report(id: Str, row: Row, layout: Layout) -> Report {
   }
 }
 
+const words_for_a_sum: List<Text> = [
+  "total", "totals", "subtotal", "subtotals", "sub total", "sub totals", "grand total",
+  "grand totals",
+]
+
 // A sum's label stands in place of the deepest name. A row that goes on to name a place is a
 // report, even if it's from a team called Total.
 fn is_total(row: Row, layout: Layout) -> Bool {
-  // A row that names a village is never left out, unless that name ends in "total" or is "totals".
+  // A row that names a village is never left out, unless that name ends in "total" or "totals".
   spec village = spelling.plain(layout.cell(row, :village))
   claim if result and not spelling.is_blank(village) {
-    village.ends_with("total") or village == "totals"
+    village.ends_with("total") or village.ends_with("totals")
   }
 
   top_down: List<Column> = [:team, :province, :district, :village]
   cells = row.cells[..1] + top_down.map(column => layout.cell(row, column))
   labels = cells.map(cell => spelling.plain(cell))
   words = labels.last_where(label => not spelling.is_blank(label)) else return false
-  if words is "total" | "totals" | "subtotal" or words.ends_with(" total") { return true }
+  if words_for_a_sum.any(sum => words == sum or words.ends_with(" {sum}")) { return true }
 
   // A village may really be called "Total Camp".
-  words.starts_with("total ") and spelling.is_blank(spelling.plain(layout.cell(row, :village)))
+  words_for_a_sum.any(sum => words.starts_with("{sum} "))
+    and spelling.is_blank(spelling.plain(layout.cell(row, :village)))
 }
 
 // Reads 1200, 1,200, 1 200 or 1200.0, in the digits of any script. It refuses 1.200 and 12,5,
