@@ -80,3 +80,12 @@ test "the totals that aren't named are counted" {
   expect tab.texts(css(".source .alert"))
     == ["Left out as the sheet’s own totals: rows 3, 5, 7, 9, 11, 13, 15, 17 and 3 more."]
 }
+
+test "a sum with no label is pointed out" {
+  tab = open_tab("/")
+  tab.paste("Reports", "District,Village,HH\nShorab,Bagh,10\nShorab,Kariz,20\n,,30")
+  expect tab.is_visible("3 reports of 60 households")
+  expect tab.texts(css(".source .alert")) == [
+    "In row 4, the households equal the sum of the rows above. Remove any total that the sheet added up, or they’re counted twice.",
+  ]
+}
