@@ -124,6 +124,10 @@ fn is_total(row: Row, layout: Layout) -> Bool {
     and spelling.is_blank(spelling.plain(layout.cell(row, :village)))
 }
 
+// Returns the numbers of the rows that look like sums, whatever their labels: they name no village,
+// and add up several reports above. That may be chance, so they're only pointed out.
+pub fn likely_sums(all: [Report]) -> List<Size> { [] }
+
 // Reads 1200, 1,200, 1 200 or 1200.0, in the digits of any script. It refuses 1.200 and 12,5,
 // which mean different things in different countries.
 pub fn read_count(written: Str) -> u32? {

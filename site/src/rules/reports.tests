@@ -75,3 +75,24 @@ test "the sheet's sums are all named, and just the reports are counted" (rows: [
   expect batch.reports.map(it => it.households())
     == rows.filter(it => not it.is_sum).map(it => Int(it.count))
 }
+
+// Each group of reports may be followed by its sum, and so may the whole sheet.
+test "a sum is pointed out whatever it's called, and no report of a village is" (
+  groups: [([u8; 2], u8); 3],
+  has_subtotals: Bool,
+) {
+  labels = [",,", "Sum,,", "Darwan,Shorab,", "Итого,-,-", "Darwan,Shorab,Total Shorab"]
+  var lines = List<Text>(), sums = List<Size>(), whole = 0
+  for (counts, label) in groups {
+    for count in counts { lines.push("Darwan,Shorab,Bagh,{Int(count) + 1}") }
+    subtotal = counts.sum(count => Int(count) + 1)
+    whole += subtotal
+    if has_subtotals {
+      lines.push("{labels[label % labels.size]},{subtotal}")
+      sums.push(lines.size + 1)
+    }
+  }
+
+  lines.append(["{labels[groups[0].1 % labels.size]},{whole}", "Darwan,,,{whole + 1}"])
+  expect likely_sums(read_batch(lines.join("\n")).reports) == sums + [lines.size]
+}
