@@ -104,6 +104,8 @@ const words_for_a_sum: List<Text> = [
   "grand totals",
 ]
 
+fn begins_like_a_sum(words: Str) -> Bool { words_for_a_sum.any(sum => words.starts_with("{sum} ")) }
+
 // A sum's label stands in place of the deepest name. A row that goes on to name a place is a
 // report, even if it's from a team called Total.
 fn is_total(row: Row, layout: Layout) -> Bool {
@@ -120,13 +122,38 @@ fn is_total(row: Row, layout: Layout) -> Bool {
   if words_for_a_sum.any(sum => words == sum or words.ends_with(" {sum}")) { return true }
 
   // A village may really be called "Total Camp".
-  words_for_a_sum.any(sum => words.starts_with("{sum} "))
-    and spelling.is_blank(spelling.plain(layout.cell(row, :village)))
+  begins_like_a_sum(words) and spelling.is_blank(spelling.plain(layout.cell(row, :village)))
 }
 
 // Returns the numbers of the rows that look like sums, whatever their labels: they name no village,
 // and add up several reports above. That may be chance, so they're only pointed out.
-pub fn likely_sums(all: [Report]) -> List<Size> { [] }
+pub fn likely_sums(all: [Report]) -> List<Size> {
+  var numbers = List<Size>(), since_last_sum = Run {}, so_far = Run {}
+  for report in all {
+    village = spelling.plain(report.village)
+    if (spelling.is_blank(village) or begins_like_a_sum(village))
+        and (since_last_sum.is_summed_by(report) or so_far.is_summed_by(report)) {
+      numbers.push(report.row.number)
+      since_last_sum = Run {}
+    } else {
+      since_last_sum.add(report)
+      so_far.add(report)
+    }
+  }
+
+  numbers
+}
+
+data Run { reports: Int = 0, households: Int = 0 }
+
+fn Run.add(edit self, report: Report) {
+  if report.households() > 0 { @reports += 1 }
+  @households += report.households()
+}
+
+fn Run.is_summed_by(self, report: Report) -> Bool {
+  @reports > 1 and report.households() == @households
+}
 
 // Reads 1200, 1,200, 1 200 or 1200.0, in the digits of any script. It refuses 1.200 and 12,5,
 // which mean different things in different countries.

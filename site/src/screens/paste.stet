@@ -123,6 +123,7 @@ view GazetteerCard() {
 
 view ReportsCard() {
   live reading = desk.reports_reading
+  live likely_sums = reports.likely_sums(desk.batch.reports)
 
   <SourceCard
     source={:reports}
@@ -157,6 +158,12 @@ view ReportsCard() {
     if not desk.batch.total_rows.is_empty() {
       <p class="alert warning">
         "Left out as the sheet’s own totals: {name_rows(desk.batch.total_rows)}."
+      </p>
+    }
+    if not @likely_sums.is_empty() {
+      <p class="alert warning">
+        "In {name_rows(@likely_sums)}, the households equal the sum of the rows above. "
+        "Remove any total that the sheet added up, or they’re counted twice."
       </p>
     }
   </SourceCard>
