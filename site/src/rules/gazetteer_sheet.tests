@@ -18,6 +18,11 @@ test "districts of the same name stay apart when only the villages have codes" {
   expect list.places.map(place => place.code.text) == ["A", "A/Markaz", "1", "B", "B/Markaz", "2"]
 }
 
+test "capitals don't split a district that has no code" {
+  list = read_gazetteer("Province,District,Village,Code\nA,Shorab,Bagh,1\nA,SHORAB,Bagh,2")
+  expect list.places.map(place => place.code.text) == ["A", "A/Shorab", "1", "2"]
+}
+
 test "a row that's incomplete or contradicts another is refused by its number" {
   cases = [
     ("Darwan,P1,,,Kotal,V9", "Row 10 has no district name."),
