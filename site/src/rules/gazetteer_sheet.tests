@@ -96,3 +96,19 @@ test "every row reads back as it was listed, unless two contradict" (rows: [Cell
       == lines[at]
   }
 }
+
+test "without their codes, areas are as many as they would be with them" (rows: [(u8, u8); 5]) {
+  // Without a code, an accent may be all that tells two areas apart.
+  names = [
+    ("Deh-e Now", 1), ("DEH E  NOW", 1), ("deh-e now.", 1), ("Hòa", 2), ("HÒA", 2), ("Hóa", 3),
+  ]
+  var coded: Text = places_heading, uncoded = "Province,District,Village,Code\n"
+  for at, (upper, lower) in rows {
+    (province, district) = (names[upper % names.size], names[lower % names.size])
+    coded.add("{province.0},{province.1},{district.0},{province.1}{district.1},Bagh,{at}\n")
+    uncoded.add("{province.0},{district.0},Bagh,{at}\n")
+  }
+
+  expect read_gazetteer(uncoded).places.map(place => place.parent)
+    == read_gazetteer(coded).places.map(place => place.parent)
+}
