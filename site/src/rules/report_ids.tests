@@ -66,6 +66,10 @@ test "twins are asked about again if there's no telling which is left" {
   expect after_edits(["bagh qala bagh", "", "qala bagh"]) == "1 -"
 }
 
+test "one of two twins in a row is removed, and the other doesn't get its answer" {
+  expect after_edits(["qala bagh bagh deh", "qala bagh deh"]) == "0 - 3"
+}
+
 test "sorting the rows, or adding to them, drops no answer" {
   expect after_edits(["bagh qala bagh deh", "bagh bagh deh nawa qala bagh"]) == "0 2 3 - 1 -"
 }
