@@ -70,6 +70,23 @@ test "one of two twins in a row is removed, and the other doesn't get its answer
   expect after_edits(["qala bagh bagh deh", "qala bagh deh"]) == "0 - 3"
 }
 
+test "removing rows never gives one row another's answer" (
+  villages: [Village; 7],
+  from: u8,
+  size: u8,
+) {
+  start = from % 7
+  kept = List.filled_by(7, at => at).filter(at => not (start <= at <= start + size % 3))
+  texts = [
+    villages.map(it => Text(it.name)).join(" "),
+    kept.map(at => Text(villages[at].name)).join(" "),
+  ]
+  for at, answer in after_edits([texts[0], texts[1]]).words().list() {
+    expect answer == "{kept[at]}"
+      or (answer == "-" and villages.count(it => it == villages[kept[at]]) > 1)
+  }
+}
+
 test "sorting the rows, or adding to them, drops no answer" {
   expect after_edits(["bagh qala bagh deh", "bagh bagh deh nawa qala bagh"]) == "0 2 3 - 1 -"
 }
