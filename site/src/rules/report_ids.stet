@@ -88,8 +88,13 @@ fn rows_in(text: Str) -> List<Row> {
 fn changed_ids(before: [Row], after: [Row]) -> Changes {
   (old_cells, new_cells) = (before.map(row => row.cells), after.map(row => row.cells))
   (old_ids, new_ids) = (of(before), of(after))
-  above = old_cells.common_prefix(new_cells).size
+  var above = old_cells.common_prefix(new_cells).size
   below = old_cells[above..].common_suffix(new_cells[above..]).size
+
+  // Rows that were removed from a run of twins could have been anywhere in it.
+  if after.size < before.size {
+    above = min(above, after.size - old_cells.common_suffix(new_cells).size)
+  }
 
   // If there are fewer twins than there were, there's no telling which of the edited ones are left.
   var changes = Changes()
