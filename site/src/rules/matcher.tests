@@ -136,6 +136,11 @@ test "only whole words are dropped, and labels and numbers still count" {
     == "D1, asking []"
 }
 
+test "a place that isn't listed isn't taken for its neighbor with another label" {
+  names = usual_index(one_district(["Village I", "Зона"]))
+  expect outcome(names, "North,East,{each("Village II", "Зона А")},1") == "D1, asking []"
+}
+
 test "a sentence with countless readings is matched by the same rules, in either list" {
   sentence = "the village of Sar-e Pul al Noor needs food ".repeat(12)
   names = usual_index(one_district(["Bagh", sentence, "{"al e ".repeat(30)} Qala", "Qala"]))
