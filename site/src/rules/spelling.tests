@@ -237,3 +237,15 @@ test "names in any script are compared to their ends, wherever the opening is cu
   expect are_same([:spacing], "{start} نو", "{start}نو")
   expect not are_same([:spacing], "{start} نو", "{start} ون")
 }
+
+test "names that differ in their last label are never the same" (
+  switches: Switches,
+  picks: [u8; 4],
+) {
+  names = ["Block", "Village", "Al", "District", "Зона", "بلوک", "ব্লক"]
+  labels = ["", "I", "II", "III", "E", "K", "Q", "А", "О", "ک", "ক"]
+  (ours, theirs) = (labels[picks[0] % labels.size], labels[picks[1] % labels.size])
+  (name, after) = (names[picks[2] % names.size], ["", " village"][picks[3] % 2])
+  in_use = switched_on(switches) + [:ignored_word("district"), :letters(["а", "о"])]
+  expect are_same(in_use, "{name} {ours}{after}", "{name} {theirs}{after}") == (ours == theirs)
+}
