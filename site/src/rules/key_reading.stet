@@ -37,7 +37,13 @@ pub fn Reading.forget(edit self, bytes: Size) { @key.replace_range(0, bytes, "")
 // A letter or a Roman numeral that ends a name, as in "Block E" or "Ward II", is all that tells the
 // place from its neighbors. So no equivalence applies to it.
 fn is_label(word: Str) -> Bool {
-  (word.size == 1 and not word[0].is_digit()) or word.bytes.all(it => it is 'i' | 'v' | 'x')
+  (word.char_count() == 1 and word.chars.all(is_letter))
+    or word.bytes.all(it => it is 'i' | 'v' | 'x')
+}
+
+// In Chinese, Japanese and Korean, one character is a syllable or a word, such as "village".
+fn is_letter(character: Char) -> Bool {
+  not unicode.is_digit(character) and character is not '\u{2e80}'..='\u{d7ff}'
 }
 
 // "Block E village" still ends with its label. That can't go for every ignored word, or ignoring
@@ -53,9 +59,7 @@ fn Reading.begin_word(take self, speller: Speller, words: [Text]) -> List<Readin
 
   var ways = List<Reading>()
   if may_end_name {
-    // With nothing before it, it's the name itself and not a label.
-    ending: Ending = if @last_read is none { :ordinary } else { :labeled }
-    ways.push(Reading { ..self, ending }.keep_word(speller, word))
+    ways.push(Reading { ..self, ending: :labeled }.keep_word(speller, word))
     @ending = :needs_word
   }
 
@@ -77,6 +81,7 @@ fn Reading.keep_word(take self, speller: Speller, word: Str) -> Reading {
   if @ending == :labeled {
     @replace_letters(speller, is_last: true)
     @key.add(" {word}")
+    @last_read = word.char_list().last()
     return self
   }
 

@@ -181,7 +181,7 @@ fn model_keys(in_use: [Equivalence], name: Str) -> Set<Text> {
 
   for kept in choices.filter(it => it.is_empty() == name.is_blank()) {
     last = kept.find_last_where(it => it != "village") else 0
-    end = if last > 0 and is_model_label(kept[last]) { last } else { kept.size }
+    end = if kept.size > 0 and is_model_label(kept[last]) { last } else { kept.size }
     for body in model_bodies(in_use, kept[..end].join(" ")) {
       keys.add(([model_letters(in_use, body)] + kept[end..]).join(" "))
     }
@@ -248,4 +248,9 @@ test "names that differ in their last label are never the same" (
   (name, after) = (names[picks[2] % names.size], ["", " village"][picks[3] % 2])
   in_use = switched_on(switches) + [:ignored_word("district"), :letters(["а", "о"])]
   expect are_same(in_use, "{name} {ours}{after}", "{name} {theirs}{after}") == (ours == theirs)
+}
+
+test "a word of one character isn't a label" {
+  expect are_same([:ignored_word("村")], "王家 村", "王家")
+    and are_same([:spacing], "신촌 리", "신촌리")
 }
