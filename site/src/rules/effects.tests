@@ -39,6 +39,11 @@ test "neighbors are blurred by any key that they share, once, and not through a 
   expect blurred(["Kotal", "Kutal", "Kootal"]) == [(2, 4), (3, 4)]
 }
 
+test "a dash for no other name doesn't hide that two neighbors are blurred" {
+  expect find_blurred(usual_index("{places_heading}A,P1,B,D1,Qala,V1,-\nA,P1,B,D1,Kala,V2,-"))
+    == [(2, 3)]
+}
+
 test "long names are blurred only if they're the same to the end" {
   start = each("The hamlet that stands by the bridge on the road to", "al e koo ".repeat(8))
   expect blurred(["{start} Bagh", "{start} Qala", "{start} Kala"]) == [(3, 4)]
