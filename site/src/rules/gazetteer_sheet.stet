@@ -83,5 +83,5 @@ fn StandIns.code_for(edit self, name: Str, parent_code: Text?) -> Text {
 
 fn split_names(cell: Str) -> List<Text> {
   names = cell.replace(",", ";").split(';').list().map(name => Text(unicode.trim(name)))
-  names.filter(name => name != "")
+  names.filter(name => not spelling.is_blank(spelling.plain(name)))
 }
