@@ -54,6 +54,16 @@ test "a dropped file is read, and one that isn't text changes nothing" {
   expect tab.value("Reports") == ""
 }
 
+test "several files at once are refused, and not cut down to the first" {
+  tab = open_tab("/")
+  tab.add_file("north.csv", "text/csv", "Village,HH\nBagh,12".bytes)
+  tab.add_file("south.csv", "text/csv", "Village,HH\nQala,30".bytes)
+  box = each("Reports", "Gazetteer")
+  tab.drop_files(box, ["north.csv", "south.csv"])
+  expect tab.value(box) == ""
+  expect tab.is_visible("Only one file can be opened here. Put their rows in one sheet first.")
+}
+
 test "a sheet's own totals are named, and aren't added to its reports" {
   tab = open_tab("/")
   tab.paste("Gazetteer", example.gazetteer)
