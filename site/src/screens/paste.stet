@@ -178,6 +178,13 @@ fn name_rows(numbers: [Size]) -> Text {
 action open_file(source: Source, files: List<File>) {
   queue if running
 
+  if files.size > 1 {
+    return toasts.show(
+      "Only one file can be opened here. Put their rows in one sheet first.",
+      kind: :error,
+    )
+  }
+
   file = files.first() else return
   if await Files.read_text(file) is some(text) {
     saved.set_text(source, text)
