@@ -55,3 +55,12 @@ test "a learned spelling is asked about again if its code has gone to another vi
   answer(tab, "Bagh, V4")
   expect ledger(tab) == "50 50 0 0 0"
 }
+
+test "a double click forgets only one spelling" {
+  set_time_limit(120s)
+  tab = open_with("Darwan,Shorab,Bog,50\nDarwan,Shorab,Varsaj,5", "Confirm")
+  for option in ["Bagh, V3", "Warsaj, V6"] { answer(tab, option) }
+  for target in ["Results", "Learned spellings"] { tab.click(target) }
+  tab.double_click("Forget bog")
+  expect table_rows(tab, 6) == ["varsaj|Warsaj|V6|Village|Darwan › Shorab|Forget"]
+}
