@@ -93,3 +93,16 @@ test "a spelling that fits two different names is asked about, with no warning t
   )
   expect tab.texts(css(".option .code")).sorted() == ["V1", "V2"]
 }
+
+// These are the other buttons whose places are taken by the next in a list.
+test "a double click does what one click does" {
+  set_time_limit(120s)
+  button = each("Remove q = k", "Use v = w")
+  tab = open_with("Darvan,,,20\n,,Varsaj,3\n,,Lanjar,2\nDarwan,Shorab,Bajh,1", "Tune")
+  tab.resize(1200, 900)
+  tab.click(button)
+  once = tab.texts(css(".switches label"))
+  tab.click("Undo")
+  tab.double_click(button)
+  expect tab.texts(css(".switches label")) == once
+}
