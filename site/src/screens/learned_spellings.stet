@@ -1,5 +1,6 @@
 import fields
 import icons { Icon }
+import json
 import uploads
 import extra/data_table { DataTable }
 import widgets/toasts
@@ -9,7 +10,9 @@ import ../saved
 import ./names { path }
 import ./take_away { TakeAway }
 
+// `id` is the row's key. With its position as that, a double click would forget the next row too.
 pub data LessonRow {
+  id: Text,
   position: Size,
   spelling: Text,
   official: Text,
@@ -31,7 +34,7 @@ pub view LearnedSpellings() {
     data_table.column("within", "Holds in"),
     data_table.actions_column("Forget", width: 88),
   ]
-  live table = data_table.table(@rows, row => "{row.position}", @columns)
+  live table = data_table.table(@rows, row => row.id, @columns)
 
   <p class="muted">
     "This browser remembers these for tomorrow. Download them to share with a colleague."
@@ -72,6 +75,7 @@ pub view LearnedSpellings() {
 fn lesson_row(position: Size, lesson: learned.Lesson) -> LessonRow {
   place = desk.list.places[lesson.place]
   LessonRow {
+    id: json.encode(lesson.topic),
     position,
     spelling: lesson.topic.spelling,
     official: place.name,
