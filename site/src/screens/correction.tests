@@ -1,4 +1,4 @@
-import test_tabs { css, open_tab }
+import test_tabs { BrowserTab, css, open_tab }
 import ./visits { answer, ledger, open_with }
 
 with test_tabs
@@ -103,4 +103,34 @@ test "a correction changes a row's place just if it changes a name, and moves no
   tab.type("Village", "Warsaj")
   tab.press("enter")
   expect tab.texts(css("td .code")) == ["V6", "V5", "V4"]
+}
+
+// Returns a tab that's correcting the first of these reports, which has no count.
+fn correcting_with_note(rows: Str) -> BrowserTab {
+  tab = open_with("", "Paste")
+  tab.click("Clear the reports")
+  tab.paste("Reports", "Village,HH,Note\n{rows}")
+  for target in ["Results", "Enter a count"] { tab.click(target) }
+  tab
+}
+
+test "a note of several lines keeps them when it's corrected" {
+  set_time_limit(120s)
+  tab = correcting_with_note("Qala,,\"tents 5\n20 injured\"")
+  tab.resize(1200, 900)
+  tab.press_in("Note", "ctrl+end")
+  tab.press("!")
+  for target in ["Save the correction", "Paste"] { tab.click(target) }
+  expect tab.value("Reports").contains("tents 5\n20 injured!")
+}
+
+test "a correction that would make the sheet unreadable isn't saved" {
+  set_time_limit(120s)
+  tab = correcting_with_note("Qala,,\nLangar,3,")
+  tab.type("Note", ",")
+  tab.click("Save the correction")
+  expect tab.texts(css("dialog [role=alert]")).size == 1
+  for (field, text) in [("Note", "food"), ("HH", "4")] { tab.type(field, text) }
+  tab.click("Save the correction")
+  expect ledger(tab) == "7 7 0 0 0"
 }
