@@ -7,7 +7,7 @@ import ./rules/answers { Answers, Topic }
 import ./rules/columns { Column, Picked }
 import ./rules/learned
 import ./rules/report_ids
-import ./rules/sheet { Row }
+import ./rules/sheet { Row, Sheet, Unreadable }
 import ./rules/spelling { Equivalence }
 import ./rules/tuning { Setting }
 
@@ -110,8 +110,10 @@ pub fn set_text(source: Source, text: Str, is_typed: Bool = false) {
   if is_typed { @typing_in = source }
 }
 
-pub fn correct_report(row: Row) {
+// A correction is refused if the sheet couldn't be read after it.
+pub fn correct_report(row: Row) fails Unreadable {
   text = sheet.with_row(@reports.text, row)
+  _ = Sheet.read(text)
   change(it => {
     it.given = report_ids.follow_correction(it.given, it.reports.text, text)
     it.reports.text = text

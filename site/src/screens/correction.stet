@@ -40,9 +40,14 @@ pub view CorrectionDialog() {
 
 view RowEditor(row: Row) {
   var cells = row.cells
+  var problem: Text? = none
 
   fn save() {
-    saved.correct_report(Row { ..row, cells: @cells })
+    saved.correct_report(Row { ..row, cells: @cells }) catch refusal {
+      @problem = refusal.message
+      return
+    }
+
     @report_id = none
   }
 
@@ -53,8 +58,16 @@ view RowEditor(row: Row) {
         <p>"This changes the pasted report. If you change a name, it’s matched afresh."</p>
       </hgroup>
       for at, heading in desk.reports_reading.headings key at {
-        <label>{heading}<input value={edit @cells[at]}/></label>
+        <label>
+          {heading}
+          if row.cells[at].has('\n') {
+            <textarea value={edit @cells[at]}></textarea>
+          } else {
+            <input value={edit @cells[at]}/>
+          }
+        </label>
       }
+      if @problem is some(message) { <p class="alert danger" role="alert">{message}</p> }
       <footer>
         <button type="button" on.click={@report_id = none}>"Cancel"</button>
         <button class="primary">"Save the correction"</button>
