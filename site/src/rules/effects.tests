@@ -55,3 +55,13 @@ test "sentences aren't studied, so they don't crowd out the names" {
   all = questions.gather(match_rows(sentences.join("") + "Darvan,,,1\n,,Varsaj,1"))
   expect suggest(country_index(), [], all).map(it => it.equivalence.label()) == ["v = w"]
 }
+
+test "names that could be any of thousands of places aren't studied, and don't crowd out the rest" {
+  names = usual_index(
+    one_district(List.filled_by(5000, n => "Camp {n}"))
+      + "South,P2,West,D2,Warsaj,W1\nSouth,P2,West,D2,Wakhan,W2"
+  )
+  rows = List.filled_by(40, n => ",,Kamp {n},9\n").join("") + ",West,Varsaj,1\n,West,Vakhan,1"
+  all = questions.gather(matcher.place_all(names, Map(), read_batch(rows).reports))
+  expect suggest(names, [], all).map(it => it.equivalence.label()) == ["v = w"]
+}
