@@ -2,7 +2,7 @@
 import unicode
 import ./answers { Answers }
 import ./candidates
-import ./gazetteer { PlaceId }
+import ./gazetteer { Level, PlaceId }
 import ./index { Index }
 import ./likeness
 import ./questions { Question }
@@ -51,15 +51,14 @@ fn share_a_plain_name(names: Index, first: PlaceId, second: PlaceId) -> Bool {
 
 pub data Suggestion { equivalence: Equivalence, pairs: List<Pair> }
 
-// Each question's choices have to be ranked, so only the first few are studied, and no sentences.
+// Each question's choices have to be ranked, so only the first few are studied. That leaves out
+// sentences, and names that could be any village in a large country.
 const max_studied = 40
+const max_choices = 5000
 
 // Returns the new equivalences that would each join several unknown names to their nearest places.
 pub fn suggest(names: Index, in_use: [Equivalence], all: [Question]) -> List<Suggestion> {
-  unknown = all
-    .filter(it => it.is_open() and it.step.contenders.is_empty())
-    .filter(it => it.written().char_count() <= likeness.max_letters)
-  nearest = unknown[..min(unknown.size, max_studied)].filter_map(question => {
+  nearest = worth_studying(names, all).filter_map(question => {
     some(Pair {
       written: question.written(),
       place: (try candidates.rank(names, question).first()).id,
@@ -74,6 +73,26 @@ pub fn suggest(names: Index, in_use: [Equivalence], all: [Question]) -> List<Sug
   }
 
   found.sorted_by(it => -it.pairs.size)
+}
+
+fn worth_studying(names: Index, all: [Question]) -> List<Question> {
+  var found = List<Question>(), crowded = Set<(Level, PlaceId?)>()
+  for question in all {
+    if found.size == max_studied { break }
+    if not question.is_open() or not question.step.contenders.is_empty() { continue }
+    (level, area) = (question.step.topic.level, question.step.area)
+    if question.written().char_count() > likeness.max_letters or crowded.has((level, area)) {
+      continue
+    }
+
+    if names.list.choices(level, area).size > max_choices {
+      crowded.add((level, area))
+    } else {
+      found.push(question)
+    }
+  }
+
+  found
 }
 
 // Returns the letters that differ, if it's just one or two of them at one spot.
