@@ -113,9 +113,7 @@ pub fn take_back(topic: Topic) {
 fn move_on_from(answered: Question) {
   topic = answered.step.topic
   follow_up = copy desk.all_questions.first_where(it => {
-    it.is_open()
-      and it.step.topic.report is not none
-      and it.step.topic.for_every_report() == topic
+    it.is_open() and it.step.topic.report is not none and it.step.topic.for_every_report() == topic
   })
 
   if follow_up is some(question) {
