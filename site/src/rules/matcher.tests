@@ -150,3 +150,32 @@ test "a sentence with countless readings is matched by the same rules, in either
   expect outcome(names, "North,East,{sentence} soon,1") == "D1, asking []"
   expect outcome(names, "North,East,Kala,1") == "D1, asking [V3 V4]"
 }
+
+const camp_places: List<Text> = [
+  "Block E-1",
+  "Ward I North",
+  "Sector II Extension",
+  "Block K2",
+  "Bagh-e Bala",
+  "Xi Shan",
+]
+
+test "a block or a ward is found however the rest of its name is spelled" {
+  names = usual_index(one_district(camp_places))
+  written = [
+    "Block E1",
+    "Block e 1 village",
+    "Sector-II Extennsion",
+    "Block K-2",
+    "Bagh-i Bala",
+    "Xishan",
+  ]
+  expect written.map(name => outcome(names, "North,East,{name},1"))
+    == ["V1", "V1", "V3", "V4", "V5", "V6"]
+}
+
+test "a block or a ward that isn't listed isn't taken for its neighbor" {
+  names = usual_index(one_district(camp_places), without: each(none, some(:spacing)))
+  name = each("Block I-1", "Block 1", "Block Q2", "Ward II North", "Sector III Extension")
+  expect outcome(names, "North,East,{name},1") == "D1, asking []"
+}

@@ -106,3 +106,23 @@ test "a double click does what one click does" {
   tab.double_click(button)
   expect tab.texts(css(".switches label")) == once
 }
+
+test "neighboring blocks and wards keep their own codes, and aren't blurred" {
+  set_time_limit(120s)
+  rows = """
+    North,East,Block E-1,1
+    North,East,Block I-1,2
+    North,East,Ward I North,4
+    North,East,Ward II North,8
+    North,East,Block A-1,16
+    """
+  listed = one_district(["Block E-1", "Block I-1", "Ward I North", "Ward II North"])
+  tab = open_with(rows, "Tune", gazetteer: listed)
+  expect ledger(tab) == "31 15 16 0 0" and tab.count(css(".alert.warning")) == 0
+  tab.click("a = e")
+  expect ledger(tab) == "31 15 16 0 0" and tab.count(css(".alert.warning")) == 0
+  tab.click("Confirm")
+  expect asked(tab) == "Which village is Block A-1?"
+  for target in ["Results", "Coded reports"] { tab.click(target) }
+  expect tab.texts(css("td .code")) == ["V1", "V2", "V3", "V4", "D1"]
+}
