@@ -254,3 +254,51 @@ test "a word of one character isn't a label" {
   expect are_same([:ignored_word("村")], "王家 村", "王家")
     and are_same([:spacing], "신촌 리", "신촌리")
 }
+
+// Each equivalence here would change, drop or join some of the labels, if it were allowed to.
+fn against_labels(switches: Switches) -> List<Equivalence> {
+  switched_on(switches) + [
+    :letters(["a", "e"]), :letters(["x", "v"]), :letters(["а", "о"]), :ignored_word("ii"),
+    :ignored_word("e1"), :ignored_word("xlii"),
+  ]
+}
+
+test "a name with a protected label is the same only as one with that label, wherever it stands" (
+  switches: Switches,
+) {
+  labels: List<Text> = [
+    "II", "III", "VII", "XII", "XX", "XLII", "CC", "E-1", "I-1", "A-1", "K2", "Q2", "E1", "А-1",
+    "О-1", "ک ۱", "ق ۱",
+  ]
+  unprotected: List<Text> = [
+    "", "I", "E", "XI", "XLI", "C", "IEE", "1", "2", "۱", "EE-1", "EE1", "KK2",
+  ]
+  (before, after) = (each("", "Al", "Block"), each("", "North", "village", "Iman 3"))
+  speller = Speller(against_labels(switches))
+  spellings = (labels + unprotected).map(label => speller.spell("{before} {label} {after}"))
+  for at, ours in labels {
+    for other_at, theirs in labels + unprotected {
+      is_same_label = ours == theirs
+        or (speller.ignores_spacing and ours.replace("-", "") == theirs.replace("-", ""))
+      expect speller.are_same(spellings[at], spellings[other_at]) == is_same_label
+    }
+  }
+}
+
+test "a protected label takes no letters from the words beside it" (switches: Switches) {
+  (ours, theirs) = each(
+    ("Ward II North", "Wardii North"),
+    ("Ward II Iman", "Ward III Man"),
+    ("Ward II Iman", "Ward II Man"),
+    ("Sari II North", "Sar II North"),
+    ("Block E-1", "Blocke-1"),
+    ("Block E1", "BlockE1"),
+    ("Camp 4 E1", "Camp 4E1"),
+  )
+  expect not are_same(against_labels(switches), ours, theirs)
+}
+
+test "no other letters are taken for the label that ends a name" (switches: Switches) {
+  (ours, theirs) = each(("I", "EE"), ("E", "EE"), ("K", "QQ"), ("U", "OU"), ("II", "IEE"))
+  expect not are_same(switched_on(switches), "Block {ours}", "Block {theirs}")
+}
