@@ -3,6 +3,9 @@
 import unicode
 import ./spelling { Speller }
 
+// This stands before each label in a key, so that no other letters can come to look like one.
+pub const label_mark = '#'
+
 // A reading that doesn't take a label as the name's end `needs_word`, which has to come later.
 type Ending = ordinary | labeled | needs_word
 
@@ -36,10 +39,50 @@ pub fn Reading.forget(edit self, bytes: Size) { @key.replace_range(0, bytes, "")
 
 // A letter or a Roman numeral that ends a name, as in "Block E" or "Ward II", is all that tells the
 // place from its neighbors. So no equivalence applies to it.
-fn is_label(word: Str) -> Bool {
-  (word.char_count() == 1 and word.chars.all(is_letter))
-    or word.bytes.all(it => it is 'i' | 'v' | 'x')
+fn is_label(word: Str) -> Bool { is_lone_letter(word) or is_small_numeral(word) }
+
+// These are labels wherever they stand, as in "Ward II North" and "Block E1 camp". Other letters
+// and numerals may be part of a name, as in "Bagh-i Bala" and "Xi Shan".
+fn always_has_label(word: Str) -> Bool {
+  letters = before_number(word)
+  if letters.size < word.size { is_lone_letter(letters) } else { is_doubled_numeral(word) }
 }
+
+fn is_doubled_numeral(word: Str) -> Bool {
+  ["ii", "vv", "xx", "cc", "mm"].any(double => word.contains(double))
+    and (is_small_numeral(word) or is_numeral(word))
+}
+
+fn is_small_numeral(word: Str) -> Bool { word.bytes.all(it => it is 'i' | 'v' | 'x') }
+
+// The thousands, hundreds, tens and ones. Each comes before any shorter one that it starts with.
+const roman_digits: List<List<Text>> = [
+  ["mmm", "mm", "m"],
+  ["cm", "dccc", "dcc", "dc", "d", "cd", "ccc", "cc", "c"],
+  ["xc", "lxxx", "lxx", "lx", "l", "xl", "xxx", "xx", "x"],
+  ["ix", "viii", "vii", "vi", "v", "iv", "iii", "ii", "i"],
+]
+
+fn is_numeral(word: Str) -> Bool {
+  var read = 0
+  for digits in roman_digits {
+    read += digits.first_where(digit => word[read..].starts_with(digit))?.size else 0
+  }
+
+  read == word.size
+}
+
+fn is_lone_letter(word: Str) -> Bool { word.char_count() == 1 and word.chars.all(is_letter) }
+
+fn before_number(word: Str) -> Str {
+  for (at, character) in unicode.char_indices(word) {
+    if unicode.is_digit(character) { return word[..at] }
+  }
+
+  word
+}
+
+fn is_number(word: Str) -> Bool { word.first_chars(1).chars.all(unicode.is_digit) }
 
 // In Chinese, Japanese and Korean, one character is a syllable or a word, such as "village".
 fn is_letter(character: Char) -> Bool {
@@ -50,22 +93,34 @@ fn is_letter(character: Char) -> Bool {
 // "Bala" would part "Bagh-e Bala" from "Bagh-i Bala".
 fn is_level(word: Str) -> Bool { word is "province" | "district" | "village" }
 
+fn may_drop(speller: Speller, word: Str) -> Bool {
+  speller.ignored_words.has(word) and not always_has_label(word)
+}
+
 fn Reading.begin_word(take self, speller: Speller, words: [Text]) -> List<Reading> {
   word = words[@words_begun]
   @words_begun += 1
   later = words[@words_begun..]
-  may_end_name = is_label(word)
-    and later.all(it => is_level(it) or (speller.ignored_words.has(it) and not is_label(it)))
+  may_end_name =
+    is_label(word) and later.all(it => is_level(it) or (may_drop(speller, it) and not is_label(it)))
+
+  // The E of "Block E 1" is a label. That of "Block E village 1" may be read as one, or not.
+  leads_to_number = is_lone_letter(word)
+    and later.first_where(it => is_number(it) or not may_drop(speller, it)) is some(next)
+    and is_number(next)
+  is_protected = always_has_label(word) or (leads_to_number and is_number(later[0]))
 
   var ways = List<Reading>()
   if may_end_name {
-    ways.push(Reading { ..self, ending: :labeled }.keep_word(speller, word))
+    ways.push(Reading { ..self, ending: :labeled }.keep_label(speller, word))
     @ending = :needs_word
   }
 
   // A place may really be called "Village", so a name never loses all of its words.
   is_all_that_is_left = later.is_empty() and @last_read is none
-  if speller.ignored_words.has(word) and not is_all_that_is_left { ways.push(self) }
+  if speller.ignored_words.has(word) and not is_protected and not is_all_that_is_left {
+    ways.push(self)
+  }
 
   if not may_end_name and not is_level(word) {
     // Keeping this word means that no label before it ends the name.
@@ -73,23 +128,33 @@ fn Reading.begin_word(take self, speller: Speller, words: [Text]) -> List<Readin
     @ending = :ordinary
   }
 
-  ways.push(@keep_word(speller, word))
+  if is_protected or @ending == :labeled {
+    ways.push(@keep_label(speller, word))
+  } else if leads_to_number {
+    ways.append([@keep_word(speller, word), @keep_label(speller, word)])
+  } else {
+    ways.push(@keep_word(speller, word))
+  }
+
   ways
 }
 
-fn Reading.keep_word(take self, speller: Speller, word: Str) -> Reading {
-  if @ending == :labeled {
-    @replace_letters(speller, is_last: true)
-    @key.add(" {word}")
-    @last_read = word.char_list().last()
-    return self
-  }
+// Puts a word's letters in the key as they are. Any number after them is read as usual.
+fn Reading.keep_label(take self, speller: Speller, word: Str) -> Reading {
+  label = before_number(word)
+  @replace_letters(speller, is_last: true)
+  @key.add("{label_mark}{label}")
+  @last_read = label_mark
+  @last_written = label_mark
+  @read_letters(speller, word[label.size..])
+}
 
+fn Reading.keep_word(take self, speller: Speller, word: Str) -> Reading {
   previous = @last_read else return @read_letters(speller, word)
 
-  // "Block 1-2" isn't "Block 12".
-  parts_numbers = unicode.is_digit(previous) and word.first_chars(1).chars.all(unicode.is_digit)
-  keeps_space = parts_numbers or not speller.ignores_spacing
+  // "Block 1-2" isn't "Block 12", and "Ward II Iman" isn't "Ward III Man".
+  needs_space = if is_number(word) { unicode.is_digit(previous) } else { previous == label_mark }
+  keeps_space = needs_space or not speller.ignores_spacing
   @read_letters(speller, if keeps_space { " {word}" } else { word })
 }
 

@@ -2,7 +2,7 @@
 import json { Json }
 import text_search
 import unicode
-import ./key_reading { Reading }
+import ./key_reading { Reading, label_mark }
 
 // One way in which spellings may differ and still be the same name.
 pub type Equivalence = letters(List<Text>) | ignored_word(Text) | doubled_letters | spacing
@@ -185,5 +185,5 @@ pub fn Speller.bare_key(self, name: Str) -> Text {
   words = plain_words(name)
   var reading = Reading()
   while not reading.is_done { reading = reading.go_on(self, words)[0] }
-  reading.key
+  reading.key.replace("{label_mark}", " ")
 }

@@ -77,13 +77,19 @@ fn switched_on(switches: Switches) -> List<Equivalence> {
 
 type Letter = a | e | i | l | o | u | q
 
+// Of the numerals with a doubled letter, which are protected, these letters can spell II and LII.
+fn doubled_numerals(name: Str) -> List<Text> {
+  words = name.replace("-", " ").words().list().map(word => Text(word))
+  words.filter(word => word is "lii" | "liii" or (word.size > 1 and word.replace("i", "") == ""))
+}
+
 test "spellings that differ only in their breaks are the same" (
   switches: Switches,
   letters: [(Letter, Bool, Bool); 12],
 ) {
   ours = letters.map(it => "{it.0.name}{if it.1 { " " } else { "" }}").join("")
   theirs = letters.map(it => "{it.0.name}{if it.2 { "-" } else { "" }}").join("")
-  expect are_same(switched_on(switches) + [:spacing], "{ours}pul", "{theirs}pul")
+  expect_same_but_for_numerals(switched_on(switches) + [:spacing], "{ours}pul", "{theirs}pul")
 }
 
 test "spellings that differ only in doubled letters are the same" (
@@ -97,7 +103,20 @@ test "spellings that differ only in doubled letters are the same" (
     theirs.add(letter.name.repeat(1 + their_repeats % 3) + gap)
   }
 
-  expect are_same(switched_on(switches) + [:doubled_letters], "{ours}pul", "{theirs}pul")
+  expect_same_but_for_numerals(
+    switched_on(switches) + [:doubled_letters],
+    "{ours}pul",
+    "{theirs}pul",
+  )
+}
+
+// If both have the same numerals, it depends on where they stand, which the slow model checks.
+fn expect_same_but_for_numerals(in_use: [Equivalence], ours: Str, theirs: Str) {
+  if doubled_numerals(ours) != doubled_numerals(theirs) {
+    expect not are_same(in_use, ours, theirs)
+  } else if doubled_numerals(ours).is_empty() {
+    expect are_same(in_use, ours, theirs)
+  }
 }
 
 // One word of a name, and how each of two people wrote it.
@@ -138,8 +157,8 @@ test "ignoring another word never makes two spellings differ" (
 ) {
   before = switched_on(switches)
   for (ours, theirs) in pairs(parts).filter(it => are_same(before, it.0, it.1)) {
-    for word in Word.all {
-      expect are_same(before + [:ignored_word(word.name)], ours, theirs)
+    for word in Word.all.map(it => Text(it.name)) + ["1", "e1"] {
+      expect are_same(before + [:ignored_word(word)], ours, theirs)
     }
   }
 }
@@ -168,22 +187,35 @@ test "a long opening, or one with many readings, changes nothing" (
 }
 
 // Writes out the name with every choice of dropped words, and every choice of undoubled letters.
+// A protected letter or numeral is put in capitals and brackets, out of the equivalences' reach.
 fn model_keys(in_use: [Equivalence], name: Str) -> Set<Text> {
+  words = name.words().list()
   var choices: List<List<Text>> = [[]], keys = Set<Text>()
-  for word in reverse name.words().list() {
+  for at, word in reverse words {
+    label_size = word.find('1') else word.size
+    marked = "({word[..label_size].upper_ascii()}){word[label_size..]}"
+    protected = choices.map(later => [marked] + later)
+    if is_model_protected(word, words.get(at + 1) else "") {
+      choices = protected
+      continue
+    }
+
     dropped = choices.filter(later => {
       in_use.has(:ignored_word(word))
         and not (is_model_label(word) and later.all(it => it == "village"))
     })
 
-    choices = dropped + choices.map(later => [Text(word)] + later)
+    // A letter that comes before a number once words are dropped may be read either way.
+    before_number = protected.filter(it => is_model_protected(word, it.get(1) else ""))
+    choices = dropped + before_number + choices.map(later => [Text(word)] + later)
   }
 
   for kept in choices.filter(it => it.is_empty() == name.is_blank()) {
     last = kept.find_last_where(it => it != "village") else 0
-    end = if kept.size > 0 and is_model_label(kept[last]) { last } else { kept.size }
+    unmarked = kept.map(word => word.replace("(", "").replace(")", "").lower_ascii())
+    end = if kept.size > 0 and is_model_label(unmarked[last]) { last } else { kept.size }
     for body in model_bodies(in_use, kept[..end].join(" ")) {
-      keys.add(([model_letters(in_use, body)] + kept[end..]).join(" "))
+      keys.add("{model_letters(in_use, body)}/{unmarked[end..].join(" ")}")
     }
   }
 
@@ -192,12 +224,19 @@ fn model_keys(in_use: [Equivalence], name: Str) -> Set<Text> {
 
 fn is_model_label(word: Str) -> Bool { word == "e" or word.replace("i", "") == "" }
 
+fn is_model_protected(word: Str, next: Str) -> Bool {
+  (word.starts_with("ii") and is_model_label(word))
+    or word.starts_with("e1")
+    or word.starts_with("i1")
+    or (word is "e" | "i" and next.starts_with("1"))
+}
+
 fn model_bodies(in_use: [Equivalence], spaced: Str) -> List<Text> {
   var bodies: List<Text> = [""]
   for at, letter in spaced.bytes {
     is_break = letter == ' ' and not (spaced[at - 1] == '1' and spaced[at + 1] == '1')
     if is_break and in_use.has(:spacing) { continue }
-    is_double = bodies[0].bytes.last() == letter and letter != '1'
+    is_double = bodies[0].bytes.last() == letter and letter is 'a'..='z'
     longer = bodies.map(body => body + spaced[at..at + 1])
     bodies = if is_double and in_use.has(:doubled_letters) { bodies + longer } else { longer }
   }
@@ -216,7 +255,7 @@ fn model_letters(in_use: [Equivalence], body: Str) -> Text {
       }
     }
 
-    is_double = in_use.has(:doubled_letters) and key.ends_with(written) and written != "1"
+    is_double = in_use.has(:doubled_letters) and key.ends_with(written) and written[0] is 'a'..='z'
     if not is_double { key.add(written) }
     rest = rest[run.size..]
   }
@@ -301,4 +340,22 @@ test "a protected label takes no letters from the words beside it" (switches: Sw
 test "no other letters are taken for the label that ends a name" (switches: Switches) {
   (ours, theirs) = each(("I", "EE"), ("E", "EE"), ("K", "QQ"), ("U", "OU"), ("II", "IEE"))
   expect not are_same(switched_on(switches), "Block {ours}", "Block {theirs}")
+}
+
+test "a letter before a number is the same with a hyphen, a space or neither" {
+  (ours, theirs) = (each("E-1", "E 1", "E1"), each("E-1", "E 1", "E1", "E no. 1"))
+  expect are_same(
+    [:spacing, :ignored_word("no"), :ignored_word("e")],
+    "Block {ours}",
+    "Block {theirs}",
+  )
+}
+
+test "a doubled letter protects a word only if that's a numeral" {
+  (ours, theirs) = each(("Mill", "Mil"), ("Dimm", "Dim"), ("Viila", "Vila"))
+  expect are_same([:doubled_letters], "{ours} Bagh", "{theirs} Bagh")
+}
+
+test "a label adds nothing to the key that names are ranked by" {
+  expect Speller([:spacing]).bare_key("Ward II North E village") == "ward ii north e village"
 }
