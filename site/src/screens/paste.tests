@@ -99,3 +99,60 @@ test "a sum with no label is pointed out" {
     "In row 4, the households equal the sum of the rows above. Remove any total that the sheet added up, or they’re counted twice.",
   ]
 }
+
+const noted_heading = "Province,District,Village,Households,Note\n"
+
+fn quote_warning(rows: Str) -> Text {
+  "Other rows may be hidden in {rows}, where a quoted cell has a line break and enough separators "
+    + "for a whole row. Check the quotes (\") there."
+}
+
+test "a row whose stray quote hides other reports is read as it is, and pointed out" {
+  rows = """
+    Darwan,Shorab,Kariz,10,"urgent
+    Darwan,Shorab,Deh Now,20,tents
+    Darwan,Shorab,Sar-e Pul,40,snow 5"
+    """
+  tab = open_tab("/")
+  tab.paste("Reports", (noted_heading + rows).replace(",", each(",", ";")))
+  expect tab.is_visible("1 report of 10 households")
+  expect tab.texts(css(".source .alert")) == [quote_warning("row 2")]
+}
+
+test "a quote that's alone in its cell is pointed out too" {
+  rows = """
+    Darwan,Shorab,Kariz,1,
+    Darwan,Shorab,Deh Now,2,"
+    Darwan,Shorab,Sar-e Pul,4,water 12"
+    """
+  tab = open_tab("/")
+  tab.paste("Reports", noted_heading + rows)
+  expect tab.texts(css(".source .alert")) == [quote_warning("row 3")]
+}
+
+test "a note with few separators, or on one line, isn't pointed out" {
+  note = each("tents, food\nwater", "a, b, c, d, e")
+  tab = open_tab("/")
+  tab.paste("Reports", "{noted_heading}Darwan,Shorab,Kariz,10,\"{note}\"")
+  expect tab.is_visible("1 report of 10 households") and tab.count(css(".source .alert")) == 0
+}
+
+test "a gazetteer's row that hides other villages is pointed out" {
+  text = """
+    Province,District,Village,Village code,Note
+    North,East,Bagh,V1,"old
+    North,East,Qala,V2,
+    North,East,Nawa,V3,pipe 2"
+    """
+  tab = open_tab("/")
+  tab.paste("Gazetteer", text)
+  expect tab.is_visible("1 village in 1 district and 1 province")
+  expect tab.texts(css(".source-gazetteer .alert")) == [quote_warning("row 2")]
+}
+
+test "the first eight rows that may hide others are named, and the rest counted" {
+  tab = open_tab("/")
+  tab.paste("Reports", noted_heading + ",,Bagh,1,\"a\n,,Qala,2,b\"\n".repeat(10))
+  expect tab.texts(css(".source .alert"))
+    == [quote_warning("rows 2, 3, 4, 5, 6, 7, 8, 9 and 2 more")]
+}
