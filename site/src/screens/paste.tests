@@ -156,3 +156,26 @@ test "the first eight rows that may hide others are named, and the rest counted"
   expect tab.texts(css(".source .alert"))
     == [quote_warning("rows 2, 3, 4, 5, 6, 7, 8, 9 and 2 more")]
 }
+
+type Note = blank | plain | opens_quote | lone_quote | inch_mark
+
+table written_note(note: Note) -> Str {
+  :blank       => ""
+  :plain       => "tents"
+  :opens_quote => "\"urgent"
+  :lone_quote  => "\""
+  :inch_mark   => "snow 5\""
+}
+
+test "no report goes missing among stray quotes unless Paste says so" (
+  notes: [Note; 4],
+  separator: u8,
+) {
+  set_time_limit(120s)
+  var text: Text = noted_heading
+  for note in notes { text.add("Darwan,Shorab,Kariz,1,{written_note(note)}\n") }
+
+  tab = open_tab("/")
+  tab.paste("Reports", text.replace(",", [",", ";", "\t"][separator % 3]))
+  expect tab.is_visible("4 reports of 4 households") == (tab.count(css(".source .alert")) == 0)
+}
