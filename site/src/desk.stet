@@ -16,6 +16,7 @@ import ./saved { Pasted }
 // that the person can pick other columns.
 pub data Reading<T> {
   headings: List<Text> = [],
+  may_hide_rows: List<Size> = [],
   layout: Layout? = none,
   content: T? = none,
   problem: Text? = none,
@@ -29,11 +30,12 @@ fn read<T: Owned>(
   if pasted.text.is_blank() { return Reading {} }
   source = Sheet.read(pasted.text) catch problem { return Reading { problem: problem.message } }
   layout = Layout(source.headings, wanted, pasted.picked_among(source.headings))
+  split = Reading<T> { headings: source.headings, may_hide_rows: source.may_hide_rows, layout }
   content = read_rows(source, layout) catch problem {
-    return Reading { headings: source.headings, layout, problem: problem.message }
+    return Reading { ..split, problem: problem.message }
   }
 
-  Reading { headings: source.headings, layout, content }
+  Reading { ..split, content }
 }
 
 pub live gazetteer_reading = read(saved.gazetteer, gazetteer_sheet.wanted, gazetteer_sheet.read)

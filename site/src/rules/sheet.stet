@@ -8,8 +8,13 @@ pub data Unreadable { message: Text }
 // `number` is the one that a spreadsheet shows beside the row.
 pub data Row { number: Size, cells: List<Text> }
 
-// Every row has a cell for each heading, and no two headings are the same.
-pub type Sheet { pub readonly headings: List<Text>, pub readonly rows: List<Row> }
+// Every row has a cell for each heading, and no two headings are the same. `may_hide_rows` has the
+// numbers of the rows with a quoted cell that could be several rows, between two stray quotes.
+pub type Sheet {
+  pub readonly headings: List<Text>,
+  pub readonly rows: List<Row>,
+  pub readonly may_hide_rows: List<Size>,
+}
   claim every row in @rows { row.cells.size == @headings.size }
   claim every at, heading in @headings { not @headings[..at].has(heading) }
 
@@ -17,12 +22,12 @@ const leniency = csv.Leniency { quotes: :allow_stray, trim_around_quotes: true }
 
 pub fn Sheet.read(text: Str) -> Sheet fails Unreadable {
   // Only the headings and a row of tags are skipped. The rest keep their order, numbers and cells.
-  claim if succeeds and filled_rows(text) returns filled {
+  claim if succeeds and filled_rows(text) returns (filled, _) {
     kept = filled[if is_hashtags(filled[1]) { 2 } else { 1 }..]
     result.rows.size == kept.size and every at, row in kept { result.rows[at].extends(row) }
   }
 
-  var rows = filled_rows(text) catch csv.ParseError(error) {
+  var (rows, may_hide_rows) = filled_rows(text) catch csv.ParseError(error) {
     fail Unreadable { message: "Line {error.line} can't be read: {error.kind.message()}." }
   }
 
@@ -33,13 +38,14 @@ pub fn Sheet.read(text: Str) -> Sheet fails Unreadable {
   headings = distinct_headings(rows.remove(0).cells)
   if is_hashtags(rows[0]) { _ = rows.remove(0) }
   for edit row in rows { row.fit(headings.size) }
-  Sheet { headings, rows }
+  Sheet { headings, rows, may_hide_rows }
 }
 
-fn filled_rows(text: Str) -> List<Row> {
+// Returns the rows that aren't blank, and the numbers of those that may hide others.
+fn filled_rows(text: Str) -> (List<Row>, List<Size>) {
   separator = find_separator(text)
   repaired = csv.repair(text, separator, leniency)
-  var reader = csv.reader(repaired, separator), rows = List<Row>()
+  var reader = csv.reader(repaired, separator), rows = List<Row>(), may_hide_rows = List<Size>()
   while reader.next() {
     if reader.row.any(cell => is_run_together(cell, separator)) {
       fail Unreadable {
@@ -51,10 +57,13 @@ fn filled_rows(text: Str) -> List<Row> {
     cells = reader.row.map(cell => Text(unicode.trim(cell)))
     if cells.any(cell => not cell.is_empty()) {
       rows.push(Row { number: reader.row_number, cells })
+      if reader.row.any(cell => could_hold_a_row(cell, separator, rows[0].cells.size)) {
+        may_hide_rows.push(reader.row_number)
+      }
     }
   }
 
-  rows
+  (rows, may_hide_rows)
 }
 
 // Notes can mislead the usual guess into a separator that doesn't even split the headings.
@@ -75,6 +84,12 @@ fn is_run_together(cell: Str, separator: csv.Separator) -> Bool {
   if separator == '\t' and cell.has('\n') { return true }
   ends = [cell.bytes.first_where(it => it != ' '), cell.bytes.last_where(it => it != ' ')]
   ends.all(end => end == separator or end is some('\r' | '\n'))
+}
+
+// A real note can look like this too, so it's only pointed out. The cell mustn't have been trimmed,
+// since its only line break may be at an end.
+fn could_hold_a_row(cell: Str, separator: csv.Separator, width: Size) -> Bool {
+  (cell.has('\n') or cell.has('\r')) and cell.bytes.count(it => it == separator) >= width - 1
 }
 
 fn distinct_headings(cells: [Text]) -> List<Text> {

@@ -57,6 +57,17 @@ test "a note may still have commas and line breaks" {
   expect cells_of(text) == [["Bagh", "1", note]]
 }
 
+test "a cell may hide rows once it has a line break, and as many separators as the headings" {
+  (separator, line_break) = (each(",", ";"), each("\n", "\r\n", "\r"))
+  rows = `V|HH|Note//Bagh|1|"a|b/c"/Qala|2|"a|b/c|d"/Nawa|3|"a|b|c"/"/a|b|c"|4/Deh|5|"a|b|c/"`
+  sheet = Sheet.read(rows.replace("|", separator).replace("/", line_break))
+  expect sheet.may_hide_rows == [4, 6, 7] and sheet.rows.size == 5
+}
+
+test "the headings may hide rows too" {
+  expect Sheet.read("V,HH,\"Note\nBagh,1,snow 5\"\nQala,2,").may_hide_rows == [1]
+}
+
 test "notes with semicolons or tabs don't change the separator" {
   note = "food|9\nwater|8\ntents|7".replace("|", each(";", "\t"))
   row = "Bagh,1,\"{note}\"\n"

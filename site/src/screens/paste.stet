@@ -110,6 +110,7 @@ view GazetteerCard() {
         {list.count(:province).with_noun("province", "provinces")}
       </p>
     }
+    <QuoteWarning rows={@reading.may_hide_rows}/>
     if @reading.layout is some(layout) {
       <ColumnPicker
         source={:gazetteer}
@@ -138,6 +139,7 @@ view ReportsCard() {
         {desk.reported.with_noun("household", "households")}
       </p>
     }
+    <QuoteWarning rows={@reading.may_hide_rows}/>
     if @reading.layout is some(layout) {
       <ColumnPicker
         source={:reports}
@@ -167,6 +169,15 @@ view ReportsCard() {
       </p>
     }
   </SourceCard>
+}
+
+view QuoteWarning(rows: [Size]) {
+  if not rows.is_empty() {
+    <p class="alert warning">
+      "Other rows may be hidden in {name_rows(rows)}, where a quoted cell has a line break and "
+      "enough separators for a whole row. Check the quotes (\") there."
+    </p>
+  }
 }
 
 fn name_rows(numbers: [Size]) -> Text {
