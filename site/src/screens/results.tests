@@ -1,4 +1,5 @@
 import test_tabs { css }
+import ../example/example
 import ./visits { asked, open_with, table_rows }
 
 with test_tabs
@@ -68,4 +69,29 @@ test "the downloaded totals have every row that's shown" {
     "Zarkoh,P2,Markaz,D3,8,8",
     "Unplaced,,District not known,,100,0",
   ]
+}
+
+test "the totals that are sent on say how many reports have no count" {
+  set_time_limit(120s)
+  sent = """
+    Darwan,Shorab,Kariz,10
+    Darwan,Shorab,Deh Now,about 40
+    Darwan,Shorab,Sar-e Pul,
+    Darwan,Markaz,Nurabad,1.200
+    Qarasu,Yakhchal,Kotal,0
+    Zarkoh,,,n/a
+    Nowhere,,,?
+    """
+  expected = """
+    Province,Province code,District,District code,Households,Placed in a village,Reports with no count
+    Darwan,XA01,Shorab,XA0102,10,10,2
+    Darwan,XA01,Markaz,XA0101,0,0,1
+    Qarasu,XA02,Yakhchal,XA0202,0,0,0
+    Zarkoh,XA03,District not known,,0,0,1
+    Unplaced,,District not known,,0,0,1
+    """
+  tab = open_with(sent, "Results", gazetteer: example.gazetteer)
+  for target in ["Download CSV", "Copy all"] { tab.click(target) }
+  expect tab.downloads()[0].text().replace("\u{feff}", "").lines().join("\n") == expected
+  expect (tab.copied() else "").lines().join("\n") == expected.replace(",", "\t")
 }
