@@ -82,3 +82,25 @@ test "every pasted report comes back in the download, whatever its note holds" (
   expect read_back.map(cells => cells[..3].map(cell => Text(csv.unescape_formula(cell)))) == sent
   expect read_back.map(cells => cells[9]) == sent.map(cells => cells[1])
 }
+
+test "each report with no count is owned up to in its own row of the totals" (
+  drawn: List<(u8, u8)>,
+) {
+  // Each report's names, and the codes of the row that it belongs in.
+  places = [
+    ("Darwan,Shorab,Bagh", "P1 D2"), ("Darwan,Shorab,Aliabad", "P1 D2"), (",,Qala", "P1 D1"),
+    ("Zarkoh,Markaz,", "P2 D3"), ("Darwan,,Bagh", "P1 "), ("Nowhere,,", " "),
+  ]
+  counts = [("7", 0), ("0", 0), ("", 1), ("about 40", 1), ("1.200", 1), ("-3", 1)]
+  var text = "", expected = Map<Text, Int>()
+  for (place, count) in drawn + [(0, 0)] {
+    (names, codes) = places[place % places.size]
+    (written, missing) = counts[count % counts.size]
+    text.add("{names},{written}\n")
+    expected.get_or_insert(codes, 0) += missing
+  }
+
+  grid = district_totals(area_totals(country(), match_rows(text)))
+  expect grid[1..].map(cells => "{cells[1]} {cells[3]} {cells[6..].join(",")}").sorted()
+    == expected.map((codes, missing) => "{codes} {missing}").sorted()
+}
