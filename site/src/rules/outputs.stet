@@ -2,7 +2,7 @@
 import csv
 import ./gazetteer { Gazetteer, Level, PlaceId }
 import ./matcher { Placed }
-import ./totals { Tally, households, totaled_under, whole }
+import ./totals { Tally, has_no_count, households, totaled_under, whole }
 
 // A row of headings, and then the rows under it.
 pub type Grid = List<List<Text>>
@@ -110,6 +110,7 @@ pub data AreaTotal {
 // known. The unplaced ones come last.
 pub fn area_totals(list: Gazetteer, all: [Placed]) -> List<AreaTotal> {
   claim result.sum(row => whole(row.tally)) == all.sum(households)
+  claim result.sum(row => row.tally.uncounted) == all.count(has_no_count)
 
   // Each report has just one row to be counted in.
   claim every placed in all {
@@ -125,6 +126,10 @@ pub fn area_totals(list: Gazetteer, all: [Placed]) -> List<AreaTotal> {
     row.is_labeled_right(list) and every level: Level? {
       row.tally.at(level) == totals.figure(list, all, row.area, level)
     }
+  }
+
+  claim every row in result {
+    row.tally.uncounted == totals.uncounted_under(list, all, row.area)
   }
 
   areas = totals.by_district(list, all)
@@ -168,16 +173,26 @@ fn area_total(list: Gazetteer, area: PlaceId?, tally: Tally) -> AreaTotal {
 pub fn district_totals(rows: [AreaTotal]) -> Grid {
   claim result.size == rows.size + 1
   claim result[1..].sum(cells => number_in(cells, 4) else 0) == rows.sum(row => whole(row.tally))
+  claim result[1..].sum(cells => number_in(cells, 6) else 0) == rows.sum(row => row.tally.uncounted)
   claim every at, row in rows {
     cells = result[at + 1]
-    cells.size == 6
+    cells.size == 7
       and cells[..4] == [row.province, row.province_code, row.district, row.district_code]
       and number_in(cells, 4) == whole(row.tally)
       and number_in(cells, 5) == row.tally.village
+      and number_in(cells, 6) == row.tally.uncounted
   }
 
   var grid: Grid = [
-    ["Province", "Province code", "District", "District code", "Households", "Placed in a village"],
+    [
+      "Province",
+      "Province code",
+      "District",
+      "District code",
+      "Households",
+      "Placed in a village",
+      "Reports with no count",
+    ],
   ]
   for row in rows {
     grid.push([
@@ -187,6 +202,7 @@ pub fn district_totals(rows: [AreaTotal]) -> Grid {
       row.district_code,
       "{row.tally.total()}",
       "{row.tally.village}",
+      "{row.tally.uncounted}",
     ])
   }
 

@@ -35,12 +35,12 @@ test "a coded report says which name couldn't be told" {
 
 test "the totals have rows for what isn't in any district, so they still add up" {
   expect write(district_totals(area_totals(country(), match_rows(rows))), ',').lines() == [
-    "Province,Province code,District,District code,Households,Placed in a village",
-    "Darwan,P1,Shorab,D2,1000,1000",
-    "Darwan,P1,Markaz,D1,1,1",
-    "Darwan,P1,District not known,,32,0",
-    "Zarkoh,P2,Markaz,D3,8,0",
-    "Unplaced,,District not known,,64,0",
+    "Province,Province code,District,District code,Households,Placed in a village,Reports with no count",
+    "Darwan,P1,Shorab,D2,1000,1000,1",
+    "Darwan,P1,Markaz,D1,1,1,0",
+    "Darwan,P1,District not known,,32,0,0",
+    "Zarkoh,P2,Markaz,D3,8,0,0",
+    "Unplaced,,District not known,,64,0,0",
   ]
 }
 

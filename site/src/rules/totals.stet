@@ -2,8 +2,15 @@
 import ./gazetteer { Gazetteer, Level, PlaceId }
 import ./matcher { Placed }
 
-// Households, by how far down they've been placed.
-pub data Tally { village: Int = 0, district: Int = 0, province: Int = 0, unplaced: Int = 0 }
+// Households, by how far down they've been placed. `uncounted` is a number of reports, whose
+// households are in none of the other figures.
+pub data Tally {
+  village: Int = 0,
+  district: Int = 0,
+  province: Int = 0,
+  unplaced: Int = 0,
+  uncounted: Int = 0,
+}
 
 pub fn Tally.total(self) -> Int { @village + @district + @province + @unplaced }
 
@@ -20,7 +27,12 @@ pub fn Tally.at(self, level: Level?) -> Int {
   }
 }
 
-fn Tally.add(edit self, level: Level?, households: Int) {
+fn Tally.add(edit self, level: Level?, count: u32?) {
+  households = count else {
+    @uncounted += 1
+    return
+  }
+
   match level {
     some(:village) => @village += households
     some(:district) => @district += households
@@ -42,6 +54,8 @@ pub fn households(placed: Placed) -> Int {
   placed.report.households()
 }
 
+pub spec fn has_no_count(placed: Placed) -> Bool { placed.report.count is none }
+
 pub fn tally(list: Gazetteer, all: [Placed]) -> Tally {
   claim result.total() == all.sum(households)
   claim every level: Level? {
@@ -55,7 +69,7 @@ pub fn tally(list: Gazetteer, all: [Placed]) -> Tally {
       sums.at(level) == all[..done].filter(it => level_reached(list, it) == level).sum(households)
     }
 
-    sums.add(level_reached(list, placed), households(placed))
+    sums.add(level_reached(list, placed), placed.report.count)
   }
 
   sums
@@ -92,6 +106,12 @@ pub fn by_district(list: Gazetteer, all: [Placed]) -> Map<PlaceId?, Tally> {
     }
   }
 
+  // Each report with no count is counted once, under its own area.
+  claim result.values().sum(it => it.uncounted) == all.count(has_no_count)
+  claim every area: PlaceId? {
+    (result.get(area) else Tally {}).uncounted == uncounted_under(list, all, area)
+  }
+
   // An area has a row just if it has a report, even one with no count.
   claim every area: PlaceId? {
     result.has(area) == all.any(it => totaled_under(list, it) == area)
@@ -111,12 +131,17 @@ pub fn by_district(list: Gazetteer, all: [Placed]) -> Map<PlaceId?, Tally> {
       }
     }
 
+    invariant areas.values().sum(it => it.uncounted) == all[..done].count(has_no_count)
+    invariant every area: PlaceId? {
+      (areas.get(area) else Tally {}).uncounted == uncounted_under(list, all[..done], area)
+    }
+
     invariant every area: PlaceId? {
       areas.has(area) == all[..done].any(it => totaled_under(list, it) == area)
     }
 
     edit sums = areas.get_or_insert(totaled_under(list, placed), Tally {})
-    sums.add(level_reached(list, placed), households(placed))
+    sums.add(level_reached(list, placed), placed.report.count)
   }
 
   areas
@@ -127,6 +152,10 @@ pub spec fn figure(list: Gazetteer, all: [Placed], area: PlaceId?, level: Level?
   all
     .filter(it => totaled_under(list, it) == area and level_reached(list, it) == level)
     .sum(households)
+}
+
+pub spec fn uncounted_under(list: Gazetteer, all: [Placed], area: PlaceId?) -> Int {
+  all.count(it => totaled_under(list, it) == area and has_no_count(it))
 }
 
 // This is `Tally.total` for the claims, where a sum can't overflow.

@@ -14,7 +14,7 @@ const rows = """
 
 test "households are tallied by how far down they're placed" {
   expect tally(country(), match_rows(rows))
-    == Tally { village: 27, district: 4, province: 32, unplaced: 64 }
+    == Tally { village: 27, district: 4, province: 32, unplaced: 64, uncounted: 1 }
   expect tally(country(), []) == Tally {}
 }
 
@@ -22,7 +22,7 @@ test "each district has its own total, and the rest aren't spread among them" {
   list = country()
   areas = by_district(list, match_rows(rows))
   expect areas.size == 5
-  expect areas.get(list.find(code("D2"))) == Tally { village: 3, district: 4 }
+  expect areas.get(list.find(code("D2"))) == Tally { village: 3, district: 4, uncounted: 1 }
   expect areas.get(list.find(code("D3"))) == Tally { village: 8 }
   expect areas.get(list.find(code("D1"))) == Tally { village: 16 }
   expect areas.get(list.find(code("P1"))) == Tally { province: 32 }

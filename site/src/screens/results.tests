@@ -63,11 +63,11 @@ test "the downloaded totals have every row that's shown" {
   tab = open_with(rows, "Results")
   tab.click("Download CSV")
   expect tab.downloads()[0].text().lines()[1..] == [
-    "Darwan,P1,Shorab,D2,1000,750",
-    "Darwan,P1,Markaz,D1,0,0",
-    "Darwan,P1,District not known,,30,0",
-    "Zarkoh,P2,Markaz,D3,8,8",
-    "Unplaced,,District not known,,100,0",
+    "Darwan,P1,Shorab,D2,1000,750,0",
+    "Darwan,P1,Markaz,D1,0,0,1",
+    "Darwan,P1,District not known,,30,0,0",
+    "Zarkoh,P2,Markaz,D3,8,8,0",
+    "Unplaced,,District not known,,100,0,0",
   ]
 }
 
