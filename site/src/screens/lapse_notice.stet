@@ -1,0 +1,1 @@
+// The notice on Paste about answers for single rows that no longer apply.

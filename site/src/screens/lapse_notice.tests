@@ -1,0 +1,141 @@
+import test_tabs { BrowserTab, css }
+import ../example/example
+import ../rules/fixtures { reports_heading }
+import ./visits { answer, ledger, open_with }
+
+with test_tabs
+
+const rows = "Darwan,Shorab,Kariz,10\nDarwan,Khoshdara,Aliabad,20\nDarwan,Shorab,Deh Now,5"
+
+const with_notes =
+  "Province,District,Village,Households,Note\n{rows.replace("\n", ",tents\n")},tents"
+
+const both: List<Text> = ["Kariz, can’t tell", "Aliabad, XA0103002"]
+
+fn doubt_row(tab: BrowserTab, village: Str, row: Int) {
+  tab.click(css(".name-row bdi", text: village))
+  tab.type("Applies to", "Only for row {row}, without learning it")
+  answer(tab, "Can’t tell")
+}
+
+// Returns a tab on Paste, after "can't tell" for row 2 and a pick for row 3.
+fn with_two_answers() -> BrowserTab {
+  tab = open_with(rows, "Confirm", gazetteer: example.gazetteer)
+  doubt_row(tab, "Kariz", 2)
+  answer(tab, "Aliabad, XA0103002")
+  tab.click("Paste")
+  tab
+}
+
+fn replace_reports(tab: BrowserTab, text: Str) {
+  tab.click("Clear the reports")
+  tab.paste("Reports", text)
+}
+
+fn listed(tab: BrowserTab) -> List<Text> { tab.texts(css(".lapses li")) }
+
+fn has_notice(tab: BrowserTab) -> Bool { tab.count(css(".lapses")) > 0 }
+
+fn figures(tab: BrowserTab) -> Text {
+  tab.click("Confirm")
+  shown = ledger(tab)
+  tab.click("Paste")
+  shown
+}
+
+test "answers whose rows have changed are listed, until they apply again" {
+  set_time_limit(120s)
+  tab = with_two_answers()
+  expect figures(tab) == "35 25 10 0 0"
+  tab.click("Clear the reports")
+  expect not has_notice(tab)
+
+  tab.paste("Reports", with_notes)
+  expect figures(tab) == "35 15 20 0 0" and listed(tab) == both
+  expect tab.is_visible("2 answers no longer apply, because their rows were changed or removed.")
+  tab.reload()
+  expect listed(tab) == both
+
+  replace_reports(tab, reports_heading + rows)
+  expect not has_notice(tab) and figures(tab) == "35 25 10 0 0"
+}
+
+test "the notice waits while the reports are refused" {
+  set_time_limit(120s)
+  tab = with_two_answers()
+  replace_reports(tab, each("{with_notes},1,2", with_notes.replace("Village", "Ort")))
+  expect tab.count(css(".source .danger")) == 1 and not has_notice(tab)
+  replace_reports(tab, with_notes)
+  expect listed(tab) == both
+}
+
+test "dismissing the notice forgets its answers, and Undo brings them back" {
+  set_time_limit(120s)
+  tab = with_two_answers()
+  replace_reports(tab, with_notes)
+  tab.click("Dismiss")
+  expect not has_notice(tab)
+  tab.click("Undo")
+  expect listed(tab) == both
+
+  tab.click("Dismiss")
+  replace_reports(tab, reports_heading + rows)
+  expect not has_notice(tab) and figures(tab) == "35 15 20 0 0"
+}
+
+test "a new day clears the notice" {
+  set_time_limit(120s)
+  tab = with_two_answers()
+  replace_reports(tab, with_notes)
+  expect has_notice(tab)
+  for target in ["New day", "Start the new day"] { tab.click(target) }
+  tab.paste("Reports", with_notes)
+  expect not has_notice(tab)
+}
+
+test "adding a row, or sorting the rows, raises no notice" {
+  set_time_limit(120s)
+  tab = with_two_answers()
+  tab.type("Reports", "{reports_heading}{rows}\nDarwan,Shorab,Kariz,3")
+  expect not has_notice(tab)
+  replace_reports(tab, reports_heading + rows.lines().reversed().join("\n"))
+  expect not has_notice(tab) and figures(tab) == "35 25 10 0 0"
+}
+
+fn correct(tab: BrowserTab, village: Str, row: Int, cells: [(Str, Str)]) {
+  tab.click("Confirm")
+  tab.click(css(".name-row bdi", text: village))
+  tab.click("Correct row {row}")
+  for (heading, cell) in cells { tab.type(heading, cell) }
+  for target in ["Save the correction", "Paste"] { tab.click(target) }
+}
+
+test "nothing that's done in Correct raises the notice" {
+  set_time_limit(300s)
+  tab = with_two_answers()
+  tab.type("Reports", "{reports_heading}{rows}\n")
+  match each(0..5) {
+    0 => correct(tab, "Kariz", 2, [("Households", "12")])
+    1 => correct(tab, "Aliabad", 3, [("Village", "Sabzwar")])
+    2 => correct(tab, "Kariz", 2, [("District", "Markaz")])
+    3 => correct(tab, "Kariz", 2, [("Village", "Total")])
+    else => correct(tab, "Kariz", 2, [
+      ("Province", ""), ("District", ""), ("Village", ""), ("Households", ""),
+    ])
+  }
+
+  expect tab.value("Reports").trim() != reports_heading + rows and not has_notice(tab)
+}
+
+test "an answer that's forgotten for identical rows is listed" {
+  set_time_limit(120s)
+  row = "Darwan,Shorab,Kariz,10\n"
+  tab = open_with(row.repeat(2), "Confirm", gazetteer: example.gazetteer)
+  doubt_row(tab, "Kariz", 2)
+  tab.click("Paste")
+  tab.type("Reports", reports_heading + row)
+  expect tab.is_visible("1 answer no longer applies, because its row was changed or removed.")
+  expect listed(tab) == ["Kariz, can’t tell"]
+  for target in ["Results", "Coded reports"] { tab.click(target) }
+  expect tab.texts(css("td .code")) == ["XA0102006"]
+}
