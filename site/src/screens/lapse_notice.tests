@@ -139,3 +139,44 @@ test "an answer that's forgotten for identical rows is listed" {
   for target in ["Results", "Coded reports"] { tab.click(target) }
   expect tab.texts(css("td .code")) == ["XA0102006"]
 }
+
+// How many answers for single rows the Confirm screen is going by.
+fn obeyed(tab: BrowserTab) -> Int {
+  tab.click("Confirm")
+  tab.click(css("[role=tab]", text: "Villages"))
+  outcomes = tab.texts(css(".name-row small"))
+  tab.click("Paste")
+  outcomes.count(it => it.starts_with("Picked") or it.starts_with("Can’t tell"))
+}
+
+test "whatever is edited on Paste, each answer is either obeyed or listed" {
+  set_time_limit(300s)
+  kariz = "Darwan,Shorab,Kariz,10\n"
+  edits: List<(Text, Text, Text)> = [
+    ("Reports", ",10", ",12"),
+    ("Reports", "Aliabad", "Sabzwar"),
+    ("Reports", kariz, ""),
+    ("Reports", kariz, kariz.repeat(2)),
+    ("Reports", ",5", ",6"),
+    ("Reports", "Households", "Households,Note"),
+    ("Reports", "Households", "Families"),
+    ("Reports", "District", "Area"),
+    ("Reports", "District,Village", "Village,District"),
+    ("Gazetteer", "XA0102,", "XA0109,"),
+    ("Gazetteer", "XA0103002", "XA0103009"),
+    ("Gazetteer", "Kotal", "Kutal"),
+  ]
+  is_cleared_first = each(false, true)
+  tab = with_two_answers()
+  for (box, from, to) in edits {
+    text = tab.value(box)
+    for wanted in [text.replace(from, to), text] {
+      if is_cleared_first { tab.click("Clear the {box.lower_ascii()}") }
+      tab.type(box, wanted)
+      expect obeyed(tab) + listed(tab).size == 2
+    }
+  }
+
+  tab.type("District column of the reports", "(none)")
+  expect obeyed(tab) + listed(tab).size == 2
+}
