@@ -1,10 +1,12 @@
 // Everything that's worked out from what's saved. None of it is stored, so it can't go stale.
+import ./rules/answers { Answers }
 import ./rules/columns { Column, Layout }
 import ./rules/gazetteer { Gazetteer }
 import ./rules/gazetteer_sheet
 import ./rules/reports { Batch }
 import ./rules/sheet { Sheet, Unreadable }
 import ./rules/index { Index }
+import ./rules/lapses
 import ./rules/matcher
 import ./rules/questions
 import ./rules/spelling { Speller }
@@ -52,6 +54,14 @@ pub live names = Index(@list, Speller(@in_use))
 
 pub live placed = if @is_ready {
   matcher.place_all(@names, saved.given, @batch.reports)
+} else {
+  []
+}
+
+// With no gazetteer no answer applies, so just those whose rows have gone are listed.
+pub live lapsed = if @reports_reading.content is not none {
+  watched = if @is_ready { saved.watched } else { Answers() }
+  lapses.find(saved.given, watched, saved.reports.text, @placed)
 } else {
   []
 }

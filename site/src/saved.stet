@@ -2,11 +2,13 @@
 import json { Json }
 import storage
 import extra/undo
+import ./desk
 import ./example/example
 import ./rules/answers { Answers, Topic }
 import ./rules/columns { Column, Picked }
+import ./rules/lapses
 import ./rules/learned
-import ./rules/report_ids
+import ./rules/report_ids { Changes }
 import ./rules/sheet { Row, Sheet, Unreadable }
 import ./rules/spelling { Equivalence }
 import ./rules/tuning { Setting }
@@ -30,10 +32,15 @@ live settings_slot = storage.slot("settings", tuning.usual(), on.outside_change:
 live answers_slot =
   storage.slot("answers", Answers(), area: :unsent, on.outside_change: end_history())
 
+// The answers for single rows that applied until a list was edited. See rules/lapses.stet.
+live watched_slot =
+  storage.slot("watched", Answers(), area: :unsent, on.outside_change: end_history())
+
 pub live gazetteer = @gazetteer_slot.value
 pub live reports = @reports_slot.value
 pub live settings = @settings_slot.value
 pub live given = @answers_slot.value
+pub live watched = @watched_slot.value
 
 pub fn pasted(source: Source) -> Pasted {
   match source {
@@ -47,6 +54,7 @@ data Snapshot {
   reports: Pasted = Pasted {},
   settings: List<Setting> = tuning.usual(),
   given: Answers = Map(),
+  watched: Answers = Map(),
 }
 
 var history = undo.History<Snapshot>.new(100)
@@ -58,7 +66,13 @@ pub live can_undo = @history.can_undo()
 pub live can_redo = @history.can_redo()
 
 fn snapshot() -> Snapshot {
-  Snapshot { gazetteer: @gazetteer, reports: @reports, settings: @settings, given: @given }
+  Snapshot {
+    gazetteer: @gazetteer,
+    reports: @reports,
+    settings: @settings,
+    given: @given,
+    watched: @watched,
+  }
 }
 
 fn store(wanted: Snapshot) {
@@ -66,14 +80,18 @@ fn store(wanted: Snapshot) {
   if wanted.reports != @reports { @reports_slot.set(wanted.reports) }
   if wanted.settings != @settings { @settings_slot.set(wanted.settings) }
   if wanted.given != @given { @answers_slot.set(wanted.given) }
+  if wanted.watched != @watched { @watched_slot.set(wanted.watched) }
   stop_typing()
 }
 
-// Every change goes through here, and so can be undone.
-fn change(make_change: fn(edit Snapshot), joins_last_step: Bool = false) {
-  var changed = snapshot()
+// Every change goes through here, and so can be undone. `is_edit` is for one that's made to a list
+// on Paste.
+fn change(make_change: fn(edit Snapshot), is_edit: Bool = false, joins_last_step: Bool = false) {
+  before = Snapshot { ..snapshot(), watched: lapses.watch(@given, @watched, desk.placed, is_edit) }
+  var changed = copy before
   make_change(edit changed)
-  if not joins_last_step and changed != snapshot() { @history.record(snapshot()) }
+  if changed == before { return stop_typing() }
+  if not joins_last_step { @history.record(snapshot()) }
   store(changed)
 }
 
@@ -98,15 +116,27 @@ fn Snapshot.set_pasted(edit self, source: Source, take value: Pasted) {
   match source {
     :gazetteer => @gazetteer = value
     :reports => {
-      @given = report_ids.follow_edit(@given, @reports.text, value.text)
+      if @given.any((topic, _) => topic.report is not none) {
+        @follow(report_ids.after_edit(@reports.text, value.text))
+      }
+
       @reports = value
     }
   }
 }
 
+fn Snapshot.follow(edit self, changes: Changes) {
+  @given = report_ids.follow(@given, changes)
+  @watched = report_ids.follow(@watched, changes)
+}
+
 pub fn set_text(source: Source, text: Str, is_typed: Bool = false) {
   changed = Pasted { ..pasted(source), text }
-  change(it => it.set_pasted(source, changed), joins_last_step: is_typed and @typing_in == source)
+  change(
+    it => it.set_pasted(source, changed),
+    is_edit: true,
+    joins_last_step: is_typed and @typing_in == source,
+  )
   if is_typed { @typing_in = source }
 }
 
@@ -115,7 +145,7 @@ pub fn correct_report(row: Row) fails Unreadable {
   text = sheet.with_row(@reports.text, row)
   _ = Sheet.read(text)
   change(it => {
-    it.given = report_ids.follow_correction(it.given, it.reports.text, text)
+    it.follow(report_ids.after_correction(it.reports.text, text))
     it.reports.text = text
   })
 }
@@ -126,7 +156,7 @@ pub fn pick_column(source: Source, headings: [Text], column: Column, heading: St
   var picked = pasted(source).picked_among(headings)
   picked[column] = heading
   changed = Pasted { ..pasted(source), picked, picked_for: headings }
-  change(it => it.set_pasted(source, changed))
+  change(it => it.set_pasted(source, changed), is_edit: true)
 }
 
 pub fn load_example() {
@@ -140,7 +170,10 @@ pub fn start_over() { change(it => it = Snapshot {}) }
 
 pub fn set_answers(take answered: Answers) { change(it => it.given = answered) }
 
-pub fn forget(topic: Topic) { change(it => it.given.retain((other, _) => other != topic)) }
+pub fn forget(topics: [Topic]) {
+  unwanted = Set.of(topics)
+  change(it => it.given.retain((topic, _) => not unwanted.has(topic)))
+}
 
 pub fn turn(equivalence: Equivalence, is_on: Bool) {
   change(it => tuning.turn(edit it.settings, equivalence, is_on))
@@ -158,5 +191,6 @@ pub fn start_new_day() {
   change(it => {
     it.reports.text = ""
     it.given = learned.carry_over(it.given)
+    it.watched = Answers()
   })
 }

@@ -41,21 +41,35 @@ proof fn id_has_one_reading(id: [u8], content: [u8], number: Int, other: [u8], o
   }
 }
 
+pub fn in_text(text: Str) -> List<Text> { of(rows_in(text)) }
+
+// Returns the cells of the row that an id was made from, even if that row has gone.
+pub fn cells_in(id: Str) -> List<Text> {
+  json.try_decode<List<Text>>("{id.cut_last(']').0}]") else []
+}
+
+// What becomes of the answers for an id. If it isn't here they stay. One that's set aside never
+// applies again, and is kept only so that the person can be told.
+pub type Changes = Map<Text, Fate>
+pub type Fate = moved(Text) | set_aside | dropped
+
 // An edit to one row renumbers its twins below it. Their answers have to move with them, or each
 // would be sent to the place that was picked for another.
-pub fn follow_edit(take given: Answers, old_text: Str, new_text: Str) -> Answers {
-  if given.all((topic, _) => topic.report is none) { return given }
-  follow(given, changed_ids(rows_in(old_text), rows_in(new_text)))
+pub fn after_edit(old_text: Str, new_text: Str) -> Changes {
+  changed_ids(rows_in(old_text), rows_in(new_text))
 }
 
 // A correction leaves each row at its number, so even the corrected one keeps its answers. They're
 // about its names, and cease to apply if those have changed.
-pub fn follow_correction(take given: Answers, old_text: Str, new_text: Str) -> Answers {
+pub fn after_correction(old_text: Str, new_text: Str) -> Changes {
   (old_ids, new_ids) = (by_number(rows_in(old_text)), by_number(rows_in(new_text)))
   var changes = Changes()
-  for _, id in new_ids { changes[id] = none }
-  for number, id in old_ids { changes[id] = new_ids.get(number) }
-  follow(given, changes)
+  for _, id in new_ids { changes[id] = :set_aside }
+  for number, id in old_ids {
+    changes[id] = if new_ids.get(number) is some(new_id) { :moved(new_id) } else { :dropped }
+  }
+
+  changes
 }
 
 fn by_number(rows: [Row]) -> Map<Size, Text> {
@@ -64,20 +78,28 @@ fn by_number(rows: [Row]) -> Map<Size, Text> {
   numbered
 }
 
-// What becomes of the answers for an id. With none they're dropped, and if it isn't here they stay.
-type Changes = Map<Text, Text?>
-
-fn follow(given: Answers, changes: Changes) -> Answers {
+pub fn follow(given: Answers, changes: Changes) -> Answers {
   var followed = Answers()
   for topic, answer in given {
-    if topic.report is some(id) and changes.get(id) is some(new_id) {
-      if new_id is not none { followed[Topic { ..topic, report: new_id }] = answer }
+    if topic.report is some(id) and changes.get(id) is some(fate) {
+      match fate {
+        :moved(new_id) => followed[Topic { ..topic, report: new_id }] = answer
+        :set_aside => followed[put_aside(given, topic, id)] = answer
+        :dropped => {}
+      }
     } else {
       followed[topic] = answer
     }
   }
 
   followed
+}
+
+// No row's id ends in a dash. There are more of them if an earlier answer was set aside too.
+fn put_aside(given: Answers, topic: Topic, id: Str) -> Topic {
+  var spare: Text = "{id}-"
+  while given.has(Topic { ..topic, report: spare }) { spare.add("-") }
+  Topic { ..topic, report: spare }
 }
 
 fn rows_in(text: Str) -> List<Row> {
@@ -101,14 +123,16 @@ fn changed_ids(before: [Row], after: [Row]) -> Changes {
   (old_counts, new_counts) = (count_twins(before), count_twins(after))
   for at in above..before.size - below {
     had = old_counts[old_cells[at]]
-    if had > 1 and (new_counts.get(old_cells[at]) else 0) < had { changes[old_ids[at]] = none }
+    if had > 1 and (new_counts.get(old_cells[at]) else 0) < had {
+      changes[old_ids[at]] = :set_aside
+    }
   }
 
   for from_end in 1..=below {
     (old_id, new_id) = (old_ids[before.size - from_end], new_ids[after.size - from_end])
     if old_id == new_id { continue }
-    changes[old_id] = some(new_id)
-    if not changes.has(new_id) { changes[new_id] = none }
+    changes[old_id] = :moved(new_id)
+    if not changes.has(new_id) { changes[new_id] = :set_aside }
   }
 
   changes

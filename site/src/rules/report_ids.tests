@@ -45,7 +45,7 @@ test "adding, changing or removing a row leaves every other with its own answer"
     rows[position % 6] = edited.map(village => ModelRow { village, pick: none })
   }
 
-  followed = follow_edit(given, old_text, as_text(rows))
+  followed = follow(given, after_edit(old_text, as_text(rows)))
   expect topics(as_text(rows)).map(topic => followed.get(topic))
     == rows.filter_map(it => it).map(row => picked(row.pick))
   expect followed.get(lesson) == :cannot_tell
@@ -56,7 +56,10 @@ fn after_edits(texts: [Str]) -> Text {
   sheets = texts.map(rows => "Village\n{rows.replace(" ", "\n")}")
   var given = Answers()
   for at, topic in topics(sheets[0]) { given[topic] = picked(at) else continue }
-  for at in 1..sheets.size { given = follow_edit(given, sheets[at - 1], sheets[at]) }
+  for at in 1..sheets.size {
+    given = follow(given, after_edit(sheets[at - 1], sheets[at]))
+  }
+
   picks = topics(sheets[sheets.size - 1]).map(topic => given.get(topic))
   picks.map(pick => if pick is some(:place(code)) { code.text } else { "-" }).join(" ")
 }
@@ -93,4 +96,9 @@ test "sorting the rows, or adding to them, drops no answer" {
 
 test "an id is written as it was when today's answers were saved" {
   expect of(Sheet.read("Village,HH\nBagh,12\nBagh,12").rows) == [`["Bagh","12"]1`, `["Bagh","12"]2`]
+}
+
+test "an id gives back its row's cells" (cells: List<Text>) {
+  awkward = cells + [`]1"`]
+  expect cells_in(of([Row { number: 2, cells: awkward }])[0]) == awkward
 }

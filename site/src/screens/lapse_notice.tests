@@ -1,6 +1,8 @@
-import test_tabs { BrowserTab, css }
+import json
+import test_tabs { BrowserTab, css, open_tab }
 import ../example/example
-import ../rules/fixtures { reports_heading }
+import ../rules/answers { Answers, Topic }
+import ../rules/fixtures { code, pick, reports_heading }
 import ./visits { answer, ledger, open_with }
 
 with test_tabs
@@ -30,6 +32,13 @@ fn with_two_answers() -> BrowserTab {
 fn replace_reports(tab: BrowserTab, text: Str) {
   tab.click("Clear the reports")
   tab.paste("Reports", text)
+}
+
+// Changes a box in one step, with no moment at which it's empty.
+fn paste_over(tab: BrowserTab, box: Str, text: Str) {
+  tab.press_in(box, "ctrl+a")
+  tab.paste(box, text)
+  expect tab.value(box) == text
 }
 
 fn listed(tab: BrowserTab) -> List<Text> { tab.texts(css(".lapses li")) }
@@ -113,7 +122,7 @@ fn correct(tab: BrowserTab, village: Str, row: Int, cells: [(Str, Str)]) {
 test "nothing that's done in Correct raises the notice" {
   set_time_limit(300s)
   tab = with_two_answers()
-  tab.type("Reports", "{reports_heading}{rows}\n")
+  paste_over(tab, "Reports", "{reports_heading}{rows}\n")
   match each(0..5) {
     0 => correct(tab, "Kariz", 2, [("Households", "12")])
     1 => correct(tab, "Aliabad", 3, [("Village", "Sabzwar")])
@@ -133,7 +142,7 @@ test "an answer that's forgotten for identical rows is listed" {
   tab = open_with(row.repeat(2), "Confirm", gazetteer: example.gazetteer)
   doubt_row(tab, "Kariz", 2)
   tab.click("Paste")
-  tab.type("Reports", reports_heading + row)
+  paste_over(tab, "Reports", reports_heading + row)
   expect tab.is_visible("1 answer no longer applies, because its row was changed or removed.")
   expect listed(tab) == ["Kariz, can’t tell"]
   for target in ["Results", "Coded reports"] { tab.click(target) }
@@ -143,7 +152,7 @@ test "an answer that's forgotten for identical rows is listed" {
 // How many answers for single rows the Confirm screen is going by.
 fn obeyed(tab: BrowserTab) -> Int {
   tab.click("Confirm")
-  tab.click(css("[role=tab]", text: "Villages"))
+  tab.click(css("[role=tab]", showing: "Villages"))
   outcomes = tab.texts(css(".name-row small"))
   tab.click("Paste")
   outcomes.count(it => it.starts_with("Picked") or it.starts_with("Can’t tell"))
@@ -172,11 +181,58 @@ test "whatever is edited on Paste, each answer is either obeyed or listed" {
     text = tab.value(box)
     for wanted in [text.replace(from, to), text] {
       if is_cleared_first { tab.click("Clear the {box.lower_ascii()}") }
-      tab.type(box, wanted)
+      paste_over(tab, box, wanted)
       expect obeyed(tab) + listed(tab).size == 2
     }
   }
 
   tab.type("District column of the reports", "(none)")
   expect obeyed(tab) + listed(tab).size == 2
+}
+
+test "a change of columns is given as the cause, and a correction doesn't hide it" {
+  set_time_limit(120s)
+  tab = with_two_answers()
+  tab.type("District column of the reports", "(none)")
+  correct(tab, "Kariz", 2, [("Households", "12")])
+  expect listed(tab) == both
+  expect tab.is_visible(
+    "2 answers no longer apply, because the reports, their columns or the gazetteer changed."
+  )
+  tab.click("Clear the gazetteer")
+  expect not has_notice(tab)
+}
+
+test "an answer that a correction ended isn't blamed on a later edit" {
+  set_time_limit(120s)
+  tab = with_two_answers()
+  correct(tab, "Aliabad", 3, [("Village", "Sabzwar")])
+  replace_reports(tab, with_notes)
+  expect listed(tab) == ["Kariz, can’t tell"]
+}
+
+test "another tab shows the notice too, and can dismiss it" {
+  set_time_limit(120s)
+  (first, second) = (with_two_answers(), open_tab("/"))
+  replace_reports(first, with_notes)
+  expect listed(second) == both
+  second.click("Dismiss")
+  expect not has_notice(first) and first.is_disabled("Undo")
+}
+
+test "of answers that were saved before any was watched, eight are named and all dismissed" {
+  set_time_limit(120s)
+  tab = open_with("Darwan,Markaz,Qala,1", "Confirm")
+  var gone = Answers()
+  for count in 2..12 {
+    report = json.encode<List<Text>>(["Darwan", "Markaz", "UPPER", "{count}"]) + "1"
+    gone[Topic { level: :village, within: code("D1"), spelling: "upper", report }] = pick("V2")
+  }
+
+  tab.store(:unsent, "answers", json.encode(gone))
+  tab.click("Paste")
+  expect listed(tab) == List.filled(8, Text("UPPER, V2 (Qala)")) + ["and 2 more"]
+  expect tab.is_visible("10 answers no longer apply, because their rows were changed or removed.")
+  tab.click("Dismiss")
+  expect not has_notice(tab)
 }

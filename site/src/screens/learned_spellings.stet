@@ -62,7 +62,7 @@ pub view LearnedSpellings() {
         "actions" => <button
           class="link"
           aria-label="Forget {row.spelling}"
-          on.click={saved.forget(@lessons[row.position].topic)}
+          on.click={saved.forget([@lessons[row.position].topic])}
         >
           "Forget"
         </button>

@@ -9,6 +9,7 @@ import ../rules/columns { Column, Layout }
 import ../rules/gazetteer_sheet
 import ../rules/reports
 import ../saved { Source }
+import ./lapse_notice { LapseNotice }
 
 // A browser takes seconds to lay out a text box that's much longer than this.
 const max_editable_bytes = 200_000
@@ -139,6 +140,7 @@ view ReportsCard() {
         {desk.reported.with_noun("household", "households")}
       </p>
     }
+    <LapseNotice/>
     <QuoteWarning rows={@reading.may_hide_rows}/>
     if @reading.layout is some(layout) {
       <ColumnPicker

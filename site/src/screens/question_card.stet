@@ -92,7 +92,7 @@ view Taught(question: Question) {
   <p class="alert">
     <span>
       "This spelling has been learned as {desk.list.places[lesson.place].name}. "
-      <button type="button" class="link" on.click={saved.forget(lesson.topic)}>
+      <button type="button" class="link" on.click={saved.forget([lesson.topic])}>
         "Forget that"
       </button>
     </span>

@@ -1,0 +1,81 @@
+// The answers for single rows that an edit has stopped from applying.
+import ./answers { Answer, Answers, Topic }
+import ./matcher { Placed }
+import ./report_ids
+import ./spelling
+import ./step { Step }
+
+// `written` is the name as its row had it. If that row is still there, it's the columns or the
+// gazetteer that changed.
+pub data Lapse { key topic: Topic, answer: Answer, written: Text, has_row: Bool }
+
+// Returns the answers to watch through a change that's about to be made. One that applies now is
+// watched if a list is being edited. It isn't if the change is a correction or another answer,
+// which may be meant to end it.
+pub fn watch(given: Answers, watched: Answers, all: [Placed], is_edit: Bool) -> Answers {
+  claim every topic, _ in given {
+    result.has(topic) == if applies(all, topic) { is_edit } else { watched.has(topic) }
+  }
+
+  in_force = applying(all)
+  given.filter((topic, _) => if in_force.has(topic) { is_edit } else { watched.has(topic) })
+}
+
+pub fn find(given: Answers, watched: Answers, reports_text: Str, all: [Placed]) -> List<Lapse> {
+  // A watched answer either applies or is listed.
+  claim every topic, _ in given {
+    if topic.report is not none and watched.has(topic) {
+      applies(all, topic) or any lapse in result { lapse.topic == topic }
+    }
+  }
+
+  // So dismissing the list never forgets a learned spelling, or an answer that applies.
+  claim every lapse in result {
+    lapse.topic.report is not none
+      and not applies(all, lapse.topic)
+      and given.get(lapse.topic) == lapse.answer
+  }
+
+  in_force = applying(all)
+  idle = given.filter((topic, _) => topic.report is not none and not in_force.has(topic))
+  if idle.is_empty() { return [] }
+
+  ids = Set.of(report_ids.in_text(reports_text))
+  var found = List<Lapse>()
+  for topic, answer in idle {
+    id = topic.report else panic("it's for a single row")
+    has_row = ids.has(id)
+
+    // If no cell has the name, it was changed in Correct, and the answer ended then.
+    written = report_ids.cells_in(id).first_where(cell => spelling.plain(cell) == topic.spelling)
+    if watched.has(topic) or (not has_row and written is not none) {
+      found.push(Lapse { topic, answer, written: written else topic.spelling, has_row })
+    }
+  }
+
+  found
+}
+
+fn applying(all: [Placed]) -> Set<Topic> {
+  claim every topic: Topic { result.has(topic) == applies(all, topic) }
+
+  var topics = Set<Topic>()
+  for placed in all {
+    for reached in placed.placement.steps {
+      if obeys_own_answer(reached) { topics.add(reached.topic) }
+    }
+  }
+
+  topics
+}
+
+spec fn applies(all: [Placed], topic: Topic) -> Bool {
+  any placed in all {
+    any reached in placed.placement.steps { reached.topic == topic and obeys_own_answer(reached) }
+  }
+}
+
+// A step that's about one report is open until that report has an answer that it can use.
+fn obeys_own_answer(reached: Step) -> Bool {
+  reached.topic.report is not none and reached.verdict != :open
+}
