@@ -50,6 +50,11 @@ fn refusal(row: Str) -> Text? {
   none
 }
 
+test "a name with a hyphen and one without can't share a code" {
+  text = "{places_heading}North,P1,East,D1,Deh-Now,V1\nNorth,P1,East,D1,Dehnow,V1"
+  expect read_gazetteer(text) fails Unreadable { .. }
+}
+
 test "a code that comes again with another name is refused, at any level" {
   expect refusal("South,P1,West,D2,Qala,V2")
     == "Row 3 gives South the code P1, which already belongs to North."

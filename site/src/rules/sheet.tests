@@ -31,6 +31,11 @@ test "a stray comma or quote is refused, so that no count is misread" {
   expect Sheet.read("Village,HH\n\"Bagh,12\nDeh,3") fails Unreadable { .. }
 }
 
+test "a row with too few cells is accepted, even if it then has room for a stray comma" {
+  expect cells_of("Village,HH,Note\nBagh,1,200\nQala,3")
+    == [["Bagh", "1", "200"], ["Qala", "3", ""]]
+}
+
 test "quotes that would run two rows or two cells together are refused" {
   rows = each(
     `Darwan|"|Qala|2/Darwan|"|Warsaj|4`,
