@@ -1,10 +1,9 @@
 // Everything that's worked out from what's saved. None of it is stored, so it can't go stale.
 import ./rules/answers { Answers }
-import ./rules/columns { Column, Layout }
 import ./rules/gazetteer { Gazetteer }
 import ./rules/gazetteer_sheet
+import ./rules/reading { read }
 import ./rules/reports { Batch }
-import ./rules/sheet { Sheet, Unreadable }
 import ./rules/index { Index }
 import ./rules/lapses
 import ./rules/matcher
@@ -12,33 +11,7 @@ import ./rules/questions
 import ./rules/spelling { Speller }
 import ./rules/totals
 import ./rules/tuning
-import ./saved { Pasted }
-
-// How far the reading of some pasted text got. It has its headings even if a row was refused, so
-// that the person can pick other columns.
-pub data Reading<T> {
-  headings: List<Text> = [],
-  may_hide_rows: List<Size> = [],
-  layout: Layout? = none,
-  content: T? = none,
-  problem: Text? = none,
-}
-
-fn read<T: Owned>(
-  pasted: Pasted,
-  wanted: [Column],
-  read_rows: fn(Sheet, Layout) -> T fails Unreadable,
-) -> Reading<T> {
-  if pasted.text.is_blank() { return Reading {} }
-  source = Sheet.read(pasted.text) catch problem { return Reading { problem: problem.message } }
-  layout = Layout(source.headings, wanted, pasted.picked_among(source.headings))
-  split = Reading<T> { headings: source.headings, may_hide_rows: source.may_hide_rows, layout }
-  content = read_rows(source, layout) catch problem {
-    return Reading { ..split, problem: problem.message }
-  }
-
-  Reading { ..split, content }
-}
+import ./saved
 
 pub live gazetteer_reading = read(saved.gazetteer, gazetteer_sheet.wanted, gazetteer_sheet.read)
 pub live reports_reading = read(saved.reports, reports.wanted, reports.read)

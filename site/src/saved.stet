@@ -1,25 +1,17 @@
 // Everything that's kept in the browser, and the only functions that change it.
-import json { Json }
 import storage
 import extra/undo
 import ./desk
 import ./example/example
 import ./rules/answers { Answers, Topic }
-import ./rules/columns { Column, Picked }
+import ./rules/columns { Column }
 import ./rules/lapses
 import ./rules/learned
+import ./rules/reading { Pasted }
 import ./rules/report_ids { Changes }
 import ./rules/sheet { Row, Sheet, Unreadable }
 import ./rules/spelling { Equivalence }
 import ./rules/tuning { Setting }
-
-pub data Pasted { text: Text = "", picked: Picked = Map(), picked_for: List<Text> = [] }
-Pasted is Json
-
-// Columns are picked for one row of headings. With another, a "(none)" could hide a real column.
-pub fn Pasted.picked_among(self, headings: [Text]) -> Picked {
-  if headings == @picked_for { @picked } else { Map() }
-}
 
 pub type Source = gazetteer | reports
 

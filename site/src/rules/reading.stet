@@ -1,0 +1,38 @@
+// Some pasted text, the columns that were picked for it, and what's read from the two.
+import json { Json }
+import ./columns { Column, Layout, Picked }
+import ./sheet { Sheet, Unreadable }
+
+pub data Pasted { text: Text = "", picked: Picked = Map(), picked_for: List<Text> = [] }
+pub Pasted is Json
+
+// Columns are picked for one row of headings. With another, a "(none)" could hide a real column.
+pub fn Pasted.picked_among(self, headings: [Text]) -> Picked {
+  if headings == @picked_for { @picked } else { Map() }
+}
+
+// How far the reading of some pasted text got. It has its headings even if a row was refused, so
+// that the person can pick other columns.
+pub data Reading<T> {
+  headings: List<Text> = [],
+  may_hide_rows: List<Size> = [],
+  layout: Layout? = none,
+  content: T? = none,
+  problem: Text? = none,
+}
+
+pub fn read<T: Owned>(
+  pasted: Pasted,
+  wanted: [Column],
+  read_rows: fn(Sheet, Layout) -> T fails Unreadable,
+) -> Reading<T> {
+  if pasted.text.is_blank() { return Reading {} }
+  source = Sheet.read(pasted.text) catch problem { return Reading { problem: problem.message } }
+  layout = Layout(source.headings, wanted, pasted.picked_among(source.headings))
+  split = Reading<T> { headings: source.headings, may_hide_rows: source.may_hide_rows, layout }
+  content = read_rows(source, layout) catch problem {
+    return Reading { ..split, problem: problem.message }
+  }
+
+  Reading { ..split, content }
+}
