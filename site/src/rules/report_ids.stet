@@ -4,6 +4,11 @@ import json
 import ./answers { Answers, Topic }
 import ./sheet { Row, Sheet }
 
+// A sheet keeps its id when it's renamed.
+pub type SheetId = Size
+
+pub const first_sheet: SheetId = 1
+
 pub fn of(rows: [Row]) -> List<Text> {
   claim result.size == rows.size
   claim every at, id in result { not result[..at].has(id) }

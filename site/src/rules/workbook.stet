@@ -1,0 +1,134 @@
+// The day's sheets of reports, as they were pasted and named.
+import json { Json }
+import unicode
+import ./reading { Pasted }
+import ./report_ids { SheetId, first_sheet }
+
+// Only the sheet that the page starts with can be untouched.
+pub data TeamSheet {
+  key id: SheetId,
+  name: Text,
+  pasted: Pasted = Pasted {},
+  is_untouched: Bool = false,
+}
+
+pub TeamSheet is Json
+
+pub fn TeamSheet.is_empty(self) -> Bool { @pasted.text.is_blank() }
+
+// `removed` has the names of the sheets that went today, since their answers may still be listed.
+pub type Workbook {
+  pub readonly sheets: List<TeamSheet>,
+  next_id: SheetId = first_sheet + 1,
+  removed: Map<SheetId, Text> = Map(),
+}
+  claim @sheets.size > 0
+  // No id is given out twice, so a sheet never comes by another's answers.
+  claim every sheet in @sheets { sheet.id < @next_id }
+  // allow(slow-guard): there's a sheet for each team, so they're few.
+  claim every at, sheet in @sheets {
+    every earlier in 0..at { @sheets[earlier].id != sheet.id }
+  }
+  // No name is blank, and no two are the same apart from capitals.
+  claim every sheet in @sheets { name_key(sheet.name) != "" }
+  // allow(slow-guard): there's a sheet for each team, so they're few.
+  claim every at, sheet in @sheets {
+    every earlier in 0..at { name_key(@sheets[earlier].name) != name_key(sheet.name) }
+  }
+
+pub Workbook is Json
+
+pub fn Workbook.new(take pasted: Pasted = Pasted {}) -> Workbook {
+  is_untouched = pasted == Pasted {}
+  Workbook { sheets: [TeamSheet { id: first_sheet, name: "Sheet 1", pasted, is_untouched }] }
+}
+
+fn name_key(name: Str) -> Text { unicode.name_key(name) }
+
+pub fn Workbook.get(self, id: SheetId) -> read TeamSheet? { @sheets.first_where(it => it.id == id) }
+
+fn Workbook.position(self, id: SheetId) -> Size? { @sheets.find_where(it => it.id == id) }
+
+fn Workbook.named(self, name: Str) -> Size? {
+  wanted = name_key(name)
+  @sheets.find_where(it => name_key(it.name) == wanted)
+}
+
+pub fn Workbook.removed_name(self, id: SheetId) -> Text? { @removed.get(id) }
+
+// Whether every sheet but this one is still there, just as it was.
+spec fn keeps_others(before: Workbook, after: Workbook, id: SheetId) -> Bool {
+  every sheet in before.sheets { sheet.id == id or after.sheets.has(sheet) }
+}
+
+// Adds an empty sheet, and returns its id.
+pub fn Workbook.add(edit self) -> SheetId {
+  claim @sheets.size == (old @sheets).size + 1 and (old @sheets).is_prefix_of(@sheets)
+
+  @add_named(@numbered("Sheet"))
+}
+
+fn Workbook.add_named(edit self, name: Str) -> SheetId {
+  proved require @is_free(name)
+
+  id = @next_id
+  @sheets.push(TeamSheet { id, name })
+  @next_id += 1
+  id
+}
+
+fn Workbook.is_free(self, name: Str) -> Bool { name_key(name) != "" and @named(name) is none }
+
+fn Workbook.numbered(self, name: Str) -> Text {
+  claim @is_free(result)
+
+  var number = 2
+  while not @is_free("{name} {number}") { number += 1 }
+  "{name} {number}"
+}
+
+// A sheet may have been removed in another tab, and then these changes to it do nothing.
+pub fn Workbook.set_pasted(edit self, id: SheetId, take pasted: Pasted) {
+  claim keeps_others(old self, self, id)
+
+  at = @position(id) else return
+  if pasted == @sheets[at].pasted { return }
+  @sheets[at].pasted = pasted
+  @sheets[at].is_untouched = false
+}
+
+pub type BadName = blank | taken(Text)
+
+pub fn Workbook.rename(edit self, id: SheetId, typed: Str) fails BadName {
+  claim keeps_others(old self, self, id)
+  claim if fails { identical(self, old self) }
+  claim @sheets.size == (old @sheets).size and every at, sheet in old @sheets {
+    @sheets[at].id == sheet.id and @sheets[at].pasted == sheet.pasted
+  }
+
+  at = @position(id) else return
+  name = unicode.trim(typed)
+  if name_key(name) == "" { fail BadName.blank }
+  if @named(name) is some(other) and other != at { fail BadName.taken(@sheets[other].name) }
+  if name == @sheets[at].name { return }
+  @sheets[at].name = name
+  @sheets[at].is_untouched = false
+}
+
+// The last sheet stays.
+pub fn Workbook.remove(edit self, id: SheetId) {
+  claim keeps_others(old self, self, id)
+  claim (old @sheets).size == 1 or every sheet in @sheets { sheet.id != id }
+
+  at = @position(id) else return
+  if @sheets.size > 1 { @removed[id] = @sheets.remove(at).name }
+}
+
+pub fn Workbook.start_new_day(edit self) {
+  claim @sheets.size == (old @sheets).size and every at, sheet in old @sheets {
+    @sheets[at] == TeamSheet { ..sheet, pasted: Pasted { ..sheet.pasted, text: "" } }
+  }
+
+  for edit sheet in @sheets { sheet.pasted.text = "" }
+  @removed.clear()
+}
