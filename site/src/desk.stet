@@ -3,6 +3,7 @@ import ./rules/answers { Answers }
 import ./rules/gazetteer { Gazetteer }
 import ./rules/gazetteer_sheet
 import ./rules/reading { read }
+import ./rules/report_ids { first_sheet }
 import ./rules/reports { Batch }
 import ./rules/index { Index }
 import ./rules/lapses
@@ -14,7 +15,9 @@ import ./rules/tuning
 import ./saved
 
 pub live gazetteer_reading = read(saved.gazetteer, gazetteer_sheet.wanted, gazetteer_sheet.read)
-pub live reports_reading = read(saved.reports, reports.wanted, reports.read)
+
+pub live reports_reading =
+  read(saved.reports, reports.wanted, (source, layout) => reports.read(first_sheet, source, layout))
 
 pub live is_ready = @gazetteer_reading.content is not none and @reports_reading.content is not none
 pub live list = @gazetteer_reading.content else Gazetteer()

@@ -8,7 +8,7 @@ import ./rules/columns { Column }
 import ./rules/lapses
 import ./rules/learned
 import ./rules/reading { Pasted }
-import ./rules/report_ids { Changes }
+import ./rules/report_ids { Changes, first_sheet }
 import ./rules/sheet { Row, Sheet, Unreadable }
 import ./rules/spelling { Equivalence }
 import ./rules/tuning { Setting }
@@ -109,7 +109,7 @@ fn Snapshot.set_pasted(edit self, source: Source, take value: Pasted) {
     :gazetteer => @gazetteer = value
     :reports => {
       if @given.any((topic, _) => topic.report is not none) {
-        @follow(report_ids.after_edit(@reports.text, value.text))
+        @follow(report_ids.after_edit(first_sheet, @reports.text, value.text))
       }
 
       @reports = value
@@ -137,7 +137,7 @@ pub fn correct_report(row: Row) fails Unreadable {
   text = sheet.with_row(@reports.text, row)
   _ = Sheet.read(text)
   change(it => {
-    it.follow(report_ids.after_correction(it.reports.text, text))
+    it.follow(report_ids.after_correction(first_sheet, it.reports.text, text))
     it.reports.text = text
   })
 }

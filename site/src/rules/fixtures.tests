@@ -7,6 +7,7 @@ import ./index { Index }
 import ./matcher { Placed }
 import ./spelling { Equivalence, Speller }
 import ./gazetteer_sheet
+import ./report_ids { first_sheet }
 import ./reports { Batch }
 import ./sheet { Sheet }
 import ./tuning
@@ -36,7 +37,7 @@ pub fn country() -> Gazetteer { read_gazetteer(places_heading + place_rows) }
 
 pub fn read_batch(rows: Str) -> Batch {
   source = Sheet.read(reports_heading + rows)
-  reports.read(source, Layout(source.headings, reports.wanted, Map()))
+  reports.read(first_sheet, source, Layout(source.headings, reports.wanted, Map()))
 }
 
 // The small country, where q and k are the same letter.

@@ -40,7 +40,7 @@ pub fn find(given: Answers, watched: Answers, reports_text: Str, all: [Placed]) 
   idle = given.filter((topic, _) => topic.report is not none and not in_force.has(topic))
   if idle.is_empty() { return [] }
 
-  ids = Set.of(report_ids.in_text(reports_text))
+  ids = Set.of(report_ids.in_text(report_ids.first_sheet, reports_text))
   var found = List<Lapse>()
   for topic, answer in idle {
     id = topic.report else panic("it's for a single row")

@@ -1,4 +1,5 @@
 import ./fixtures { match_rows, reports_heading }
+import ./report_ids { first_sheet }
 
 // With so few kinds of row there are many twins, and a row often comes back as it was.
 type Count = Int where 0 <= it <= 2
@@ -23,11 +24,12 @@ test "every answer is obeyed or listed, and a correction lists no more" (actions
     match action {
       :edit_to(edited) => {
         counts = copy edited[..min(edited.size, 5)]
-        changes = report_ids.after_edit(old_text, reports_heading + as_rows(counts))
+        changes = report_ids.after_edit(first_sheet, old_text, reports_heading + as_rows(counts))
       }
       :correct(row, count) if not counts.is_empty() => {
         counts[row % counts.size] = count
-        changes = report_ids.after_correction(old_text, reports_heading + as_rows(counts))
+        changes =
+          report_ids.after_correction(first_sheet, old_text, reports_heading + as_rows(counts))
       }
       :doubt(row) if not counts.is_empty() => {
         placed = before[row % counts.size]

@@ -1,5 +1,6 @@
-// What ties an answer to one report. An id is made from the row's cells, so it's the same after
-// rows are added or sorted. Twins, which have the very same cells, are numbered in their order.
+// What ties an answer to one report. An id is made from the row's sheet and cells, so it's the same
+// after rows are added or sorted. Twins, which have the very same cells, are numbered in their
+// order.
 import json
 import ./answers { Answers, Topic }
 import ./sheet { Row, Sheet }
@@ -9,7 +10,24 @@ pub type SheetId = Size
 
 pub const first_sheet: SheetId = 1
 
-pub fn of(rows: [Row]) -> List<Text> {
+// An id starts with its sheet's. The first sheet's have nothing there, like those that were saved
+// before there were sheets.
+fn prefix(sheet: SheetId) -> Text {
+  if sheet == first_sheet { "" } else { "{sheet}" }
+}
+
+pub fn sheet_of(id: Str) -> Int { id.cut('[').0.to_int() else first_sheet }
+
+pub fn of(sheet: SheetId, rows: [Row]) -> List<Text> {
+  claim result.size == rows.size
+  claim every at, id in result { not result[..at].has(id) }
+  claim every id in result { sheet_of(id) == sheet }
+
+  within_sheet(rows).map(id => prefix(sheet) + id)
+}
+
+fn within_sheet(rows: [Row]) -> List<Text> {
+  claim every id in result { id.starts_with("[") }
   claim result.size == rows.size
   claim every at, id in result { not result[..at].has(id) }
 
@@ -46,11 +64,12 @@ proof fn id_has_one_reading(id: [u8], content: [u8], number: Int, other: [u8], o
   }
 }
 
-pub fn in_text(text: Str) -> List<Text> { of(rows_in(text)) }
+pub fn in_text(sheet: SheetId, text: Str) -> List<Text> { of(sheet, rows_in(text)) }
 
 // Returns the cells of the row that an id was made from, even if that row has gone.
 pub fn cells_in(id: Str) -> List<Text> {
-  json.try_decode<List<Text>>("{id.cut_last(']').0}]") else []
+  inside = id.cut_last(']').0.cut('[').1 else return []
+  json.try_decode<List<Text>>("[{inside}]") else []
 }
 
 // What becomes of the answers for an id. If it isn't here they stay. One that's set aside never
@@ -60,14 +79,14 @@ pub type Fate = moved(Text) | set_aside | dropped
 
 // An edit to one row renumbers its twins below it. Their answers have to move with them, or each
 // would be sent to the place that was picked for another.
-pub fn after_edit(old_text: Str, new_text: Str) -> Changes {
-  changed_ids(rows_in(old_text), rows_in(new_text))
+pub fn after_edit(sheet: SheetId, old_text: Str, new_text: Str) -> Changes {
+  changed_ids(sheet, rows_in(old_text), rows_in(new_text))
 }
 
 // A correction leaves each row at its number, so even the corrected one keeps its answers. They're
 // about its names, and cease to apply if those have changed.
-pub fn after_correction(old_text: Str, new_text: Str) -> Changes {
-  (old_ids, new_ids) = (by_number(rows_in(old_text)), by_number(rows_in(new_text)))
+pub fn after_correction(sheet: SheetId, old_text: Str, new_text: Str) -> Changes {
+  (old_ids, new_ids) = (by_number(sheet, rows_in(old_text)), by_number(sheet, rows_in(new_text)))
   var changes = Changes()
   for _, id in new_ids { changes[id] = :set_aside }
   for number, id in old_ids {
@@ -77,9 +96,9 @@ pub fn after_correction(old_text: Str, new_text: Str) -> Changes {
   changes
 }
 
-fn by_number(rows: [Row]) -> Map<Size, Text> {
+fn by_number(sheet: SheetId, rows: [Row]) -> Map<Size, Text> {
   var numbered = Map<Size, Text>()
-  for at, id in of(rows) { numbered[rows[at].number] = id }
+  for at, id in of(sheet, rows) { numbered[rows[at].number] = id }
   numbered
 }
 
@@ -112,9 +131,9 @@ fn rows_in(text: Str) -> List<Row> {
   source.rows
 }
 
-fn changed_ids(before: [Row], after: [Row]) -> Changes {
+fn changed_ids(sheet: SheetId, before: [Row], after: [Row]) -> Changes {
   (old_cells, new_cells) = (before.map(row => row.cells), after.map(row => row.cells))
-  (old_ids, new_ids) = (of(before), of(after))
+  (old_ids, new_ids) = (of(sheet, before), of(sheet, after))
   var above = old_cells.common_prefix(new_cells).size
   below = old_cells[above..].common_suffix(new_cells[above..]).size
 

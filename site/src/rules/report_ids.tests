@@ -15,7 +15,7 @@ fn as_text(rows: [ModelRow?]) -> Text {
 }
 
 fn topics(text: Str) -> List<Topic> {
-  ids = of(Sheet.read(text).rows).filter(id => not id.contains("spacer"))
+  ids = of(first_sheet, Sheet.read(text).rows).filter(id => not id.contains("spacer"))
   ids.map(id => Topic { level: :village, within: none, spelling: "x", report: id })
 }
 
@@ -45,7 +45,7 @@ test "adding, changing or removing a row leaves every other with its own answer"
     rows[position % 6] = edited.map(village => ModelRow { village, pick: none })
   }
 
-  followed = follow(given, after_edit(old_text, as_text(rows)))
+  followed = follow(given, after_edit(first_sheet, old_text, as_text(rows)))
   expect topics(as_text(rows)).map(topic => followed.get(topic))
     == rows.filter_map(it => it).map(row => picked(row.pick))
   expect followed.get(lesson) == :cannot_tell
@@ -57,7 +57,7 @@ fn after_edits(texts: [Str]) -> Text {
   var given = Answers()
   for at, topic in topics(sheets[0]) { given[topic] = picked(at) else continue }
   for at in 1..sheets.size {
-    given = follow(given, after_edit(sheets[at - 1], sheets[at]))
+    given = follow(given, after_edit(first_sheet, sheets[at - 1], sheets[at]))
   }
 
   picks = topics(sheets[sheets.size - 1]).map(topic => given.get(topic))
@@ -95,10 +95,28 @@ test "sorting the rows, or adding to them, drops no answer" {
 }
 
 test "an id is written as it was when today's answers were saved" {
-  expect of(Sheet.read("Village,HH\nBagh,12\nBagh,12").rows) == [`["Bagh","12"]1`, `["Bagh","12"]2`]
+  expect of(first_sheet, Sheet.read("Village,HH\nBagh,12\nBagh,12").rows)
+    == [`["Bagh","12"]1`, `["Bagh","12"]2`]
 }
 
-test "an id gives back its row's cells" (cells: List<Text>) {
-  awkward = cells + [`]1"`]
-  expect cells_in(of([Row { number: 2, cells: awkward }])[0]) == awkward
+test "an id gives back its row's cells and its sheet" (cells: List<Text>) {
+  (awkward, sheet) = (cells + [`]1"`, "2["], each(1, 2, 11))
+  id = of(sheet, [Row { number: 2, cells: awkward }])[0]
+  expect cells_in(id) == awkward and sheet_of(id) == sheet
+}
+
+test "a change to one sheet moves no answer of another that has the same rows" (
+  before: List<Village>,
+  after: List<Village>,
+) {
+  (changed, other) = each((1, 2), (2, 1), (2, 12), (12, 2))
+  texts = [before, after].map(rows => "Village\n" + rows.map(it => "{it.name}\n").join(""))
+  var given = Answers()
+  for at, id in in_text(other, texts[0]) + in_text(other, texts[1]) {
+    given[Topic { level: :village, within: none, spelling: "x", report: id }] =
+      picked(at) else continue
+  }
+
+  expect follow(given, after_edit(changed, texts[0], texts[1])) == given
+  expect follow(given, after_correction(changed, texts[0], texts[1])) == given
 }

@@ -2,7 +2,7 @@
 import unicode
 import ./columns { Column, Layout }
 import ./gazetteer { Level }
-import ./report_ids
+import ./report_ids { SheetId }
 import ./sheet { Row, Sheet, Unreadable }
 import ./spelling
 
@@ -11,6 +11,7 @@ pub const wanted: List<Column> = [:province, :district, :village, :households, :
 // `count` is none if the households weren't written as a whole number.
 pub data Report {
   id: Text,
+  sheet: SheetId,
   row: Row,
   team: Text,
   province: Text,
@@ -36,7 +37,7 @@ pub fn Report.households(self) -> Int { @count else 0 }
 // `total_rows` has the numbers of the rows that were left out for being a spreadsheet's own sums.
 pub data Batch { reports: List<Report> = [], total_rows: List<Size> = [] }
 
-pub fn read(source: Sheet, layout: Layout) -> Batch fails Unreadable {
+pub fn read(sheet_id: SheetId, source: Sheet, layout: Layout) -> Batch fails Unreadable {
   claim fails == (layout.position(:village) is none or layout.position(:households) is none)
 
   // Each row becomes one report, or else is listed among the totals that were left out.
@@ -62,9 +63,15 @@ pub fn read(source: Sheet, layout: Layout) -> Batch fails Unreadable {
     }
   }
 
+  claim if succeeds {
+    every report in result.reports {
+      report.sheet == sheet_id and report_ids.sheet_of(report.id) == sheet_id
+    }
+  }
+
   layout.insist_on([:village, :households])
 
-  ids = report_ids.of(source.rows)
+  ids = report_ids.of(sheet_id, source.rows)
   var batch = Batch {}
   for at, row in source.rows {
     invariant every report in batch.reports { ids[..at].has(report.id) }
@@ -72,7 +79,7 @@ pub fn read(source: Sheet, layout: Layout) -> Batch fails Unreadable {
     if is_total(row, layout) {
       batch.total_rows.push(row.number)
     } else {
-      batch.reports.push(read_report(ids[at], row, layout))
+      batch.reports.push(read_report(sheet_id, ids[at], row, layout))
     }
   }
 
@@ -86,9 +93,10 @@ spec fn Report.is_as_written(self, layout: Layout) -> Bool {
     and @count == read_count(layout.cell(@row, :households))
 }
 
-fn read_report(id: Str, row: Row, layout: Layout) -> Report {
+fn read_report(sheet_id: SheetId, id: Str, row: Row, layout: Layout) -> Report {
   Report {
     id,
+    sheet: sheet_id,
     row,
     team: layout.cell(row, :team),
     province: layout.cell(row, :province),
