@@ -7,10 +7,12 @@ import ./index { Index }
 import ./matcher { Placed }
 import ./spelling { Equivalence, Speller }
 import ./gazetteer_sheet
+import ./reading { Pasted }
 import ./report_ids { first_sheet }
 import ./reports { Batch }
 import ./sheet { Sheet }
 import ./tuning
+import ./workbook { Workbook }
 
 pub const places_heading =
   "Province,Province code,District,District code,Village,Code,Other names\n"
@@ -74,4 +76,15 @@ pub fn pick(text: Str, list: Gazetteer = country()) -> Answer {
 
 pub fn match_rows(rows: Str, given: Answers = Map()) -> List<Placed> {
   matcher.place_all(country_index(), given, read_batch(rows).reports)
+}
+
+// Returns Sheet 1, Sheet 2 and so on, with these texts.
+pub fn workbook_of(texts: [Text]) -> Workbook {
+  var book = Workbook(Pasted { text: texts[0] })
+  for text in texts[1..] {
+    id = book.add()
+    book.set_pasted(id, Pasted { text })
+  }
+
+  book
 }

@@ -1,0 +1,64 @@
+// The day's reports. Each sheet is read by itself, and only then are they put together.
+import ./reading { Pasted, Reading }
+import ./report_ids { SheetId }
+import ./reports { Batch, Report }
+import ./workbook { Workbook }
+
+pub data ReadSheet { key id: SheetId, name: Text, reading: Reading<Batch> }
+
+pub fn ReadSheet.is_refused(self) -> Bool { @reading.problem is not none }
+
+pub fn ReadSheet.has_text(self) -> Bool { @is_refused() or @reading.content is not none }
+
+pub fn ReadSheet.reports(self) -> [Report] {
+  if @reading.content is some(batch) { batch.reports } else { [] }
+}
+
+// `reports` is none while every sheet is empty, or any is refused.
+pub data Day { sheets: List<ReadSheet>, reports: List<Report>? }
+
+pub fn read(book: Workbook) -> Day {
+  // How a sheet is read depends on nothing but its own text and picks.
+  claim result.sheets.size == book.sheets.size
+  claim every at, sheet in book.sheets {
+    result.sheets[at].id == sheet.id
+      and result.sheets[at].name == sheet.name
+      and result.sheets[at].reading == read_sheet(sheet.id, sheet.pasted)
+  }
+
+  // Either there's nothing to count, or it's every report of every sheet, in order.
+  claim (result.reports is none)
+    == (book.sheets.all(it => it.is_empty()) or result.sheets.any(it => it.is_refused()))
+  claim if result.reports is some(all) { all == result.sheets.flat_map(it => it.reports()) }
+
+  // No two have the same id, so none is there twice, and an answer for one can't reach another.
+  claim if result.reports is some(all) { have_own_ids(all) }
+
+  var sheets = List<ReadSheet>(), all = List<Report>()
+  for sheet in book.sheets {
+    next = ReadSheet { id: sheet.id, name: sheet.name, reading: read_sheet(sheet.id, sheet.pasted) }
+    all.extend(next.reports())
+    sheets.push(next)
+  }
+
+  is_whole = sheets.any(it => it.has_text()) and not sheets.any(it => it.is_refused())
+  Day { sheets, reports: if is_whole { all } else { none } }
+}
+
+spec fn have_own_ids(all: [Report]) -> Bool {
+  every at, report in all {
+    every earlier in all[..at] { earlier.id != report.id }
+  }
+}
+
+fn read_sheet(id: SheetId, pasted: Pasted) -> Reading<Batch> {
+  // A sheet with text is read or refused, and never passed over.
+  claim pasted.text.is_blank() == (result.content is none and result.problem is none)
+
+  reading.read(pasted, reports.wanted, (source, layout) => reports.read(id, source, layout))
+}
+
+// Whether a row has to be named with its sheet.
+pub fn Day.has_several(self) -> Bool { @sheets.count(it => it.has_text()) > 1 }
+
+pub fn Day.get(self, id: SheetId) -> read ReadSheet? { @sheets.first_where(it => it.id == id) }
