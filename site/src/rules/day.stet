@@ -1,4 +1,5 @@
 // The day's reports. Each sheet is read by itself, and only then are they put together.
+import ./columns { Column }
 import ./reading { Pasted, Reading }
 import ./report_ids { SheetId }
 import ./reports { Batch, Report }
@@ -9,6 +10,8 @@ pub data ReadSheet { key id: SheetId, name: Text, reading: Reading<Batch> }
 pub fn ReadSheet.is_refused(self) -> Bool { @reading.problem is not none }
 
 pub fn ReadSheet.has_text(self) -> Bool { @is_refused() or @reading.content is not none }
+
+pub fn ReadSheet.position(self, column: Column) -> Size? { (try @reading.layout).position(column) }
 
 pub fn ReadSheet.reports(self) -> [Report] {
   if @reading.content is some(batch) { batch.reports } else { [] }

@@ -47,6 +47,11 @@ pub fn shortfall(placed: Placed) -> Text {
   }
 }
 
+pub const added_headings: List<Text> = [
+  "Official province", "Official province code", "Official district", "Official district code",
+  "Official village", "Official village code", "Households counted", "Placed at", "Why no deeper",
+]
+
 // Every column that the teams sent is kept, and the official names and codes follow it.
 pub fn coded_reports(list: Gazetteer, headings: [Text], all: [Placed]) -> Grid {
   claim result[0]
@@ -61,14 +66,7 @@ pub fn coded_reports(list: Gazetteer, headings: [Text], all: [Placed]) -> Grid {
   claim every at, placed in all { is_coded_row(list, result[at + 1], placed) }
   claim result[1..].sum(cells => number_in(cells, cells.size - 3) else 0) == all.sum(households)
 
-  var top: List<Text> = headings
-  for level in Level.all {
-    top.append(["Official {level.name}", "Official {level.name} code"])
-  }
-
-  top.append(["Households counted", "Placed at", "Why no deeper"])
-
-  var grid: Grid = [top]
+  var grid: Grid = [headings + added_headings]
   for placed in all {
     var cells = placed.report.row.cells
     place = placed.placement.place
