@@ -1,10 +1,9 @@
 // Everything that's worked out from what's saved. None of it is stored, so it can't go stale.
 import ./rules/answers { Answers }
+import ./rules/day
 import ./rules/gazetteer { Gazetteer }
 import ./rules/gazetteer_sheet
 import ./rules/reading { read }
-import ./rules/report_ids { first_sheet }
-import ./rules/reports { Batch }
 import ./rules/index { Index }
 import ./rules/lapses
 import ./rules/matcher
@@ -16,28 +15,23 @@ import ./saved
 
 pub live gazetteer_reading = read(saved.gazetteer, gazetteer_sheet.wanted, gazetteer_sheet.read)
 
-pub live reports_reading =
-  read(saved.reports, reports.wanted, (source, layout) => reports.read(first_sheet, source, layout))
+pub live today = day.read(saved.reports)
 
-pub live is_ready = @gazetteer_reading.content is not none and @reports_reading.content is not none
+pub live is_ready = @gazetteer_reading.content is not none and @today.reports is not none
 pub live list = @gazetteer_reading.content else Gazetteer()
-pub live batch = @reports_reading.content else Batch {}
-pub live reported = @batch.reports.sum(report => report.households())
-pub live uncounted = @batch.reports.filter(report => report.count is none)
+pub live reports = @today.reports else []
+pub live reported = @reports.sum(report => report.households())
+pub live uncounted = @reports.filter(report => report.count is none)
 
 pub live in_use = tuning.turned_on(saved.settings)
 pub live names = Index(@list, Speller(@in_use))
 
-pub live placed = if @is_ready {
-  matcher.place_all(@names, saved.given, @batch.reports)
-} else {
-  []
-}
+pub live placed = if @is_ready { matcher.place_all(@names, saved.given, @reports) } else { [] }
 
 // With no gazetteer no answer applies, so just those whose rows have gone are listed.
-pub live lapsed = if @reports_reading.content is not none {
+pub live lapsed = if @today.reports is not none {
   watched = if @is_ready { saved.watched } else { Answers() }
-  lapses.find(saved.given, watched, saved.reports.text, @placed)
+  lapses.find(saved.given, watched, saved.reports, @placed)
 } else {
   []
 }

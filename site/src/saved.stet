@@ -8,17 +8,18 @@ import ./rules/columns { Column }
 import ./rules/lapses
 import ./rules/learned
 import ./rules/reading { Pasted }
-import ./rules/report_ids { Changes, first_sheet }
+import ./rules/report_ids { Changes, SheetId }
 import ./rules/sheet { Row, Sheet, Unreadable }
 import ./rules/spelling { Equivalence }
 import ./rules/tuning { Setting }
+import ./rules/workbook { Workbook }
 
-pub type Source = gazetteer | reports
+pub type Source = gazetteer | reports(SheetId)
 
 // Each part has its own slot, so that an answer doesn't save or read the whole gazetteer again.
 // Another tab's change ends the history, or Undo here would erase the work that was done there.
 live gazetteer_slot = storage.slot("gazetteer", Pasted {}, on.outside_change: end_history())
-live reports_slot = storage.slot("reports", Pasted {}, on.outside_change: end_history())
+live reports_slot = storage.slot("reports", Workbook(), on.outside_change: end_history())
 live settings_slot = storage.slot("settings", tuning.usual(), on.outside_change: end_history())
 
 live answers_slot =
@@ -37,13 +38,13 @@ pub live watched = @watched_slot.value
 pub fn pasted(source: Source) -> Pasted {
   match source {
     :gazetteer => @gazetteer
-    :reports => @reports
+    :reports(id) => @reports.get(id)?.pasted else Pasted {}
   }
 }
 
 data Snapshot {
   gazetteer: Pasted = Pasted {},
-  reports: Pasted = Pasted {},
+  reports: Workbook = Workbook(),
   settings: List<Setting> = tuning.usual(),
   given: Answers = Map(),
   watched: Answers = Map(),
@@ -107,12 +108,12 @@ fn end_history() {
 fn Snapshot.set_pasted(edit self, source: Source, take value: Pasted) {
   match source {
     :gazetteer => @gazetteer = value
-    :reports => {
-      if @given.any((topic, _) => topic.report is not none) {
-        @follow(report_ids.after_edit(first_sheet, @reports.text, value.text))
+    :reports(id) => {
+      if @reports.get(id) is some(before) and @given.any((topic, _) => topic.report is not none) {
+        @follow(report_ids.after_edit(id, before.pasted.text, value.text))
       }
 
-      @reports = value
+      @reports.set_pasted(id, value)
     }
   }
 }
@@ -133,12 +134,13 @@ pub fn set_text(source: Source, text: Str, is_typed: Bool = false) {
 }
 
 // A correction is refused if the sheet couldn't be read after it.
-pub fn correct_report(row: Row) fails Unreadable {
-  text = sheet.with_row(@reports.text, row)
+pub fn correct_report(id: SheetId, row: Row) fails Unreadable {
+  before = pasted(:reports(id))
+  text = sheet.with_row(before.text, row)
   _ = Sheet.read(text)
   change(it => {
-    it.follow(report_ids.after_correction(first_sheet, it.reports.text, text))
-    it.reports.text = text
+    it.follow(report_ids.after_correction(id, before.text, text))
+    it.reports.set_pasted(id, Pasted { ..before, text })
   })
 }
 
@@ -154,7 +156,7 @@ pub fn pick_column(source: Source, headings: [Text], column: Column, heading: St
 pub fn load_example() {
   change(it => {
     it.gazetteer = Pasted { text: example.gazetteer }
-    it.reports = Pasted { text: example.reports }
+    it.reports.set_pasted(it.reports.sheets[0].id, Pasted { text: example.reports })
   })
 }
 
@@ -181,7 +183,7 @@ pub fn set_ignored_words(typed: [Text]) {
 
 pub fn start_new_day() {
   change(it => {
-    it.reports.text = ""
+    it.reports.start_new_day()
     it.given = learned.carry_over(it.given)
     it.watched = Answers()
   })

@@ -1,4 +1,8 @@
-import test_tabs { open_tab }
+import json
+import test_tabs { css, open_tab }
+import ./example/example
+import ./example/teams
+import ./screens/visits { coded_lines }
 
 with test_tabs
 
@@ -42,4 +46,33 @@ test "work goes on when the browser has no room to save it" {
   tab.set_storage_full(true)
   tab.type("Reports", one_report)
   expect tab.is_visible("1 report of 12 households")
+}
+
+// The slots are written out as the page saved them before it had sheets.
+test "work from before there were sheets opens with its answers and picks" {
+  set_time_limit(120s)
+  tab = open_tab("/")
+  headings = `["Province","District","Village","Households","Need"]`
+  for (slot, text, picks) in [
+    ("gazetteer", example.gazetteer, `"picked":[],"picked_for":[]`),
+    ("reports", teams.clinic, `"picked":[["team","Need"]],"picked_for":` + headings),
+  ] {
+    tab.store(:local, slot, "\{\"text\":{json.encode(Text(text))},{picks}}")
+  }
+
+  topic = `{"level":"village","within":{"level":"district","text":"XA0103"},"spelling":"aliabad",`
+    + `"report":"[\"Darwan\",\"Khoshdara\",\"Aliabad\",\"20\",\"Health\"]1"}`
+  answer = `{"place":{"level":"village","text":"XA0103002","name":"Aliabad"}}`
+  tab.store(:unsent, "answers", "[[{topic},{answer}]]")
+  tab.reload()
+  expect tab.value("Reports") == teams.clinic and tab.count(css(".source .alert")) == 0
+  expect tab.value("Team column of the reports") == "Need"
+
+  as_before: List<Text> = [
+    "Province,District,Village,Households,Need,Official province,Official province code,Official district,Official district code,Official village,Official village code,Households counted,Placed at,Why no deeper",
+    "Darwan,Shorab,Kariz,10,Health,Darwan,XA01,Shorab,XA0102,Kariz,XA0102006,10,Village,",
+    "Darwan,Khoshdara,Aliabad,20,Health,Darwan,XA01,Khoshdara,XA0103,Aliabad,XA0103002,20,Village,",
+    "Darwan,Shorab,Deh Naw,5,Water,Darwan,XA01,Shorab,XA0102,,,5,District,Village not yet confirmed",
+  ]
+  expect coded_lines(tab) == as_before
 }

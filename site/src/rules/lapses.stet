@@ -4,6 +4,7 @@ import ./matcher { Placed }
 import ./report_ids
 import ./spelling
 import ./step { Step }
+import ./workbook { Workbook }
 
 // `written` is the name as its row had it. If that row is still there, it's the columns or the
 // gazetteer that changed.
@@ -21,7 +22,7 @@ pub fn watch(given: Answers, watched: Answers, all: [Placed], is_edit: Bool) -> 
   given.filter((topic, _) => if in_force.has(topic) { is_edit } else { watched.has(topic) })
 }
 
-pub fn find(given: Answers, watched: Answers, reports_text: Str, all: [Placed]) -> List<Lapse> {
+pub fn find(given: Answers, watched: Answers, book: Workbook, all: [Placed]) -> List<Lapse> {
   // A watched answer either applies or is listed.
   claim every topic, _ in given {
     if topic.report is not none and watched.has(topic) {
@@ -40,7 +41,7 @@ pub fn find(given: Answers, watched: Answers, reports_text: Str, all: [Placed]) 
   idle = given.filter((topic, _) => topic.report is not none and not in_force.has(topic))
   if idle.is_empty() { return [] }
 
-  ids = Set.of(report_ids.in_text(report_ids.first_sheet, reports_text))
+  ids = Set.of(book.sheets.flat_map(it => report_ids.in_text(it.id, it.pasted.text)))
   var found = List<Lapse>()
   for topic, answer in idle {
     id = topic.report else panic("it's for a single row")

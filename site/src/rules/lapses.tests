@@ -1,4 +1,4 @@
-import ./fixtures { match_rows, reports_heading }
+import ./fixtures { match_rows, reports_heading, workbook_of }
 import ./report_ids { first_sheet }
 
 // With so few kinds of row there are many twins, and a row often comes back as it was.
@@ -42,7 +42,7 @@ test "every answer is obeyed or listed, and a correction lists no more" (actions
 
     (given, watched) = (report_ids.follow(given, changes), report_ids.follow(watched, changes))
     after = placed_with(counts, given)
-    listed = find(given, watched, reports_heading + as_rows(counts), after)
+    listed = find(given, watched, workbook_of([reports_heading + as_rows(counts)]), after)
     expect doubted(after) + listed.size == answered
     expect listed.all(it => it.written == "Qala" and not it.has_row)
     if action is :correct(..) { expect doubted(after) == doubted(before) }

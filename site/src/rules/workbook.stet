@@ -36,7 +36,12 @@ pub type Workbook {
     every earlier in 0..at { name_key(@sheets[earlier].name) != name_key(sheet.name) }
   }
 
-pub Workbook is Json
+// Before there were sheets, the reports were saved as one text.
+pub Workbook is Json {
+  is_saved = true
+  version = 2
+  fn upgrade(take old: Pasted) -> Workbook { Workbook(old) }
+}
 
 pub fn Workbook.new(take pasted: Pasted = Pasted {}) -> Workbook {
   is_untouched = pasted == Pasted {}

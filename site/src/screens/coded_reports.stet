@@ -2,6 +2,7 @@ import fields
 import extra/data_table { DataTable }
 import ../desk
 import ../review
+import ../rules/combined
 import ../rules/gazetteer { Level }
 import ../rules/outputs
 import ../rules/totals
@@ -52,9 +53,7 @@ pub view CodedReports() {
   ]
   live table = data_table.table(@rows, row => "{row.number}", @columns)
 
-  fn grid() -> outputs.Grid {
-    outputs.coded_reports(desk.list, desk.reports_reading.headings, desk.placed)
-  }
+  fn grid() -> outputs.Grid { combined.coded_reports(desk.list, desk.today, desk.placed) }
 
   <DataTable table={@table} label="Reports with their codes">
     view buttons() {

@@ -22,7 +22,7 @@ pub view CorrectButton(report: Report) {
 
 // It's none if the report has gone, as after an Undo or a change in another tab.
 live correcting = if @report_id is some(id) {
-  desk.batch.reports.first_where(it => it.id == id)
+  desk.reports.first_where(it => it.id == id)
 } else {
   none
 }
@@ -35,15 +35,17 @@ task close_when_gone {
 }
 
 pub view CorrectionDialog() {
-  if @correcting is some(report) { <RowEditor key={report.id} row={report.row}/> }
+  if @correcting is some(report) and desk.today.get(report.sheet) is some(sheet) {
+    <RowEditor key={report.id} report={report} headings={sheet.reading.headings}/>
+  }
 }
 
-view RowEditor(row: Row) {
-  var cells = row.cells
+view RowEditor(report: Report, headings: [Text]) {
+  var cells = report.row.cells
   var problem: Text? = none
 
   fn save() {
-    saved.correct_report(Row { ..row, cells: @cells }) catch refusal {
+    saved.correct_report(report.sheet, Row { ..report.row, cells: @cells }) catch refusal {
       @problem = refusal.message
       return
     }
@@ -54,13 +56,13 @@ view RowEditor(row: Row) {
   <dialog.AlertDialog aria-label="Correct a report" on.close={@report_id = none}>
     <form on.submit={save()}>
       <hgroup>
-        <h2>"Correct row {row.number}"</h2>
+        <h2>"Correct row {report.row.number}"</h2>
         <p>"This changes the pasted report. If you change a name, it’s matched afresh."</p>
       </hgroup>
-      for at, heading in desk.reports_reading.headings key at {
+      for at, heading in headings key at {
         <label>
           {heading}
-          if row.cells[at].has('\n') {
+          if report.row.cells[at].has('\n') {
             <textarea value={edit @cells[at]}></textarea>
           } else {
             <input value={edit @cells[at]}/>

@@ -6,6 +6,7 @@ import widgets/toasts
 import ../app { Frame }
 import ../desk
 import ../rules/columns { Column, Layout }
+import ../rules/day { ReadSheet }
 import ../rules/gazetteer_sheet
 import ../rules/reports
 import ../saved { Source }
@@ -16,7 +17,7 @@ const max_editable_bytes = 200_000
 
 view Paste() at "/" in Frame {
   <title>"Place Name Matcher"</title>
-  if saved.gazetteer.text.is_blank() and saved.reports.text.is_blank() {
+  if saved.gazetteer.text.is_blank() and saved.reports.sheets.all(it => it.is_empty()) {
     <Welcome/>
   } else {
     <header class="screen-heading">
@@ -35,7 +36,7 @@ view Paste() at "/" in Frame {
   }
   <div class="sources">
     <GazetteerCard/>
-    <ReportsCard/>
+    <ReportsCard sheet={desk.today.sheets[0]}/>
   </div>
 }
 
@@ -123,12 +124,13 @@ view GazetteerCard() {
   </SourceCard>
 }
 
-view ReportsCard() {
-  live reading = desk.reports_reading
-  live likely_sums = reports.likely_sums(desk.batch.reports)
+view ReportsCard(sheet: ReadSheet) {
+  live reading = sheet.reading
+  live likely_sums = reports.likely_sums(sheet.reports())
+  live total_rows = @reading.content?.total_rows else []
 
   <SourceCard
-    source={:reports}
+    source={:reports(sheet.id)}
     title="Reports"
     hint="What the teams sent, spelled their own way."
     placeholder="Team,Province,District,Village,Households\nClinic,Darvan,Markaz,Kala-i-Sourkh,120"
@@ -144,7 +146,7 @@ view ReportsCard() {
     <QuoteWarning rows={@reading.may_hide_rows}/>
     if @reading.layout is some(layout) {
       <ColumnPicker
-        source={:reports}
+        source={:reports(sheet.id)}
         wanted={reports.wanted}
         headings={@reading.headings}
         layout={layout}
@@ -159,10 +161,8 @@ view ReportsCard() {
         "number, so they’re in no total until that’s corrected."
       </p>
     }
-    if not desk.batch.total_rows.is_empty() {
-      <p class="alert warning">
-        "Left out as the sheet’s own totals: {name_rows(desk.batch.total_rows)}."
-      </p>
+    if not @total_rows.is_empty() {
+      <p class="alert warning">"Left out as the sheet’s own totals: {name_rows(@total_rows)}."</p>
     }
     if not @likely_sums.is_empty() {
       <p class="alert warning">
@@ -206,6 +206,11 @@ action open_file(source: Source, files: List<File>) {
   }
 }
 
+table noun(source: Source) -> Literal {
+  :gazetteer  => "gazetteer"
+  :reports(_) => "reports"
+}
+
 view SourceCard(
   source: Source,
   title: Str,
@@ -216,12 +221,12 @@ view SourceCard(
 ) {
   live text = saved.pasted(source).text
 
-  <section class="card stack source source-{source.name}" aria-label="{title} card">
+  <section class="card stack source source-{noun(source)}" aria-label="{title} card">
     <header class="row">
       <hgroup><h2>{title}</h2><p>{hint}</p></hgroup>
       <uploads.FileButton
         class="small end"
-        aria-label="Open a {source.name} file"
+        aria-label="Open a {noun(source)} file"
         accept=".csv,.tsv,.txt"
         multiple={false}
         on.files={open_file(source, value)}
@@ -230,7 +235,7 @@ view SourceCard(
       </uploads.FileButton>
       <button
         class="small ghost"
-        aria-label="Clear the {source.name}"
+        aria-label="Clear the {noun(source)}"
         disabled={@text.is_empty()}
         on.click={saved.set_text(source, "")}
       >
@@ -266,7 +271,7 @@ view ColumnPicker(source: Source, wanted: [Column], headings: [Text], layout: La
       <label>
         {column.label}
         <select
-          aria-label="{column.label} column of the {source.name}"
+          aria-label="{column.label} column of the {noun(source)}"
           value={chosen}
           on.change={saved.pick_column(source, headings, column, value)}
         >

@@ -29,3 +29,10 @@ pub fn table_rows(tab: BrowserTab, width: Size) -> List<Text> {
   cells = tab.texts(css("tbody td:not([colspan])"))
   cells.chunks(width).list().map(row => row.join("|"))
 }
+
+// Downloads the coded reports, and goes back to Paste.
+pub fn coded_lines(tab: BrowserTab) -> List<Text> {
+  for target in ["Results", "Coded reports", "Download CSV", "Paste"] { tab.click(target) }
+  file = tab.downloads().last() else panic("one was asked for")
+  file.text().replace("\u{feff}", "").lines().map(line => Text(line))
+}
