@@ -1,0 +1,47 @@
+// What Paste points out about a list that it could read.
+import ../rules/day { ReadSheet }
+import ../rules/reports
+
+pub fn about(sheet: ReadSheet) -> List<Text> {
+  var found = List<Text>()
+  if name_any(sheet.reading.may_hide_rows) is some(rows) { found.push(hidden_in(rows)) }
+  if sheet.reading.layout is some(layout) and layout.position(:district) is none {
+    found.push("Without a district column, namesakes are harder to tell apart.")
+  }
+
+  batch = sheet.reading.content else return found
+  uncounted = batch.reports.filter(it => it.count is none).map(it => it.row.number)
+  if name_any(uncounted) is some(rows) {
+    found.push(
+      "In {rows}, the households aren’t a whole number, so they’re in no total until that’s corrected."
+    )
+  }
+
+  if name_any(batch.total_rows) is some(rows) {
+    found.push("Left out as the sheet’s own totals: {rows}.")
+  }
+
+  if name_any(reports.likely_sums(batch.reports)) is some(rows) {
+    found.push(
+      "In {rows}, the households equal the sum of the rows above. "
+        + "Remove any total that the sheet added up, or they’re counted twice."
+    )
+  }
+
+  found
+}
+
+pub fn hidden_in(rows: Str) -> Text {
+  "Other rows may be hidden in {rows}, where a quoted cell has a line break and "
+    + "enough separators for a whole row. Check the quotes (\") there."
+}
+
+fn name_any(numbers: [Size]) -> Text? {
+  if numbers.is_empty() { none } else { name_rows(numbers) }
+}
+
+pub fn name_rows(numbers: [Size]) -> Text {
+  named = numbers[..min(numbers.size, 8)].map(number => "{number}")
+  more = if named.size < numbers.size { " and {numbers.size - named.size} more" } else { "" }
+  "{if numbers.size == 1 { "row" } else { "rows" }} {named.join(", ")}{more}"
+}
