@@ -16,6 +16,7 @@ import ./saved
 pub live gazetteer_reading = read(saved.gazetteer, gazetteer_sheet.wanted, gazetteer_sheet.read)
 
 pub live today = day.read(saved.reports)
+pub live refused = @today.sheets.filter(it => it.is_refused())
 
 pub live is_ready = @gazetteer_reading.content is not none and @today.reports is not none
 pub live list = @gazetteer_reading.content else Gazetteer()

@@ -12,7 +12,7 @@ import ./rules/report_ids { Changes, SheetId }
 import ./rules/sheet { Row, Sheet, Unreadable }
 import ./rules/spelling { Equivalence }
 import ./rules/tuning { Setting }
-import ./rules/workbook { Workbook }
+import ./rules/workbook { BadName, Workbook }
 
 pub type Source = gazetteer | reports(SheetId)
 
@@ -152,6 +152,21 @@ pub fn pick_column(source: Source, headings: [Text], column: Column, heading: St
   changed = Pasted { ..pasted(source), picked, picked_for: headings }
   change(it => it.set_pasted(source, changed), is_edit: true)
 }
+
+pub fn add_sheet() -> SheetId {
+  var book = copy @reports
+  id = book.add()
+  change(it => it.reports = copy book)
+  id
+}
+
+pub fn rename_sheet(id: SheetId, name: Str) fails BadName {
+  var book = copy @reports
+  book.rename(id, name)
+  change(it => it.reports = copy book)
+}
+
+pub fn remove_sheet(id: SheetId) { change(it => it.reports.remove(id), is_edit: true) }
 
 pub fn load_example() {
   change(it => {

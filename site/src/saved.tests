@@ -2,7 +2,7 @@ import json
 import test_tabs { css, open_tab }
 import ./example/example
 import ./example/teams
-import ./screens/visits { coded_lines }
+import ./screens/visits { coded_lines, sheet_list }
 
 with test_tabs
 
@@ -74,5 +74,10 @@ test "work from before there were sheets opens with its answers and picks" {
     "Darwan,Khoshdara,Aliabad,20,Health,Darwan,XA01,Khoshdara,XA0103,Aliabad,XA0103002,20,Village,",
     "Darwan,Shorab,Deh Naw,5,Water,Darwan,XA01,Shorab,XA0102,,,5,District,Village not yet confirmed",
   ]
+  expect coded_lines(tab) == as_before
+
+  tab.click("Add a sheet")
+  tab.reload()
+  expect sheet_list(tab) == ["Sheet 1 3 reports of 35 households", "Sheet 2 Empty"]
   expect coded_lines(tab) == as_before
 }

@@ -11,6 +11,7 @@ import ./names { path }
 import ./take_away { TakeAway }
 
 pub data ReportRow {
+  id: Text,
   position: Size,
   number: Int,
   team: Text,
@@ -28,6 +29,7 @@ fn report_row(position: Size) -> ReportRow {
   placed = desk.placed[position]
   report = placed.report
   ReportRow {
+    id: "{report.sheet}:{report.row.number}",
     position,
     number: report.row.number,
     team: report.team,
@@ -51,7 +53,7 @@ pub view CodedReports() {
     data_table.column("households", "Households"),
     data_table.actions_column("Actions", width: 150),
   ]
-  live table = data_table.table(@rows, row => "{row.number}", @columns)
+  live table = data_table.table(@rows, row => row.id, @columns)
 
   fn grid() -> outputs.Grid { combined.coded_reports(desk.list, desk.today, desk.placed) }
 

@@ -36,6 +36,6 @@
 .official strong { font: 600 1.35rem var(--font-heading) }
 
 .sources { display: grid; grid-template-columns: repeat(auto-fit, minmax(min(26rem, 100%), 1fr)); gap: 1.25rem }
-.source { min-width: 0; align-content: start }
-.source hgroup { flex: 1 1 10rem }
-.source :global(.drop-zone) { margin: 0; padding: 0 }
+.sources :global(.source) { min-width: 0; align-content: start }
+.sources :global(.source > header hgroup) { flex: 1 1 10rem }
+.sources :global(.drop-zone) { margin: 0; padding: 0 }

@@ -5,9 +5,8 @@ import widgets/dialog
 import ../app { Frame }
 import ../desk
 import ../rules/gazetteer_sheet
-import ../rules/reports
 import ../saved
-import ./lapse_notice { LapseNotice }
+import ./sheets { ReportsCard }
 import ./source_box { ColumnPicker, SourceBox, SourceButtons }
 import ./warnings
 
@@ -39,8 +38,7 @@ view Paste() at "/" in Frame {
 action start_new_day() {
   skip if running
 
-  detail =
-    "Today’s reports will be cleared. The gazetteer, equivalences and learned spellings stay."
+  detail = "Every sheet will be emptied. Their names and column picks stay, and so do the gazetteer, equivalences and learned spellings."
   if await dialog.confirm("Start a new day?", detail: detail, accept: "Start the new day") {
     saved.start_new_day()
   }
@@ -88,43 +86,6 @@ view Welcome() {
         <span class="code">"XA0101004"</span>
       </div>
     </div>
-  </section>
-}
-
-view ReportsCard() {
-  live sheet = desk.today.sheets[0]
-
-  <section class="card stack source source-reports" aria-label="Reports card">
-    <header class="row">
-      <hgroup><h2>"Reports"</h2><p>"What the teams sent, spelled their own way."</p></hgroup>
-      <SourceButtons source={:reports(@sheet.id)}/>
-    </header>
-    <uploads.DropZone on.files={source_box.open_file(:reports(@sheet.id), value)}>
-      <SourceBox
-        source={:reports(@sheet.id)}
-        label="Reports"
-        placeholder="Team,Province,District,Village,Households\nClinic,Darvan,Markaz,Kala-i-Sourkh,120"
-      />
-    </uploads.DropZone>
-    if @sheet.reading.problem is some(message) {
-      <p class="alert danger" role="alert">{message}</p>
-    }
-    if desk.today.reports is some(all) {
-      <p class="status success">
-        "{all.size.with_noun("report", "reports")} of "
-        {desk.reported.with_noun("household", "households")}
-      </p>
-    }
-    <LapseNotice/>
-    for warning in warnings.about(@sheet) { <p class="alert warning">{warning}</p> }
-    if @sheet.reading.layout is some(layout) {
-      <ColumnPicker
-        source={:reports(@sheet.id)}
-        wanted={reports.wanted}
-        headings={@sheet.reading.headings}
-        layout={layout}
-      />
-    }
   </section>
 }
 

@@ -8,7 +8,7 @@ import ../saved { Source }
 // A browser takes seconds to lay out a text box that's much longer than this.
 const max_editable_bytes = 200_000
 
-table noun(source: Source) -> Str {
+table noun(source: Source) -> Literal {
   :gazetteer  => "gazetteer"
   :reports(_) => "reports"
 }
@@ -59,6 +59,7 @@ pub view SourceBox(source: Source, label: Str, placeholder: Str) {
     <small class="muted">"This is too long to edit here. Clear it to paste another."</small>
   } else {
     <textarea
+      id="{noun(source)}-box"
       aria-label={label}
       placeholder={placeholder}
       wrap="off"

@@ -5,6 +5,8 @@
 .ledger dd { margin: 0; font-size: clamp(1rem, 3vw, 1.5rem); font-weight: 650; font-variant-numeric: tabular-nums }
 .ledger small { color: var(--warning) }
 
+.refusal { overflow-wrap: anywhere }
+
 /* The figures read as a sum. */
 .ledger div + div dd::before {
   content: "+";

@@ -2,8 +2,10 @@
 import ../desk
 import ../rules/totals { Tally }
 import ./correction
+import ./sheets
+import ./warnings
 
-// Its children are drawn only once both lists have been read.
+// Its children are drawn only once the gazetteer and every sheet have been read.
 pub view Stage(title: Str, hint: Str, buttons: view(), children: view()) {
   <title>"{title} · Place Name Matcher"</title>
   if desk.is_ready {
@@ -13,6 +15,12 @@ pub view Stage(title: Str, hint: Str, buttons: view(), children: view()) {
     </header>
     <Ledger/>
     children()
+  } else if desk.refused.first() is some(first) {
+    <div class="empty card refusal">
+      <h1>"There are no figures yet"</h1>
+      <p>"They would leave out some reports, since {warnings.refusal(desk.refused)}."</p>
+      <a class="button primary" href="/" on.click={sheets.show(first.id)}>"See why"</a>
+    </div>
   } else {
     <div class="empty card">
       <h1>"There’s nothing to match yet"</h1>

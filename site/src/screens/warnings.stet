@@ -1,4 +1,4 @@
-// What Paste points out about a list that it could read.
+// What Paste points out about a list.
 import ../rules/day { ReadSheet }
 import ../rules/reports
 
@@ -29,6 +29,11 @@ pub fn about(sheet: ReadSheet) -> List<Text> {
   }
 
   found
+}
+
+pub fn refusal(refused: [ReadSheet]) -> Text {
+  names = refused.map(it => it.name).join(", ")
+  if refused.size == 1 { "{names} is refused" } else { "these sheets are refused: {names}" }
 }
 
 pub fn hidden_in(rows: Str) -> Text {
