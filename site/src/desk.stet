@@ -18,6 +18,13 @@ pub live gazetteer_reading = read(saved.gazetteer, gazetteer_sheet.wanted, gazet
 pub live today = day.read(saved.reports)
 pub live refused = @today.sheets.filter(it => it.is_refused())
 
+// The names to give beside rows. There are none until two sheets have text.
+pub live sheet_names = if @today.has_several() {
+  Map.of(@today.sheets, it => (it.id, it.name))
+} else {
+  Map()
+}
+
 pub live is_ready = @gazetteer_reading.content is not none and @today.reports is not none
 pub live list = @gazetteer_reading.content else Gazetteer()
 pub live reports = @today.reports else []

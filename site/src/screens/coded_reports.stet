@@ -7,13 +7,13 @@ import ../rules/gazetteer { Level }
 import ../rules/outputs
 import ../rules/totals
 import ./correction { CorrectButton }
-import ./names { path }
+import ./names { path, row_label }
 import ./take_away { TakeAway }
 
 pub data ReportRow {
   id: Text,
   position: Size,
-  number: Int,
+  sheet: Text,
   team: Text,
   written: Text,
   official: Text,
@@ -31,7 +31,7 @@ fn report_row(position: Size) -> ReportRow {
   ReportRow {
     id: "{report.sheet}:{report.row.number}",
     position,
-    number: report.row.number,
+    sheet: desk.sheet_names.get(report.sheet) else "",
     team: report.team,
     written: Level.all
       .map(level => if report.name(level) == "" { "?" } else { report.name(level) })
@@ -47,7 +47,7 @@ fn report_row(position: Size) -> ReportRow {
 pub view CodedReports() {
   live rows = List.filled_by(desk.placed.size, position => report_row(position))
   live columns = [
-    data_table.column("written", "As written", cell_class: "wrap", also_shows: ["team"]),
+    data_table.column("written", "As written", cell_class: "wrap", also_shows: ["sheet", "team"]),
     data_table.column("official", "Official place", cell_class: "wrap", also_shows: ["code"]),
     data_table.column("placed_at", "Placed at", filter: true, also_shows: ["shortfall"]),
     data_table.column("households", "Households"),
@@ -72,7 +72,7 @@ view Cell(row: ReportRow, field: Str) {
     "written" => <div>
       {row.written}
       <small>
-        "Row {row.number}" if row.team != "" { " · {row.team}" }
+        "Row {row_label(placed.report)}" if row.team != "" { " · {row.team}" }
       </small>
     </div>
     "official" => <div>{row.official}<small class="code">{row.code}</small></div>
@@ -88,7 +88,7 @@ view Cell(row: ReportRow, field: Str) {
       if placed.placement.steps.last_where(step => step.verdict != :blank) is some(step) {
         <button
           class="link"
-          aria-label="Review row {row.number}"
+          aria-label="Review row {row_label(placed.report)}"
           on.click={review.go_to(step.topic)}
         >
           "Review"

@@ -4,6 +4,7 @@ import ../desk
 import ../rules/reports { Report }
 import ../rules/sheet { Row }
 import ../saved
+import ./names { row_label }
 
 var report_id: Text? = none
 
@@ -13,7 +14,7 @@ pub view CorrectButton(report: Report) {
   <button
     type="button"
     class="link"
-    aria-label="Correct row {report.row.number}"
+    aria-label="Correct row {row_label(report)}"
     on.click={open(report)}
   >
     "Correct"
@@ -56,7 +57,7 @@ view RowEditor(report: Report, headings: [Text]) {
   <dialog.AlertDialog aria-label="Correct a report" on.close={@report_id = none}>
     <form on.submit={save()}>
       <hgroup>
-        <h2>"Correct row {report.row.number}"</h2>
+        <h2>"Correct row {row_label(report)}"</h2>
         <p>"This changes the pasted report. If you change a name, it’s matched afresh."</p>
       </hgroup>
       for at, heading in headings key at {

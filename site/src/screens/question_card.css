@@ -48,4 +48,4 @@
 
 .written-rows li { display: flex; align-items: baseline; gap: 0.7rem; margin: 0; padding-block: 0.15rem }
 .written-rows span { flex: 1 }
-.written-rows b { flex: 0 0 auto; min-width: 3.2rem; font-weight: 600 }
+.written-rows b { flex: 0 0 auto; min-width: 3.2rem; max-width: 40%; overflow-wrap: anywhere; font-weight: 600 }

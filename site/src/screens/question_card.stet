@@ -11,7 +11,7 @@ import ../rules/matcher
 import ../rules/questions { Question }
 import ../saved
 import ./correction { CorrectButton }
-import ./names { Compared, path }
+import ./names { Compared, path, row_label }
 
 // The most rows that are drawn in a list that could have thousands.
 const max_listed = 50
@@ -139,7 +139,7 @@ view AppliesTo(question: Question) {
   >
     <option value="">"For every report with this spelling"</option>
     for report in question.reports key report.id {
-      <option value={report.id}>"Only for row {report.row.number}, without learning it"</option>
+      <option value={report.id}>"Only for row {row_label(report)}, without learning it"</option>
     }
   </select>
 }
@@ -148,7 +148,7 @@ view ReportList(question: Question) {
   <ul class="written-rows" aria-label="Reports with this name">
     for report in question.reports[..min(question.reports.size, max_listed)] key report.id {
       <li>
-        <b>"Row {report.row.number}"</b>
+        <b>"Row {row_label(report)}"</b>
         <span>{report.row.cells.filter(cell => cell != "").join(" · ")}</span>
         <CorrectButton report={report}/>
       </li>

@@ -109,7 +109,11 @@ view SheetPanel(sheet: ReadSheet) {
       placeholder="Team,Province,District,Village,Households\nClinic,Darvan,Markaz,Kala-i-Sourkh,120"
     />
   </uploads.DropZone>
-  if sheet.reading.problem is some(message) { <p class="alert danger" role="alert">{message}</p> }
+  if sheet.reading.problem is some(message) {
+    <p class="alert danger" role="alert">
+      if desk.sheet_names.has(sheet.id) { "{sheet.name}: {message}" } else { {message} }
+    </p>
+  }
   for warning in @pointed_out { <p class="alert warning">{warning}</p> }
   if sheet.reading.layout is some(layout) {
     <ColumnPicker

@@ -1,27 +1,28 @@
 // What Paste points out about a list.
 import ../rules/day { ReadSheet }
 import ../rules/reports
+import ./names { of_sheet }
 
 pub fn about(sheet: ReadSheet) -> List<Text> {
   var found = List<Text>()
-  if name_any(sheet.reading.may_hide_rows) is some(rows) { found.push(hidden_in(rows)) }
+  if name_any(sheet, sheet.reading.may_hide_rows) is some(rows) { found.push(hidden_in(rows)) }
   if sheet.reading.layout is some(layout) and layout.position(:district) is none {
     found.push("Without a district column, namesakes are harder to tell apart.")
   }
 
   batch = sheet.reading.content else return found
   uncounted = batch.reports.filter(it => it.count is none).map(it => it.row.number)
-  if name_any(uncounted) is some(rows) {
+  if name_any(sheet, uncounted) is some(rows) {
     found.push(
       "In {rows}, the households aren’t a whole number, so they’re in no total until that’s corrected."
     )
   }
 
-  if name_any(batch.total_rows) is some(rows) {
+  if name_any(sheet, batch.total_rows) is some(rows) {
     found.push("Left out as the sheet’s own totals: {rows}.")
   }
 
-  if name_any(reports.likely_sums(batch.reports)) is some(rows) {
+  if name_any(sheet, reports.likely_sums(batch.reports)) is some(rows) {
     found.push(
       "In {rows}, the households equal the sum of the rows above. "
         + "Remove any total that the sheet added up, or they’re counted twice."
@@ -41,8 +42,8 @@ pub fn hidden_in(rows: Str) -> Text {
     + "enough separators for a whole row. Check the quotes (\") there."
 }
 
-fn name_any(numbers: [Size]) -> Text? {
-  if numbers.is_empty() { none } else { name_rows(numbers) }
+fn name_any(sheet: ReadSheet, numbers: [Size]) -> Text? {
+  if numbers.is_empty() { none } else { name_rows(numbers) + of_sheet(sheet.id) }
 }
 
 pub fn name_rows(numbers: [Size]) -> Text {
