@@ -1,14 +1,14 @@
 // The answers for single rows that an edit has stopped from applying.
 import ./answers { Answer, Answers, Topic }
 import ./matcher { Placed }
-import ./report_ids
+import ./report_ids { SheetId }
 import ./spelling
 import ./step { Step }
 import ./workbook { Workbook }
 
 // `written` is the name as its row had it. If that row is still there, it's the columns or the
 // gazetteer that changed.
-pub data Lapse { key topic: Topic, answer: Answer, written: Text, has_row: Bool }
+pub data Lapse { key topic: Topic, answer: Answer, sheet: SheetId, written: Text, has_row: Bool }
 
 // Returns the answers to watch through a change that's about to be made. One that applies now is
 // watched if a list is being edited. It isn't if the change is a correction or another answer,
@@ -50,7 +50,8 @@ pub fn find(given: Answers, watched: Answers, book: Workbook, all: [Placed]) -> 
     // If no cell has the name, it was changed in Correct, and the answer ended then.
     written = report_ids.cells_in(id).first_where(cell => spelling.plain(cell) == topic.spelling)
     if watched.has(topic) or (not has_row and written is not none) {
-      found.push(Lapse { topic, answer, written: written else topic.spelling, has_row })
+      sheet = report_ids.sheet_of(id)
+      found.push(Lapse { topic, answer, sheet, written: written else topic.spelling, has_row })
     }
   }
 

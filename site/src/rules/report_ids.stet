@@ -16,7 +16,10 @@ fn prefix(sheet: SheetId) -> Text {
   if sheet == first_sheet { "" } else { "{sheet}" }
 }
 
-pub fn sheet_of(id: Str) -> Int { id.cut('[').0.to_int() else first_sheet }
+pub fn sheet_of(id: Str) -> SheetId {
+  number = id.cut('[').0.to_int() else return first_sheet
+  SheetId.of(number) else first_sheet
+}
 
 pub fn of(sheet: SheetId, rows: [Row]) -> List<Text> {
   claim result.size == rows.size

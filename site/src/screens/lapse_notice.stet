@@ -13,7 +13,7 @@ pub view LapseNotice() {
         <p>{explain(desk.lapsed)}</p>
         <ul>
           for lapse in desk.lapsed[..min(desk.lapsed.size, max_listed)] {
-            <li><bdi>{lapse.written}</bdi> ", {describe_answer(lapse)}"</li>
+            <li><bdi>{lapse.written}</bdi> ", {describe_answer(lapse)}{in_sheet(lapse)}"</li>
           }
           if desk.lapsed.size > max_listed {
             <li>"and {(desk.lapsed.size - max_listed).with_commas()} more"</li>
@@ -49,4 +49,13 @@ fn describe_answer(lapse: Lapse) -> Text {
   } else {
     picked.text
   }
+}
+
+fn in_sheet(lapse: Lapse) -> Text {
+  if not desk.today.has_several() { return "" }
+  if desk.sheet_names.get(lapse.sheet) is some(name) { return ", in {name}" }
+
+  // The name is missing if the browser saved the answer, but had no room for its sheet.
+  name = saved.reports.removed_name(lapse.sheet) else return ", in a sheet that has gone"
+  ", in {name} (removed)"
 }

@@ -1,9 +1,12 @@
+import csv
 import json
 import test_tabs { BrowserTab, css, open_tab }
 import ../example/example
 import ../rules/answers { Answers, Topic }
 import ../rules/fixtures { code, pick, reports_heading }
-import ./visits { answer, ledger, open_with }
+import ./visits {
+  answer, coded_lines, grand_total, ledger, open_with, open_with_sheets, rename_sheet, show_sheet,
+}
 
 with test_tabs
 
@@ -235,4 +238,98 @@ test "of answers that were saved before any was watched, eight are named and all
   expect tab.is_visible("10 answers no longer apply, because their rows were changed or removed.")
   tab.click("Dismiss")
   expect not has_notice(tab)
+}
+
+const aliabad = "{reports_heading}Darwan,Khoshdara,Aliabad,20"
+
+// Returns a tab on Paste, with sheets A and B of the same row, and a different pick for each.
+fn with_twin_sheets() -> BrowserTab {
+  tab = open_with_sheets([("A", aliabad), ("B", aliabad)])
+  tab.click("Confirm")
+  for option in ["Aliabad, XA0103001", "Aliabad, XA0103002"] { answer(tab, option) }
+  tab.click("Paste")
+  tab
+}
+
+fn codes(tab: BrowserTab) -> List<Text> {
+  for target in ["Results", "Coded reports"] { tab.click(target) }
+  shown = tab.texts(css("td .code"))
+  tab.click("Paste")
+  shown
+}
+
+test "identical rows of two sheets keep their own answers through renaming, removal and Correct" {
+  set_time_limit(120s)
+  tab = with_twin_sheets()
+  expect grand_total(tab) == "2 reports of 40 households"
+  show_sheet(tab, "A")
+  rename_sheet(tab, "North")
+  expect codes(tab) == ["XA0103001", "XA0103002"]
+
+  tab.click("Remove")
+  expect codes(tab) == ["XA0103002"] and listed(tab) == ["Aliabad, XA0103001"]
+  expect tab.is_visible("1 answer no longer applies, because its row was changed or removed.")
+  tab.click("Undo")
+  expect codes(tab) == ["XA0103001", "XA0103002"] and not has_notice(tab)
+
+  for target in ["Results", "Coded reports", "Correct row 2 of B"] { tab.click(target) }
+  tab.type("Households", "25")
+  tab.click("Save the correction")
+  expect codes(tab) == ["XA0103001", "XA0103002"]
+  show_sheet(tab, "North")
+  expect tab.value("Reports") == aliabad and grand_total(tab) == "2 reports of 45 households"
+  expect not has_notice(tab) and tab.count(css(".warned")) == 0
+}
+
+test "a cleared sheet's answers are listed until all are empty, or one is refused" {
+  set_time_limit(120s)
+  tab = with_twin_sheets()
+  tab.click("Clear the reports")
+  expect listed(tab) == ["Aliabad, XA0103002"]
+  tab.paste("Reports", "Site,Caseload\nBagh,6")
+  expect not has_notice(tab)
+  replace_reports(tab, reports_heading + rows.lines()[0])
+  expect listed(tab) == ["Aliabad, XA0103002, in B"]
+  replace_reports(tab, aliabad)
+  expect not has_notice(tab)
+
+  for name in ["A", "B"] {
+    show_sheet(tab, name)
+    tab.click("Clear the reports")
+    expect has_notice(tab) == (name == "A")
+  }
+}
+
+test "a removed sheet is named in the notice, and a new one doesn't get its answers" {
+  set_time_limit(120s)
+  tab = with_twin_sheets()
+  for target in ["Remove", "Add a sheet"] { tab.click(target) }
+  rename_sheet(tab, "B")
+  tab.paste("Reports", aliabad)
+  tab.reload()
+  expect listed(tab) == ["Aliabad, XA0103002, in B (removed)"]
+  expect codes(tab) == ["XA0103001", "XA0103"]
+}
+
+// The columns between these come and go with the other sheet's headings.
+fn fixed_columns(tab: BrowserTab, sheet: Str) -> List<List<Text>> {
+  grid = csv.rows(coded_lines(tab).join("\n"), ',').filter(cells => cells[0] == sheet)
+  grid.map(cells => cells[..7] + cells[cells.size - 9..])
+}
+
+test "whatever is done to one sheet, the other's report is read and placed as it was" {
+  set_time_limit(300s)
+  (changed, kept) = each(("A", "B"), ("B", "A"))
+  tab = with_twin_sheets()
+  before = fixed_columns(tab, kept)
+  expect before.size == 1
+  show_sheet(tab, changed)
+  twins = "{aliabad}\n{aliabad.lines()[1]}"
+  for text in [twins, aliabad, twins.replace(",", ";"), twins.replace("District", "Team")] {
+    paste_over(tab, "Reports", text)
+    expect fixed_columns(tab, kept) == before
+  }
+
+  tab.type("Village column of the reports", "Province")
+  expect fixed_columns(tab, kept) == before
 }
