@@ -12,7 +12,7 @@ import ./rules/report_ids { Changes, SheetId }
 import ./rules/sheet { Row, Sheet, Unreadable }
 import ./rules/spelling { Equivalence }
 import ./rules/tuning { Setting }
-import ./rules/workbook { BadName, Workbook }
+import ./rules/workbook { BadName, SentFile, Workbook }
 
 pub type Source = gazetteer | reports(SheetId)
 
@@ -158,6 +158,13 @@ pub fn add_sheet() -> SheetId {
   id = book.add()
   change(it => it.reports = copy book)
   id
+}
+
+pub fn add_files(files: [SentFile]) -> List<SheetId> {
+  var book = copy @reports
+  ids = book.add_files(files)
+  change(it => it.reports = copy book, is_edit: true)
+  ids
 }
 
 pub fn rename_sheet(id: SheetId, name: Str) fails BadName {

@@ -29,6 +29,7 @@ pub type Workbook {
   claim every at, sheet in @sheets {
     every earlier in 0..at { @sheets[earlier].id != sheet.id }
   }
+  claim every sheet in @sheets { not sheet.is_untouched or sheet.is_empty() }
   // No name is blank, and no two are the same apart from capitals.
   claim every sheet in @sheets { name_key(sheet.name) != "" }
   // allow(slow-guard): there's a sheet for each team, so they're few.
@@ -90,6 +91,43 @@ fn Workbook.numbered(self, name: Str) -> Text {
   var number = 2
   while not @is_free("{name} {number}") { number += 1 }
   "{name} {number}"
+}
+
+pub data SentFile { name: Text, text: Text }
+
+// Makes a sheet of each file, or fills an empty one of its name. Returns the id of each one's
+// sheet.
+pub fn Workbook.add_files(edit self, files: [SentFile]) -> List<SheetId> {
+  // No sheet that has text is changed.
+  claim every sheet in old @sheets { sheet.is_empty() or @sheets.has(sheet) }
+
+  // Each file's text is in a sheet.
+  claim every file in files {
+    file.text.is_blank() or any sheet in @sheets { sheet.pasted.text == file.text }
+  }
+
+  var ids = List<SheetId>()
+  for file in files {
+    id = @make_room(without_ending(file.name))
+    at = @position(id) else panic("it was just found or added")
+    @sheets[at].pasted.text = file.text
+    @sheets[at].is_untouched = false
+    ids.push(id)
+
+    // It can go only now, since there's always a sheet.
+    if @sheets[0].is_untouched { @remove(@sheets[0].id) }
+  }
+
+  ids
+}
+
+fn without_ending(file_name: Str) -> Str { unicode.trim(file_name.cut_last('.').0) }
+
+// Returns an empty sheet for a file of this name.
+fn Workbook.make_room(edit self, name: Str) -> SheetId {
+  if name_key(name) == "" { return @add() }
+  at = @named(name) else return @add_named(name)
+  if @sheets[at].is_empty() { @sheets[at].id } else { @add_named(@numbered(name)) }
 }
 
 // A sheet may have been removed in another tab, and then these changes to it do nothing.

@@ -48,19 +48,22 @@ test "a dropped file is read, and one that isn't text changes nothing" {
   tab.add_file("day.xlsx", "application/zip", [0x50, 0x4b, 0xff, 0xfe])
   tab.drop_files("Reports", ["day.csv"])
   tab.drop_files("Reports", ["day.xlsx"])
+  expect tab.is_visible(
+    "day.xlsx can’t be read, so no file was added. Save each as CSV UTF-8, or paste its cells."
+  )
+  tab.drop_files("Gazetteer", ["day.xlsx"])
   expect tab.is_visible("That file can’t be read. Save it as CSV UTF-8, or paste its cells.")
   expect tab.is_visible("1 report of 12 households")
   tab.click("Clear the reports")
   expect tab.value("Reports") == ""
 }
 
-test "several files at once are refused, and not cut down to the first" {
+test "several gazetteers at once are refused, and not cut down to the first" {
   tab = open_tab("/")
   tab.add_file("north.csv", "text/csv", "Village,HH\nBagh,12".bytes)
   tab.add_file("south.csv", "text/csv", "Village,HH\nQala,30".bytes)
-  box = each("Reports", "Gazetteer")
-  tab.drop_files(box, ["north.csv", "south.csv"])
-  expect tab.value(box) == ""
+  tab.drop_files("Gazetteer", ["north.csv", "south.csv"])
+  expect tab.value("Gazetteer") == ""
   expect tab.is_visible("Only one file can be opened here. Put their rows in one sheet first.")
 }
 

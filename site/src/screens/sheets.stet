@@ -3,10 +3,12 @@ import icons { Icon }
 import uploads
 import widgets/dialog
 import widgets/tabs
+import widgets/toasts
 import ../desk
 import ../rules/day { ReadSheet }
 import ../rules/report_ids { SheetId }
 import ../rules/reports { Report }
+import ../rules/workbook { SentFile }
 import ../saved
 import ./lapse_notice { LapseNotice }
 import ./source_box { ColumnPicker, SourceBox, SourceButtons }
@@ -18,42 +20,70 @@ live shown = desk.today.sheets.first_where(it => @chosen == it.id) else desk.tod
 
 pub fn show(id: SheetId) { @chosen = id }
 
+action add_files(files: List<File>) {
+  queue if running
+
+  var sent = List<SentFile>(), unread = List<Text>()
+  for file in files {
+    name = Files.name(file)
+    if await Files.read_text(file) is some(text) {
+      sent.push(SentFile { name, text })
+    } else {
+      unread.push(name)
+    }
+  }
+
+  if not unread.is_empty() {
+    return toasts.show(
+      "{unread.join(", ")} can’t be read, so no file was added. Save each as CSV UTF-8, or paste its cells.",
+      kind: :error,
+    )
+  }
+
+  if saved.add_files(sent).first() is some(id) { show(id) }
+}
+
 pub view ReportsCard() {
   <section class="card stack source source-reports" aria-label="Reports card">
-    <header class="row">
-      <hgroup><h2>"Reports"</h2><p>"A sheet for each team, spelled their own way."</p></hgroup>
-      <button
-        class="small end"
-        on.click={
-          show(saved.add_sheet())
-          Window.focus("reports-box")
-        }
+    <uploads.DropZone class="stack" on.files={add_files(value)}>
+      <header class="row">
+        <hgroup><h2>"Reports"</h2><p>"A sheet for each team, spelled their own way."</p></hgroup>
+        <button
+          class="small end"
+          on.click={
+            show(saved.add_sheet())
+            Window.focus("reports-box")
+          }
+        >
+          <Icon name={icons.plus}/>"Add a sheet"
+        </button>
+        <uploads.FileButton class="small" accept=".csv,.tsv,.txt" on.files={add_files(value)}>
+          <Icon name={icons.files}/>"Add files"
+        </uploads.FileButton>
+      </header>
+      <tabs.Tabs
+        id="sheets"
+        class="sheets"
+        aria-label="Sheets"
+        is_vertical={true}
+        items={desk.today.sheets.map(it => it.id)}
+        selected={@shown.id}
+        on.select={show(value)}
       >
-        <Icon name={icons.plus}/>"Add a sheet"
-      </button>
-    </header>
-    <tabs.Tabs
-      id="sheets"
-      class="sheets"
-      aria-label="Sheets"
-      is_vertical={true}
-      items={desk.today.sheets.map(it => it.id)}
-      selected={@shown.id}
-      on.select={show(value)}
-    >
-      view label(id) {
-        if desk.today.get(id) is some(sheet) { <SheetLabel sheet={sheet}/> }
+        view label(id) {
+          if desk.today.get(id) is some(sheet) { <SheetLabel sheet={sheet}/> }
+        }
+      </tabs.Tabs>
+      if not desk.refused.is_empty() {
+        <p class="status danger">"No total, since {warnings.refusal(desk.refused)}"</p>
+      } else if desk.today.reports is some(all) {
+        <p class="status success">{figures(all)}</p>
       }
-    </tabs.Tabs>
-    if not desk.refused.is_empty() {
-      <p class="status danger">"No total, since {warnings.refusal(desk.refused)}"</p>
-    } else if desk.today.reports is some(all) {
-      <p class="status success">{figures(all)}</p>
-    }
-    <LapseNotice/>
-    <tabs.Panel id="sheets" class="stack sheet">
-      <SheetPanel key={@shown.id} sheet={@shown}/>
-    </tabs.Panel>
+      <LapseNotice/>
+      <tabs.Panel id="sheets" class="stack sheet">
+        <SheetPanel key={@shown.id} sheet={@shown}/>
+      </tabs.Panel>
+    </uploads.DropZone>
   </section>
 }
 
@@ -102,13 +132,11 @@ view SheetPanel(sheet: ReadSheet) {
       </button>
     </div>
   </header>
-  <uploads.DropZone on.files={source_box.open_file(@source, value)}>
-    <SourceBox
-      source={@source}
-      label="Reports"
-      placeholder="Team,Province,District,Village,Households\nClinic,Darvan,Markaz,Kala-i-Sourkh,120"
-    />
-  </uploads.DropZone>
+  <SourceBox
+    source={@source}
+    label="Reports"
+    placeholder="Team,Province,District,Village,Households\nClinic,Darvan,Markaz,Kala-i-Sourkh,120"
+  />
   if sheet.reading.problem is some(message) {
     <p class="alert danger" role="alert">
       if desk.sheet_names.has(sheet.id) { "{sheet.name}: {message}" } else { {message} }

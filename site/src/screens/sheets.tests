@@ -1,7 +1,8 @@
 import test_tabs { BrowserTab, css, open_tab }
 import ../example/teams { clinic, food, shelter }
+import ../example/example
 import ./visits {
-  coded_lines, grand_total, ledger, open_with_sheets, rename_sheet, sheet_list, show_sheet,
+  answer, coded_lines, grand_total, ledger, open_with_sheets, rename_sheet, sheet_list, show_sheet,
 }
 
 with test_tabs
@@ -118,4 +119,118 @@ test "two tabs that work on different sheets keep both, and a removed sheet's di
   show_sheet(second, "Food")
   second.click("Remove")
   expect not first.is_visible("Save the name") and first.value("Reports") == clinic
+}
+
+fn drop_sheets(tab: BrowserTab, files: [(Str, Str)]) {
+  for (name, text) in files { tab.add_file(name, "text/csv", text.bytes) }
+  tab.drop_files("Reports", files.map(it => it.0))
+}
+
+fn with_three_files() -> BrowserTab {
+  tab = open_tab("/")
+  tab.paste("Gazetteer", example.gazetteer)
+  drop_sheets(tab, [("Clinic.csv", clinic), ("Shelter.csv", shelter), ("Food.csv", food)])
+  tab
+}
+
+fn with_three_files_answered() -> BrowserTab {
+  tab = with_three_files()
+  tab.click("Confirm")
+  for option in ["Aliabad, XA0103002", "Deh Now, XA0102001"] { answer(tab, option) }
+  tab.click("Paste")
+  tab
+}
+
+fn alerts_of(tab: BrowserTab, sheet: Str) -> List<Text> {
+  show_sheet(tab, sheet)
+  tab.texts(css(".source .alert"))
+}
+
+test "three files make three sheets in place of Sheet 1, in one step" {
+  set_time_limit(120s)
+  tab = with_three_files()
+  expect sheet_list(tab) == [
+    "Clinic 3 reports of 35 households",
+    "Shelter 2 reports of 47 households",
+    "Food 2 reports of 8 households",
+  ]
+  expect grand_total(tab) == "7 reports of 90 households" and alerts_of(tab, "Clinic") == []
+  expect alerts_of(tab, "Shelter") == ["Left out as the sheet’s own totals: row 4 of Shelter."]
+  expect alerts_of(tab, "Food") == [
+    "In row 2 of Food, the households aren’t a whole number, so they’re in no total until that’s corrected.",
+  ]
+  tab.click("Confirm")
+  expect ledger(tab) == "90 58 32 0 0"
+  expect tab.texts(css(".name-row.is-open bdi")) == ["Aliabad", "Deh Naw"]
+  for target in ["Paste", "Undo"] { tab.click(target) }
+  expect sheet_list(tab) == ["Sheet 1 Empty"] and tab.value("Gazetteer") == example.gazetteer
+}
+
+const all_coded = """
+  Sheet,Row,Team,Province,District,Village,Households,Need,People,Official province,Official province code,Official district,Official district code,Official village,Official village code,Households counted,Placed at,Why no deeper
+  Clinic,2,,Darwan,Shorab,Kariz,10,Health,,Darwan,XA01,Shorab,XA0102,Kariz,XA0102006,10,Village,
+  Clinic,3,,Darwan,Khoshdara,Aliabad,20,Health,,Darwan,XA01,Khoshdara,XA0103,Aliabad,XA0103002,20,Village,
+  Clinic,4,,Darwan,Shorab,Deh Naw,5,Water,,Darwan,XA01,Shorab,XA0102,Deh Now,XA0102001,5,Village,
+  Shelter,2,,Darwan,Shorab,Kareez,40,Tents,280,Darwan,XA01,Shorab,XA0102,Kariz,XA0102006,40,Village,
+  Shelter,3,,Darwan,Shorab,Deh Naw,7,Tents,49,Darwan,XA01,Shorab,XA0102,Deh Now,XA0102001,7,Village,
+  Food,2,Convoy,,Yakhchal,Kotal,about 40,,,Qarasu,XA02,Yakhchal,XA0202,Kotal,XA0202004,,Village,
+  Food,3,Convoy,,Yakhchal,Barfak,8,,,Qarasu,XA02,Yakhchal,XA0202,Barfak,XA0202001,8,Village,
+  """
+
+test "the totals and the coded reports cover all the sheets, after a reload" {
+  set_time_limit(120s)
+  tab = with_three_files_answered()
+  tab.reload()
+  expect coded_lines(tab).join("\n") == all_coded
+  for target in ["Results", "Copy all"] { tab.click(target) }
+  expect ledger(tab) == "90 90 0 0 0"
+  expect (tab.copied() else "").replace("\t", ",").lines()[1..] == [
+    "Darwan,XA01,Shorab,XA0102,62,62,0", "Darwan,XA01,Khoshdara,XA0103,20,20,0",
+    "Qarasu,XA02,Yakhchal,XA0202,8,8,1",
+  ]
+  for target in ["Coded reports", "Copy all"] { tab.click(target) }
+  expect (tab.copied() else "").lines().join("\n") == all_coded.replace(",", "\t")
+}
+
+test "a file that isn't text is named, and none is added" {
+  set_time_limit(120s)
+  tab = with_three_files()
+  before = sheet_list(tab)
+  tab.add_file("Map.png", "image/png", [0x89, 0x50, 0x4e, 0x47, 0xff])
+  tab.drop_files(css(".source-reports h2"), ["Food.csv", "Map.png"])
+  expect tab.has_text(css(".toast"), "Map.png can’t be read") and sheet_list(tab) == before
+  expect not tab.has_text(css(".toast"), "Food.csv")
+}
+
+test "Add files adds a sheet, and a sheet's own Open replaces its text" {
+  set_time_limit(120s)
+  tab = open_with_sheets([("Clinic", clinic)])
+  for (name, text) in [("Food.csv", food), ("Shelter.csv", shelter)] {
+    tab.add_file(name, "text/csv", text.bytes)
+  }
+
+  tab.type(css(".source-reports input[type=file][multiple]"), "Food.csv")
+  tab.type(css(".sheet input[type=file]"), "Shelter.csv")
+  expect sheet_list(tab) == ["Clinic 3 reports of 35 households", "Food 2 reports of 47 households"]
+}
+
+test "after a new day, a team's file fills its sheet, under yesterday's picks and spellings" {
+  set_time_limit(120s)
+  tab = with_three_files_answered()
+  tab.click("Add a sheet")
+  rename_sheet(tab, "Water")
+  tab.paste("Reports", "District,Site,Caseload\nShorab,Sar-e Pul,6")
+  expect alerts_of(tab, "Water") == ["Water: Choose the column for: Village, Households."]
+  tab.type("Village column of the reports", "Site")
+  tab.type("Households column of the reports", "Caseload")
+  tab.click("Results")
+  expect ledger(tab) == "96 96 0 0 0"
+
+  for target in ["Paste", "New day", "Start the new day"] { tab.click(target) }
+  expect sheet_list(tab) == ["Clinic Empty", "Shelter Empty", "Food Empty", "Water Empty"]
+  drop_sheets(tab, [("Water.csv", "District,Site,Caseload\nShorab,Deh Naw,9")])
+  expect sheet_list(tab)[2..] == ["Food Empty", "Water 1 report of 9 households"]
+  lines = coded_lines(tab)
+  expect lines[0].starts_with("District,Site,Caseload,Official province,")
+  expect lines[1..] == ["Shorab,Deh Naw,9,Darwan,XA01,Shorab,XA0102,Deh Now,XA0102001,9,Village,"]
 }
