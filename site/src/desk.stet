@@ -8,6 +8,7 @@ import ./rules/index { Index }
 import ./rules/lapses
 import ./rules/matcher
 import ./rules/questions
+import ./rules/repeats
 import ./rules/spelling { Speller }
 import ./rules/totals
 import ./rules/tuning
@@ -17,6 +18,7 @@ pub live gazetteer_reading = read(saved.gazetteer, gazetteer_sheet.wanted, gazet
 
 pub live today = day.read(saved.reports)
 pub live refused = @today.sheets.filter(it => it.is_refused())
+pub live repeated = repeats.find(@today.sheets)
 
 // The names to give beside rows. There are none until two sheets have text.
 pub live sheet_names = if @today.has_several() {

@@ -262,6 +262,7 @@ test "identical rows of two sheets keep their own answers through renaming, remo
   set_time_limit(120s)
   tab = with_twin_sheets()
   expect grand_total(tab) == "2 reports of 40 households"
+  expect tab.is_visible("Repeated from an earlier sheet, and still counted: row 2 of B.")
   show_sheet(tab, "A")
   rename_sheet(tab, "North")
   expect codes(tab) == ["XA0103001", "XA0103002"]

@@ -93,7 +93,7 @@ fn figures(all: [Report]) -> Text {
 }
 
 view SheetLabel(sheet: ReadSheet) {
-  live warning_count = warnings.about(sheet).size
+  live warning_count = warnings.about(sheet.id).size
 
   <bdi class="sheet-name">{sheet.name}</bdi>
   if sheet.is_refused() {
@@ -113,7 +113,7 @@ view SheetLabel(sheet: ReadSheet) {
 view SheetPanel(sheet: ReadSheet) {
   var is_renaming = false
   live source = saved.Source.reports(sheet.id)
-  live pointed_out = warnings.about(sheet)
+  live pointed_out = warnings.about(sheet.id)
 
   <header class="row">
     <h3 id="sheet-heading" tabindex="-1"><bdi>{sheet.name}</bdi></h3>

@@ -234,3 +234,32 @@ test "after a new day, a team's file fills its sheet, under yesterday's picks an
   expect lines[0].starts_with("District,Site,Caseload,Official province,")
   expect lines[1..] == ["Shorab,Deh Naw,9,Darwan,XA01,Shorab,XA0102,Deh Now,XA0102001,9,Village,"]
 }
+
+test "a file that's sent again is pointed out, counted, and has none of the first's answers" {
+  set_time_limit(120s)
+  tab = with_three_files_answered()
+  drop_sheets(tab, [("Clinic.csv", clinic)])
+  expect tab.texts(css(".source .alert"))
+    == ["Repeated from an earlier sheet, and still counted: rows 2, 3, 4 of Clinic 2."]
+  expect marked(tab) == ["Shelter", "Food", "Clinic 2"]
+  expect grand_total(tab) == "10 reports of 125 households"
+  expect coded_lines(tab)[..8].join("\n") == all_coded
+
+  tab.click("Confirm")
+  expect tab.texts(css(".name-row.is-open bdi")) == ["Aliabad"]
+  expect tab.texts(css(".written-rows b")) == ["Row 3 of Clinic 2"]
+  for target in ["Paste", "Remove"] { tab.click(target) }
+  expect coded_lines(tab).join("\n") == all_coded and tab.count(css(".lapses")) == 0
+}
+
+test "each sheet's first eight repeats are named, and the rest counted" {
+  set_time_limit(120s)
+  text = "District,Village,HH\n" + "Shorab,Kariz,1\n".repeat(11)
+  tab = open_with_sheets([("A", text), ("B", text), ("C", text)])
+  expect alerts_of(tab, "A") == []
+  for name in ["B", "C"] {
+    expect alerts_of(tab, name) == [
+      "Repeated from an earlier sheet, and still counted: rows 2, 3, 4, 5, 6, 7, 8, 9 and 3 more of {name}.",
+    ]
+  }
+}

@@ -1,9 +1,19 @@
 // What Paste points out about a list.
+import ../desk
 import ../rules/day { ReadSheet }
+import ../rules/report_ids { SheetId }
 import ../rules/reports
 import ./names { of_sheet }
 
-pub fn about(sheet: ReadSheet) -> List<Text> {
+// This is worked out once for both the list of sheets and the one that's shown.
+live by_sheet = Map.of(
+  List.filled_by(desk.today.sheets.size, at => at),
+  at => (desk.today.sheets[at].id, find(desk.today.sheets[at], desk.repeated[at])),
+)
+
+pub fn about(id: SheetId) -> List<Text> { @by_sheet.get(id) else [] }
+
+fn find(sheet: ReadSheet, repeated: [Size]) -> List<Text> {
   var found = List<Text>()
   if name_any(sheet, sheet.reading.may_hide_rows) is some(rows) { found.push(hidden_in(rows)) }
   if sheet.reading.layout is some(layout) and layout.position(:district) is none {
@@ -27,6 +37,10 @@ pub fn about(sheet: ReadSheet) -> List<Text> {
       "In {rows}, the households equal the sum of the rows above. "
         + "Remove any total that the sheet added up, or they’re counted twice."
     )
+  }
+
+  if name_any(sheet, repeated) is some(rows) {
+    found.push("Repeated from an earlier sheet, and still counted: {rows}.")
   }
 
   found
