@@ -1,5 +1,6 @@
 import test_tabs { css, open_tab, wait }
-import ./screens/visits { ledger, table_rows }
+import ./example/example
+import ./screens/visits { ledger, sheet_list, table_rows }
 
 with test_tabs
 
@@ -72,6 +73,26 @@ test "every screen fits a phone" {
     tab.click(target)
     expect not tab.overflows_horizontally(css("html"))
   }
+}
+
+test "twenty sheets can be read on a phone" {
+  set_time_limit(120s)
+  tab = open_tab("/")
+  tab.resize(360, 740)
+  tab.click("Try it with an example")
+  names = List.filled_by(19, at => "Mobile_health_team_{at}_assessment_2027-01-08.csv")
+  for name in names { tab.add_file(name, "text/csv", example.reports.bytes) }
+  tab.drop_files("Reports", names.map(name => name[..]))
+  expect sheet_list(tab).size == 20 and not tab.overflows_horizontally(css(".sheets"))
+  for target in ["Paste", "Confirm", "Results", "Coded reports"] {
+    tab.click(target)
+    expect not tab.overflows_horizontally(css("html"))
+  }
+
+  tab.type(css("input[type=search]"), "team_7_")
+  tab.press("enter")
+  tab.click("Correct row 2 of Mobile_health_team_7_assessment_2027-01-08")
+  expect not tab.overflows_horizontally(css("dialog"))
 }
 
 test "clicking at random breaks nothing" {

@@ -13,11 +13,28 @@ fn as_ledger(sums: [Int]) -> Text { ([reported] + sums).map(it => it.with_commas
 
 test "every screen works with 39,600 villages and 4,000 reports, and they're saved" {
   set_time_limit(120s)
+  coded = work_through(1)
+  expect coded.map(cells => cells[10]) == List.filled_by(4000, at => "{at + 1}")
+}
+
+test "the same reports come to the same in 20 sheets" {
+  set_time_limit(120s)
+  coded = work_through(20)
+  expect coded.map(cells => "{cells[0]}, {cells[1]}: {cells[13]}")
+    == List.filled_by(4000, at => "Team {at / 200}, {at % 200 + 2}: {at + 1}")
+}
+
+// Goes through every screen with the reports in this many files, and returns the coded reports.
+fn work_through(file_count: Size) -> List<List<Text>> {
   tab = open_tab("/")
   tab.add_file("places.csv", "text/csv", large_country.gazetteer_text().bytes)
-  tab.add_file("day.csv", "text/csv", (reports_heading + large_country.report_rows()).bytes)
+  names = List.filled_by(file_count, at => "Team {at}.csv")
+  for at, rows in large_country.report_rows().lines().chunks(4000 / file_count).list() {
+    tab.add_file(names[at], "text/csv", (reports_heading + rows.join("\n")).bytes)
+  }
+
   tab.drop_files("Gazetteer", ["places.csv"])
-  tab.drop_files("Reports", ["day.csv"])
+  tab.drop_files("Reports", names.map(name => name[..]))
   expect tab.texts(css(".source .status")) == [
     "39,600 villages in 396 districts and 33 provinces",
     "4,000 reports of 8,002,000 households",
@@ -43,5 +60,5 @@ test "every screen works with 39,600 villages and 4,000 reports, and they're sav
   [totaled, coded] =
     tab.downloads().map(file => csv.rows(file.text(), ',')) else panic("two were asked for")
   expect totaled[1..].sum(cells => cells[4].to_int() else 0) == reported
-  expect coded[1..].map(cells => cells[10]) == List.filled_by(4000, at => "{at + 1}")
+  coded[1..]
 }

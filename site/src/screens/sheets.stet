@@ -44,22 +44,24 @@ action add_files(files: List<File>) {
 }
 
 pub view ReportsCard() {
-  <section class="card stack source source-reports" aria-label="Reports card">
-    <uploads.DropZone class="stack" on.files={add_files(value)}>
+  <uploads.DropZone class="whole-card" on.files={add_files(value)}>
+    <section class="card stack source source-reports" aria-label="Reports card">
       <header class="row">
         <hgroup><h2>"Reports"</h2><p>"A sheet for each team, spelled their own way."</p></hgroup>
-        <button
-          class="small end"
-          on.click={
-            show(saved.add_sheet())
-            Window.focus("reports-box")
-          }
-        >
-          <Icon name={icons.plus}/>"Add a sheet"
-        </button>
-        <uploads.FileButton class="small" accept=".csv,.tsv,.txt" on.files={add_files(value)}>
-          <Icon name={icons.files}/>"Add files"
-        </uploads.FileButton>
+        <div class="row">
+          <button
+            class="small"
+            on.click={
+              show(saved.add_sheet())
+              Window.focus("reports-box")
+            }
+          >
+            <Icon name={icons.plus}/>"Add a sheet"
+          </button>
+          <uploads.FileButton class="small" accept=".csv,.tsv,.txt" on.files={add_files(value)}>
+            <Icon name={icons.files}/>"Add files"
+          </uploads.FileButton>
+        </div>
       </header>
       <tabs.Tabs
         id="sheets"
@@ -77,14 +79,17 @@ pub view ReportsCard() {
       if not desk.refused.is_empty() {
         <p class="status danger">"No total, since {warnings.refusal(desk.refused)}"</p>
       } else if desk.today.reports is some(all) {
-        <p class="status success">{figures(all)}</p>
+        <p class="row grand-total">
+          if desk.today.sheets.size > 1 { <b>"All sheets"</b> }
+          <span class="status success">{figures(all)}</span>
+        </p>
       }
       <LapseNotice/>
       <tabs.Panel id="sheets" class="stack sheet">
         <SheetPanel key={@shown.id} sheet={@shown}/>
       </tabs.Panel>
-    </uploads.DropZone>
-  </section>
+    </section>
+  </uploads.DropZone>
 }
 
 fn figures(all: [Report]) -> Text {
@@ -95,14 +100,16 @@ fn figures(all: [Report]) -> Text {
 view SheetLabel(sheet: ReadSheet) {
   live warning_count = warnings.about(sheet.id).size
 
-  <bdi class="sheet-name">{sheet.name}</bdi>
-  if sheet.is_refused() {
-    <span class="badge danger">"Refused"</span>
-  } else {
-    <small>
-      if sheet.has_text() { {figures(sheet.reports())} } else { "Empty" }
-    </small>
-  }
+  <span class="summary">
+    <bdi class="sheet-name">{sheet.name}</bdi>
+    if sheet.is_refused() {
+      <span class="badge danger">"Refused"</span>
+    } else {
+      <small>
+        if sheet.has_text() { {figures(sheet.reports())} } else { "Empty" }
+      </small>
+    }
+  </span>
   if @warning_count > 0 {
     <span class="warned" role="img" aria-label={@warning_count.with_noun("warning", "warnings")}>
       <Icon name={icons.triangle_alert}/>
