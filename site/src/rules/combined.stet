@@ -6,6 +6,7 @@ import ./matcher { Placed }
 import ./outputs { Grid }
 import ./reports { Report }
 import ./sheet { Row }
+import ./totals { households }
 
 const chosen: List<Column> = [:team, :province, :district, :village, :households]
 
@@ -15,11 +16,64 @@ const first_headings: List<Text> = [
 
 // `all` has the day's reports, as they were placed.
 pub fn coded_reports(list: Gazetteer, today: Day, all: [Placed]) -> Grid {
+  // Each report has one row, in its order, and the column of households adds up to their total.
   claim result.size == all.size + 1
+  claim result[1..].sum(cells => outputs.number_in(cells, cells.size - 3) else 0)
+    == all.sum(households)
+  claim every at, placed in all { outputs.ends_coded(list, result[at + 1], placed) }
+
+  // No cell of any report is lost, or put under another's heading.
+  claim every at, placed in all {
+    every sheet in today.sheets {
+      if sheet.reports().has(placed.report) {
+        keeps_cells(result[0], result[at + 1], sheet, placed.report.row)
+      }
+    }
+  }
 
   sheets = today.sheets.filter(it => it.has_text())
   if sheets is [only] {
     return outputs.coded_reports(list, only.reading.headings, all)
+  }
+
+  (headings, widened) = line_up(sheets, all)
+  outputs.coded_reports(list, headings, widened)
+}
+
+// Whether each of the row's cells is under its own heading, or the one that it was chosen for.
+spec fn keeps_cells(headings: [Text], cells: [Text], sheet: ReadSheet, row: Row) -> Bool {
+  every at, cell in row.cells {
+    any column, heading in headings {
+      column < cells.size and cells[column] == cell and is_heading_for(heading, sheet, at)
+    }
+  }
+}
+
+spec fn is_heading_for(heading: Text, sheet: ReadSheet, at: Int) -> Bool {
+  own = sheet.reading.headings[at]
+  heading == own
+    or heading.starts_with("{own} (as sent)")
+    or any column in chosen { sheet.position(column) == at and heading == column.label }
+}
+
+// Returns the headings that the sheets share, and the reports with their cells under those.
+fn line_up(sheets: [ReadSheet], all: [Placed]) -> (List<Text>, List<Placed>) {
+  proved require every sheet in sheets { day.is_sound(sheet.id, sheet.reading) }
+  proved require every sheet in sheets {
+    every other in sheets { other.id != sheet.id or identical(other, sheet) }
+  }
+
+  claim result.1.size == all.size
+  claim every at, placed in all {
+    result.1[at].placement == placed.placement and result.1[at].report.count == placed.report.count
+  }
+
+  claim every at, placed in all {
+    every sheet in sheets {
+      if sheet.reports().has(placed.report) {
+        keeps_cells(result.0, result.1[at].report.row.cells, sheet, placed.report.row)
+      }
+    }
   }
 
   others = other_headings(sheets)
@@ -31,7 +85,7 @@ pub fn coded_reports(list: Gazetteer, today: Day, all: [Placed]) -> Grid {
     Placed { ..placed, report: Report { ..report, row: Row { ..report.row, cells } } }
   })
 
-  outputs.coded_reports(list, first_headings + others.map(it => as_sent(it, others)), widened)
+  (first_headings + others.map(it => as_sent(it, others)), widened)
 }
 
 fn is_chosen(sheet: ReadSheet, at: Size) -> Bool {
@@ -40,6 +94,10 @@ fn is_chosen(sheet: ReadSheet, at: Size) -> Bool {
 
 // Returns the headings of the columns that weren't chosen, in order of first appearance.
 fn other_headings(sheets: [ReadSheet]) -> List<Text> {
+  claim every sheet in sheets {
+    every at, heading in sheet.reading.headings { is_chosen(sheet, at) or result.has(heading) }
+  }
+
   var found = List<Text>()
   for sheet in sheets {
     for at, heading in sheet.reading.headings {
@@ -52,6 +110,8 @@ fn other_headings(sheets: [ReadSheet]) -> List<Text> {
 
 // A sheet may have both "Row" and "Row (as sent)", and the two have to be told apart.
 fn as_sent(heading: Text, others: [Text]) -> Text {
+  claim result == heading or result.starts_with("{heading} (as sent)")
+
   if not first_headings.has(heading) and not outputs.added_headings.has(heading) { return heading }
   var marked: Text = "{heading} (as sent)"
   while others.has(marked) { marked.add(" (as sent)") }
@@ -69,6 +129,11 @@ fn find_other(sheet: ReadSheet, heading: Text) -> Size? {
 }
 
 fn widen(sheet_name: Text, row: Row, positions: [Size?]) -> List<Text> {
+  claim result.size == positions.size + 2
+  claim every column, position in positions {
+    result[column + 2] == if position is some(at) { row.cells[at] } else { "" }
+  }
+
   var cells: List<Text> = [sheet_name, "{row.number}"]
   for position in positions {
     cells.push(if position is some(at) { row.cells[at] } else { "" })

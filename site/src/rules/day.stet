@@ -1,8 +1,9 @@
 // The day's reports. Each sheet is read by itself, and only then are they put together.
 import ./columns { Column }
 import ./reading { Pasted, Reading }
-import ./report_ids { SheetId }
+import ./report_ids { SheetId, sheet_of }
 import ./reports { Batch, Report }
+import ./sheet { Sheet }
 import ./workbook { Workbook }
 
 pub data ReadSheet { key id: SheetId, name: Text, reading: Reading<Batch> }
@@ -18,7 +19,11 @@ pub fn ReadSheet.reports(self) -> [Report] {
 }
 
 // `reports` is none while every sheet is empty, or any is refused.
-pub data Day { sheets: List<ReadSheet>, reports: List<Report>? }
+pub type Day { pub readonly sheets: List<ReadSheet>, pub readonly reports: List<Report>? }
+  claim every sheet in @sheets { is_sound(sheet.id, sheet.reading) }
+  claim every at, sheet in @sheets {
+    every earlier in 0..at { @sheets[earlier].id != sheet.id }
+  }
 
 pub fn read(book: Workbook) -> Day {
   // How a sheet is read depends on nothing but its own text and picks.
@@ -38,7 +43,12 @@ pub fn read(book: Workbook) -> Day {
   claim if result.reports is some(all) { have_own_ids(all) }
 
   var sheets = List<ReadSheet>(), all = List<Report>()
-  for sheet in book.sheets {
+  for done, sheet in book.sheets {
+    invariant have_own_ids(all)
+    invariant every report in all {
+      any earlier in 0..done { book.sheets[earlier].id == sheet_of(report.id) }
+    }
+
     next = ReadSheet { id: sheet.id, name: sheet.name, reading: read_sheet(sheet.id, sheet.pasted) }
     all.extend(next.reports())
     sheets.push(next)
@@ -54,9 +64,29 @@ spec fn have_own_ids(all: [Report]) -> Bool {
   }
 }
 
+// Each report knows its sheet, and has a cell for each of its headings, of which no two are alike.
+pub spec fn is_sound(id: SheetId, found: Reading<Batch>) -> Bool {
+  batch = found.content else return true
+  have_own_ids(batch.reports)
+    and (every at, heading in found.headings { not found.headings[..at].has(heading) })
+    and every report in batch.reports {
+      report.sheet == id
+        and sheet_of(report.id) == id
+        and report.row.cells.size == found.headings.size
+    }
+}
+
 fn read_sheet(id: SheetId, pasted: Pasted) -> Reading<Batch> {
   // A sheet with text is read or refused, and never passed over.
   claim pasted.text.is_blank() == (result.content is none and result.problem is none)
+  claim is_sound(id, result)
+
+  // Each of its rows is a report, or is listed among the totals that were left out.
+  claim if result.content is some(batch) {
+    Sheet.read(pasted.text) returns source
+      and result.headings == source.headings
+      and batch.reports.size + batch.total_rows.size == source.rows.size
+  }
 
   reading.read(pasted, reports.wanted, (source, layout) => reports.read(id, source, layout))
 }

@@ -84,16 +84,21 @@ pub fn coded_reports(list: Gazetteer, headings: [Text], all: [Placed]) -> Grid {
 
 spec fn is_coded_row(list: Gazetteer, cells: [Text], placed: Placed) -> Bool {
   sent = placed.report.row.cells
-  cells.size == sent.size + 9
-    and sent.is_prefix_of(cells)
-    and number_in(cells, sent.size + 6) == placed.report.count.map(count => Int(count))
+  cells.size == sent.size + 9 and sent.is_prefix_of(cells) and ends_coded(list, cells, placed)
+}
+
+// Whether the row's last nine cells have the report's count, and where it was placed.
+pub spec fn ends_coded(list: Gazetteer, cells: [Text], placed: Placed) -> Bool {
+  sent = cells.size - 9
+  sent >= 0
+    and number_in(cells, sent + 6) == placed.report.count.map(count => Int(count))
     and every at, level in Level.all {
-      cells[sent.size + 2 * at] == list.name_at(placed.placement.place, level)
-        and cells[sent.size + 2 * at + 1] == list.code_at(placed.placement.place, level)
+      cells[sent + 2 * at] == list.name_at(placed.placement.place, level)
+        and cells[sent + 2 * at + 1] == list.code_at(placed.placement.place, level)
     }
 }
 
-spec fn number_in(cells: [Text], column: Int) -> Int? { parsed_int(try cells.get(column)) }
+pub spec fn number_in(cells: [Text], column: Int) -> Int? { parsed_int(try cells.get(column)) }
 
 pub data AreaTotal {
   area: PlaceId?,

@@ -17,7 +17,8 @@ fn prefix(sheet: SheetId) -> Text {
 }
 
 pub fn sheet_of(id: Str) -> SheetId {
-  number = id.cut('[').0.to_int() else return first_sheet
+  (before, some(_)) = id.cut('[') else return first_sheet
+  number = before.to_int() else return first_sheet
   SheetId.of(number) else first_sheet
 }
 
@@ -80,19 +81,36 @@ pub fn cells_in(id: Str) -> List<Text> {
 pub type Changes = Map<Text, Fate>
 pub type Fate = moved(Text) | set_aside | dropped
 
+spec fn are_within(changes: Changes, sheet: SheetId) -> Bool {
+  every id, fate in changes {
+    sheet_of(id) == sheet and (if fate is :moved(new_id) { sheet_of(new_id) == sheet })
+  }
+}
+
 // An edit to one row renumbers its twins below it. Their answers have to move with them, or each
 // would be sent to the place that was picked for another.
 pub fn after_edit(sheet: SheetId, old_text: Str, new_text: Str) -> Changes {
+  claim are_within(result, sheet)
+
   changed_ids(sheet, rows_in(old_text), rows_in(new_text))
 }
 
 // A correction leaves each row at its number, so even the corrected one keeps its answers. They're
 // about its names, and cease to apply if those have changed.
 pub fn after_correction(sheet: SheetId, old_text: Str, new_text: Str) -> Changes {
+  claim are_within(result, sheet)
+
   (old_ids, new_ids) = (by_number(sheet, rows_in(old_text)), by_number(sheet, rows_in(new_text)))
   var changes = Changes()
-  for _, id in new_ids { changes[id] = :set_aside }
+  for _, id in new_ids {
+    invariant are_within(changes, sheet)
+
+    changes[id] = :set_aside
+  }
+
   for number, id in old_ids {
+    invariant are_within(changes, sheet)
+
     changes[id] = if new_ids.get(number) is some(new_id) { :moved(new_id) } else { :dropped }
   }
 
@@ -100,14 +118,34 @@ pub fn after_correction(sheet: SheetId, old_text: Str, new_text: Str) -> Changes
 }
 
 fn by_number(sheet: SheetId, rows: [Row]) -> Map<Size, Text> {
+  claim every _, id in result { sheet_of(id) == sheet }
+
   var numbered = Map<Size, Text>()
   for at, id in of(sheet, rows) { numbered[rows[at].number] = id }
   numbered
 }
 
 pub fn follow(given: Answers, changes: Changes) -> Answers {
+  // A change to one sheet neither takes an answer from another's rows, nor gives them one.
+  claim every sheet: SheetId {
+    if are_within(changes, sheet) {
+      every topic: Topic {
+        is_for_row_of(topic, sheet) or result.get(topic) == given.get(topic)
+      }
+    }
+  }
+
   var followed = Answers()
   for topic, answer in given {
+    invariant every sheet: SheetId {
+      if are_within(changes, sheet) {
+        every other: Topic {
+          is_for_row_of(other, sheet)
+            or followed.get(other) == if _rest.has(other) { none } else { given.get(other) }
+        }
+      }
+    }
+
     if topic.report is some(id) and changes.get(id) is some(fate) {
       match fate {
         :moved(new_id) => followed[Topic { ..topic, report: new_id }] = answer
@@ -122,10 +160,21 @@ pub fn follow(given: Answers, changes: Changes) -> Answers {
   followed
 }
 
+spec fn is_for_row_of(topic: Topic, sheet: SheetId) -> Bool {
+  topic.report is some(id) and sheet_of(id) == sheet
+}
+
 // No row's id ends in a dash. There are more of them if an earlier answer was set aside too.
 fn put_aside(given: Answers, topic: Topic, id: Str) -> Topic {
+  claim is_for_row_of(result, sheet_of(id))
+
   var spare: Text = "{id}-"
-  while given.has(Topic { ..topic, report: spare }) { spare.add("-") }
+  while given.has(Topic { ..topic, report: spare }) {
+    invariant sheet_of(spare) == sheet_of(id)
+
+    spare.add("-")
+  }
+
   Topic { ..topic, report: spare }
 }
 

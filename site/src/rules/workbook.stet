@@ -30,12 +30,7 @@ pub type Workbook {
     every earlier in 0..at { @sheets[earlier].id != sheet.id }
   }
   claim every sheet in @sheets { not sheet.is_untouched or sheet.is_empty() }
-  // No name is blank, and no two are the same apart from capitals.
-  claim every sheet in @sheets { name_key(sheet.name) != "" }
-  // allow(slow-guard): there's a sheet for each team, so they're few.
-  claim every at, sheet in @sheets {
-    every earlier in 0..at { name_key(@sheets[earlier].name) != name_key(sheet.name) }
-  }
+  claim every sheet in @sheets { not is_blank(sheet.name) }
 
 // Before there were sheets, the reports were saved as one text.
 pub Workbook is Json {
@@ -48,6 +43,8 @@ pub fn Workbook.new(take pasted: Pasted = Pasted {}) -> Workbook {
   is_untouched = pasted == Pasted {}
   Workbook { sheets: [TeamSheet { id: first_sheet, name: "Sheet 1", pasted, is_untouched }] }
 }
+
+fn is_blank(name: Str) -> Bool { name.chars.all(it => it.is_space()) }
 
 fn name_key(name: Str) -> Text { unicode.name_key(name) }
 
@@ -67,8 +64,21 @@ spec fn keeps_others(before: Workbook, after: Workbook, id: SheetId) -> Bool {
   every sheet in before.sheets { sheet.id == id or after.sheets.has(sheet) }
 }
 
+// No change makes two names the same apart from capitals. The type can't claim that, since its
+// reader would have to test it, and `name_key` isn't proved never to panic.
+spec fn keeps_names_apart(before: Workbook, after: Workbook) -> Bool {
+  not have_own_names(before.sheets) or have_own_names(after.sheets)
+}
+
+spec fn have_own_names(sheets: [TeamSheet]) -> Bool {
+  every at, sheet in sheets {
+    every earlier in 0..at { name_key(sheets[earlier].name) != name_key(sheet.name) }
+  }
+}
+
 // Adds an empty sheet, and returns its id.
 pub fn Workbook.add(edit self) -> SheetId {
+  claim keeps_names_apart(old self, self)
   claim @sheets.size == (old @sheets).size + 1 and (old @sheets).is_prefix_of(@sheets)
 
   @add_named(@numbered("Sheet"))
@@ -83,7 +93,7 @@ fn Workbook.add_named(edit self, name: Str) -> SheetId {
   id
 }
 
-fn Workbook.is_free(self, name: Str) -> Bool { name_key(name) != "" and @named(name) is none }
+fn Workbook.is_free(self, name: Str) -> Bool { not is_blank(name) and @named(name) is none }
 
 fn Workbook.numbered(self, name: Str) -> Text {
   claim @is_free(result)
@@ -98,6 +108,8 @@ pub data SentFile { name: Text, text: Text }
 // Makes a sheet of each file, or fills an empty one of its name. Returns the id of each one's
 // sheet.
 pub fn Workbook.add_files(edit self, files: [SentFile]) -> List<SheetId> {
+  claim keeps_names_apart(old self, self)
+
   // No sheet that has text is changed.
   claim every sheet in old @sheets { sheet.is_empty() or @sheets.has(sheet) }
 
@@ -107,7 +119,13 @@ pub fn Workbook.add_files(edit self, files: [SentFile]) -> List<SheetId> {
   }
 
   var ids = List<SheetId>()
-  for file in files {
+  for done, file in files {
+    invariant keeps_names_apart(old self, self)
+    invariant every sheet in old @sheets { sheet.is_empty() or @sheets.has(sheet) }
+    invariant every earlier in files[..done] {
+      earlier.text.is_blank() or any sheet in @sheets { sheet.pasted.text == earlier.text }
+    }
+
     id = @make_room(without_ending(file.name))
     at = @position(id) else panic("it was just found or added")
     @sheets[at].pasted.text = file.text
@@ -125,13 +143,18 @@ fn without_ending(file_name: Str) -> Str { unicode.trim(file_name.cut_last('.').
 
 // Returns an empty sheet for a file of this name.
 fn Workbook.make_room(edit self, name: Str) -> SheetId {
-  if name_key(name) == "" { return @add() }
+  claim keeps_names_apart(old self, self)
+  claim every sheet in old @sheets { @sheets.has(sheet) }
+  claim every sheet in @sheets { sheet.id != result or sheet.is_empty() }
+
+  if is_blank(name) { return @add() }
   at = @named(name) else return @add_named(name)
   if @sheets[at].is_empty() { @sheets[at].id } else { @add_named(@numbered(name)) }
 }
 
 // A sheet may have been removed in another tab, and then these changes to it do nothing.
 pub fn Workbook.set_pasted(edit self, id: SheetId, take pasted: Pasted) {
+  claim keeps_names_apart(old self, self)
   claim keeps_others(old self, self, id)
 
   at = @position(id) else return
@@ -143,6 +166,7 @@ pub fn Workbook.set_pasted(edit self, id: SheetId, take pasted: Pasted) {
 pub type BadName = blank | taken(Text)
 
 pub fn Workbook.rename(edit self, id: SheetId, typed: Str) fails BadName {
+  claim keeps_names_apart(old self, self)
   claim keeps_others(old self, self, id)
   claim if fails { identical(self, old self) }
   claim @sheets.size == (old @sheets).size and every at, sheet in old @sheets {
@@ -151,7 +175,7 @@ pub fn Workbook.rename(edit self, id: SheetId, typed: Str) fails BadName {
 
   at = @position(id) else return
   name = unicode.trim(typed)
-  if name_key(name) == "" { fail BadName.blank }
+  if is_blank(name) { fail BadName.blank }
   if @named(name) is some(other) and other != at { fail BadName.taken(@sheets[other].name) }
   if name == @sheets[at].name { return }
   @sheets[at].name = name
@@ -160,6 +184,7 @@ pub fn Workbook.rename(edit self, id: SheetId, typed: Str) fails BadName {
 
 // The last sheet stays.
 pub fn Workbook.remove(edit self, id: SheetId) {
+  claim keeps_names_apart(old self, self)
   claim keeps_others(old self, self, id)
   claim (old @sheets).size == 1 or every sheet in @sheets { sheet.id != id }
 

@@ -93,5 +93,6 @@ test "whatever is done, the workbook reads back as it was saved" (actions: List<
     }
   }
 
+  expect Set.of(names(book).map(it => it.lower_ascii())).size == book.sheets.size
   expect json.try_decode<Workbook>(json.encode(book)) == book
 }
