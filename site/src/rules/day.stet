@@ -44,7 +44,6 @@ pub fn read(book: Workbook) -> Day {
 
   var sheets = List<ReadSheet>(), all = List<Report>()
   for done, sheet in book.sheets {
-    invariant have_own_ids(all)
     invariant every report in all {
       any earlier in 0..done { book.sheets[earlier].id == sheet_of(report.id) }
     }

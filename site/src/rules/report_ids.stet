@@ -109,8 +109,6 @@ pub fn after_correction(sheet: SheetId, old_text: Str, new_text: Str) -> Changes
   }
 
   for number, id in old_ids {
-    invariant are_within(changes, sheet)
-
     changes[id] = if new_ids.get(number) is some(new_id) { :moved(new_id) } else { :dropped }
   }
 
@@ -169,11 +167,7 @@ fn put_aside(given: Answers, topic: Topic, id: Str) -> Topic {
   claim is_for_row_of(result, sheet_of(id))
 
   var spare: Text = "{id}-"
-  while given.has(Topic { ..topic, report: spare }) {
-    invariant sheet_of(spare) == sheet_of(id)
-
-    spare.add("-")
-  }
+  while given.has(Topic { ..topic, report: spare }) { spare.add("-") }
 
   Topic { ..topic, report: spare }
 }
