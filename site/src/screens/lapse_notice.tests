@@ -76,7 +76,7 @@ test "the notice waits while the reports are refused" {
   set_time_limit(120s)
   tab = with_two_answers()
   replace_reports(tab, each("{with_notes},1,2", with_notes.replace("Village", "Ort")))
-  expect tab.count(css(".source .danger")) == 1 and not has_notice(tab)
+  expect tab.count(css(".source .alert.danger")) == 1 and not has_notice(tab)
   replace_reports(tab, with_notes)
   expect listed(tab) == both
 }
