@@ -18,14 +18,35 @@ pub type PlaceId = Size
 pub data Code { level: Level, text: Text }
 pub Code is Json
 
-pub data Place { code: Code, name: Text, other_names: List<Text> = [], parent: PlaceId? }
+// `is_code_made_up` is for a place that the list gave no code, whose name stands in for one.
+pub data Place {
+  code: Code,
+  is_code_made_up: Bool = false,
+  name: Text,
+  other_names: List<Text> = [],
+  parent: PlaceId?,
+}
 
 pub fn Place.names(self) -> List<Text> { [@name] + @other_names }
+
+// Returns the plain spelling of the code, if it's one that a report could give in place of a name.
+fn Place.plain_code(self) -> Text? {
+  if @is_code_made_up { return none }
+  spelled = spelling.plain(@code.text)
+  if spelling.is_blank(spelled) { none } else { spelled }
+}
+
+// Whether a plain spelling is this place's code.
+pub fn Place.has_code(self, spelled: Str) -> Bool { @plain_code() == spelled }
 
 // The code was already given to a place of another name, or in another district or province.
 pub data CodeTaken { by: PlaceId }
 
-pub type Gazetteer { pub readonly places: List<Place> = [], by_code: Map<Code, PlaceId> = Map() }
+pub type Gazetteer {
+  pub readonly places: List<Place> = [],
+  by_code: Map<Code, PlaceId> = Map(),
+  by_plain_code: Map<Text, List<PlaceId>> = Map(),
+}
   claim every place in @places { has_right_parent(@places, place) }
   claim every code, id in @by_code { id < @places.size and @places[id].code == code }
   claim every id in 0..@places.size { @by_code.get(@places[id].code) == id }
@@ -60,6 +81,10 @@ pub fn Gazetteer.add(edit self, take place: Place) -> PlaceId {
   }
 
   @by_code[place.code] = @places.size
+  if place.plain_code() is some(spelled) {
+    @by_plain_code.get_or_insert(spelled, []).push(@places.size)
+  }
+
   @places.push(place)
   @places.size - 1
 }
@@ -77,6 +102,13 @@ pub fn Gazetteer.find(self, code: Code) -> PlaceId? {
   }
 
   @by_code.get(code)
+}
+
+// Returns each place at this level, in this area, whose code has this plain spelling. There are
+// several if their codes differ only in capitals, accents or punctuation.
+pub fn Gazetteer.coded(self, spelled: Str, level: Level, area: PlaceId?) -> List<PlaceId> {
+  ids = @by_plain_code.get(spelled) else return []
+  ids.filter(id => @is_choice(id, level, area))
 }
 
 pub fn Gazetteer.level(self, id: PlaceId) -> Level { @places[id].code.level }

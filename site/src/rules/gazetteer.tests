@@ -38,3 +38,18 @@ test "a village can't be in two districts" {
   var gazetteer = two_valleys()
   expect gazetteer.add(place(:village, "1", "Bagh", 2)) fails CodeTaken { by: 3 }
 }
+
+test "a written code is found at its own level, and inside the area" {
+  gazetteer = two_valleys()
+  expect Level.all.map(level => gazetteer.coded("1", level, none)) == [[0], [1], [3]]
+  expect gazetteer.coded("2", :village, 2) == [4]
+  expect gazetteer.coded("2", :village, 1) == []
+  expect gazetteer.coded("01", :village, none) == []
+}
+
+test "codes that are spelled alike are all found, and one that reads as blank never is" {
+  var gazetteer = two_valleys()
+  for code in ["É-1", "e 1", "E1", "N/A"] { _ = gazetteer.add(place(:village, code, "Qala", 1)) }
+  expect gazetteer.coded("e 1", :village, none) == [5, 6]
+  expect gazetteer.coded("n a", :village, none) == []
+}

@@ -56,10 +56,11 @@ fn read_place(
     fail Unreadable { message: "Row {row.number} has no {level.name} name." }
   }
 
-  text: Text = if layout.position(code_column(level)) is not none {
-    layout.cell(row, code_column(level))
-  } else {
+  is_code_made_up = layout.position(code_column(level)) is none
+  text: Text = if is_code_made_up {
     stand_ins.code_for(name, parent.map(id => list.places[id].code.text))
+  } else {
+    layout.cell(row, code_column(level))
   }
 
   if text == "" {
@@ -67,7 +68,7 @@ fn read_place(
   }
 
   other_names = if level == :village { split_names(layout.cell(row, :other_names)) } else { [] }
-  Place { code: Code { level, text }, name, other_names, parent }
+  Place { code: Code { level, text }, is_code_made_up, name, other_names, parent }
 }
 
 // A list with no column for its provinces' or districts' codes has their names stand in, each as it

@@ -18,6 +18,12 @@ test "districts of the same name stay apart when only the villages have codes" {
   expect list.places.map(place => place.code.text) == ["A", "A/Markaz", "1", "B", "B/Markaz", "2"]
 }
 
+test "the names that stand in for codes aren't found as codes" {
+  list = read_gazetteer("Province,District,Village,Code\nA,Markaz,Bagh,1")
+  expect list.coded("a", :province, none) == [] and list.coded("a markaz", :district, none) == []
+  expect list.coded("1", :village, none) == [2]
+}
+
 test "capitals don't split a district that has no code" {
   list = read_gazetteer("Province,District,Village,Code\nA,Shorab,Bagh,1\nA,SHORAB,Bagh,2")
   expect list.places.map(place => place.code.text) == ["A", "A/Shorab", "1", "2"]
