@@ -29,6 +29,11 @@ pub data Place {
 
 pub fn Place.names(self) -> List<Text> { [@name] + @other_names }
 
+// Whether a plain spelling is one of this place's names, with no help from an equivalence.
+pub fn Place.has_name(self, spelled: Str) -> Bool {
+  @names().any(name => spelling.plain(name) == spelled)
+}
+
 // Returns the plain spelling of the code, if it's one that a report could give in place of a name.
 fn Place.plain_code(self) -> Text? {
   if @is_code_made_up { return none }
@@ -109,6 +114,11 @@ pub fn Gazetteer.find(self, code: Code) -> PlaceId? {
 pub fn Gazetteer.coded(self, spelled: Str, level: Level, area: PlaceId?) -> List<PlaceId> {
   ids = @by_plain_code.get(spelled) else return []
   ids.filter(id => @is_choice(id, level, area))
+}
+
+// Whether a plain spelling is the code of a place at this level, anywhere in the country.
+pub fn Gazetteer.is_code(self, spelled: Str, level: Level) -> Bool {
+  not @coded(spelled, level, none).is_empty()
 }
 
 pub fn Gazetteer.level(self, id: PlaceId) -> Level { @places[id].code.level }

@@ -1,6 +1,10 @@
 import ../example/example
 import ./answers { Answer }
-import ./fixtures { country_index, one_district, pick, places_heading, read_batch, usual_index }
+import ./fixtures {
+  country_index, one_district, pick, places_heading, read_batch, read_gazetteer, usual_index,
+}
+import ./spelling { Speller }
+import ./tuning
 
 // Returns the code of the place where a row such as "Darwan,Shorab,Bagh,1" ends up.
 fn placed(row: Str, given: Answers = Map()) -> Text {
@@ -178,4 +182,87 @@ test "a block or a ward that isn't listed isn't taken for its neighbor" {
   names = usual_index(one_district(camp_places), without: each(none, some(:spacing)))
   name = each("Block I-1", "Block 1", "Block Q2", "Ward II North", "Sector III Extension")
   expect outcome(names, "North,East,{name},1") == "D1, asking []"
+}
+
+test "a code tells namesakes apart, at any level and beside names or blanks" {
+  expect placed("Darwan,Shorab,v5,1") == "V5"
+  expect placed(",D3,Bagh,1") == "V7"
+  expect placed("P1,N/A,(V4),1") == "V4"
+}
+
+test "a code isn't matched outside its area, at another level, or under an unsettled name" {
+  expect placed("Darwan,Shorab,{each("V1", "D2")},1") == "D2"
+  expect placed("P1,D3,V7,1") == "P1"
+  expect placed("{each("Darvan,Shorab", ",Markaz")},V1,1") == "nowhere"
+}
+
+// Returns an index of these villages, each given as "name,code", in East and in West.
+fn two_districts(east: [Text], west: [Text]) -> Index {
+  rows = east.map(it => "North,P1,East,D1,{it}") + west.map(it => "North,P1,West,D2,{it}")
+  usual_index(places_heading + rows.join("\n"))
+}
+
+test "a hyphen in a code counts as a space, even while word breaks are overlooked" {
+  names = two_districts(["Bagh,XÁ-1", "Qala,XB2"], [])
+  expect outcome(names, "North,East,{each("xa 1", "XA.1", "#xa-1")},1") == "XÁ-1"
+  expect outcome(names, "North,East,{each("XA1", "XB-2", "XB2 village")},1") == "D1, asking []"
+}
+
+test "a cell that could mean two places is asked about" {
+  names = two_districts(["Bagh,a-1", "Qala,A.1", "Nawa,5", "5,V1", "Tepa,7", "Village 7,V2"], [])
+  expect outcome(names, "North,East,a-1,1") == "D1, asking [A.1 a-1]"
+  expect outcome(names, "North,East,5,1") == "D1, asking [5 V1]"
+  expect outcome(names, "North,East,7,1") == "D1, asking [7 V2]"
+}
+
+test "another district's code is matched only to a place with that very name" {
+  names = two_districts(["QA1,QA1", "Bam,V1"], ["KA1,KA1", "Bamyan,BAM"])
+  expect outcome(names, "North,East,KA1,1") == "D1, asking []"
+  expect outcome(names, "North,East,Bam,1") == "V1"
+}
+
+test "a name that's been taught isn't read as a code" {
+  names = two_districts(["Bam,V1", "Bamyan,BAM"], [])
+  report = read_batch("North,East,Upper,1").reports[0]
+  var given = Answers()
+  given[place(names, given, report).steps[2].topic] = pick("V1", list: names.list)
+  expect place(names, given, report).steps[2].verdict == :matched(2)
+}
+
+test "a name that stands in for a missing code is still just a name" {
+  names = usual_index("Province,District,Village,Code\nNorth,East,Qala,2")
+  expect outcome(names, "North,{each("North/East", "North East")},Qala,1") == "North, asking []"
+}
+
+test "a code that was learned before codes were read needs no question about namesakes" {
+  var given = Answers()
+  answer(edit given, "Darwan,Shorab,V5,1", pick("V5"))
+  expect placed("Darwan,Shorab,V5,2", given) == "V5"
+}
+
+test "a code that was taught as another place is asked about, and not taken for it" {
+  var given = Answers()
+  answer(edit given, "Darwan,Shorab,V5,1", pick("V6"))
+  expect placed("Darwan,Shorab,V5,2", given) == "D2"
+}
+
+test "whatever is on, a code is matched just when it has the same letters and digits" (
+  pieces: [u8; 4],
+  is_on: [Bool; 16],
+) {
+  parts = ["Q", "K", "A", "E", "O", "U", "OO", "0", "1", "11", " AL "]
+  drawn = pieces.map(at => Text(parts[at % parts.size]))
+  listed = "X{drawn.join("")}9"
+  var settings = tuning.usual()
+  for at in 0..settings.size { settings[at].is_on = is_on[at] }
+  list = read_gazetteer("{places_heading}North,P1,East,D1,Bagh,{listed}")
+  names = Index(list, Speller(tuning.turned_on(settings)))
+
+  for at in 0..drawn.size {
+    for part in parts.map(it => Text(it)) + ["", drawn[at].repeat(2)] {
+      written = "X{drawn[..at].join("")}{part}{drawn[at + 1..].join("")}9"
+      expect outcome(names, "North,East,{written.lower_ascii()},1")
+        == if written == listed { listed } else { "D1, asking []" }
+    }
+  }
 }

@@ -88,6 +88,7 @@ spec fn is_founded(by_topic: Map<Topic, Question>, all: [Placed]) -> Bool {
 // Why a name was matched.
 pub table Basis | label: Str {
   exact         | "Exact"
+  code          | "Code"
   other_name    | "Listed name"
   equivalent    | "Equivalent"
   learned       | "Learned"
@@ -98,6 +99,7 @@ pub fn basis(names: Index, given: Answers, topic: Topic, id: PlaceId) -> Basis {
   place = names.list.places[id]
   if topic.report is not none { return :picked }
   if spelling.plain(place.name) == topic.spelling { return :exact }
+  if place.has_code(topic.spelling) { return :code }
   if answers.picks(given.get(topic), place) { return :learned }
   is_listed = place.other_names.any(name => spelling.plain(name) == topic.spelling)
   if is_listed { :other_name } else { :equivalent }

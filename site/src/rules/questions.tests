@@ -45,7 +45,7 @@ test "an answer for one report leaves the question open for the rest" {
 
 test "each match says what it rests on" {
   var given: Answers = Map()
-  rows = ",,Qala,5\n,,Asiab,4\n,,Kala,3\n,,Lungar,2\n,,Aliabad,1"
+  rows = ",,Qala,6\n,,V1,5\n,,Asiab,4\n,,Kala,3\n,,Lungar,2\n,,Aliabad,1"
   answer_first(edit given, rows, "V8")
   answer_first(edit given, rows, "V4")
   bases = gather(match_rows(rows, given)).map(question => {

@@ -9,7 +9,7 @@ import ./spelling
 pub type Verdict = blank | matched(PlaceId) | open | left
 
 // What became of one of a report's names. `area` is where it was looked for, and `contenders` are
-// the places there that go by it.
+// the places there that go by it, as a name or as a code.
 pub data Step { topic: Topic, area: PlaceId?, contenders: List<PlaceId>, verdict: Verdict }
 
 pub spec fn Step.is_settled(self) -> Bool { @verdict is :blank | :matched(_) }
@@ -111,7 +111,7 @@ fn topic_for(list: Gazetteer, name: Str, level: Level, area: PlaceId?) -> Topic 
 }
 
 // An answer teaches which name a spelling stands for. If several places have that name, they're
-// all still contenders.
+// all still contenders. A code stands for its own place alone, and not for that place's namesakes.
 pub fn find_contenders(
   names: Index,
   given: Answers,
@@ -123,7 +123,9 @@ pub fn find_contenders(
 
   // No namesake is overlooked, and no place is in the running without a reason.
   claim every id: PlaceId {
-    if names.list.is_choice(id, topic.level, area) and given.get(topic) != :cannot_tell {
+    if names.list.is_choice(id, topic.level, area)
+        and given.get(topic) != :cannot_tell
+        and not names.list.is_code(topic.spelling, topic.level) {
       result.has(id)
         == (names.is_called(id, topic.spelling)
           or (chosen(names.list, given, topic, area) is some(taught)
@@ -136,11 +138,20 @@ pub fn find_contenders(
   if given.get(topic) == :cannot_tell { return [] }
 
   var spellings: List<Text> = [topic.spelling]
-  if chosen(names.list, given, topic, area) is some(id) {
+  answered = chosen(names.list, given, topic, area)
+  if answered is some(id) and not names.list.places[id].has_code(topic.spelling) {
     spellings.push(names.list.places[id].name)
   }
 
-  names.named(spellings, topic.level, area)
+  named = names.named(spellings, topic.level, area)
+  if not names.list.is_code(topic.spelling, topic.level) { return named }
+
+  // No equivalence ever matches a code. A name that it fits is still a reason to ask, since a team
+  // that writes 7 may mean District 7, and not the district whose code that is.
+  coded = names.list.coded(topic.spelling, topic.level, area)
+  is_listed = named.any(id => names.list.places[id].has_name(topic.spelling))
+  if coded.is_empty() and answered is none and not is_listed { return [] }
+  coded + named.filter(id => not coded.has(id))
 }
 
 // Returns the place that an answer names. It counts only if the place is inside the area, since the

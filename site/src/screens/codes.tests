@@ -1,0 +1,116 @@
+// Reports that give a place's code in place of its name, from Paste to Results.
+import test_tabs { BrowserTab, css, open_tab }
+import ../example/example
+import ../rules/fixtures { places_heading, reports_heading }
+import ./visits { answer, asked, coded_lines, ledger, open_with, open_with_sheets, table_rows }
+
+with test_tabs
+
+const three_codes = """
+  Darwan,Shorab,XA0102006,10
+  Darwan,Khoshdara,xa0103002,20
+  Darwan,Khoshdara,XA0103001,5
+  """
+
+fn open_confirm(rows: Str) -> BrowserTab {
+  open_with(rows, "Confirm", gazetteer: example.gazetteer)
+}
+
+fn outcomes(tab: BrowserTab) -> List<Text> { tab.texts(css(".name-row small")) }
+
+fn open_names(tab: BrowserTab) -> List<Text> { tab.texts(css(".name-row.is-open bdi")) }
+
+fn codes_given(tab: BrowserTab) -> List<Text> {
+  for target in ["Results", "Coded reports"] { tab.click(target) }
+  tab.texts(css("td .code"))
+}
+
+fn has_learned_nothing(tab: BrowserTab) -> Bool {
+  for target in ["Results", "Learned spellings"] { tab.click(target) }
+  tab.is_visible("Each spelling that you confirm will be listed here.")
+}
+
+test "a village's code is matched without a question, even among namesakes" {
+  set_time_limit(120s)
+  tab = open_confirm(three_codes)
+  expect ledger(tab) == "35 35 0 0 0" and tab.is_visible("Every name is settled")
+  expect outcomes(tab)
+    == ["Code: Aliabad · in Khoshdara", "Code: Kariz · in Shorab", "Code: Aliabad · in Khoshdara"]
+  expect codes_given(tab) == ["XA0102006", "XA0103002", "XA0103001"]
+  expect has_learned_nothing(tab)
+  expect coded_lines(tab)[2]
+    == "Darwan,Khoshdara,xa0103002,20,Darwan,XA01,Khoshdara,XA0103,Aliabad,XA0103002,20,Village,"
+}
+
+test "a row may mix codes, names and blanks" {
+  set_time_limit(120s)
+  tab = open_confirm("""
+    XA02,XA0201,Deh Now,1
+    ,XA0101,Deh Now,2
+    ,,XA0203002,4
+    XA03,,,8
+    Darwan,XA0102,Deh Naw,16
+    """)
+  expect ledger(tab) == "31 7 16 8 0"
+  expect tab.texts(css("[role=tab]")) == ["Provinces", "Districts", "Villages 1"]
+  expect open_names(tab) == ["Deh Naw"] and outcomes(tab)[0] == "Not found · in Shorab"
+  tab.click("Results")
+  expect table_rows(tab, 6).has("Sang-e Safid|Qarasu|XA0203|4|4|")
+  expect codes_given(tab) == ["XA0201005", "XA0101001", "XA0203002", "XA03", "XA0102"]
+}
+
+test "a cell that isn't wholly a code of its column's level is an unknown name" {
+  villages: List<Text> = ["XA0102099", "XA102006", "XA0102", "Kariz XA0102006"]
+  tab = open_confirm(villages.map(village => "Darwan,Shorab,{village},1").join("\n"))
+  expect open_names(tab) == villages
+  expect outcomes(tab).all(outcome => outcome == "Not found · in Shorab")
+  expect ledger(tab) == "4 0 4 0 0"
+}
+
+test "no equivalence applies to a code, and leading zeros count" {
+  set_time_limit(120s)
+  places = ["Bagh,QA1", "Nawa,KA1", "Tepa,AAB7", "Kotal,007"].map(it => "North,P1,East,D1,{it}")
+  rows = ["KA1", "qa1", "007", "AB7", "7"].map(it => "North,East,{it},1")
+  tab = open_with(rows.join("\n"), "Tune", gazetteer: places_heading + places.join("\n"))
+  expect tab.is_checked("q = k") and tab.count(css(".alert.warning, .suggestion")) == 0
+  expect tab.is_visible("No match rests on an equivalence.")
+  tab.click("Confirm")
+  expect open_names(tab) == ["AB7", "7"]
+  expect outcomes(tab)[2..]
+    == ["Code: Nawa · in East", "Code: Bagh · in East", "Code: Kotal · in East"]
+}
+
+test "a column of village codes is picked for Village" {
+  set_time_limit(120s)
+  tab = open_tab("/")
+  tab.paste("Gazetteer", example.gazetteer)
+  tab.paste("Reports", "District,Village code,Households\nKhoshdara,XA0103002,20")
+  expect tab.is_visible("Choose the column for: Village.")
+  tab.type("Village column of the reports", "Village code")
+  tab.click("Confirm")
+  expect tab.is_visible("Every name is settled")
+  expect codes_given(tab) == ["XA0103002"]
+}
+
+test "a match by code can be overruled for one row, and the answer taken back" {
+  set_time_limit(120s)
+  tab = open_confirm(three_codes)
+  tab.click(css(".name-row bdi", text: "XA0102006"))
+  expect asked(tab) == "Which village is XA0102006?"
+  tab.type("Applies to", "Only for row 2, without learning it")
+  answer(tab, "Can’t tell")
+  expect ledger(tab) == "35 25 10 0 0"
+  tab.reload()
+  expect ledger(tab) == "35 25 10 0 0"
+  tab.click(css(".name-row bdi", text: "XA0102006"))
+  tab.click("Take back my answer")
+  expect ledger(tab) == "35 35 0 0 0"
+}
+
+test "a code repeats the same code, and not its place's name" {
+  set_time_limit(120s)
+  rows = ["Kariz", "xa0102006", "XA0102006"].map(village => "Darwan,Shorab,{village},10")
+  (first, second) = (reports_heading + rows[2], reports_heading + rows.join("\n"))
+  tab = open_with_sheets([("North", first), ("Clinic", second)])
+  expect tab.is_visible("Repeated from an earlier sheet, and still counted: row 4 of Clinic.")
+}
