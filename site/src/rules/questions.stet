@@ -107,7 +107,11 @@ pub fn basis(names: Index, given: Answers, topic: Topic, id: PlaceId) -> Basis {
 
 // Answers the question for all of its reports, and for any that come later.
 pub fn answer_all(edit given: Answers, names: Index, question: Question, answer: Answer) {
-  claim given.get(question.step.topic) == answer
+  claim if confirms_code(names, question.step, answer) {
+    not given.has(question.step.topic)
+  } else {
+    given.get(question.step.topic) == answer
+  }
 
   // No other answer changes, except that a lone report may be given this one too.
   claim every other: Topic {
@@ -119,7 +123,11 @@ pub fn answer_all(edit given: Answers, names: Index, question: Question, answer:
   }
 
   topic = question.step.topic
-  given[topic] = answer
+  if confirms_code(names, question.step, answer) {
+    given.retain((other, _) => other != topic)
+  } else {
+    given[topic] = answer
+  }
 
   // A spelling can't choose between namesakes. With one report, though, it's clear whom the choice
   // was for, and there's no need to ask again.
@@ -127,6 +135,13 @@ pub fn answer_all(edit given: Answers, names: Index, question: Question, answer:
     is_tied = find_contenders(names, given, topic, question.step.area).size > 1
     if is_tied { answer_one(edit given, question, only.id, answer) }
   }
+}
+
+// Whether an answer for every report just says that a code means its own place, which is nothing to
+// learn.
+fn confirms_code(names: Index, asked: Step, answer: Answer) -> Bool {
+  coded = names.list.coded(asked.topic.spelling, asked.topic.level, asked.area)
+  asked.topic.report is none and coded.any(id => answers.picks(answer, names.list.places[id]))
 }
 
 // Answers the question for just one report, and learns nothing from it.

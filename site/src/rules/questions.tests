@@ -59,8 +59,8 @@ test "each match says what it rests on" {
 fn drawn_rows(picks: [(u8, u8, u8)]) -> Text {
   provinces = ["", "Darwan", "Zarkoh", "Darvan"]
   districts = ["", "Markaz", "Shorab", "Markas"]
-  villages = ["", "Bagh", "Aliabad", "Bog"]
-  picks.map(((p, d, v)) => "{provinces[p % 4]},{districts[d % 4]},{villages[v % 4]},1").join("\n")
+  villages = ["", "Bagh", "Aliabad", "Bog", "V5"]
+  picks.map(((p, d, v)) => "{provinces[p % 4]},{districts[d % 4]},{villages[v % 5]},1").join("\n")
 }
 
 fn drawn_answer(names: Index, question: Question, reply: u8) -> Answer {

@@ -107,6 +107,28 @@ test "a match by code can be overruled for one row, and the answer taken back" {
   expect ledger(tab) == "35 35 0 0 0"
 }
 
+test "confirming a code's own place learns nothing, even after a can't tell" {
+  set_time_limit(120s)
+  tab = open_confirm("Darwan,Khoshdara,XA0103002,20\nDarwan,Khoshdara,XA0103002,5")
+  for (option, expected) in [("Can’t tell", "25 0 25 0 0"), ("Aliabad, XA0103002", "25 25 0 0 0")] {
+    tab.click(css(".name-row"))
+    answer(tab, option)
+    expect ledger(tab) == expected
+  }
+
+  expect outcomes(tab) == ["Code: Aliabad · in Khoshdara"]
+  expect has_learned_nothing(tab)
+}
+
+test "a match by code can be overruled with another place" {
+  set_time_limit(120s)
+  tab = open_confirm("Darwan,Khoshdara,XA0103002,20")
+  tab.click(css(".name-row"))
+  answer(tab, "Aliabad, XA0103001")
+  expect outcomes(tab) == ["Picked: Aliabad · in Khoshdara"]
+  expect codes_given(tab) == ["XA0103001"]
+}
+
 test "a code repeats the same code, and not its place's name" {
   set_time_limit(120s)
   rows = ["Kariz", "xa0102006", "XA0102006"].map(village => "Darwan,Shorab,{village},10")
