@@ -81,6 +81,9 @@ fn worth_studying(names: Index, all: [Question]) -> List<Question> {
     if found.size == max_studied { break }
     if not question.is_open() or not question.step.contenders.is_empty() { continue }
     (level, area) = (question.step.topic.level, question.step.area)
+
+    // A code from another area isn't a misspelling.
+    if names.list.is_code(question.step.topic.spelling, level) { continue }
     if question.written().char_count() > likeness.max_letters or crowded.has((level, area)) {
       continue
     }

@@ -27,6 +27,15 @@ test "a difference is suggested once two names have it" {
   expect found[0].pairs.map(it => it.written) == ["Darvan", "Varsaj"]
 }
 
+test "codes prompt no suggestion, even when they're asked about and look like names" {
+  (codes, expected) = each((["VARSAJ", "VAKHAN"], 0), (["W1", "W2"], 1))
+  west = codes.map(code => "North,P1,West,D2,Bagh,{code}").join("\n")
+  names = usual_index(one_district(["Warsaj", "Wakhan"]) + west)
+  placed = matcher.place_all(names, Map(), read_batch(",East,VARSAJ,1\n,East,VAKHAN,1").reports)
+  all = questions.gather(placed)
+  expect all.count(it => it.is_open()) == 2 and suggest(names, [], all).size == expected
+}
+
 // The first village is at 2, after its province and its district.
 fn blurred(villages: [Text]) -> List<(PlaceId, PlaceId)> {
   find_blurred(usual_index(one_district(villages))).sorted()
