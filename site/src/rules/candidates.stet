@@ -4,6 +4,7 @@ import ./gazetteer { Level, PlaceId }
 import ./index { Index }
 import ./likeness
 import ./questions { Question }
+import ./spelling
 
 // Below this likeness, a name is more likely another place than a misspelling.
 pub const plausible = 60
@@ -18,7 +19,7 @@ pub fn rank(names: Index, question: Question) -> List<Candidate> {
 
   step = question.step
   key = names.speller.bare_key(step.topic.spelling)
-  fitting = names.named([step.topic.spelling], step.topic.level, step.area)
+  fitting = going_by(names, [step.topic.spelling], step.topic.level, step.area)
   var ranked = names.list.choices(step.topic.level, step.area).map(id => Candidate {
     id,
     likeness: if fitting.has(id) { 100 } else { best_likeness(names, id, key) },
@@ -28,6 +29,12 @@ pub fn rank(names: Index, question: Question) -> List<Candidate> {
     it => (step.verdict != :matched(it.id), not step.contenders.has(it.id), -it.likeness)
   )
   ranked
+}
+
+// Returns the places in the area that have one of these as a code, and then as a name.
+fn going_by(names: Index, written: [Text], level: Level, area: PlaceId?) -> List<PlaceId> {
+  coded = written.flat_map(cell => names.list.coded(spelling.plain(cell), level, area))
+  Set.of(coded + names.named(written, level, area)).into_list()
 }
 
 fn best_likeness(names: Index, id: PlaceId, key: Str) -> Int {
@@ -47,7 +54,7 @@ pub fn supporting_names(names: Index, question: Question, id: PlaceId) -> List<T
   var found = List<Text>()
   for level in Level.all[question.step.topic.level.depth..] {
     written = question.reports.map(report => Text(report.name(level)))
-    for inner in names.named(written, level, id) {
+    for inner in going_by(names, written, level, id) {
       name = names.list.places[inner].name
       if not found.has(name) { found.push(name) }
     }
@@ -56,10 +63,10 @@ pub fn supporting_names(names: Index, question: Question, id: PlaceId) -> List<T
   found
 }
 
-// Returns the places that have this name outside the area. They can't be matched, but they suggest
-// that the report has the wrong district.
+// Returns the places that have this name or code outside the area. They can't be matched, but they
+// suggest that the report has the wrong district.
 pub fn ruled_out(names: Index, question: Question) -> List<PlaceId> {
   step = question.step
-  anywhere = names.named([step.topic.spelling], step.topic.level, none)
+  anywhere = going_by(names, [step.topic.spelling], step.topic.level, none)
   anywhere.filter(id => not names.list.contains(step.area, id))
 }

@@ -129,6 +129,30 @@ test "a match by code can be overruled with another place" {
   expect codes_given(tab) == ["XA0103001"]
 }
 
+test "a review says which place has the code, and marks none of its letters" {
+  tab = open_confirm("Darwan,Khoshdara,XA0103002,20")
+  tab.click(css(".name-row"))
+  expect tab.is_visible("20 households in 1 report. It’s matched to Aliabad, XA0103002.")
+  expect tab.texts(css(".option .code"))[0] == "XA0103002" and tab.count(css(".option mark")) == 0
+  expect tab.texts(css(".likeness:not(.is-faint)")) == ["Same code"]
+}
+
+test "a code from another district is asked about, and its place is mentioned" {
+  tab = open_confirm("Darwan,Shorab,XA0203002,5")
+  expect ledger(tab) == "5 0 5 0 0" and not tab.is_visible("Kariz, XA0203002")
+  expect tab.is_visible(
+    "There’s a Kariz in Qarasu › Sang-e Safid with this code. Nothing outside Darwan › Shorab "
+      + "can be matched here, so if the team meant that one, correct the report below."
+  )
+}
+
+test "a village's code is evidence for one of two districts" {
+  tab = open_confirm(",Markaz,XA0201005,9")
+  expect asked(tab) == "Which district is Markaz?"
+  expect tab.texts(css(".option:has(.support) .code")) == ["XA0201"]
+  expect tab.texts(css(".support")) == ["Has Deh Now, as reported"]
+}
+
 test "a code repeats the same code, and not its place's name" {
   set_time_limit(120s)
   rows = ["Kariz", "xa0102006", "XA0102006"].map(village => "Darwan,Shorab,{village},10")

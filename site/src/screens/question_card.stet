@@ -76,6 +76,7 @@ view RuledOut(question: Question) {
   <p class="alert">
     <span>
       "There’s a {desk.list.places[first].name} in {path(desk.list.places[first].parent)}"
+      if desk.list.places[first].has_code(question.step.topic.spelling) { " with this code" }
       if @outside.size > 1 { ", and {@outside.size - 1} more elsewhere" }
       ". Nothing outside {path(question.step.area)} can be matched here, so if the team meant "
       "that one, correct the report below."
@@ -205,12 +206,13 @@ view Option(number: Int, answer: Answer, label: Str, children: view()) {
 
 view PlaceOption(number: Int, question: Question, candidate: Candidate) {
   live place = desk.list.places[candidate.id]
+  live has_code = @place.has_code(question.step.topic.spelling)
   live support = candidates.supporting_names(desk.names, question, candidate.id)
 
   <Option number={number} answer={answers.pick(@place)} label="{@place.name}, {@place.code.text}">
     <span>
       <strong>
-        if candidate.likeness < candidates.plausible {
+        if @has_code or candidate.likeness < candidates.plausible {
           {@place.name}
         } else {
           <Compared name={@place.name} other={question.written()}/>
@@ -228,7 +230,7 @@ view PlaceOption(number: Int, question: Question, candidate: Candidate) {
       }
     </span>
     <span class="likeness" class.is-faint={candidate.likeness < candidates.plausible}>
-      "{candidate.likeness}% alike"
+      if @has_code { "Same code" } else { "{candidate.likeness}% alike" }
     </span>
   </Option>
 }
