@@ -24,6 +24,22 @@ test "the same reports come to the same in 20 sheets" {
     == List.filled_by(4000, at => "Team {at / 200}, {at % 200 + 2}: {at + 1}")
 }
 
+test "4,000 reports that give codes are all placed without a question" {
+  set_time_limit(120s)
+  tab = open_tab("/")
+  tab.add_file("places.csv", "text/csv", large_country.gazetteer_text().bytes)
+  tab.add_file("Team.csv", "text/csv", (reports_heading + large_country.coded_rows()).bytes)
+  tab.drop_files("Gazetteer", ["places.csv"])
+  tab.drop_files("Reports", ["Team.csv"])
+  tab.click("Tune")
+  expect tab.is_visible("No match rests on an equivalence.")
+  tab.click("Confirm")
+  expect tab.is_visible("Every name is settled") and ledger(tab) == as_ledger([reported, 0, 0, 0])
+  for target in ["Results", "Coded reports", "Download CSV"] { tab.click(target) }
+  coded = csv.rows(tab.downloads()[0].text(), ',')[1..]
+  expect coded.map(cells => cells[9]) == large_country.villages_sent()
+}
+
 // Goes through every screen with the reports in this many files, and returns the coded reports.
 fn work_through(file_count: Size) -> List<List<Text>> {
   tab = open_tab("/")

@@ -101,6 +101,18 @@ fn all_sent() -> List<Sent> {
 
 pub fn report_rows() -> Text { all_sent().map(it => it.line()).join("\n") }
 
+// The same reports with a code for each village, under the codes or names of its areas, or blanks.
+pub fn coded_rows() -> Text {
+  lines = all_sent().map(sent => {
+    areas = [codes(sent.village)[..2], names_of(sent.village)[..2], ["", ""]][sent.households % 3]
+    "{areas.join(",")},v{sent.village},{sent.households}"
+  })
+
+  lines.join("\n")
+}
+
+pub fn villages_sent() -> List<Text> { all_sent().map(sent => codes(sent.village)[2]) }
+
 // The households in a village, a district, a province and none, before anything is answered.
 pub fn unanswered_households() -> List<Int> {
   var sums = List.filled(4, 0)
