@@ -42,7 +42,14 @@ fn Place.plain_code(self) -> Text? {
 }
 
 // Whether a plain spelling is this place's code.
-pub fn Place.has_code(self, spelled: Str) -> Bool { @plain_code() == spelled }
+pub fn Place.has_code(self, spelled: Str) -> Bool {
+  claim result
+    == (spelling.plain(@code.text) == spelled
+      and not @is_code_made_up
+      and not spelling.is_blank(spelled))
+
+  @plain_code() == spelled
+}
 
 // The code was already given to a place of another name, or in another district or province.
 pub data CodeTaken { by: PlaceId }
@@ -55,6 +62,16 @@ pub type Gazetteer {
   claim every place in @places { has_right_parent(@places, place) }
   claim every code, id in @by_code { id < @places.size and @places[id].code == code }
   claim every id in 0..@places.size { @by_code.get(@places[id].code) == id }
+  claim every spelled, ids in @by_plain_code {
+    every at, id in ids {
+      id < @places.size and @places[id].has_code(spelled) and not ids[..at].has(id)
+    }
+  }
+  claim every id, place in @places {
+    if place.plain_code() is some(spelled) {
+      @by_plain_code.get(spelled) is some(ids) and ids.has(id)
+    }
+  }
 
 // A village is in a district, a district is in a province, and a province is in nothing.
 fn has_right_parent(places: [Place], place: Place) -> Bool {
@@ -112,12 +129,20 @@ pub fn Gazetteer.find(self, code: Code) -> PlaceId? {
 // Returns each place at this level, in this area, whose code has this plain spelling. There are
 // several if their codes differ only in capitals, accents or punctuation.
 pub fn Gazetteer.coded(self, spelled: Str, level: Level, area: PlaceId?) -> List<PlaceId> {
+  claim every id: PlaceId {
+    result.has(id) == (@is_choice(id, level, area) and @places[id].has_code(spelled))
+  }
+
+  claim if result.size > 1 { result[0] != result[1] }
+
   ids = @by_plain_code.get(spelled) else return []
   ids.filter(id => @is_choice(id, level, area))
 }
 
 // Whether a plain spelling is the code of a place at this level, anywhere in the country.
 pub fn Gazetteer.is_code(self, spelled: Str, level: Level) -> Bool {
+  claim result == any place in @places { place.code.level == level and place.has_code(spelled) }
+
   not @coded(spelled, level, none).is_empty()
 }
 

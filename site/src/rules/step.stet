@@ -46,6 +46,36 @@ pub fn decide(names: Index, given: Answers, report: Report, level: Level, area: 
     }
   }
 
+  // A code is matched without asking, whatever namesakes its place has, unless the cell could mean
+  // another place in the area too, or the person has said otherwise.
+  claim every id: PlaceId {
+    if is_only_reading(names, asked, area, id)
+        and not given.has(Topic { ..asked, report: report.id })
+        and (not given.has(asked) or picks(given.get(asked), names.list.places[id])) {
+      result.verdict == :matched(id)
+    }
+  }
+
+  // A code is never taken for another. With no answer, it's matched only to a place that has that
+  // very text as its code or as a name, whatever the equivalences are.
+  claim if result.verdict is :matched(id)
+      and names.list.is_code(asked.spelling, level)
+      and not given.has(asked)
+      and not given.has(Topic { ..asked, report: report.id }) {
+    spelling.plain(names.list.places[id].code.text) == spelling.plain(report.name(level))
+      or names.list.places[id].has_name(spelling.plain(report.name(level)))
+  }
+
+  // If its own place is in the area, only a pick for this very report sends it to another.
+  claim every other: PlaceId {
+    if result.verdict is :matched(id)
+        and other != id
+        and names.list.is_choice(other, level, area)
+        and names.list.places[other].has_code(asked.spelling) {
+      picks(given.get(Topic { ..asked, report: report.id }), names.list.places[id])
+    }
+  }
+
   // A pick or a "can't tell" for this report is obeyed, whatever the spelling fits or has been
   // taught, and it's the answer that a review of the step would change.
   spec personal = Topic { ..asked, report: report.id }
@@ -100,6 +130,17 @@ pub fn decide(names: Index, given: Answers, report: Report, level: Level, area: 
   Step { topic, area, contenders, verdict }
 }
 
+// Whether the spelling is the code of this place, and neither the code nor a name of any other.
+spec fn is_only_reading(names: Index, topic: Topic, area: PlaceId?, id: PlaceId) -> Bool {
+  names.list.is_choice(id, topic.level, area)
+    and names.list.places[id].has_code(topic.spelling)
+    and every other, place in names.list.places {
+      if other != id and names.list.is_choice(other, topic.level, area) {
+        not place.has_code(topic.spelling) and not names.is_called(other, topic.spelling)
+      }
+    }
+}
+
 fn topic_for(list: Gazetteer, name: Str, level: Level, area: PlaceId?) -> Topic {
   claim result.level == level and result.spelling == spelling.plain(name) and result.report is none
 
@@ -121,7 +162,8 @@ pub fn find_contenders(
   claim every id in result { names.list.is_choice(id, topic.level, area) }
   claim if result.size > 1 { result[0] != result[1] }
 
-  // No namesake is overlooked, and no place is in the running without a reason.
+  // No namesake is overlooked, and no place is in the running without a reason. For a cell that
+  // isn't a code, only names count.
   claim every id: PlaceId {
     if names.list.is_choice(id, topic.level, area)
         and given.get(topic) != :cannot_tell
@@ -130,6 +172,27 @@ pub fn find_contenders(
         == (names.is_called(id, topic.spelling)
           or (chosen(names.list, given, topic, area) is some(taught)
             and names.is_called(id, names.list.places[taught].name)))
+    }
+  }
+
+  // A code's own place is in the running, and so is any whose name it fits, or that it was taught.
+  claim every id: PlaceId {
+    if names.list.is_choice(id, topic.level, area)
+        and given.get(topic) != :cannot_tell
+        and (names.list.places[id].has_code(topic.spelling) or not result.is_empty()) {
+      result.has(id)
+        == (names.list.places[id].has_code(topic.spelling)
+          or names.is_called(id, topic.spelling)
+          or (chosen(names.list, given, topic, area) is some(taught)
+            and not names.list.places[taught].has_code(topic.spelling)
+            and names.is_called(id, names.list.places[taught].name)))
+    }
+  }
+
+  claim every id: PlaceId {
+    if is_only_reading(names, topic, area, id)
+        and (not given.has(topic) or picks(given.get(topic), names.list.places[id])) {
+      result == [id]
     }
   }
 
