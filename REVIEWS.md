@@ -129,3 +129,119 @@ with no warning unless one is mentioned.
   Paste does say so.
 - **A comma splits Other names.** "Bagh, Upper" makes Upper a name of that village, and a report of
   Upper is matched to it.
+
+## 2027-01-08, at 1c86cda
+
+I looked where the review above didn't, in Chromium, with the same defaults. No code has changed
+since, so its bugs stand, and these are numbered on from them.
+
+I tried counts, the gazetteer's columns, a new edition of it, equivalences that meet, Undo while
+typing, and giving the page its own downloads. I saw no proved claim fail, and no crash. Also
+without a bug: a held Enter, and Ctrl+Z in Correct; a list of spellings resaved with semicolons,
+added twice and sorted; Correct while the storage is full; 110 answers in a row among 39,600
+villages; a million blank rows; 16,384 columns (6 seconds a step at most); and 400 random steps.
+
+### Bugs, worst first
+
+**9. Two counts on two lines of a cell are run together.**
+
+- Input: a team puts two villages in one row, with a line for each.
+
+      Darwan,Shorab,"Kariz
+      Deh Now","85
+      120"
+
+- Right: the report has no count, and is pointed out, as it is with 85 and 12. README.md says that a
+  count that isn't a whole number isn't guessed, and a line break doesn't part thousands.
+- Seen: "1 report of 85,120 households", with no warning. It's the same when the cells are pasted
+  with tabs. If the village is just Kariz, nothing is asked, and the download counts 85120 there.
+
+**10. The gazetteer's village codes are taken from the wrong column.** In both cases the report is
+`North,East,Bagh,10`, and only the picker shows which column was taken.
+
+- Input (a): `Province,District,Village ID,Village,Village pcode` and `North,East,1,Bagh,XA0101001`.
+- Right: XA0101001, or a request to choose the column.
+- Seen: its official village code is 1, with no warning.
+- Input (b), a list of villages in a country that has subdistricts:
+
+      Name,Pcode,ADM1_EN,ADM1_PCODE,ADM2_EN,ADM2_PCODE,ADM3_EN,ADM3_PCODE
+      Bagh,XA010101001,North,XA01,East,XA0101,Bagh,XA010101
+      Nawa,XA010101002,North,XA01,East,XA0101,Bagh,XA010101
+
+- Right: XA010101001, or a request to choose the columns. The list has two villages.
+- Seen: Paste says "1 village", with no warning. The report is placed at "Village" with the
+  subdistrict's code, XA010101, and a report of Nawa isn't matched.
+
+**11. Sorting the gazetteer loses learned spellings, and brings back an overruled match.**
+
+- Input: the gazetteer `Province,District,Village,Village code`, with `North,East,Bagh,V1` and
+  `North,EAST,Nawa,V2`. The reports are `North,East,Bog,10` and `North,East,Nawa,5`. Confirm Bog as
+  Bagh, say "Can't tell" for every report of Nawa, and download the learned spellings. Then paste
+  the gazetteer again, with its two rows swapped.
+- Right: both answers hold. No place, name or village code has changed, and README.md says that East
+  and EAST are one area.
+- Seen: Learned spellings is empty, Bog is open again, and Nawa is coded V2. There's no notice. The
+  downloaded list is refused too: "1 didn't fit this gazetteer".
+
+**12. A repeated Chinese character is overlooked as a doubled letter.**
+
+- Input: a gazetteer whose district East, in North, has 毛村 (V1) and 二团 (V2, Regiment 2). The
+  reports there are of 毛毛村 and 二二团 (Regiment 22).
+- Right: both are asked about, as Camp 11 is beside Camp 1. Each character is a syllable or a
+  numeral, and where README.md speaks of them, it says that one "doesn't count as a letter".
+- Seen: they're coded V1 and V2, with no question.
+
+**13. Typing in one row of a file brings back a match that was overruled for another.**
+
+- Input: add a file with the headings `Province,District,Village,Households,Note`, whose line breaks
+  are all CR LF, even the one in the note.
+
+      Darwan,Shorab,Kariz,10,"tents
+      water"
+      Darwan,Shorab,Deh Now,5,food
+
+  Review Kariz, and pick Tappa Zard, "Only for row 2". In the Paste box, type an s after "food".
+- Right: row 2 stays XA0102007. It wasn't touched, and README.md says that an answer stays with its
+  row through an edit to other rows.
+- Seen: it's coded Kariz, XA0102006. Paste lists the answer, but says that "its row was changed or
+  removed".
+
+**14. Adding an equivalence stops another from working.**
+
+- Input: `Qarasu,Yakhchal,Nava,10`. On Tune, add `v = w`, which matches it to Nawa. Then add
+  `aw = ow`, as one would for Deh Naw.
+- Right: it's still Nawa. The two differ only by v and w, and that switch is still on.
+- Seen: it's "Not found", and its 10 households go back to the district, with no warning. Likewise
+  `kh = x`, which the box gives as its example, parts Aq Hisar from Ak Hisar while `q = k` is on.
+
+**15. After the same text is pasted again, the next edit has no Undo step of its own.**
+
+- Input: `Darwan,Shorab,Karez Kalan,10`, confirmed as Kariz. In the Paste box, select all, and paste
+  the very same text, as when the clipboard still has it. Type a 0 at the end, and press Undo.
+- Right: the count is 10 again, and the answer stays.
+- Seen: the answer is undone too, and Karez Kalan is open. If the page was reloaded before that
+  paste, and the text is then deleted, Undo is disabled. Only the box's own Ctrl+Z brings it back.
+
+### For the owner to decide
+
+An owner could have wanted these, but I saw each mislead or get in the way.
+
+- **A report for a whole district is coded to its chief village** if the two share a name.
+  `North,East,East district,500` goes to the village East, since "district" is ignored.
+- **Two-letter labels aren't protected.** Zone QQ is coded as Zone KK, and Zone OO as Zone UU, where
+  only the second is listed.
+- **A sum above its reports is counted, and not pointed out,** as in a pivot table.
+  `Darwan,Shorab,,30`, followed by Shorab's reports of 10 and 20, comes to 60 households.
+- **Coded reports that are pasted back as the only sheet come out with nine headings twice.** After
+  Kariz is corrected to Deh Now, the first "Official village code" is still Kariz's. With two sheets
+  the old columns are marked "(as sent)".
+- **Taking back a "can't tell" doesn't restore the learned spelling that it replaced.** Yesterday's
+  spelling is gone, and the name is open.
+- **A name that has turned into question marks is taken for a blank,** as in `North,?????,Bagh,1`.
+  The village is then matched anywhere in the province, with no question.
+- **A team with nothing to report stops all the figures** if its file has just the headings. It's
+  refused until its sheet is cleared or removed.
+- **Learned spellings can't be seen, downloaded or added after New day,** until there are reports.
+- **Tune is slow if unknown names have no district, in a province of just under 5,000 villages.**
+  With 4,900 villages and 40 such names, each switch took 3.5 seconds. With longer names, and two
+  other names for each village, it took 13.
