@@ -10,6 +10,10 @@ test "a count that could mean two things, or none, isn't guessed" {
     is none
 }
 
+test "a fraction, or two counts in one cell, isn't read as thousands" {
+  expect read_count(each("0,500", "۰,۵۰۰", "01,200", "1 200,500", "85\n120", "85\t120")) is none
+}
+
 test "any count reads back" (count: u32) { expect read_count(Int(count).with_commas()) == count }
 
 test "a report with no count is kept, and a spreadsheet's own totals aren't" {

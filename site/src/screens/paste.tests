@@ -182,3 +182,13 @@ test "no report goes missing among stray quotes unless Paste says so" (
   tab.paste("Reports", text.replace(",", [",", ";", "\t"][separator % 3]))
   expect tab.is_visible("4 reports of 4 households") == (tab.count(css(".source .alert")) == 0)
 }
+
+test "a count that may be a fraction is in no total, and is pointed out" {
+  counts = ["0,500", "0 500", "1,200", "1 200", "007", "0"]
+  tab = open_tab("/")
+  tab.paste("Reports", "District,Village,HH\n" + counts.map(it => ",Bagh,\"{it}\"").join("\n"))
+  expect tab.is_visible("6 reports of 2,407 households")
+  expect tab.texts(css(".source .alert")) == [
+    "In rows 2, 3, the households aren’t a whole number, so they’re in no total until that’s corrected.",
+  ]
+}
