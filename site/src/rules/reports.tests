@@ -16,6 +16,23 @@ test "a fraction, or two counts in one cell, isn't read as thousands" {
 
 test "any count reads back" (count: u32) { expect read_count(Int(count).with_commas()) == count }
 
+test "digits in groups are a count only if that's how the number's thousands are written" {
+  thousands_marks = [",", " ", "\u{a0}", "\u{2009}", "\u{202f}"]
+  marks = thousands_marks[..] + [".", "'", ", ", "\t", "\n", "\r", "\u{85}", "\u{2028}"]
+  groups: List<Text> = ["0", "1", "07", "85", "000", "007", "120", "1200"]
+  tails = marks.flat_map(mark => groups.map(group => Text("{mark}{group}")))
+  first = groups[each(0..groups.size)]
+  for tail in tails.filter(it => it != ".0") {
+    for last in [""] + tails.filter(it => it.ends_with("120")) {
+      written = first + tail + last
+      number = written.bytes.filter(it => it.is_digit()).utf8_lossy().to_int() else panic("digits")
+      is_right = thousands_marks.any(mark => number.with_commas().replace(",", mark) == written)
+      expect (written, read_count(written))
+        == (written, if is_right { u32.of(number) } else { none })
+    }
+  }
+}
+
 test "a report with no count is kept, and a spreadsheet's own totals aren't" {
   batch = read_batch("Darwan,,Bagh,12\nDarwan,,Qala,many\nDarwan Total,,,12\n,,TOTAL:,12")
   expect batch.reports.map(report => report.count) == [12, none]
