@@ -1,7 +1,8 @@
 import ./fixtures { read_batch }
 
 test "a count is read however its thousands and digits are written" {
-  expect read_count(each("1200", "1,200", "1 200", "1\u{a0}200", "1200.0", "۱۲۰۰")) == 1200
+  expect read_count(each("1200", "1,200", "1 200", "1\u{a0}200", "1\u{2009}200", "1200.0", "۱۲۰۰"))
+    == 1200
   expect read_count("0") == 0
 }
 
@@ -17,8 +18,7 @@ test "a fraction, or two counts in one cell, isn't read as thousands" {
 test "any count reads back" (count: u32) { expect read_count(Int(count).with_commas()) == count }
 
 test "digits in groups are a count only if that's how the number's thousands are written" {
-  thousands_marks = [",", " ", "\u{a0}", "\u{2009}", "\u{202f}"]
-  marks = thousands_marks[..] + [".", "'", ", ", "\t", "\n", "\r", "\u{85}", "\u{2028}"]
+  marks = [",", " ", "\u{a0}", "\u{202f}", ".", "'", ", ", "\t", "\n", "\r", "\u{85}", "\u{2028}"]
   groups: List<Text> = ["0", "1", "07", "85", "000", "007", "120", "1200"]
   tails = marks.flat_map(mark => groups.map(group => Text("{mark}{group}")))
   first = groups[each(0..groups.size)]
@@ -26,7 +26,8 @@ test "digits in groups are a count only if that's how the number's thousands are
     for last in [""] + tails.filter(it => it.ends_with("120")) {
       written = first + tail + last
       number = written.bytes.filter(it => it.is_digit()).utf8_lossy().to_int() else panic("digits")
-      is_right = thousands_marks.any(mark => number.with_commas().replace(",", mark) == written)
+      spaced = written.replace("\u{a0}", " ").replace("\u{202f}", " ")
+      is_right = [",", " "].any(mark => number.with_commas().replace(",", mark) == spaced)
       expect (written, read_count(written))
         == (written, if is_right { u32.of(number) } else { none })
     }
