@@ -1,4 +1,4 @@
-import test_tabs { css, open_tab, role }
+import test_tabs { BrowserTab, css, open_tab, role }
 import ../example/example
 import ./visits { ledger }
 
@@ -191,4 +191,47 @@ test "a count that may be a fraction is in no total, and is pointed out" {
   expect tab.texts(css(".source .alert")) == [
     "In rows 2, 3, the households aren’t a whole number, so they’re in no total until that’s corrected.",
   ]
+}
+
+// Returns the rows that Paste points out as sums, as it names them.
+fn sums_among(tab: BrowserTab) -> List<Text> {
+  tab.texts(css(".source .alert")).filter_map(alert => {
+    (rows, some(_)) = alert.cut_text(", the households equal the sum") else return none
+    Text(rows)
+  })
+}
+
+test "every sum is pointed out, though the first district has just one village" {
+  rows = """
+    Province,District,Village,Households
+    Darwan,Markaz,Deh Now,7
+    ,,,7
+    Darwan,Shorab,Kariz,10
+    Darwan,Shorab,Deh Now,20
+    ,,,30
+    Darwan,Khoshdara,Sabzwar,5
+    Darwan,Khoshdara,Juy Daraz,6
+    ,,,11
+    ,,,48
+    """
+  tab = open_tab("/")
+  tab.paste("Reports", rows)
+  expect tab.is_visible("9 reports of 144 households")
+  expect sums_among(tab) == ["In rows 3, 6, 9, 10"]
+}
+
+test "a village called Sum is pointed out, but not another, or a sum of nothing" {
+  tab = open_tab("/")
+  tab.type("Reports", "Village,Households\nBarfak,10\nKotal,20\nSum,30")
+  expect sums_among(tab) == ["In row 4"]
+  for rows in ["Barfak,10\nKotal,10\nNawa,20", "Barfak,0\nSum,0"] {
+    tab.type("Reports", "Village,Households\n{rows}")
+    expect sums_among(tab) == []
+  }
+}
+
+test "a sum with no label is pointed out after a total that was left out" {
+  tab = open_tab("/")
+  tab.paste("Reports", "Village,Households\nBarfak,10\nKotal,20\nTotal,30\nNawa,5\nBagh,6\n,11")
+  expect sums_among(tab) == ["In row 7"]
 }
