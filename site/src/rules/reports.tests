@@ -118,3 +118,35 @@ test "a sum is pointed out whatever it's called, and no report of a village is" 
   lines.append(["{labels[groups[0].1 % labels.size]},{whole}", "Darwan,,,{whole + 1}"])
   expect likely_sums(read_batch(lines.join("\n")).reports) == sums + [lines.size]
 }
+
+// A sheet is written a line at a time, so it's known which lines are sums. A `total` is one that's
+// left out, and a `lookalike` is a village that happens to have as many households as a sum.
+type Line = village | no_village | no_households | lookalike | subtotal | grand_total | total
+
+test "just the sums are pointed out, however few reports each has" (drawn: [(Line, u8); 10]) {
+  labels = [",,", "Sum,,", ",,Sum", "Darwan,Shorab,SUM:", "Итого,-,-", ",,Total Shorab"]
+  var text = "", sums = List<Size>(), group = 0, whole = 0
+  for at, (line, pick) in drawn {
+    label = labels[pick % labels.size]
+    (names, count) = match line {
+      :village => ("Darwan,Shorab,Bagh", whole + 1)
+      :no_village => (label, whole + 1)
+      :no_households => (label, 0)
+      :lookalike => (",,Sumbul", group)
+      :subtotal => (label, group)
+      :grand_total => (label, whole)
+      :total => (",Shorab total,", group)
+    }
+
+    text.add("{names},{count}\n")
+    if line is :subtotal | :grand_total and count > 0 { sums.push(at + 2) }
+    if line is :subtotal | :grand_total | :total {
+      group = 0
+    } else {
+      group += count
+      whole += count
+    }
+  }
+
+  expect likely_sums(read_batch(text).reports) == sums
+}
