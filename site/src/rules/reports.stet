@@ -134,33 +134,32 @@ fn is_total(row: Row, layout: Layout) -> Bool {
 }
 
 // Returns the numbers of the rows that look like sums, whatever their labels: they name no village,
-// and add up several reports above. That may be chance, so they're only pointed out.
-pub fn likely_sums(all: [Report]) -> List<Size> {
-  var numbers = List<Size>(), since_last_sum = Run {}, so_far = Run {}
-  for report in all {
-    village = spelling.plain(report.village)
-    if (spelling.is_blank(village) or begins_like_a_sum(village))
-        and (since_last_sum.is_summed_by(report) or so_far.is_summed_by(report)) {
+// and add up the reports above. That may be chance, so they're only pointed out.
+pub fn likely_sums(batch: Batch) -> List<Size> {
+  var numbers = List<Size>(), so_far = 0, since_sum = 0, since_sum_or_total = 0, totals_passed = 0
+  for report in batch.reports {
+    totals_above = batch.total_rows.partition_point(number => number < report.row.number)
+    if totals_above > totals_passed { since_sum_or_total = 0 }
+    totals_passed = totals_above
+
+    count = report.households()
+    is_a_sum = count > 0 and [so_far, since_sum, since_sum_or_total].has(count)
+    if is_a_sum and could_label_a_sum(spelling.plain(report.village)) {
       numbers.push(report.row.number)
-      since_last_sum = Run {}
+      since_sum = 0
+      since_sum_or_total = 0
     } else {
-      since_last_sum.add(report)
-      so_far.add(report)
+      so_far += count
+      since_sum += count
+      since_sum_or_total += count
     }
   }
 
   numbers
 }
 
-data Run { reports: Int = 0, households: Int = 0 }
-
-fn Run.add(edit self, report: Report) {
-  if report.households() > 0 { @reports += 1 }
-  @households += report.households()
-}
-
-fn Run.is_summed_by(self, report: Report) -> Bool {
-  @reports > 1 and report.households() == @households
+fn could_label_a_sum(village: Str) -> Bool {
+  spelling.is_blank(village) or village == "sum" or begins_like_a_sum(village)
 }
 
 // Reads 1200, 1,200, 1 200 or 1200.0, in the digits of any script. It refuses 1.200, 12,5,

@@ -116,7 +116,7 @@ test "a sum is pointed out whatever it's called, and no report of a village is" 
   }
 
   lines.append(["{labels[groups[0].1 % labels.size]},{whole}", "Darwan,,,{whole + 1}"])
-  expect likely_sums(read_batch(lines.join("\n")).reports) == sums + [lines.size]
+  expect likely_sums(read_batch(lines.join("\n"))) == sums + [lines.size]
 }
 
 // A sheet is written a line at a time, so it's known which lines are sums. A `total` is one that's
@@ -148,5 +148,5 @@ test "just the sums are pointed out, however few reports each has" (drawn: [(Lin
     }
   }
 
-  expect likely_sums(read_batch(text).reports) == sums
+  expect likely_sums(read_batch(text)) == sums
 }

@@ -32,7 +32,7 @@ fn find(sheet: ReadSheet, repeated: [Size]) -> List<Text> {
     found.push("Left out as the sheet’s own totals: {rows}.")
   }
 
-  if name_any(sheet, reports.likely_sums(batch.reports)) is some(rows) {
+  if name_any(sheet, reports.likely_sums(batch)) is some(rows) {
     found.push(
       "In {rows}, the households equal the sum of the rows above. "
         + "Remove any total that the sheet added up, or they’re counted twice."
