@@ -1,0 +1,71 @@
+// Which column is read, from Paste through to the figures and codes.
+import csv
+import test_tabs { BrowserTab, css, open_tab }
+import ../rules/fixtures { reports_heading }
+import ./visits { coded_lines, grand_total, open_with_sheets }
+
+with test_tabs
+
+fn open_with_sheet(text: Str) -> BrowserTab { open_with_sheets([("Clinic", text)]) }
+
+fn refusal(tab: BrowserTab) -> Text { tab.texts(css(".source .alert.danger")).join(" ") }
+
+fn village_codes(tab: BrowserTab) -> List<Text> {
+  csv.rows(coded_lines(tab).join("\n"), ',')[1..].map(cells => cells[cells.size - 4])
+}
+
+test "a household's size isn't taken for the households" {
+  tab = open_with_sheet("""
+    Province,District,Village,Household size,Number of households
+    Darwan,Shorab,Kariz,7,120
+    Darwan,Shorab,Deh Now,6,85
+    """)
+  expect grand_total(tab) == "2 reports of 205 households"
+  tab.type("Reports", "Province,District,Village,Household size\nDarwan,Shorab,Kariz,7")
+  expect refusal(tab) == "Choose the column for: Households."
+  tab.type("Households column of the reports", "Household size")
+  expect grand_total(tab) == "1 report of 7 households"
+}
+
+test "two headings that could be Households are named, until one is chosen" {
+  tab = open_with_sheet(
+    "Province,District,Village,Total households,Households in need\nDarwan,Shorab,Kariz,500,40"
+  )
+  expect refusal(tab)
+    == "Choose the column for: Households. Households could be “Total households” or “Households in need”."
+  expect grand_total(tab) == "No total, since Clinic is refused"
+  tab.type("Households column of the reports", "Households in need")
+  expect grand_total(tab) == "1 report of 40 households"
+}
+
+test "a gazetteer with subdistricts is refused until its village and its code are chosen" {
+  set_time_limit(120s)
+  (name, code) = each(("Name", "Pcode"), ("ADM4_EN", "ADM4_PCODE"))
+  tab = open_tab("/")
+  tab.paste("Reports", "{reports_heading}North,East,Bagh,10\nNorth,East,Nawa,5")
+  tab.paste(
+    "Gazetteer",
+    """
+      {name},{code},ADM1_EN,ADM1_PCODE,ADM2_EN,ADM2_PCODE,ADM3_EN,ADM3_PCODE
+      Bagh,XA010101001,North,XA01,East,XA0101,Bagh,XA010101
+      Nawa,XA010101002,North,XA01,East,XA0101,Bagh,XA010101
+      """,
+  )
+  codes = "Village code could be “{code}” or “ADM3_PCODE”."
+  expect refusal(tab)
+    == "Choose the column for: Village, Village code. Village could be “{name}” or “ADM3_EN”. {codes}"
+  tab.type("Village column of the gazetteer", name)
+  expect refusal(tab) == "Choose the column for: Village code. {codes}"
+  tab.type("Village code column of the gazetteer", code)
+  expect tab.is_visible("2 villages in 1 district and 1 province")
+  expect village_codes(tab) == ["XA010101001", "XA010101002"]
+}
+
+test "beside a Village ID and a Village pcode, only the code has to be chosen" {
+  tab = open_tab("/")
+  tab.paste("Gazetteer", "Province,District,Village ID,Village,Village pcode\nNorth,East,1,Bagh,X1")
+  expect refusal(tab)
+    == "Choose the column for: Village code. Village code could be “Village ID” or “Village pcode”."
+  tab.type("Village code column of the gazetteer", "Village pcode")
+  expect tab.is_visible("1 village in 1 district and 1 province")
+}
