@@ -14,7 +14,7 @@ import ./rules/totals
 import ./rules/tuning
 import ./saved
 
-pub live gazetteer_reading = read(saved.gazetteer, gazetteer_sheet.wanted, gazetteer_sheet.read)
+pub live gazetteer_reading = read(saved.gazetteer, :gazetteer, gazetteer_sheet.read)
 
 pub live today = day.read(saved.reports)
 pub live refused = @today.sheets.filter(it => it.is_refused())

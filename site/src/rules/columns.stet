@@ -1,7 +1,7 @@
 // Finds which of a sheet's columns holds what.
 import json { Json }
 import ./gazetteer { Level }
-import ./sheet { Row, Unreadable }
+import ./sheet { Row, Sheet, Unreadable }
 import ./spelling
 
 pub table Column | label: Str {
@@ -18,14 +18,29 @@ pub table Column | label: Str {
 
 pub Column is Json
 
+// The two kinds of list that are pasted.
+pub type Listing = gazetteer | reports
+
+pub fn wanted(listing: Listing) -> List<Column> {
+  match listing {
+    :gazetteer => [
+      :province, :province_code, :district, :district_code, :village, :village_code, :other_names,
+    ]
+    :reports => [:province, :district, :village, :households, :team]
+  }
+}
+
 // How a column's heading usually begins, best first and without its spaces.
-table usual_headings(column: Column) -> Str {
-  :team                       => "team agency organisation organization partner reportedby"
-  :province or :province_code => "province adm1 admin1 governorate state region"
-  :district or :district_code => "district adm2 admin2 county"
-  :village or :village_code   => "village settlement community place location adm3 admin3"
-  :other_names                => "othernames alternatenames alternativenames altname aliases"
-  :households                 => "households hh hhs families"
+fn usual_headings(listing: Listing, column: Column) -> Text {
+  match column {
+    :team => "team agency organisation organization partner reportedby"
+    :province | :province_code => "province adm1 admin1 governorate state region"
+    :district | :district_code => "district adm2 admin2 county"
+    :village | :village_code => "village settlement community place location adm3 admin3"
+      + (if listing == :gazetteer { " adm4 admin4" } else { "" })
+    :other_names => "othernames alternatenames alternativenames altname aliases"
+    :households => ""
+  }
 }
 
 pub table name_column(level: Level) -> Column {
@@ -44,36 +59,60 @@ pub table code_column(level: Level) -> Column {
 // column.
 pub type Picked = Map<Column, Text>
 
-pub type Layout { positions: Map<Column, Size> }
+// `rivals` has the headings that could each be a column, of which none was taken.
+pub type Layout { positions: Map<Column, Size> = Map(), rivals: Map<Column, List<Text>> = Map() }
 
-pub fn Layout.new(headings: [Text], wanted: [Column], picked: Picked) -> Layout {
-  var positions = Map<Column, Size>()
-  for column in wanted {
+pub fn Layout.new(source: Sheet, listing: Listing, picked: Picked) -> Layout {
+  var layout = Layout {}
+  for column in wanted(listing) {
     heading = picked.get(column)
     if heading == "" { continue }
-    found = headings.find_where(it => heading == it) else guess(headings, column) else continue
-    positions[column] = found
-  }
+    if source.headings.find_where(it => heading == it) is some(at) {
+      layout.positions[column] = at
+      continue
+    }
 
-  Layout { positions }
-}
-
-fn guess(headings: [Text], column: Column) -> Size? {
-  squeezed = headings.map(heading => spelling.plain(heading).replace(" ", ""))
-  is_code = column is :province_code | :district_code | :village_code
-  endings: List<Text> = if is_code { ["pcode", "code", "id"] } else { ["", "name", "en", "nameen"] }
-  for start in usual_headings(column).words() {
-    if squeezed.find_where(it => endings.any(ending => it == start + ending)) is some(at) {
-      return at
+    found = fitting(source.written_headings, listing, column)
+    if found.size > 1 and allows_no_rival(listing, column) {
+      layout.rivals[column] = found.sorted().map(at => source.headings[at])
+    } else if found.first() is some(best) {
+      layout.positions[column] = best
     }
   }
 
-  match column {
-    :village => squeezed.find("name")
-    :village_code => squeezed.find_where(it => it is "pcode" | "code")
-    :households => squeezed.find_where(it => it.contains("households") or it.contains("families"))
-    else => none
+  layout
+}
+
+// A wrong guess at one of these would give figures or codes that look right.
+table allows_no_rival(listing: Listing, column: Column) -> Bool {
+  :reports   | :households               => true
+  :gazetteer | :village or :village_code => true
+  _          | _                         => false
+}
+
+// Returns the position of each heading that could be this column, best first.
+fn fitting(headings: [Text], listing: Listing, column: Column) -> List<Size> {
+  positions = List.filled_by(headings.size, at => Size(at))
+  spelled = headings.map(heading => spelling.plain(heading))
+  squeezed = spelled.map(heading => heading.replace(" ", ""))
+  is_code = column is :province_code | :district_code | :village_code
+  endings: List<Text> = if is_code { ["pcode", "code", "id"] } else { ["", "name", "en", "nameen"] }
+  var found = List<Size>()
+  for start in usual_headings(listing, column).words() {
+    found.append(positions.filter(at => endings.any(ending => squeezed[at] == start + ending)))
   }
+
+  found + positions.filter(at => match column {
+    :village => squeezed[at] == "name"
+    :village_code => squeezed[at] is "pcode" | "code"
+    :households => squeezed[at] is "hh" | "hhs" or mentions_households(spelled[at])
+    else => false
+  })
+}
+
+// "Household size" doesn't, though its letters do once they're run together.
+fn mentions_households(spelled: Str) -> Bool {
+  spelled.words().list().any(word => word is "households" | "families")
 }
 
 pub fn Layout.position(self, column: Column) -> Size? { @positions.get(column) }
@@ -87,8 +126,13 @@ pub fn Layout.cell(self, row: Row, column: Column) -> Text {
 }
 
 pub fn Layout.insist_on(self, needed: [Column]) fails Unreadable {
-  missing = needed.filter(column => not @positions.has(column)).map(column => column.label)
-  if not missing.is_empty() {
-    fail Unreadable { message: "Choose the column for: {missing.join(", ")}." }
+  missing = needed.filter(column => not @positions.has(column))
+  if missing.is_empty() { return }
+
+  var message = "Choose the column for: {missing.map(column => column.label).join(", ")}."
+  for column, headings in @rivals {
+    message.add(" {column.label} could be “{headings.join("” or “")}”.")
   }
+
+  fail Unreadable { message }
 }

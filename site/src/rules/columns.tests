@@ -1,3 +1,8 @@
+fn guess(headings: [Text], column: Column) -> Size? {
+  listing: Listing = if column == :households { :reports } else { :gazetteer }
+  Layout(Sheet.read("{headings.join(",")}\n1"), listing, Map()).position(column)
+}
+
 test "the usual headings are recognized" {
   headings: List<Text> = [
     "ADM1_PCODE", "ADM1_EN", "admin2Name_en", "District code", "Name", "P-code",
@@ -15,7 +20,7 @@ test "a picked heading replaces the guess for as long as the sheet has it" {
   picked[:village] = "Ort"
   picked[:district] = ""
   picked[:households] = "Yesterday's heading"
-  layout = Layout(["Village", "District", "Ort", "HH"], Column.all, picked)
+  layout = Layout(Sheet.read("Village,District,Ort,HH\n1"), :reports, picked)
   expect layout.position(:village) == 2
   expect layout.position(:district) is none
   expect layout.position(:households) == 3

@@ -87,7 +87,7 @@ fn read_sheet(id: SheetId, pasted: Pasted) -> Reading<Batch> {
       and batch.reports.size + batch.total_rows.size == source.rows.size
   }
 
-  reading.read(pasted, reports.wanted, (source, layout) => reports.read(id, source, layout))
+  reading.read(pasted, :reports, (source, layout) => reports.read(id, source, layout))
 }
 
 // Whether a row has to be named with its sheet.

@@ -32,14 +32,14 @@ pub const reports_heading = "Province,District,Village,Households\n"
 
 pub fn read_gazetteer(text: Str) -> Gazetteer {
   source = Sheet.read(text)
-  gazetteer_sheet.read(source, Layout(source.headings, gazetteer_sheet.wanted, Map()))
+  gazetteer_sheet.read(source, Layout(source, :gazetteer, Map()))
 }
 
 pub fn country() -> Gazetteer { read_gazetteer(places_heading + place_rows) }
 
 pub fn read_batch(rows: Str) -> Batch {
   source = Sheet.read(reports_heading + rows)
-  reports.read(first_sheet, source, Layout(source.headings, reports.wanted, Map()))
+  reports.read(first_sheet, source, Layout(source, :reports, Map()))
 }
 
 // The small country, where q and k are the same letter.

@@ -1,13 +1,9 @@
 // Reads a gazetteer from a sheet that has a row for each village.
 import unicode
-import ./columns { Column, Layout, code_column, name_column }
+import ./columns { Layout, code_column, name_column }
 import ./gazetteer { Code, Gazetteer, Level, Place, PlaceId }
 import ./sheet { Row, Sheet, Unreadable }
 import ./spelling
-
-pub const wanted: List<Column> = [
-  :province, :province_code, :district, :district_code, :village, :village_code, :other_names,
-]
 
 // One bad row refuses the whole list. If it were skipped, a village's namesake would look like the
 // only one, and would be matched as certain.

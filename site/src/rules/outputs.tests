@@ -76,7 +76,7 @@ test "every pasted report comes back in the download, whatever its note holds" (
   }
 
   source = Sheet.read(pasted)
-  batch = reports.read(first_sheet, source, Layout(source.headings, reports.wanted, Map()))
+  batch = reports.read(first_sheet, source, Layout(source, :reports, Map()))
   placed = matcher.place_all(country_index(), Map(), batch.reports)
   download = write(coded_reports(country(), source.headings, placed), ',')
   read_back = csv.rows(download, ',')[1..]

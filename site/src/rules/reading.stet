@@ -1,6 +1,6 @@
 // Some pasted text, the columns that were picked for it, and what's read from the two.
 import json { Json }
-import ./columns { Column, Layout, Picked }
+import ./columns { Layout, Listing, Picked }
 import ./sheet { Sheet, Unreadable }
 
 pub data Pasted { text: Text = "", picked: Picked = Map(), picked_for: List<Text> = [] }
@@ -23,12 +23,12 @@ pub data Reading<T> {
 
 pub fn read<T: Owned>(
   pasted: Pasted,
-  wanted: [Column],
+  listing: Listing,
   read_rows: fn(Sheet, Layout) -> T fails Unreadable,
 ) -> Reading<T> {
   if pasted.text.is_blank() { return Reading {} }
   source = Sheet.read(pasted.text) catch problem { return Reading { problem: problem.message } }
-  layout = Layout(source.headings, wanted, pasted.picked_among(source.headings))
+  layout = Layout(source, listing, pasted.picked_among(source.headings))
   split = Reading<T> { headings: source.headings, may_hide_rows: source.may_hide_rows, layout }
   content = read_rows(source, layout) catch problem {
     return Reading { ..split, problem: problem.message }

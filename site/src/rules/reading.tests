@@ -1,3 +1,4 @@
+import ./columns { Column }
 import ./gazetteer_sheet
 import ./report_ids { first_sheet }
 import ./reports { Batch }
@@ -8,7 +9,7 @@ fn text_under(headings: [Text]) -> Text {
 }
 
 fn read_reports(pasted: Pasted) -> Reading<Batch> {
-  read(pasted, reports.wanted, (source, layout) => reports.read(first_sheet, source, layout))
+  read(pasted, :reports, (source, layout) => reports.read(first_sheet, source, layout))
 }
 
 // Expects the column to be taken if just one heading could be it, and else each rival to be named.
@@ -47,7 +48,7 @@ test "a gazetteer's village and code are taken only if nothing else could be" (d
   codes: List<Text> = ["Village ID", "P-code", "Code", "ADM3_PCODE", "ADM4_PCODE", "admin4Pcode"]
   pool = names + codes + ["ADM5_EN", "Village type", "ID", ""]
   headings = drawn.map(at => pool[at % pool.size]) + ["Province", "District"]
-  found = read(Pasted { text: text_under(headings) }, gazetteer_sheet.wanted, gazetteer_sheet.read)
+  found = read(Pasted { text: text_under(headings) }, :gazetteer, gazetteer_sheet.read)
   expect_no_guess(found, :village, headings.map(it => names.has(it)))
   expect_no_guess(found, :village_code, headings.map(it => codes.has(it)))
   expect (found.content is not none)

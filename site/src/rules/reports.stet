@@ -6,8 +6,6 @@ import ./report_ids { SheetId }
 import ./sheet { Row, Sheet, Unreadable }
 import ./spelling
 
-pub const wanted: List<Column> = [:province, :district, :village, :households, :team]
-
 // `count` is none if the households weren't written as a whole number.
 pub data Report {
   id: Text,

@@ -92,7 +92,7 @@ test "the sheet's sums are all named, and just the reports are counted" (rows: [
   source = Sheet.read(
     "Note,Team,Province,District,Village,Households\n" + rows.map(it => it.line()).join("")
   )
-  batch = read(report_ids.first_sheet, source, Layout(source.headings, wanted, Map()))
+  batch = read(report_ids.first_sheet, source, Layout(source, :reports, Map()))
   for at, row in rows { expect batch.total_rows.has(at + 2) == row.is_sum }
   expect batch.reports.map(it => it.households())
     == rows.filter(it => not it.is_sum).map(it => Int(it.count))

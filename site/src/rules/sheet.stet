@@ -8,13 +8,16 @@ pub data Unreadable { message: Text }
 // `number` is the one that a spreadsheet shows beside the row.
 pub data Row { number: Size, cells: List<Text> }
 
-// Every row has a cell for each heading, and no two headings are the same. `may_hide_rows` has the
-// numbers of the rows with a quoted cell that could be several rows, between two stray quotes.
+// Every row has a cell for each heading, and no two headings are the same, though those that were
+// written may be blank or repeated. `may_hide_rows` has the numbers of the rows with a quoted cell
+// that could be several rows, between two stray quotes.
 pub type Sheet {
   pub readonly headings: List<Text>,
+  pub readonly written_headings: List<Text>,
   pub readonly rows: List<Row>,
   pub readonly may_hide_rows: List<Size>,
 }
+  claim @written_headings.size == @headings.size
   claim every row in @rows { row.cells.size == @headings.size }
   claim every at, heading in @headings { not @headings[..at].has(heading) }
 
@@ -35,10 +38,11 @@ pub fn Sheet.read(text: Str) -> Sheet fails Unreadable {
     fail Unreadable { message: "Paste a row of headings, and at least one row under it." }
   }
 
-  headings = distinct_headings(rows.remove(0).cells)
+  written_headings = rows.remove(0).cells
+  headings = distinct_headings(written_headings)
   if is_hashtags(rows[0]) { _ = rows.remove(0) }
   for edit row in rows { row.fit(headings.size) }
-  Sheet { headings, rows, may_hide_rows }
+  Sheet { headings, written_headings, rows, may_hide_rows }
 }
 
 // Returns the rows that aren't blank, and the numbers of those that may hide others.

@@ -4,7 +4,7 @@ import uploads
 import widgets/dialog
 import ../app { Frame }
 import ../desk
-import ../rules/gazetteer_sheet
+import ../rules/columns
 import ../saved
 import ./sheets { ReportsCard }
 import ./source_box { ColumnPicker, SourceBox, SourceButtons }
@@ -118,7 +118,7 @@ view GazetteerCard() {
     if @reading.layout is some(layout) {
       <ColumnPicker
         source={:gazetteer}
-        wanted={gazetteer_sheet.wanted}
+        wanted={columns.wanted(:gazetteer)}
         headings={@reading.headings}
         layout={layout}
       />

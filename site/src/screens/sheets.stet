@@ -5,6 +5,7 @@ import widgets/dialog
 import widgets/tabs
 import widgets/toasts
 import ../desk
+import ../rules/columns
 import ../rules/day { ReadSheet }
 import ../rules/report_ids { SheetId }
 import ../rules/reports { Report }
@@ -153,7 +154,7 @@ view SheetPanel(sheet: ReadSheet) {
   if sheet.reading.layout is some(layout) {
     <ColumnPicker
       source={@source}
-      wanted={reports.wanted}
+      wanted={columns.wanted(:reports)}
       headings={sheet.reading.headings}
       layout={layout}
     />
