@@ -69,3 +69,76 @@ test "beside a Village ID and a Village pcode, only the code has to be chosen" {
   tab.type("Village code column of the gazetteer", "Village pcode")
   expect tab.is_visible("1 village in 1 district and 1 province")
 }
+
+fn replace_reports(tab: BrowserTab, text: Str) {
+  tab.click("Clear the reports")
+  tab.paste("Reports", text)
+}
+
+test "a pick outlasts a new day and new headings, and the sheet is refused if it has gone" {
+  set_time_limit(120s)
+  tab = open_with_sheet("Province,District,Village,Households,In need\nDarwan,Shorab,Kariz,500,40")
+  expect grand_total(tab) == "1 report of 500 households"
+  tab.type("Households column of the reports", "In need")
+  expect grand_total(tab) == "1 report of 40 households"
+
+  for target in ["New day", "Start the new day"] { tab.click(target) }
+  tab.reload()
+  expect refusal(tab) == ""
+  today = "Note,Province,District,Village,In need,Households\ntents,Darwan,Shorab,Kariz,45,500"
+  tab.paste("Reports", today)
+  expect grand_total(tab) == "1 report of 45 households"
+
+  replace_reports(tab, today.replace("In need", "Needy"))
+  expect refusal(tab)
+    == "“In need” was picked for Households, and has gone. Put it back, or choose again."
+  expect grand_total(tab) == "No total, since Clinic is refused"
+  tab.click("Results")
+  expect tab.is_visible("There are no figures yet")
+  tab.click("See why")
+  if each(true, false) {
+    replace_reports(tab, today)
+  } else {
+    tab.type("Households column of the reports", "Needy")
+  }
+
+  expect grand_total(tab) == "1 report of 45 households"
+}
+
+test "a pick of no column outlasts a new heading, and a pick for another column" {
+  set_time_limit(120s)
+  tab = open_with_sheet("{reports_heading}Darwan,Markaz,Kariz,10")
+  tab.type("District column of the reports", "(none)")
+  expect village_codes(tab) == ["XA0102006"]
+  replace_reports(tab, "Province,District,Village,Households,Note\nDarwan,Markaz,Kariz,10,tents")
+  tab.type("Team column of the reports", "Note")
+  expect tab.value("District column of the reports") == "" and village_codes(tab) == ["XA0102006"]
+}
+
+test "a gazetteer's picks hold too, and one that has gone can be changed to no column" {
+  set_time_limit(120s)
+  text = "Province,District,Village,Code,Official,Alias\nNorth,East,Bagh,1,X1,Bog"
+  tab = open_tab("/")
+  tab.paste("Reports", "{reports_heading}North,East,Bagh,10")
+  tab.paste("Gazetteer", text)
+  tab.type("Village code column of the gazetteer", "Official")
+  tab.type("Other names column of the gazetteer", "Alias")
+  tab.type("Gazetteer", text.replace("Alias", "Note"))
+  expect refusal(tab)
+    == "“Alias” was picked for Other names, and has gone. Put it back, or choose again."
+
+  // A browser reports no change if the option that's chosen was already showing.
+  expect tab.value("Other names column of the gazetteer") == "Alias"
+  tab.type("Other names column of the gazetteer", "(none)")
+  expect village_codes(tab) == ["X1"]
+}
+
+// The slot is written out as the page saved it when picks were for one row of headings.
+test "a pick that was saved for other headings holds" {
+  tab = open_tab("/")
+  pasted = `{"text":"Village,Households,In need,Note\nKariz,500,45,tents",`
+    + `"picked":[["households","In need"]],"picked_for":["Village","Households","In need"]}`
+  tab.store(:local, "reports", pasted)
+  tab.reload()
+  expect grand_total(tab) == "1 report of 45 households"
+}
