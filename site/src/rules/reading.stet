@@ -26,6 +26,19 @@ pub fn read<T: Owned>(
   listing: Listing,
   read_rows: fn(Sheet, Layout) -> T fails Unreadable,
 ) -> Reading<T> {
+  // A column that was picked is the one that's read, or else the list is refused.
+  claim if result.content is not none {
+    result.layout is some(used) and every column, heading in pasted.picked {
+      if columns.wanted(listing).has(column) {
+        if used.position(column) is some(at) {
+          result.headings[at] == heading
+        } else {
+          heading == ""
+        }
+      }
+    }
+  }
+
   if pasted.text.is_blank() { return Reading {} }
   source = Sheet.read(pasted.text) catch problem { return Reading { problem: problem.message } }
   layout = Layout(source, listing, pasted.picked_among(source.headings))
