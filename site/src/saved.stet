@@ -146,10 +146,9 @@ pub fn correct_report(id: SheetId, row: Row) fails Unreadable {
 
 pub fn stop_typing() { @typing_in = none }
 
-pub fn pick_column(source: Source, headings: [Text], column: Column, heading: Str) {
-  var picked = pasted(source).picked_among(headings)
-  picked[column] = heading
-  changed = Pasted { ..pasted(source), picked, picked_for: headings }
+pub fn pick_column(source: Source, column: Column, heading: Str) {
+  var changed = pasted(source)
+  changed.picked[column] = heading
   change(it => it.set_pasted(source, changed), is_edit: true)
 }
 

@@ -59,16 +59,25 @@ pub table code_column(level: Level) -> Column {
 // column.
 pub type Picked = Map<Column, Text>
 
-// `rivals` has the headings that could each be a column, of which none was taken.
-pub type Layout { positions: Map<Column, Size> = Map(), rivals: Map<Column, List<Text>> = Map() }
+// `rivals` has the headings that could each be a column, of which none was taken. `gone` has the
+// picks that the sheet has no heading for.
+pub type Layout {
+  positions: Map<Column, Size> = Map(),
+  rivals: Map<Column, List<Text>> = Map(),
+  pub readonly gone: Picked = Map(),
+}
 
 pub fn Layout.new(source: Sheet, listing: Listing, picked: Picked) -> Layout {
   var layout = Layout {}
   for column in wanted(listing) {
-    heading = picked.get(column)
-    if heading == "" { continue }
-    if source.headings.find_where(it => heading == it) is some(at) {
-      layout.positions[column] = at
+    if picked.get(column) is some(heading) {
+      if heading == "" { continue }
+      if source.headings.find(heading) is some(at) {
+        layout.positions[column] = at
+      } else {
+        layout.gone[column] = heading
+      }
+
       continue
     }
 

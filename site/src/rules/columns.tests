@@ -15,7 +15,7 @@ test "the usual headings are recognized" {
   expect guess(["Region", "Province"], :province) == 1
 }
 
-test "a picked heading replaces the guess for as long as the sheet has it" {
+test "a picked heading replaces the guess, even if the sheet no longer has it" {
   var picked = Map<Column, Text>()
   picked[:village] = "Ort"
   picked[:district] = ""
@@ -23,7 +23,7 @@ test "a picked heading replaces the guess for as long as the sheet has it" {
   layout = Layout(Sheet.read("Village,District,Ort,HH\n1"), :reports, picked)
   expect layout.position(:village) == 2
   expect layout.position(:district) is none
-  expect layout.position(:households) == 3
+  expect layout.position(:households) is none and layout.gone.keys() == [:households]
   expect layout.insist_on([:village, :district, :team]) fails Unreadable {
     message: "Choose the column for: District, Team.",
   }

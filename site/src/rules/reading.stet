@@ -6,11 +6,6 @@ import ./sheet { Sheet, Unreadable }
 pub data Pasted { text: Text = "", picked: Picked = Map(), picked_for: List<Text> = [] }
 pub Pasted is Json
 
-// Columns are picked for one row of headings. With another, a "(none)" could hide a real column.
-pub fn Pasted.picked_among(self, headings: [Text]) -> Picked {
-  if headings == @picked_for { @picked } else { Map() }
-}
-
 // How far the reading of some pasted text got. It has its headings even if a row was refused, so
 // that the person can pick other columns.
 pub data Reading<T> {
@@ -41,11 +36,18 @@ pub fn read<T: Owned>(
 
   if pasted.text.is_blank() { return Reading {} }
   source = Sheet.read(pasted.text) catch problem { return Reading { problem: problem.message } }
-  layout = Layout(source, listing, pasted.picked_among(source.headings))
+  layout = Layout(source, listing, pasted.picked)
   split = Reading<T> { headings: source.headings, may_hide_rows: source.may_hide_rows, layout }
+  if not layout.gone.is_empty() { return Reading { ..split, problem: describe_gone(layout.gone) } }
+
   content = read_rows(source, layout) catch problem {
     return Reading { ..split, problem: problem.message }
   }
 
   Reading { ..split, content }
+}
+
+fn describe_gone(gone: Picked) -> Text {
+  lines = gone.map((column, heading) => "“{heading}” was picked for {column.label}, and has gone.")
+  "{lines.join(" ")} Put {if gone.size == 1 { "it" } else { "them" }} back, or choose again."
 }

@@ -30,7 +30,7 @@ test "the last sheet can't be removed, and a removed sheet's id isn't used again
 
 test "a new day empties each sheet, and keeps its name and picks" {
   var book = Workbook(Pasted { text: "Village,HH" })
-  picks = Pasted { picked: Map.of(["Site"], it => (:village, Text(it))), picked_for: ["Site"] }
+  picks = Pasted { picked: Map.of(["Site"], it => (:village, Text(it))) }
   second = book.add()
   book.set_pasted(second, Pasted { ..picks, text: "Site" })
   book.start_new_day()

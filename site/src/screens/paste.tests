@@ -22,7 +22,7 @@ test "a column with an unknown heading can be picked by hand" {
   expect tab.texts(css(".source .status")) == ["1 report of 12 households"]
 }
 
-test "picked columns last until the headings change" {
+test "picked columns last though the headings change" {
   warning = "Without a district column, namesakes are harder to tell apart."
   tab = open_tab("/")
   tab.type("Reports", "District,Village,HH\nMarkaz,Bagh,12")
@@ -30,6 +30,8 @@ test "picked columns last until the headings change" {
   tab.type("Reports", "District,Village,HH\nMarkaz,Bagh,13")
   expect tab.is_visible(warning)
   tab.type("Reports", "District,Village,Families\nMarkaz,Bagh,13")
+  expect tab.is_visible(warning)
+  tab.type("District column of the reports", "District")
   expect not tab.is_visible(warning)
 }
 

@@ -75,14 +75,16 @@ pub view ColumnPicker(source: Source, wanted: [Column], headings: [Text], layout
   <fieldset class="column-picker">
     <legend>"Which column is which"</legend>
     for column in wanted {
-      chosen: Text = if layout.position(column) is some(at) { headings[at] } else { "" }
+      gone = layout.gone.get(column)
+      chosen: Text = if layout.position(column) is some(at) { headings[at] } else { gone else "" }
       <label>
         {column.label}
         <select
           aria-label="{column.label} column of the {noun(source)}"
           value={chosen}
-          on.change={saved.pick_column(source, headings, column, value)}
+          on.change={saved.pick_column(source, column, value)}
         >
+          if gone is some(heading) { <option value={heading} disabled>"{heading} (gone)"</option> }
           <option value="">"(none)"</option>
           for heading in headings { <option value={heading}>{heading}</option> }
         </select>
