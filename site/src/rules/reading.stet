@@ -38,7 +38,9 @@ pub fn read<T: Owned>(
   source = Sheet.read(pasted.text) catch problem { return Reading { problem: problem.message } }
   layout = Layout(source, listing, pasted.picked)
   split = Reading<T> { headings: source.headings, may_hide_rows: source.may_hide_rows, layout }
-  if not layout.gone.is_empty() { return Reading { ..split, problem: describe_gone(layout.gone) } }
+  if not layout.gone.is_empty() {
+    return Reading { ..split, problem: describe_gone(layout.gone) }
+  }
 
   content = read_rows(source, layout) catch problem {
     return Reading { ..split, problem: problem.message }

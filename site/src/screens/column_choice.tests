@@ -142,3 +142,26 @@ test "a pick that was saved for other headings holds" {
   tab.reload()
   expect grand_total(tab) == "1 report of 45 households"
 }
+
+test "a pick stays with a column that has no heading, or the same one as another" {
+  heading = each("", "In need")
+  tab = open_tab("/")
+  tab.type("Reports", "Village,{heading},{heading}\nKariz,500,40")
+  tab.type(
+    "Households column of the reports",
+    if heading == "" { "Column 3" } else { "In need (3)" },
+  )
+  tab.type("Reports", "Note,Village,{heading},{heading}\ntents,Kariz,500,45")
+  expect grand_total(tab) == "1 report of 45 households"
+}
+
+test "a picked heading that comes to be written twice has to be chosen again" {
+  tab = open_tab("/")
+  tab.type("Reports", "Village,In need\nKariz,40")
+  tab.type("Households column of the reports", "In need")
+  tab.type("Reports", "Village,In need,In need\nKariz,500,45")
+  expect refusal(tab)
+    == "“In need” was picked for Households, and has gone or is repeated. Put it back, or choose again."
+  tab.type("Households column of the reports", "In need (3)")
+  expect grand_total(tab) == "1 report of 45 households"
+}

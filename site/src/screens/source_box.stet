@@ -84,7 +84,9 @@ pub view ColumnPicker(source: Source, wanted: [Column], headings: [Text], layout
           value={chosen}
           on.change={saved.pick_column(source, column, value)}
         >
-          if gone is some(heading) { <option value={heading} disabled>"{heading} (gone)"</option> }
+          if gone is some(heading) {
+            <option value={heading} disabled>"{heading} (gone)"</option>
+          }
           <option value="">"(none)"</option>
           for heading in headings { <option value={heading}>{heading}</option> }
         </select>
