@@ -1,4 +1,4 @@
-import ./columns { Column }
+import ./columns { Column, Picked }
 import ./gazetteer_sheet
 import ./report_ids { first_sheet }
 import ./reports { Batch }
@@ -60,4 +60,49 @@ test "the reports' village is still the best of its headings, and never ADM4" {
   expect found.layout?.position(:village) == 2
   expect read_reports(Pasted { text: text_under(["ADM4", "HH"]) }).problem
     == "Choose the column for: Village."
+}
+
+// Each column's cell is a number of its own, so the count says which was read.
+data DrawnColumn { heading: Text, cell: Int }
+
+fn text_of(all: [DrawnColumn]) -> Text {
+  "{all.map(it => "{it.heading},").join("")}Village\n{all.map(it => "{it.cell},").join("")}Bagh"
+}
+
+type HeadingChange = add | remove | rename | move
+
+test "whatever is done to another column, a pick is read, or refused if they were headed alike" (
+  drawn: [u8; 4],
+  chosen: u8,
+  change: HeadingChange,
+  from: u8,
+  to: u8,
+  name: u8,
+) {
+  pool: List<Text> = ["In need", "Households", ""]
+  var all = List.filled_by(4, at => DrawnColumn { heading: pool[drawn[at] % 3], cell: at })
+  at = chosen % 4
+  wanted = copy all[at]
+  var picked = Picked()
+  picked[:households] = read_reports(Pasted { text: text_of(all) }).headings[at]
+
+  other = (at + 1 + from % 3) % 4
+  heading = pool[name % 3]
+  match change {
+    :add => all.insert(to % 5, DrawnColumn { heading, cell: 9 })
+    :remove => _ = all.remove(other)
+    :rename => all[other].heading = heading
+    :move => {
+      moved = all.remove(other)
+
+      // If two that are headed alike change places, the headings are just as they were.
+      all.insert(if moved.heading == wanted.heading { other } else { to % 4 }, moved)
+    }
+  }
+
+  twins_before = drawn.count(it => pool[it % 3] == wanted.heading)
+  is_same = all.count(it => it.heading == wanted.heading) == twins_before
+  found = read_reports(Pasted { text: text_of(all), picked })
+  expect found.content.map(batch => batch.reports[0].households())
+    == if is_same { wanted.cell } else { none }
 }
