@@ -146,9 +146,9 @@ pub fn correct_report(id: SheetId, row: Row) fails Unreadable {
 
 pub fn stop_typing() { @typing_in = none }
 
-pub fn pick_column(source: Source, column: Column, heading: Str) {
+pub fn pick_column(source: Source, column: Column, label: Str) {
   var changed = pasted(source)
-  changed.picked[column] = heading
+  changed.picked[column] = label
   change(it => it.set_pasted(source, changed), is_edit: true)
 }
 

@@ -55,27 +55,45 @@ pub table code_column(level: Level) -> Column {
   :village  => :village_code
 }
 
-// The headings that the person has picked in place of the guesses. "" says that there's no such
-// column.
+// The labels of the columns that the person has picked in place of the guesses. "" says that
+// there's no such column.
 pub type Picked = Map<Column, Text>
 
+// A column's label is its heading, wherever it stands. Those that are headed alike can only be told
+// apart by their order, so a pick of one has gone once there are more or fewer of them.
+pub fn labels(source: Sheet) -> List<Text> {
+  claim result.size == source.headings.size
+
+  names = source.written_headings.map(it => if it.is_empty() { Text("(no heading)") } else { it })
+  var counts = Map<Text, Int>(), seen = Map<Text, Int>(), found = List<Text>()
+  for name in names { counts.increment(name) }
+
+  for name in names {
+    seen.increment(name)
+    found.push(if counts[name] == 1 { name } else { "{name} ({seen[name]} of {counts[name]})" })
+  }
+
+  found
+}
+
 // `rivals` has the headings that could each be a column, of which none was taken. `gone` has the
-// picks that the sheet has no heading for.
+// picks that the sheet has no label for.
 pub type Layout {
+  pub readonly labels: List<Text>,
   positions: Map<Column, Size> = Map(),
   rivals: Map<Column, List<Text>> = Map(),
   pub readonly gone: Picked = Map(),
 }
 
 pub fn Layout.new(source: Sheet, listing: Listing, picked: Picked) -> Layout {
-  var layout = Layout {}
+  var layout = Layout { labels: labels(source) }
   for column in wanted(listing) {
-    if picked.get(column) is some(heading) {
-      if heading == "" { continue }
-      if source.headings.find(heading) is some(at) {
+    if picked.get(column) is some(label) {
+      if label == "" { continue }
+      if layout.labels.find(label) is some(at) {
         layout.positions[column] = at
       } else {
-        layout.gone[column] = heading
+        layout.gone[column] = label
       }
 
       continue

@@ -3,8 +3,26 @@ import json { Json }
 import ./columns { Layout, Listing, Picked }
 import ./sheet { Sheet, Unreadable }
 
+// Only older work has `picked_for`, the headings among which its columns were picked.
 pub data Pasted { text: Text = "", picked: Picked = Map(), picked_for: List<Text> = [] }
 pub Pasted is Json
+
+// Older picks are headings as they're shown, such as "Column 5", and not labels. Those still mean
+// the same columns if no column before them has changed.
+fn Pasted.picked_labels(self, source: Sheet) -> Picked {
+  labels = columns.labels(source)
+  var picks = Picked()
+  for column, pick in @picked {
+    picks[column] = if @picked_for.find(pick) is some(at)
+        and source.headings.starts_with(@picked_for[..=at]) {
+      labels[at]
+    } else {
+      pick
+    }
+  }
+
+  picks
+}
 
 // How far the reading of some pasted text got. It has its headings even if a row was refused, so
 // that the person can pick other columns.
@@ -23,12 +41,15 @@ pub fn read<T: Owned>(
 ) -> Reading<T> {
   // A column that was picked is the one that's read, or else the list is refused.
   claim if result.content is not none {
-    result.layout is some(used) and every column, heading in pasted.picked {
+    result.layout is some(used) and every column, pick in pasted.picked {
       if columns.wanted(listing).has(column) {
         if used.position(column) is some(at) {
-          result.headings[at] == heading
+          used.labels[at] == pick
+            or (pasted.picked_for.find(pick) is some(was_at)
+              and result.headings[was_at] == pick
+              and used.labels[at] == used.labels[was_at])
         } else {
-          heading == ""
+          pick == ""
         }
       }
     }
@@ -36,7 +57,7 @@ pub fn read<T: Owned>(
 
   if pasted.text.is_blank() { return Reading {} }
   source = Sheet.read(pasted.text) catch problem { return Reading { problem: problem.message } }
-  layout = Layout(source, listing, pasted.picked)
+  layout = Layout(source, listing, pasted.picked_labels(source))
   split = Reading<T> { headings: source.headings, may_hide_rows: source.may_hide_rows, layout }
   if not layout.gone.is_empty() {
     return Reading { ..split, problem: describe_gone(layout.gone) }
@@ -50,6 +71,8 @@ pub fn read<T: Owned>(
 }
 
 fn describe_gone(gone: Picked) -> Text {
-  lines = gone.map((column, heading) => "“{heading}” was picked for {column.label}, and has gone.")
+  lines = gone.map(
+    (column, pick) => "“{pick}” was picked for {column.label}, and has gone or is repeated."
+  )
   "{lines.join(" ")} Put {if gone.size == 1 { "it" } else { "them" }} back, or choose again."
 }

@@ -84,7 +84,7 @@ test "whatever is done to another column, a pick is read, or refused if they wer
   at = chosen % 4
   wanted = copy all[at]
   var picked = Picked()
-  picked[:households] = read_reports(Pasted { text: text_of(all) }).headings[at]
+  picked[:households] = columns.labels(Sheet.read(text_of(all)))[at]
 
   other = (at + 1 + from % 3) % 4
   heading = pool[name % 3]

@@ -91,7 +91,7 @@ test "a pick outlasts a new day and new headings, and the sheet is refused if it
 
   replace_reports(tab, today.replace("In need", "Needy"))
   expect refusal(tab)
-    == "“In need” was picked for Households, and has gone. Put it back, or choose again."
+    == "“In need” was picked for Households, and has gone or is repeated. Put it back, or choose again."
   expect grand_total(tab) == "No total, since Clinic is refused"
   tab.click("Results")
   expect tab.is_visible("There are no figures yet")
@@ -125,7 +125,7 @@ test "a gazetteer's picks hold too, and one that has gone can be changed to no c
   tab.type("Other names column of the gazetteer", "Alias")
   tab.type("Gazetteer", text.replace("Alias", "Note"))
   expect refusal(tab)
-    == "“Alias” was picked for Other names, and has gone. Put it back, or choose again."
+    == "“Alias” was picked for Other names, and has gone or is repeated. Put it back, or choose again."
 
   // A browser reports no change if the option that's chosen was already showing.
   expect tab.value("Other names column of the gazetteer") == "Alias"
@@ -138,6 +138,15 @@ test "a pick that was saved for other headings holds" {
   tab = open_tab("/")
   pasted = `{"text":"Village,Households,In need,Note\nKariz,500,45,tents",`
     + `"picked":[["households","In need"]],"picked_for":["Village","Households","In need"]}`
+  tab.store(:local, "reports", pasted)
+  tab.reload()
+  expect grand_total(tab) == "1 report of 45 households"
+}
+
+test "a pick that was saved for a column with no heading holds" {
+  tab = open_tab("/")
+  pasted = `{"text":"Village,,,Note\nKariz,500,45,tents",`
+    + `"picked":[["households","Column 3"]],"picked_for":["Village","Column 2","Column 3"]}`
   tab.store(:local, "reports", pasted)
   tab.reload()
   expect grand_total(tab) == "1 report of 45 households"

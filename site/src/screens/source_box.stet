@@ -76,7 +76,7 @@ pub view ColumnPicker(source: Source, wanted: [Column], headings: [Text], layout
     <legend>"Which column is which"</legend>
     for column in wanted {
       gone = layout.gone.get(column)
-      chosen: Text = if layout.position(column) is some(at) { headings[at] } else { gone else "" }
+      chosen: Text = if layout.position(column) is some(at) { layout.labels[at] } else { gone else "" }
       <label>
         {column.label}
         <select
@@ -84,11 +84,11 @@ pub view ColumnPicker(source: Source, wanted: [Column], headings: [Text], layout
           value={chosen}
           on.change={saved.pick_column(source, column, value)}
         >
-          if gone is some(heading) {
-            <option value={heading} disabled>"{heading} (gone)"</option>
+          if gone is some(label) {
+            <option value={label} disabled>"{label} (gone)"</option>
           }
           <option value="">"(none)"</option>
-          for heading in headings { <option value={heading}>{heading}</option> }
+          for at, heading in headings key heading { <option value={layout.labels[at]}>{heading}</option> }
         </select>
       </label>
     }
