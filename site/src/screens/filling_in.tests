@@ -95,3 +95,21 @@ test "a report that's moved to another district is matched afresh" {
   if is_filled_in { expect correct(tab, [("District", "Shorab")]) == "XA0102" }
   expect correct(tab, [("Province", "Qarasu"), ("District", "Sang-e Safid")]) == "XA0203002"
 }
+
+test "however a row's area is filled in and emptied, its answer holds and no other row has it" {
+  set_time_limit(300s)
+  option = each("Sar-e Pul, XA0102002", "Can’t tell")
+  row = "Darwan,Shorab,Kariz,10\n"
+  tab = overruling(row.repeat(2), option)
+
+  // These are the row's four areas, and the tour goes from each of them to each other.
+  areas = [
+    ("Darwan", "Shorab", "XA0102 "), ("Darwan", "", "XA01 "), ("-", "Shorab", "XA0102 "),
+    ("", "N/A", ""),
+  ]
+  for at in [1, 0, 2, 0, 3, 1, 2, 1, 3, 2, 3, 0] {
+    (province, district, code) = areas[at]
+    expect correct(tab, [("Province", province), ("District", district)])
+      == "{if option == "Can’t tell" { code } else { "XA0102002 " }}XA0102006"
+  }
+}

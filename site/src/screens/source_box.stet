@@ -76,7 +76,11 @@ pub view ColumnPicker(source: Source, wanted: [Column], headings: [Text], layout
     <legend>"Which column is which"</legend>
     for column in wanted {
       gone = layout.gone.get(column)
-      chosen: Text = if layout.position(column) is some(at) { layout.labels[at] } else { gone else "" }
+      chosen: Text = if layout.position(column) is some(at) {
+        layout.labels[at]
+      } else {
+        gone else ""
+      }
       <label>
         {column.label}
         <select
@@ -88,7 +92,9 @@ pub view ColumnPicker(source: Source, wanted: [Column], headings: [Text], layout
             <option value={label} disabled>"{label} (gone)"</option>
           }
           <option value="">"(none)"</option>
-          for at, heading in headings key heading { <option value={layout.labels[at]}>{heading}</option> }
+          for at, heading in headings key heading {
+            <option value={layout.labels[at]}>{heading}</option>
+          }
         </select>
       </label>
     }
