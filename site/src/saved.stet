@@ -4,11 +4,13 @@ import extra/undo
 import ./desk
 import ./example/example
 import ./rules/answers { Answers, Topic }
-import ./rules/columns { Column }
+import ./rules/carrying
+import ./rules/columns { Column, Layout }
 import ./rules/lapses
 import ./rules/learned
 import ./rules/reading { Pasted }
 import ./rules/report_ids { Changes, SheetId }
+import ./rules/reports { Report, read_report }
 import ./rules/sheet { Row, Sheet, Unreadable }
 import ./rules/spelling { Equivalence }
 import ./rules/tuning { Setting }
@@ -86,6 +88,15 @@ fn change(make_change: fn(edit Snapshot), is_edit: Bool = false, joins_last_step
   if changed == before { return stop_typing() }
   if not joins_last_step { @history.record(snapshot()) }
   store(changed)
+  settle_waiting_answers()
+}
+
+// Any change may settle the name that an answer is waiting for. That's part of the same step.
+fn settle_waiting_answers() {
+  if not @given.any((topic, _) => topic.is_waiting) or not desk.is_ready { return }
+  var settled = copy @given
+  carrying.settle(edit settled, desk.names, desk.reports)
+  if settled != @given { @answers_slot.set(settled) }
 }
 
 pub fn undo_last() {
@@ -134,11 +145,13 @@ pub fn set_text(source: Source, text: Str, is_typed: Bool = false) {
 }
 
 // A correction is refused if the sheet couldn't be read after it.
-pub fn correct_report(id: SheetId, row: Row) fails Unreadable {
+pub fn correct_report(report: Report, layout: Layout, cells: List<Text>) fails Unreadable {
+  (id, row) = (report.sheet, Row { ..report.row, cells })
   before = pasted(:reports(id))
   text = sheet.with_row(before.text, row)
   _ = Sheet.read(text)
   change(it => {
+    carrying.carry(edit it.given, desk.names, report, read_report(id, report.id, row, layout))
     it.follow(report_ids.after_correction(id, before.text, text))
     it.reports.set_pasted(id, Pasted { ..before, text })
   })

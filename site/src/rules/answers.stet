@@ -5,8 +5,16 @@ import ./gazetteer { Code, Level, Place }
 import ./spelling
 
 // What an answer is about: a plain spelling at one level, within the area that was certain by then.
-// It covers every report that has the spelling there, unless it has one report's id.
-pub data Topic { level: Level, within: Code?, spelling: Text, report: Text? = none }
+// It covers every report that has the spelling there, unless it has one report's id. One that
+// `is_waiting` is being carried to its row's new area, and applies nowhere yet. See carrying.stet.
+pub data Topic {
+  level: Level,
+  within: Code?,
+  spelling: Text,
+  report: Text? = none,
+  is_waiting: Bool = false,
+}
+
 pub Topic is Json
 
 pub fn Topic.for_every_report(self) -> Topic { Topic { ..self, report: none } }

@@ -47,9 +47,10 @@ pub fn find(given: Answers, watched: Answers, book: Workbook, all: [Placed]) -> 
     id = topic.report else panic("it's for a single row")
     has_row = ids.has(id)
 
-    // If no cell has the name, it was changed in Correct, and the answer ended then.
+    // If no cell has the name, it was changed in Correct, and the answer ended then. One that's
+    // waiting is only a copy.
     written = report_ids.cells_in(id).first_where(cell => spelling.plain(cell) == topic.spelling)
-    if watched.has(topic) or (not has_row and written is not none) {
+    if watched.has(topic) or (not has_row and written is not none and not topic.is_waiting) {
       sheet = report_ids.sheet_of(id)
       found.push(Lapse { topic, answer, sheet, written: written else topic.spelling, has_row })
     }

@@ -91,7 +91,7 @@ spec fn Report.is_as_written(self, layout: Layout) -> Bool {
     and @count == read_count(layout.cell(@row, :households))
 }
 
-fn read_report(sheet_id: SheetId, id: Str, row: Row, layout: Layout) -> Report {
+pub fn read_report(sheet_id: SheetId, id: Str, row: Row, layout: Layout) -> Report {
   Report {
     id,
     sheet: sheet_id,

@@ -219,7 +219,7 @@ pub fn find_contenders(
 
 // Returns the place that an answer names. It counts only if the place is inside the area, since the
 // answer may have come from a file, or the gazetteer may have changed.
-fn chosen(list: Gazetteer, given: Answers, topic: Topic, area: PlaceId?) -> PlaceId? {
+pub fn chosen(list: Gazetteer, given: Answers, topic: Topic, area: PlaceId?) -> PlaceId? {
   claim if result is some(it) { picks(given.get(topic), list.places[it]) }
   claim every it, place in list.places {
     if picks(given.get(topic), place) and list.is_choice(it, topic.level, area) { result == it }

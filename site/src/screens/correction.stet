@@ -1,8 +1,8 @@
 // Correcting a report, which is the only way to move it out of a district that it names.
 import widgets/dialog
 import ../desk
+import ../rules/columns { Layout }
 import ../rules/reports { Report }
-import ../rules/sheet { Row }
 import ../saved
 import ./names { row_label }
 
@@ -36,17 +36,19 @@ task close_when_gone {
 }
 
 pub view CorrectionDialog() {
-  if @correcting is some(report) and desk.today.get(report.sheet) is some(sheet) {
-    <RowEditor key={report.id} report={report} headings={sheet.reading.headings}/>
+  if @correcting is some(report)
+      and desk.today.get(report.sheet) is some(sheet)
+      and sheet.reading.layout is some(layout) {
+    <RowEditor key={report.id} report={report} headings={sheet.reading.headings} layout={layout}/>
   }
 }
 
-view RowEditor(report: Report, headings: [Text]) {
+view RowEditor(report: Report, headings: [Text], layout: Layout) {
   var cells = report.row.cells
   var problem: Text? = none
 
   fn save() {
-    saved.correct_report(report.sheet, Row { ..report.row, cells: @cells }) catch refusal {
+    saved.correct_report(report, layout, @cells) catch refusal {
       @problem = refusal.message
       return
     }

@@ -105,7 +105,7 @@ test "however a row's area is filled in and emptied, its answer holds and no oth
   // These are the row's four areas, and the tour goes from each of them to each other.
   areas = [
     ("Darwan", "Shorab", "XA0102 "), ("Darwan", "", "XA01 "), ("-", "Shorab", "XA0102 "),
-    ("", "N/A", ""),
+    ("", "N/A", " "),
   ]
   for at in [1, 0, 2, 0, 3, 1, 2, 1, 3, 2, 3, 0] {
     (province, district, code) = areas[at]
