@@ -1,7 +1,7 @@
 // An answer is kept under the area where it was given. When Correct fills in or empties a row's
 // province or district, the row is looked for in another area, and takes its answers along.
 import ./answers { Answers, Topic, picks }
-import ./gazetteer { Gazetteer }
+import ./gazetteer { Gazetteer, PlaceId }
 import ./index { Index }
 import ./matcher { place }
 import ./reports { Report }
@@ -72,6 +72,20 @@ fn settle_row(edit given: Answers, names: Index, report: Report) {
 // `reached` is the step that the answer was waiting for. A pick that's outside its area stays where
 // it was given, as it does when a report is moved.
 fn arrive(edit given: Answers, list: Gazetteer, waiting: Topic, reached: Step) {
+  proved require waiting.is_waiting
+
+  // An answer that still fits becomes the row's own in its new area, where `decide` obeys it.
+  spec own = Topic { ..waiting, within: reached.topic.within, is_waiting: false }
+  spec carried = (old given).get(waiting)
+  claim if own.within != waiting.within and carried == :cannot_tell { given.get(own) == carried }
+  claim every id: PlaceId {
+    if own.within != waiting.within
+        and list.is_choice(id, waiting.level, reached.area)
+        and picks(carried, list.places[id]) {
+      given.get(own) == carried
+    }
+  }
+
   claim every topic: Topic {
     topic.report == waiting.report or given.get(topic) == (old given).get(topic)
   }

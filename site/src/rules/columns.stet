@@ -62,7 +62,10 @@ pub type Picked = Map<Column, Text>
 // A column's label is its heading, wherever it stands. Those that are headed alike can only be told
 // apart by their order, so a pick of one has gone once there are more or fewer of them.
 pub fn labels(source: Sheet) -> List<Text> {
-  claim result.size == source.headings.size
+  claim result.size == source.headings.size and not result.has("")
+  claim every at, heading in source.written_headings {
+    heading.is_empty() or result[at] == heading or result[at].starts_with("{heading} (")
+  }
 
   names = source.written_headings.map(it => if it.is_empty() { Text("(no heading)") } else { it })
   var counts = Map<Text, Int>(), seen = Map<Text, Int>(), found = List<Text>()
@@ -86,6 +89,16 @@ pub type Layout {
 }
 
 pub fn Layout.new(source: Sheet, listing: Listing, picked: Picked) -> Layout {
+  claim result.labels == labels(source)
+  claim every column, label in result.gone {
+    picked.get(column) == label and not result.labels.has(label)
+  }
+
+  // A pick is never replaced by a guess.
+  claim every column in wanted(listing) {
+    if picked.get(column) is some(label) { result.obeys(column, label) }
+  }
+
   var layout = Layout { labels: labels(source) }
   for column in wanted(listing) {
     if picked.get(column) is some(label) {
@@ -108,6 +121,14 @@ pub fn Layout.new(source: Sheet, listing: Listing, picked: Picked) -> Layout {
   }
 
   layout
+}
+
+pub spec fn Layout.obeys(self, column: Column, label: Text) -> Bool {
+  if @positions.get(column) is some(at) {
+    at < @labels.size and @labels[at] == label
+  } else {
+    label == "" or @gone.has(column)
+  }
 }
 
 // A wrong guess at one of these would give figures or codes that look right.

@@ -10,6 +10,11 @@ pub Pasted is Json
 // Older picks are headings as they're shown, such as "Column 5", and not labels. Those still mean
 // the same columns if no column before them has changed.
 fn Pasted.picked_labels(self, source: Sheet) -> Picked {
+  claim every column, pick in @picked {
+    result.get(column) is some(label)
+      and @means(pick, label, source.headings, columns.labels(source))
+  }
+
   labels = columns.labels(source)
   var picks = Picked()
   for column, pick in @picked {
@@ -22,6 +27,16 @@ fn Pasted.picked_labels(self, source: Sheet) -> Picked {
   }
 
   picks
+}
+
+// Whether a pick is this label, or is an older pick of the heading that has this label.
+spec fn Pasted.means(self, pick: Text, label: Text, headings: [Text], labels: [Text]) -> Bool {
+  label == pick
+    or (@picked_for.find(pick) is some(at)
+      and at < headings.size
+      and at < labels.size
+      and headings[at] == pick
+      and labels[at] == label)
 }
 
 // How far the reading of some pasted text got. It has its headings even if a row was refused, so
@@ -44,10 +59,7 @@ pub fn read<T: Owned>(
     result.layout is some(used) and every column, pick in pasted.picked {
       if columns.wanted(listing).has(column) {
         if used.position(column) is some(at) {
-          used.labels[at] == pick
-            or (pasted.picked_for.find(pick) is some(was_at)
-              and result.headings[was_at] == pick
-              and used.labels[at] == used.labels[was_at])
+          pasted.means(pick, used.labels[at], result.headings, used.labels)
         } else {
           pick == ""
         }
