@@ -40,6 +40,30 @@ test "4,000 reports that give codes are all placed without a question" {
   expect coded.map(cells => cells[9]) == large_country.villages_sent()
 }
 
+test "a column is chosen, and an answer carried, among 39,600 villages and 4,000 reports" {
+  set_time_limit(120s)
+  tab = open_tab("/")
+  places = large_country.gazetteer_text().replace("Other names", "ADM4")
+  tab.add_file("places.csv", "text/csv", places.bytes)
+  tab.add_file("Team.csv", "text/csv", (reports_heading + large_country.report_rows()).bytes)
+  tab.drop_files("Gazetteer", ["places.csv"])
+  tab.drop_files("Reports", ["Team.csv"])
+  tab.type("Village column of the gazetteer", "Village")
+  for target in ["Confirm", "Villages 1363"] { tab.click(target) }
+  tab.type("Search the choices", "V27681")
+  for _ in 0..2 { tab.press("enter") }
+
+  for target in ["Results", "Coded reports"] { tab.click(target) }
+  tab.type(css("input[type=search]"), "Near 27681")
+  tab.press("enter")
+  for (district, code) in [("", "V27681"), ("Nowhere", "P23"), ("Quba", "V27681")] {
+    tab.click("Correct row 4001")
+    tab.type("District", district)
+    tab.click("Save the correction")
+    expect tab.texts(css("td .code")) == [code]
+  }
+}
+
 // Goes through every screen with the reports in this many files, and returns the coded reports.
 fn work_through(file_count: Size) -> List<List<Text>> {
   tab = open_tab("/")
