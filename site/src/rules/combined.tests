@@ -1,8 +1,16 @@
 import ./fixtures { country, country_index, workbook_of }
 import ./matcher
 
+// HH is picked wherever a sheet has Families too.
 fn coded(texts: [Text]) -> Grid {
-  today = day.read(workbook_of(texts))
+  var book = workbook_of(texts)
+  for sheet in copy book.sheets {
+    var pasted = copy sheet.pasted
+    if ["HH", "Families"].all(it => pasted.text.contains(it)) { pasted.picked[:households] = "HH" }
+    book.set_pasted(sheet.id, pasted)
+  }
+
+  today = day.read(book)
   all = today.reports else panic("no sheet is refused")
   coded_reports(country(), today, matcher.place_all(country_index(), Map(), all))
 }
