@@ -95,8 +95,14 @@ pub fn Layout.new(source: Sheet, listing: Listing, picked: Picked) -> Layout {
   }
 
   // A pick is never replaced by a guess.
+  claim every column, at in result.positions {
+    if picked.get(column) is some(label) { at < result.labels.size and result.labels[at] == label }
+  }
+
   claim every column in wanted(listing) {
-    if picked.get(column) is some(label) { result.obeys(column, label) }
+    if picked.get(column) is some(label) {
+      label == "" or result.positions.has(column) or result.gone.has(column)
+    }
   }
 
   var layout = Layout { labels: labels(source) }
@@ -121,14 +127,6 @@ pub fn Layout.new(source: Sheet, listing: Listing, picked: Picked) -> Layout {
   }
 
   layout
-}
-
-pub spec fn Layout.obeys(self, column: Column, label: Text) -> Bool {
-  if @positions.get(column) is some(at) {
-    at < @labels.size and @labels[at] == label
-  } else {
-    label == "" or @gone.has(column)
-  }
 }
 
 // A wrong guess at one of these would give figures or codes that look right.
