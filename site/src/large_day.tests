@@ -2,7 +2,7 @@ import csv
 import test_tabs { css, open_tab }
 import ./rules/fixtures { reports_heading }
 import ./rules/large_country
-import ./screens/visits { asked, ledger }
+import ./screens/visits { answer_by_search, asked, codes, correct, ledger, show_coded_reports }
 
 with test_tabs
 
@@ -50,17 +50,14 @@ test "a column is chosen, and an answer carried, among 39,600 villages and 4,000
   tab.drop_files("Reports", ["Team.csv"])
   tab.type("Village column of the gazetteer", "Village")
   for target in ["Confirm", "Villages 1363"] { tab.click(target) }
-  tab.type("Search the choices", "V27681")
-  for _ in 0..2 { tab.press("enter") }
+  answer_by_search(tab, "V27681")
 
-  for target in ["Results", "Coded reports"] { tab.click(target) }
+  show_coded_reports(tab)
   tab.type(css("input[type=search]"), "Near 27681")
   tab.press("enter")
   for (district, code) in [("", "V27681"), ("Nowhere", "P23"), ("Quba", "V27681")] {
-    tab.click("Correct row 4001")
-    tab.type("District", district)
-    tab.click("Save the correction")
-    expect tab.texts(css("td .code")) == [code]
+    correct(tab, "4001", [("District", district)])
+    expect codes(tab) == [code]
   }
 }
 
@@ -88,8 +85,7 @@ fn work_through(file_count: Size) -> List<List<Text>> {
   expect asked(tab) == "Which village is Near 27681?"
   expect tab.texts(css(".narrowing li"))
     == ["39,600 villages in all", "1,200 in Qugaha", "100 in Quba"]
-  tab.type("Search the choices", "V27681")
-  for _ in 0..2 { tab.press("enter") }
+  answer_by_search(tab, "V27681")
   sums[1] -= 4000
   sums[0] += 4000
 

@@ -2,7 +2,10 @@
 import test_tabs { BrowserTab, css, open_tab }
 import ../example/example
 import ../rules/fixtures { places_heading, reports_heading }
-import ./visits { answer, asked, coded_lines, ledger, open_with, open_with_sheets, table_rows }
+import ./visits {
+  answer, answer_for_row, asked, coded_lines, codes, has_learned_nothing, ledger, open_confirm,
+  open_names, open_with, open_with_sheets, review, table_rows,
+}
 
 with test_tabs
 
@@ -12,23 +15,7 @@ const three_codes = """
   Darwan,Khoshdara,XA0103001,5
   """
 
-fn open_confirm(rows: Str) -> BrowserTab {
-  open_with(rows, "Confirm", gazetteer: example.gazetteer)
-}
-
 fn outcomes(tab: BrowserTab) -> List<Text> { tab.texts(css(".name-row small")) }
-
-fn open_names(tab: BrowserTab) -> List<Text> { tab.texts(css(".name-row.is-open bdi")) }
-
-fn codes_given(tab: BrowserTab) -> List<Text> {
-  for target in ["Results", "Coded reports"] { tab.click(target) }
-  tab.texts(css("td .code"))
-}
-
-fn has_learned_nothing(tab: BrowserTab) -> Bool {
-  for target in ["Results", "Learned spellings"] { tab.click(target) }
-  tab.is_visible("Each spelling that you confirm will be listed here.")
-}
 
 test "a village's code is matched without a question, even among namesakes" {
   set_time_limit(120s)
@@ -36,7 +23,7 @@ test "a village's code is matched without a question, even among namesakes" {
   expect ledger(tab) == "35 35 0 0 0" and tab.is_visible("Every name is settled")
   expect outcomes(tab)
     == ["Code: Aliabad · in Khoshdara", "Code: Kariz · in Shorab", "Code: Aliabad · in Khoshdara"]
-  expect codes_given(tab) == ["XA0102006", "XA0103002", "XA0103001"]
+  expect codes(tab) == ["XA0102006", "XA0103002", "XA0103001"]
   expect has_learned_nothing(tab)
   expect coded_lines(tab)[2]
     == "Darwan,Khoshdara,xa0103002,20,Darwan,XA01,Khoshdara,XA0103,Aliabad,XA0103002,20,Village,"
@@ -56,7 +43,7 @@ test "a row may mix codes, names and blanks" {
   expect open_names(tab) == ["Deh Naw"] and outcomes(tab)[0] == "Not found · in Shorab"
   tab.click("Results")
   expect table_rows(tab, 6).has("Sang-e Safid|Qarasu|XA0203|4|4|")
-  expect codes_given(tab) == ["XA0201005", "XA0101001", "XA0203002", "XA03", "XA0102"]
+  expect codes(tab) == ["XA0201005", "XA0101001", "XA0203002", "XA03", "XA0102"]
 }
 
 test "a cell that isn't wholly a code of its column's level is an unknown name" {
@@ -89,20 +76,19 @@ test "a column of village codes is picked for Village" {
   tab.type("Village column of the reports", "Village code")
   tab.click("Confirm")
   expect tab.is_visible("Every name is settled")
-  expect codes_given(tab) == ["XA0103002"]
+  expect codes(tab) == ["XA0103002"]
 }
 
 test "a match by code can be overruled for one row, and the answer taken back" {
   set_time_limit(120s)
   tab = open_confirm(three_codes)
-  tab.click(css(".name-row bdi", text: "XA0102006"))
+  review(tab, "XA0102006")
   expect asked(tab) == "Which village is XA0102006?"
-  tab.type("Applies to", "Only for row 2, without learning it")
-  answer(tab, "Can’t tell")
+  answer_for_row(tab, "2", "Can’t tell")
   expect ledger(tab) == "35 25 10 0 0"
   tab.reload()
   expect ledger(tab) == "35 25 10 0 0"
-  tab.click(css(".name-row bdi", text: "XA0102006"))
+  review(tab, "XA0102006")
   tab.click("Take back my answer")
   expect ledger(tab) == "35 35 0 0 0"
 }
@@ -126,7 +112,7 @@ test "a match by code can be overruled with another place" {
   tab.click(css(".name-row"))
   answer(tab, "Aliabad, XA0103001")
   expect outcomes(tab) == ["Picked: Aliabad · in Khoshdara"]
-  expect codes_given(tab) == ["XA0103001"]
+  expect codes(tab) == ["XA0103001"]
 }
 
 test "a review says which place has the code, and marks none of its letters" {

@@ -2,14 +2,15 @@
 import csv
 import test_tabs { BrowserTab, css, open_tab }
 import ../rules/fixtures { reports_heading }
-import ./visits { coded_lines, grand_total, open_with_sheets }
+import ./visits {
+  coded_lines, grand_total, open_with_sheets, refusal, replace_reports, start_new_day,
+}
 
 with test_tabs
 
 fn open_with_sheet(text: Str) -> BrowserTab { open_with_sheets([("Clinic", text)]) }
 
-fn refusal(tab: BrowserTab) -> Text { tab.texts(css(".source .alert.danger")).join(" ") }
-
+// The official village codes in the download.
 fn village_codes(tab: BrowserTab) -> List<Text> {
   csv.rows(coded_lines(tab).join("\n"), ',')[1..].map(cells => cells[cells.size - 4])
 }
@@ -51,11 +52,11 @@ test "a gazetteer with subdistricts is refused until its village and its code ar
       Nawa,XA010101002,North,XA01,East,XA0101,Bagh,XA010101
       """,
   )
-  codes = "Village code could be “{code}” or “ADM3_PCODE”."
+  rivals = "Village code could be “{code}” or “ADM3_PCODE”."
   expect refusal(tab)
-    == "Choose the column for: Village, Village code. Village could be “{name}” or “ADM3_EN”. {codes}"
+    == "Choose the column for: Village, Village code. Village could be “{name}” or “ADM3_EN”. {rivals}"
   tab.type("Village column of the gazetteer", name)
-  expect refusal(tab) == "Choose the column for: Village code. {codes}"
+  expect refusal(tab) == "Choose the column for: Village code. {rivals}"
   tab.type("Village code column of the gazetteer", code)
   expect tab.is_visible("2 villages in 1 district and 1 province")
   expect village_codes(tab) == ["XA010101001", "XA010101002"]
@@ -70,11 +71,6 @@ test "beside a Village ID and a Village pcode, only the code has to be chosen" {
   expect tab.is_visible("1 village in 1 district and 1 province")
 }
 
-fn replace_reports(tab: BrowserTab, text: Str) {
-  tab.click("Clear the reports")
-  tab.paste("Reports", text)
-}
-
 test "a pick outlasts a new day and new headings, and the sheet is refused if it has gone" {
   set_time_limit(120s)
   tab = open_with_sheet("Province,District,Village,Households,In need\nDarwan,Shorab,Kariz,500,40")
@@ -82,7 +78,7 @@ test "a pick outlasts a new day and new headings, and the sheet is refused if it
   tab.type("Households column of the reports", "In need")
   expect grand_total(tab) == "1 report of 40 households"
 
-  for target in ["New day", "Start the new day"] { tab.click(target) }
+  start_new_day(tab)
   tab.reload()
   expect refusal(tab) == ""
   today = "Note,Province,District,Village,In need,Households\ntents,Darwan,Shorab,Kariz,45,500"

@@ -1,5 +1,8 @@
 import test_tabs { BrowserTab, css, open_tab }
-import ./visits { answer, ledger, open_with }
+import ./visits {
+  answer, answer_for_row, codes, correct, ledger, limit_to_row, open_with, replace_reports,
+  show_coded_reports,
+}
 
 with test_tabs
 
@@ -11,14 +14,13 @@ test "correcting a report's district lets its village be matched" {
   tab.click("Cancel")
   expect ledger(tab) == "21 1 20 0 0"
 
-  tab.click("Correct row 3")
-  tab.type("District", "Markaz")
-  tab.click("Save the correction")
+  correct(tab, "3", [("District", "Markaz")])
   expect ledger(tab) == "21 21 0 0 0"
   tab.click("Undo")
   expect ledger(tab) == "21 1 20 0 0"
 }
 
+// This one saves with Enter, where `correct` presses the button.
 test "a corrected count joins the totals" {
   set_time_limit(120s)
   tab = open_with(",,Qala,about 40\n,,Bagh,", "Results")
@@ -36,10 +38,9 @@ test "a corrected count joins the totals" {
 test "a half-made choice for one row is dropped when that row is corrected" {
   set_time_limit(120s)
   tab = open_with("Darwan,Markaz,Upper,5", "Confirm")
-  tab.type("Applies to", "Only for row 2, without learning it")
-  for target in ["Qala, V2", "Correct row 2"] { tab.click(target) }
-  tab.type("Households", "6")
-  tab.press("enter")
+  limit_to_row(tab, "2")
+  tab.click("Qala, V2")
+  correct(tab, "2", [("Households", "6")])
   expect tab.is_disabled("Confirm answer")
 }
 
@@ -47,15 +48,12 @@ test "correcting one of two identical rows leaves the other where it was picked 
   set_time_limit(120s)
   tab = open_with("Darwan,Shorab,Aliabad,10\nDarwan,Shorab,Aliabad,10", "Confirm")
   for option in ["Aliabad, V4", "Aliabad, V5"] { answer(tab, option) }
-  for target in ["Results", "Coded reports"] { tab.click(target) }
-  expect tab.texts(css("td .code")) == ["V4", "V5"]
+  expect codes(tab) == ["V4", "V5"]
 
-  tab.click("Correct row 2")
-  tab.type("Households", "12")
-  tab.press("enter")
-  expect tab.texts(css("td .code")) == ["V4", "V5"] and ledger(tab) == "22 22 0 0 0"
+  correct(tab, "2", [("Households", "12")])
+  expect codes(tab) == ["V4", "V5"] and ledger(tab) == "22 22 0 0 0"
   tab.click("Undo")
-  expect tab.texts(css("td .code")) == ["V4", "V5"] and ledger(tab) == "20 20 0 0 0"
+  expect codes(tab) == ["V4", "V5"] and ledger(tab) == "20 20 0 0 0"
 }
 
 test "the dialog closes if another tab takes its report away" {
@@ -73,13 +71,11 @@ test "entering a count doesn't bring back a match that was overruled for that ro
   set_time_limit(120s)
   tab = open_with("Darwan,Markaz,Qala,5\nDarwan,Markaz,Qala,about 30", "Confirm")
   tab.click(css(".name-row"))
-  tab.type("Applies to", "Only for row 3, without learning it")
-  answer(tab, "Bagh, V1")
+  answer_for_row(tab, "3", "Bagh, V1")
   tab.click("Enter a count")
   tab.type("Households", "30")
   tab.press("enter")
-  for target in ["Results", "Coded reports"] { tab.click(target) }
-  expect tab.texts(css("td .code")) == ["V2", "V1"]
+  expect codes(tab) == ["V2", "V1"]
 }
 
 test "a correction changes a row's place just if it changes a name, and moves no other row" {
@@ -89,27 +85,22 @@ test "a correction changes a row's place just if it changes a name, and moves no
     "Confirm",
   )
   for option in ["Aliabad, V4", "Aliabad, V5", "Aliabad, V4"] { answer(tab, option) }
-  for target in ["Results", "Coded reports"] { tab.click(target) }
+  show_coded_reports(tab)
 
   // These make twins and part them, both above and below.
   for (row, count) in [(4, 10), (2, 7), (3, 7), (4, 7), (3, 1)] {
-    tab.click("Correct row {row}")
-    tab.type("Households", "{count}")
-    tab.press("enter")
-    expect tab.texts(css("td .code")) == ["V4", "V5", "V4"]
+    correct(tab, "{row}", [("Households", "{count}")])
+    expect codes(tab) == ["V4", "V5", "V4"]
   }
 
-  tab.click("Correct row 2")
-  tab.type("Village", "Warsaj")
-  tab.press("enter")
-  expect tab.texts(css("td .code")) == ["V6", "V5", "V4"]
+  correct(tab, "2", [("Village", "Warsaj")])
+  expect codes(tab) == ["V6", "V5", "V4"]
 }
 
 // Returns a tab that's correcting the first of these reports, which has no count.
 fn correcting_with_note(rows: Str) -> BrowserTab {
   tab = open_with("", "Paste")
-  tab.click("Clear the reports")
-  tab.paste("Reports", "Village,HH,Note\n{rows}")
+  replace_reports(tab, "Village,HH,Note\n{rows}")
   for target in ["Results", "Enter a count"] { tab.click(target) }
   tab
 }

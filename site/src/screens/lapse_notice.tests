@@ -1,11 +1,12 @@
 import csv
 import json
 import test_tabs { BrowserTab, css, open_tab }
-import ../example/example
 import ../rules/answers { Answers, Topic }
 import ../rules/fixtures { code, pick, reports_heading }
 import ./visits {
-  answer, coded_lines, grand_total, ledger, open_with, open_with_sheets, rename_sheet, show_sheet,
+  answer, answer_for_row, coded_lines, codes, correct, grand_total, has_lapse_notice, lapsed,
+  ledger, open_confirm, open_with, open_with_sheets, paste_over, rename_sheet, replace_reports,
+  review, show_sheet, start_new_day,
 }
 
 with test_tabs
@@ -17,36 +18,15 @@ const with_notes =
 
 const both: List<Text> = ["Kariz, can’t tell", "Aliabad, XA0103002"]
 
-fn doubt_row(tab: BrowserTab, village: Str, row: Int) {
-  tab.click(css(".name-row bdi", text: village))
-  tab.type("Applies to", "Only for row {row}, without learning it")
-  answer(tab, "Can’t tell")
-}
-
 // Returns a tab on Paste, after "can't tell" for row 2 and a pick for row 3.
 fn with_two_answers() -> BrowserTab {
-  tab = open_with(rows, "Confirm", gazetteer: example.gazetteer)
-  doubt_row(tab, "Kariz", 2)
+  tab = open_confirm(rows)
+  review(tab, "Kariz")
+  answer_for_row(tab, "2", "Can’t tell")
   answer(tab, "Aliabad, XA0103002")
   tab.click("Paste")
   tab
 }
-
-fn replace_reports(tab: BrowserTab, text: Str) {
-  tab.click("Clear the reports")
-  tab.paste("Reports", text)
-}
-
-// Changes a box in one step, with no moment at which it's empty.
-fn paste_over(tab: BrowserTab, box: Str, text: Str) {
-  tab.press_in(box, "ctrl+a")
-  tab.paste(box, text)
-  expect tab.value(box) == text
-}
-
-fn listed(tab: BrowserTab) -> List<Text> { tab.texts(css(".lapses li")) }
-
-fn has_notice(tab: BrowserTab) -> Bool { tab.count(css(".lapses")) > 0 }
 
 fn figures(tab: BrowserTab) -> Text {
   tab.click("Confirm")
@@ -60,25 +40,25 @@ test "answers whose rows have changed are listed, until they apply again" {
   tab = with_two_answers()
   expect figures(tab) == "35 25 10 0 0"
   tab.click("Clear the reports")
-  expect not has_notice(tab)
+  expect not has_lapse_notice(tab)
 
   tab.paste("Reports", with_notes)
-  expect figures(tab) == "35 15 20 0 0" and listed(tab) == both
+  expect figures(tab) == "35 15 20 0 0" and lapsed(tab) == both
   expect tab.is_visible("2 answers no longer apply, because their rows were changed or removed.")
   tab.reload()
-  expect listed(tab) == both
+  expect lapsed(tab) == both
 
   replace_reports(tab, reports_heading + rows)
-  expect not has_notice(tab) and figures(tab) == "35 25 10 0 0"
+  expect not has_lapse_notice(tab) and figures(tab) == "35 25 10 0 0"
 }
 
 test "the notice waits while the reports are refused" {
   set_time_limit(120s)
   tab = with_two_answers()
   replace_reports(tab, each("{with_notes},1,2", with_notes.replace("Village", "Ort")))
-  expect tab.count(css(".source .alert.danger")) == 1 and not has_notice(tab)
+  expect tab.count(css(".source .alert.danger")) == 1 and not has_lapse_notice(tab)
   replace_reports(tab, with_notes)
-  expect listed(tab) == both
+  expect lapsed(tab) == both
 }
 
 test "dismissing the notice forgets its answers, and Undo brings them back" {
@@ -86,40 +66,40 @@ test "dismissing the notice forgets its answers, and Undo brings them back" {
   tab = with_two_answers()
   replace_reports(tab, with_notes)
   tab.click("Dismiss")
-  expect not has_notice(tab)
+  expect not has_lapse_notice(tab)
   tab.click("Undo")
-  expect listed(tab) == both
+  expect lapsed(tab) == both
 
   tab.click("Dismiss")
   replace_reports(tab, reports_heading + rows)
-  expect not has_notice(tab) and figures(tab) == "35 15 20 0 0"
+  expect not has_lapse_notice(tab) and figures(tab) == "35 15 20 0 0"
 }
 
 test "a new day clears the notice" {
   set_time_limit(120s)
   tab = with_two_answers()
   replace_reports(tab, with_notes)
-  expect has_notice(tab)
-  for target in ["New day", "Start the new day"] { tab.click(target) }
+  expect has_lapse_notice(tab)
+  start_new_day(tab)
   tab.paste("Reports", with_notes)
-  expect not has_notice(tab)
+  expect not has_lapse_notice(tab)
 }
 
 test "adding a row, or sorting the rows, raises no notice" {
   set_time_limit(120s)
   tab = with_two_answers()
   tab.type("Reports", "{reports_heading}{rows}\nDarwan,Shorab,Kariz,3")
-  expect not has_notice(tab)
+  expect not has_lapse_notice(tab)
   replace_reports(tab, reports_heading + rows.lines().reversed().join("\n"))
-  expect not has_notice(tab) and figures(tab) == "35 25 10 0 0"
+  expect not has_lapse_notice(tab) and figures(tab) == "35 25 10 0 0"
 }
 
-fn correct(tab: BrowserTab, village: Str, row: Int, cells: [(Str, Str)]) {
+// Corrects a row from its village's question, and goes back to Paste.
+fn correct_on_confirm(tab: BrowserTab, village: Str, row: Str, cells: [(Str, Str)]) {
   tab.click("Confirm")
-  tab.click(css(".name-row bdi", text: village))
-  tab.click("Correct row {row}")
-  for (heading, cell) in cells { tab.type(heading, cell) }
-  for target in ["Save the correction", "Paste"] { tab.click(target) }
+  review(tab, village)
+  correct(tab, row, cells)
+  tab.click("Paste")
 }
 
 test "nothing that's done in Correct raises the notice" {
@@ -127,29 +107,29 @@ test "nothing that's done in Correct raises the notice" {
   tab = with_two_answers()
   paste_over(tab, "Reports", "{reports_heading}{rows}\n")
   match each(0..5) {
-    0 => correct(tab, "Kariz", 2, [("Households", "12")])
-    1 => correct(tab, "Aliabad", 3, [("Village", "Sabzwar")])
-    2 => correct(tab, "Kariz", 2, [("District", "Markaz")])
-    3 => correct(tab, "Kariz", 2, [("Village", "Total")])
-    else => correct(tab, "Kariz", 2, [
+    0 => correct_on_confirm(tab, "Kariz", "2", [("Households", "12")])
+    1 => correct_on_confirm(tab, "Aliabad", "3", [("Village", "Sabzwar")])
+    2 => correct_on_confirm(tab, "Kariz", "2", [("District", "Markaz")])
+    3 => correct_on_confirm(tab, "Kariz", "2", [("Village", "Total")])
+    else => correct_on_confirm(tab, "Kariz", "2", [
       ("Province", ""), ("District", ""), ("Village", ""), ("Households", ""),
     ])
   }
 
-  expect tab.value("Reports").trim() != reports_heading + rows and not has_notice(tab)
+  expect tab.value("Reports").trim() != reports_heading + rows and not has_lapse_notice(tab)
 }
 
 test "an answer that's forgotten for identical rows is listed" {
   set_time_limit(120s)
   row = "Darwan,Shorab,Kariz,10\n"
-  tab = open_with(row.repeat(2), "Confirm", gazetteer: example.gazetteer)
-  doubt_row(tab, "Kariz", 2)
+  tab = open_confirm(row.repeat(2))
+  review(tab, "Kariz")
+  answer_for_row(tab, "2", "Can’t tell")
   tab.click("Paste")
   paste_over(tab, "Reports", reports_heading + row)
   expect tab.is_visible("1 answer no longer applies, because its row was changed or removed.")
-  expect listed(tab) == ["Kariz, can’t tell"]
-  for target in ["Results", "Coded reports"] { tab.click(target) }
-  expect tab.texts(css("td .code")) == ["XA0102006"]
+  expect lapsed(tab) == ["Kariz, can’t tell"]
+  expect codes(tab) == ["XA0102006"]
 }
 
 // How many answers for single rows the Confirm screen is going by.
@@ -185,42 +165,42 @@ test "whatever is edited on Paste, each answer is either obeyed or listed" {
     for wanted in [text.replace(from, to), text] {
       if is_cleared_first { tab.click("Clear the {box.lower_ascii()}") }
       paste_over(tab, box, wanted)
-      expect obeyed(tab) + listed(tab).size == 2
+      expect obeyed(tab) + lapsed(tab).size == 2
     }
   }
 
   tab.type("District column of the reports", "(none)")
-  expect obeyed(tab) + listed(tab).size == 2
+  expect obeyed(tab) + lapsed(tab).size == 2
 }
 
 test "a change of columns is given as the cause, and a correction doesn't hide it" {
   set_time_limit(120s)
   tab = with_two_answers()
   tab.type("District column of the reports", "(none)")
-  correct(tab, "Kariz", 2, [("Households", "12")])
-  expect listed(tab) == both
+  correct_on_confirm(tab, "Kariz", "2", [("Households", "12")])
+  expect lapsed(tab) == both
   expect tab.is_visible(
     "2 answers no longer apply, because the reports, their columns or the gazetteer changed."
   )
   tab.click("Clear the gazetteer")
-  expect not has_notice(tab)
+  expect not has_lapse_notice(tab)
 }
 
 test "an answer that a correction ended isn't blamed on a later edit" {
   set_time_limit(120s)
   tab = with_two_answers()
-  correct(tab, "Aliabad", 3, [("Village", "Sabzwar")])
+  correct_on_confirm(tab, "Aliabad", "3", [("Village", "Sabzwar")])
   replace_reports(tab, with_notes)
-  expect listed(tab) == ["Kariz, can’t tell"]
+  expect lapsed(tab) == ["Kariz, can’t tell"]
 }
 
 test "another tab shows the notice too, and can dismiss it" {
   set_time_limit(120s)
   (first, second) = (with_two_answers(), open_tab("/"))
   replace_reports(first, with_notes)
-  expect listed(second) == both
+  expect lapsed(second) == both
   second.click("Dismiss")
-  expect not has_notice(first) and first.is_disabled("Undo")
+  expect not has_lapse_notice(first) and first.is_disabled("Undo")
 }
 
 test "of answers that were saved before any was watched, eight are named and all dismissed" {
@@ -234,10 +214,10 @@ test "of answers that were saved before any was watched, eight are named and all
 
   tab.store(:unsent, "answers", json.encode(gone))
   tab.click("Paste")
-  expect listed(tab) == List.filled(8, Text("UPPER, V2 (Qala)")) + ["and 2 more"]
+  expect lapsed(tab) == List.filled(8, Text("UPPER, V2 (Qala)")) + ["and 2 more"]
   expect tab.is_visible("10 answers no longer apply, because their rows were changed or removed.")
   tab.click("Dismiss")
-  expect not has_notice(tab)
+  expect not has_lapse_notice(tab)
 }
 
 const aliabad = "{reports_heading}Darwan,Khoshdara,Aliabad,20"
@@ -251,13 +231,6 @@ fn with_twin_sheets() -> BrowserTab {
   tab
 }
 
-fn codes(tab: BrowserTab) -> List<Text> {
-  for target in ["Results", "Coded reports"] { tab.click(target) }
-  shown = tab.texts(css("td .code"))
-  tab.click("Paste")
-  shown
-}
-
 test "identical rows of two sheets keep their own answers through renaming, removal and Correct" {
   set_time_limit(120s)
   tab = with_twin_sheets()
@@ -267,37 +240,38 @@ test "identical rows of two sheets keep their own answers through renaming, remo
   rename_sheet(tab, "North")
   expect codes(tab) == ["XA0103001", "XA0103002"]
 
-  tab.click("Remove")
-  expect codes(tab) == ["XA0103002"] and listed(tab) == ["Aliabad, XA0103001"]
+  for target in ["Paste", "Remove"] { tab.click(target) }
+  expect codes(tab) == ["XA0103002"]
+  tab.click("Paste")
+  expect lapsed(tab) == ["Aliabad, XA0103001"]
   expect tab.is_visible("1 answer no longer applies, because its row was changed or removed.")
   tab.click("Undo")
-  expect codes(tab) == ["XA0103001", "XA0103002"] and not has_notice(tab)
+  expect not has_lapse_notice(tab) and codes(tab) == ["XA0103001", "XA0103002"]
 
-  for target in ["Results", "Coded reports", "Correct row 2 of B"] { tab.click(target) }
-  tab.type("Households", "25")
-  tab.click("Save the correction")
+  correct(tab, "2 of B", [("Households", "25")])
   expect codes(tab) == ["XA0103001", "XA0103002"]
+  tab.click("Paste")
   show_sheet(tab, "North")
   expect tab.value("Reports") == aliabad and grand_total(tab) == "2 reports of 45 households"
-  expect not has_notice(tab) and tab.count(css(".warned")) == 0
+  expect not has_lapse_notice(tab) and tab.count(css(".warned")) == 0
 }
 
 test "a cleared sheet's answers are listed until all are empty, or one is refused" {
   set_time_limit(120s)
   tab = with_twin_sheets()
   tab.click("Clear the reports")
-  expect listed(tab) == ["Aliabad, XA0103002"]
+  expect lapsed(tab) == ["Aliabad, XA0103002"]
   tab.paste("Reports", "Site,Caseload\nBagh,6")
-  expect not has_notice(tab)
+  expect not has_lapse_notice(tab)
   replace_reports(tab, reports_heading + rows.lines()[0])
-  expect listed(tab) == ["Aliabad, XA0103002, in B"]
+  expect lapsed(tab) == ["Aliabad, XA0103002, in B"]
   replace_reports(tab, aliabad)
-  expect not has_notice(tab)
+  expect not has_lapse_notice(tab)
 
   for name in ["A", "B"] {
     show_sheet(tab, name)
     tab.click("Clear the reports")
-    expect has_notice(tab) == (name == "A")
+    expect has_lapse_notice(tab) == (name == "A")
   }
 }
 
@@ -308,7 +282,7 @@ test "a removed sheet is named in the notice, and a new one doesn't get its answ
   rename_sheet(tab, "B")
   tab.paste("Reports", aliabad)
   tab.reload()
-  expect listed(tab) == ["Aliabad, XA0103002, in B (removed)"]
+  expect lapsed(tab) == ["Aliabad, XA0103002, in B (removed)"]
   expect codes(tab) == ["XA0103001", "XA0103"]
 }
 

@@ -1,6 +1,8 @@
 import test_tabs { css }
 import ../rules/fixtures { places_heading, reports_heading }
-import ./visits { answer, ledger, open_with, table_rows }
+import ./visits {
+  answer, ledger, open_names, open_with, show_learned_spellings, start_new_day, table_rows,
+}
 
 with test_tabs
 
@@ -12,22 +14,19 @@ test "a new day keeps the spellings, and asks again about namesakes and doubts" 
   for option in ["Bagh, V3", "Aliabad, V5", "Can’t tell"] { answer(tab, option) }
   expect ledger(tab) == "432 430 2 0 0"
 
-  tab.click("Paste")
-  tab.click("New day")
-  tab.click("Start the new day")
+  start_new_day(tab)
   expect tab.value("Reports") == ""
   tab.paste("Reports", reports_heading + rows)
   tab.click("Confirm")
   expect ledger(tab) == "432 400 32 0 0"
-  expect tab.texts(css(".is-open bdi")) == ["Aliabad", "Camp"]
+  expect open_names(tab) == ["Aliabad", "Camp"]
 }
 
 test "a spelling can be forgotten, and a downloaded list brings it back" {
   set_time_limit(120s)
   tab = open_with(rows, "Confirm")
   answer(tab, "Bagh, V3")
-  tab.click("Results")
-  tab.click("Learned spellings")
+  show_learned_spellings(tab)
   expect table_rows(tab, 6) == ["bog|Bagh|V3|Village|Darwan › Shorab|Forget"]
   tab.click("Download CSV")
   tab.click("Forget bog")
@@ -60,7 +59,7 @@ test "a double click forgets only one spelling" {
   set_time_limit(120s)
   tab = open_with("Darwan,Shorab,Bog,50\nDarwan,Shorab,Varsaj,5", "Confirm")
   for option in ["Bagh, V3", "Warsaj, V6"] { answer(tab, option) }
-  for target in ["Results", "Learned spellings"] { tab.click(target) }
+  show_learned_spellings(tab)
   tab.double_click("Forget bog")
   expect table_rows(tab, 6) == ["varsaj|Warsaj|V6|Village|Darwan › Shorab|Forget"]
 }

@@ -1,6 +1,9 @@
 import test_tabs { css }
 import ../example/teams { clinic, food, shelter }
-import ./visits { answer, asked, ledger, open_with_sheets, show_sheet }
+import ./visits {
+  answer, answer_for_row, asked, codes, ledger, open_names, open_with_sheets, show_coded_reports,
+  show_sheet,
+}
 
 with test_tabs
 
@@ -8,19 +11,18 @@ test "a spelling is asked about once, and each of its rows is named with its she
   set_time_limit(120s)
   tab = open_with_sheets([("Clinic", clinic), ("Shelter", shelter), ("Food", food)])
   tab.click("Confirm")
-  expect tab.texts(css(".name-row.is-open bdi")) == ["Aliabad", "Deh Naw"]
+  expect open_names(tab) == ["Aliabad", "Deh Naw"]
   expect tab.texts(css(".written-rows b")) == ["Row 3 of Clinic"]
   answer(tab, "Aliabad, XA0103002")
   expect tab.texts(css(".written-rows b")) == ["Row 4 of Clinic", "Row 3 of Shelter"]
-  tab.type("Applies to", "Only for row 3 of Shelter, without learning it")
-  answer(tab, "Deh Now, XA0102001")
+  answer_for_row(tab, "3 of Shelter", "Deh Now, XA0102001")
   expect ledger(tab) == "90 85 5 0 0"
 }
 
 test "the coded reports on screen name their sheets, and can be searched by them" {
   set_time_limit(120s)
   tab = open_with_sheets([("Clinic", clinic), ("Food", food)])
-  for target in ["Results", "Coded reports"] { tab.click(target) }
+  show_coded_reports(tab)
   expect tab.texts(css("tbody td:first-child small")) == [
     "Row 2 of Clinic",
     "Row 3 of Clinic",
@@ -30,7 +32,7 @@ test "the coded reports on screen name their sheets, and can be searched by them
   ]
   tab.type(css("input[type=search]"), "food")
   tab.press("enter")
-  expect tab.texts(css("td .code")) == ["XA0202004", "XA0202001"]
+  expect codes(tab) == ["XA0202004", "XA0202001"]
   tab.click("Review row 3 of Food")
   expect asked(tab) == "Which village is Barfak?"
 }

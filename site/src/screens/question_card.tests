@@ -1,5 +1,7 @@
 import test_tabs { css }
-import ./visits { answer, asked, ledger, open_with }
+import ./visits {
+  answer, answer_by_search, answer_for_row, asked, has_learned_nothing, ledger, open_with,
+}
 
 with test_tabs
 
@@ -30,8 +32,7 @@ test "a namesake in another district is mentioned, but not offered" {
 
 test "an answer can be for just one row" {
   tab = open_with("Darwan,Markaz,Upper,5\nDarwan,Markaz,Upper,30", "Confirm")
-  tab.type("Applies to", "Only for row 3, without learning it")
-  answer(tab, "Qala, V2")
+  answer_for_row(tab, "3", "Qala, V2")
   expect ledger(tab) == "35 30 5 0 0"
   expect asked(tab) == "Which village is Upper?" and tab.value("Applies to") == ""
 }
@@ -39,8 +40,7 @@ test "an answer can be for just one row" {
 test "can't tell for one row takes back just that row's match" {
   tab = open_with("Darwan,Markaz,Qala,5\nDarwan,Markaz,Qala,30", "Confirm")
   tab.click(css(".name-row"))
-  tab.type("Applies to", "Only for row 3, without learning it")
-  answer(tab, "Can’t tell")
+  answer_for_row(tab, "3", "Can’t tell")
   tab.reload()
   expect ledger(tab) == "35 5 30 0 0"
 }
@@ -61,15 +61,13 @@ test "taking back a pick among namesakes takes back what it taught" {
   tab.click(css(".name-row"))
   tab.click("Take back my answer")
   expect ledger(tab) == "50 0 0 50 0"
-  for target in ["Results", "Learned spellings"] { tab.click(target) }
-  expect tab.is_visible("Each spelling that you confirm will be listed here.")
+  expect has_learned_nothing(tab)
 }
 
 test "a spelling that was wrongly taught for several reports can be forgotten from any of them" {
   set_time_limit(120s)
   tab = open_with("Darwan,,Upper,5\nDarwan,,Upper,30", "Confirm")
-  tab.type("Search the choices", "V4")
-  for _ in 0..2 { tab.press("enter") }
+  answer_by_search(tab, "V4")
   expect ledger(tab) == "35 0 35 0 0"
   expect tab.is_visible("This spelling has been learned as Aliabad. Forget that")
   tab.click("Forget that")

@@ -1,6 +1,6 @@
 import test_tabs { css }
 import ../example/example
-import ./visits { asked, open_with, table_rows }
+import ./visits { asked, codes, open_with, table_rows }
 
 with test_tabs
 
@@ -36,8 +36,7 @@ test "the totals and their bars account for every household" {
 
 test "each report shows how far it got, and leads back to its question" {
   tab = open_with(rows, "Results")
-  tab.click("Coded reports")
-  expect tab.texts(css("td .code")) == ["V3", "D2", "V7", "V2", "P1", ""]
+  expect codes(tab) == ["V3", "D2", "V7", "V2", "P1", ""]
   expect tab.texts(css("td .depth"))
     == ["Village", "District", "Village", "Village", "Province", "Unplaced"]
   expect tab.texts(css("tbody td:nth-child(4)")) == ["750", "250", "8", "No count", "30", "100"]

@@ -2,7 +2,8 @@ import test_tabs { BrowserTab, css, open_tab }
 import ../example/teams { clinic, food, shelter }
 import ../example/example
 import ./visits {
-  answer, coded_lines, grand_total, ledger, open_with_sheets, rename_sheet, sheet_list, show_sheet,
+  answer, coded_lines, grand_total, has_lapse_notice, ledger, open_names, open_with_sheets,
+  rename_sheet, sheet_list, show_sheet, start_new_day,
 }
 
 with test_tabs
@@ -161,7 +162,7 @@ test "three files make three sheets in place of Sheet 1, in one step" {
   ]
   tab.click("Confirm")
   expect ledger(tab) == "90 58 32 0 0"
-  expect tab.texts(css(".name-row.is-open bdi")) == ["Aliabad", "Deh Naw"]
+  expect open_names(tab) == ["Aliabad", "Deh Naw"]
   for target in ["Paste", "Undo"] { tab.click(target) }
   expect sheet_list(tab) == ["Sheet 1 Empty"] and tab.value("Gazetteer") == example.gazetteer
 }
@@ -226,7 +227,7 @@ test "after a new day, a team's file fills its sheet, under yesterday's picks an
   tab.click("Results")
   expect ledger(tab) == "96 96 0 0 0"
 
-  for target in ["Paste", "New day", "Start the new day"] { tab.click(target) }
+  start_new_day(tab)
   expect sheet_list(tab) == ["Clinic Empty", "Shelter Empty", "Food Empty", "Water Empty"]
   drop_sheets(tab, [("Water.csv", "District,Site,Caseload\nShorab,Deh Naw,9")])
   expect sheet_list(tab)[2..] == ["Food Empty", "Water 1 report of 9 households"]
@@ -246,10 +247,10 @@ test "a file that's sent again is pointed out, counted, and has none of the firs
   expect coded_lines(tab)[..8].join("\n") == all_coded
 
   tab.click("Confirm")
-  expect tab.texts(css(".name-row.is-open bdi")) == ["Aliabad"]
+  expect open_names(tab) == ["Aliabad"]
   expect tab.texts(css(".written-rows b")) == ["Row 3 of Clinic 2"]
   for target in ["Paste", "Remove"] { tab.click(target) }
-  expect coded_lines(tab).join("\n") == all_coded and tab.count(css(".lapses")) == 0
+  expect coded_lines(tab).join("\n") == all_coded and not has_lapse_notice(tab)
 }
 
 test "each sheet's first eight repeats are named, and the rest counted" {

@@ -1,7 +1,7 @@
 import test_tabs { css }
 import ../example/example
 import ../rules/fixtures { one_district }
-import ./visits { answer, asked, ledger, open_with, table_rows }
+import ./visits { answer, asked, codes, ledger, open_with, table_rows }
 
 with test_tabs
 
@@ -123,6 +123,5 @@ test "neighboring blocks and wards keep their own codes, and aren't blurred" {
   expect ledger(tab) == "31 15 16 0 0" and tab.count(css(".alert.warning")) == 0
   tab.click("Confirm")
   expect asked(tab) == "Which village is Block A-1?"
-  for target in ["Results", "Coded reports"] { tab.click(target) }
-  expect tab.texts(css("td .code")) == ["V1", "V2", "V3", "V4", "D1"]
+  expect codes(tab) == ["V1", "V2", "V3", "V4", "D1"]
 }
