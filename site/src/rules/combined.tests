@@ -1,13 +1,13 @@
 import ./fixtures { country, country_index, workbook_of }
 import ./matcher
 
-// HH is picked wherever a sheet has Families too.
-fn coded(texts: [Text]) -> Grid {
+// `households` has the heading that's picked for that column in each sheet, or none for the guess.
+fn coded(texts: [Text], households: List<Text?> = []) -> Grid {
   var book = workbook_of(texts)
-  for sheet in copy book.sheets {
-    var pasted = copy sheet.pasted
-    if ["HH", "Families"].all(it => pasted.text.contains(it)) { pasted.picked[:households] = "HH" }
-    book.set_pasted(sheet.id, pasted)
+  for at, heading in households {
+    var sheet = copy book.sheets[at]
+    sheet.pasted.picked[:households] = heading else continue
+    book.set_pasted(sheet.id, sheet.pasted)
   }
 
   today = day.read(book)
@@ -33,8 +33,9 @@ test "the other columns are joined by heading, and one that a sheet lacks is bla
 }
 
 test "a heading that's chosen in one sheet is blank there, if it's just a column of another" {
-  expect as_lines(coded(["Village,Families\nQala,5", "Village,HH,Families\nQala,6,7"]))[1..]
-    == ["Sheet 1,2,,,,Qala,5,", "Sheet 2,2,,,,Qala,6,7"]
+  grid =
+    coded(["Village,Families\nQala,5", "Village,HH,Families\nQala,6,7"], households: [none, "HH"])
+  expect as_lines(grid)[1..] == ["Sheet 1,2,,,,Qala,5,", "Sheet 2,2,,,,Qala,6,7"]
 }
 
 test "a fixed heading is marked, and never comes to be the same as another" {
@@ -56,7 +57,9 @@ test "every cell comes out once, under its own heading or the one it was chosen 
     "{headings[sheet].join(",")}\n{cells.join(",")}"
   })
 
-  grid = coded(texts)
+  // Beside Families, HH isn't taken unless it's picked.
+  households: List<Text?> = headings.map(it => if it.has("Families") { "HH" } else { none })
+  grid = coded(texts, households)
   expect grid.size == 4 and Set.of(grid[0]).size == grid[0].size
   for sheet, sent in headings {
     row = grid[sheet + 1]

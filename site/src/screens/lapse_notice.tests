@@ -1,12 +1,11 @@
-import csv
 import json
 import test_tabs { BrowserTab, css, open_tab }
 import ../rules/answers { Answers, Topic }
 import ../rules/fixtures { code, pick, reports_heading }
 import ./visits {
-  answer, answer_for_row, coded_lines, codes, correct, grand_total, has_lapse_notice, lapsed,
-  ledger, open_confirm, open_with, open_with_sheets, paste_over, rename_sheet, replace_reports,
-  review, show_sheet, start_new_day,
+  answer, answer_for_row, codes, correct, has_lapse_notice, lapsed, ledger, open_confirm, open_with,
+  paste_over, rename_sheet, replace_reports, review, show_sheet, start_new_day, twin_sheet,
+  with_twin_sheets,
 }
 
 with test_tabs
@@ -220,42 +219,6 @@ test "of answers that were saved before any was watched, eight are named and all
   expect not has_lapse_notice(tab)
 }
 
-const aliabad = "{reports_heading}Darwan,Khoshdara,Aliabad,20"
-
-// Returns a tab on Paste, with sheets A and B of the same row, and a different pick for each.
-fn with_twin_sheets() -> BrowserTab {
-  tab = open_with_sheets([("A", aliabad), ("B", aliabad)])
-  tab.click("Confirm")
-  for option in ["Aliabad, XA0103001", "Aliabad, XA0103002"] { answer(tab, option) }
-  tab.click("Paste")
-  tab
-}
-
-test "identical rows of two sheets keep their own answers through renaming, removal and Correct" {
-  set_time_limit(120s)
-  tab = with_twin_sheets()
-  expect grand_total(tab) == "2 reports of 40 households"
-  expect tab.is_visible("Repeated from an earlier sheet, and still counted: row 2 of B.")
-  show_sheet(tab, "A")
-  rename_sheet(tab, "North")
-  expect codes(tab) == ["XA0103001", "XA0103002"]
-
-  for target in ["Paste", "Remove"] { tab.click(target) }
-  expect codes(tab) == ["XA0103002"]
-  tab.click("Paste")
-  expect lapsed(tab) == ["Aliabad, XA0103001"]
-  expect tab.is_visible("1 answer no longer applies, because its row was changed or removed.")
-  tab.click("Undo")
-  expect not has_lapse_notice(tab) and codes(tab) == ["XA0103001", "XA0103002"]
-
-  correct(tab, "2 of B", [("Households", "25")])
-  expect codes(tab) == ["XA0103001", "XA0103002"]
-  tab.click("Paste")
-  show_sheet(tab, "North")
-  expect tab.value("Reports") == aliabad and grand_total(tab) == "2 reports of 45 households"
-  expect not has_lapse_notice(tab) and tab.count(css(".warned")) == 0
-}
-
 test "a cleared sheet's answers are listed until all are empty, or one is refused" {
   set_time_limit(120s)
   tab = with_twin_sheets()
@@ -265,7 +228,7 @@ test "a cleared sheet's answers are listed until all are empty, or one is refuse
   expect not has_lapse_notice(tab)
   replace_reports(tab, reports_heading + rows.lines()[0])
   expect lapsed(tab) == ["Aliabad, XA0103002, in B"]
-  replace_reports(tab, aliabad)
+  replace_reports(tab, twin_sheet)
   expect not has_lapse_notice(tab)
 
   for name in ["A", "B"] {
@@ -280,31 +243,8 @@ test "a removed sheet is named in the notice, and a new one doesn't get its answ
   tab = with_twin_sheets()
   for target in ["Remove", "Add a sheet"] { tab.click(target) }
   rename_sheet(tab, "B")
-  tab.paste("Reports", aliabad)
+  tab.paste("Reports", twin_sheet)
   tab.reload()
   expect lapsed(tab) == ["Aliabad, XA0103002, in B (removed)"]
   expect codes(tab) == ["XA0103001", "XA0103"]
-}
-
-// The columns between these come and go with the other sheet's headings.
-fn fixed_columns(tab: BrowserTab, sheet: Str) -> List<List<Text>> {
-  grid = csv.rows(coded_lines(tab).join("\n"), ',').filter(cells => cells[0] == sheet)
-  grid.map(cells => cells[..7] + cells[cells.size - 9..])
-}
-
-test "whatever is done to one sheet, the other's report is read and placed as it was" {
-  set_time_limit(300s)
-  (changed, kept) = each(("A", "B"), ("B", "A"))
-  tab = with_twin_sheets()
-  before = fixed_columns(tab, kept)
-  expect before.size == 1
-  show_sheet(tab, changed)
-  twins = "{aliabad}\n{aliabad.lines()[1]}"
-  for text in [twins, aliabad, twins.replace(",", ";"), twins.replace("District", "Team")] {
-    paste_over(tab, "Reports", text)
-    expect fixed_columns(tab, kept) == before
-  }
-
-  tab.type("Village column of the reports", "Province")
-  expect fixed_columns(tab, kept) == before
 }

@@ -141,6 +141,17 @@ pub fn open_with_sheets(sheets: [(Str, Str)]) -> BrowserTab {
   tab
 }
 
+pub const twin_sheet = "{reports_heading}Darwan,Khoshdara,Aliabad,20"
+
+// Returns a tab on Paste, with sheets A and B of the same row, and a different pick for each.
+pub fn with_twin_sheets() -> BrowserTab {
+  tab = open_with_sheets([("A", twin_sheet), ("B", twin_sheet)])
+  tab.click("Confirm")
+  for option in ["Aliabad, XA0103001", "Aliabad, XA0103002"] { answer(tab, option) }
+  tab.click("Paste")
+  tab
+}
+
 // Each sheet's name and figures, as Paste lists them.
 pub fn sheet_list(tab: BrowserTab) -> List<Text> { tab.texts(css(".sheets [role=tab]")) }
 
