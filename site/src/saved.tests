@@ -2,7 +2,8 @@ import json
 import test_tabs { css, open_tab }
 import ./example/example
 import ./example/teams
-import ./screens/visits { coded_lines, sheet_list }
+import ./rules/fixtures { reports_heading }
+import ./screens/visits { coded_lines, has_lapse_notice, lapsed, open_with, sheet_list }
 
 with test_tabs
 
@@ -18,6 +19,22 @@ test "a burst of typing is one step, and clearing it is another" {
   expect tab.value("Reports") == "" and tab.is_disabled("Undo")
   tab.click("Redo")
   expect tab.value("Reports") == one_report
+}
+
+test "Undo goes back just 100 changes" {
+  set_time_limit(300s)
+  row = "Darwan,Shorab,Kariz,10"
+  tab = open_with(row, "Tune", gazetteer: example.gazetteer)
+  for _ in 0..101 { tab.click("a = e") }
+  for _ in 0..100 {
+    expect not tab.is_disabled("Undo")
+    tab.click("Undo")
+  }
+
+  expect tab.is_disabled("Undo") and tab.is_checked("a = e")
+  tab.click("Paste")
+  expect tab.value("Gazetteer") == example.gazetteer
+  expect tab.value("Reports") == reports_heading + row
 }
 
 test "starting over asks first, and can be undone" {
@@ -80,4 +97,19 @@ test "work from before there were sheets opens with its answers and picks" {
   tab.reload()
   expect sheet_list(tab) == ["Sheet 1 3 reports of 35 households", "Sheet 2 Empty"]
   expect coded_lines(tab) == as_before
+}
+
+// The slots are written out as the page saved them after its district column was unpicked.
+test "an answer that was saved as watched is still listed, though its row is there" {
+  set_time_limit(120s)
+  tab = open_with("Darwan,Khoshdara,Aliabad,20", "Paste", gazetteer: example.gazetteer)
+  tab.type("District column of the reports", "(none)")
+  topic = `{"level":"village","within":{"level":"district","text":"XA0103"},"spelling":"aliabad",`
+    + `"report":"[\"Darwan\",\"Khoshdara\",\"Aliabad\",\"20\"]1","is_waiting":false}`
+  answers = "[[{topic}," + `{"place":{"level":"village","text":"XA0103002","name":"Aliabad"}}]]`
+  tab.store(:unsent, "answers", answers)
+  expect not has_lapse_notice(tab)
+  tab.store(:unsent, "watched", answers)
+  tab.reload()
+  expect lapsed(tab) == ["Aliabad, XA0103002"]
 }

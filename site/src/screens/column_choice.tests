@@ -170,3 +170,25 @@ test "a picked heading that comes to be written twice has to be chosen again" {
   tab.type("Households column of the reports", "In need (3)")
   expect grand_total(tab) == "1 report of 45 households"
 }
+
+test "a pick of a column with no heading has gone once there are fewer of them" {
+  tab = open_with_sheet("Village,HH,,\nBarfak,1,2,3")
+  tab.type("Households column of the reports", "Column 4")
+  expect grand_total(tab) == "1 report of 3 households"
+  replace_reports(tab, "Village,HH,\nBarfak,1,2")
+  expect refusal(tab)
+    == "“(no heading) (2 of 2)” was picked for Households, and has gone or is repeated. Put it back, or choose again."
+  tab.type("Households column of the reports", "Column 3")
+  expect grand_total(tab) == "1 report of 2 households"
+}
+
+test "coded reports that are pasted back are refused until their households are chosen" {
+  set_time_limit(120s)
+  tab = open_with_sheet("{reports_heading}Darwan,Shorab,Kariz,10")
+  _ = coded_lines(tab)
+  replace_reports(tab, tab.downloads()[0].text())
+  expect refusal(tab)
+    == "Choose the column for: Households. Households could be “Households” or “Households counted”."
+  tab.type("Households column of the reports", "Households")
+  expect grand_total(tab) == "1 report of 10 households"
+}

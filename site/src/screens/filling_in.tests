@@ -1,8 +1,10 @@
 // What becomes of a row's answers when Correct fills in or empties its province or district.
 import test_tabs { BrowserTab }
+import ../rules/fixtures { reports_heading }
 import ./visits {
-  answer, answer_by_search, answer_for_row, codes, correct, has_lapse_notice, ledger, limit_to_row,
-  open_confirm, review, show_coded_reports,
+  answer, answer_by_search, answer_for_row, codes, correct, has_lapse_notice, lapsed, ledger,
+  limit_to_row, open_confirm, paste_over, review, show_coded_reports, show_learned_spellings,
+  start_new_day, table_rows,
 }
 
 with test_tabs
@@ -109,4 +111,43 @@ test "however a row's area is filled in and emptied, its answer holds and no oth
     expect codes_after(tab, [("Province", province), ("District", district)])
       == [if option == "Can’t tell" { code } else { "XA0102002" }, "XA0102006"]
   }
+}
+
+test "a row keeps yesterday's spelling as its own when its district is emptied" {
+  set_time_limit(120s)
+  tab = open_confirm("Darwan,Shorab,Deh Naw,10")
+  answer(tab, "Deh Now, XA0102001")
+  start_new_day(tab)
+  tab.paste("Reports", "{reports_heading}Darwan,Shorab,Deh Naw,7\nDarwan,,Deh Naw,3")
+  expect codes_after(tab, [("District", "")]) == ["XA0102001", "XA01"]
+  expect ledger(tab) == "10 7 0 3 0"
+  show_learned_spellings(tab)
+  expect table_rows(tab, 6) == ["deh naw|Deh Now|XA0102001|Village|Darwan › Shorab|Forget"]
+}
+
+// Returns a tab whose one report has a pick that's waiting for the district Shurab.
+fn with_waiting_pick() -> BrowserTab {
+  tab = overruling("Darwan,,Kariz,10", "Sar-e Pul, XA0102002")
+  expect codes_after(tab, [("District", "Shurab")]) == ["XA01"] and ledger(tab) == "10 0 0 10 0"
+  tab
+}
+
+test "an equivalence that settles the district brings the waiting pick, in one step of Undo" {
+  set_time_limit(120s)
+  tab = with_waiting_pick()
+  for target in ["Tune", "o = u"] { tab.click(target) }
+  expect codes(tab) == ["XA0102002"]
+  tab.click("Undo")
+  expect codes(tab) == ["XA01"] and ledger(tab) == "10 0 0 10 0"
+  tab.click("Redo")
+  expect codes(tab) == ["XA0102002"]
+}
+
+test "a waiting pick whose row is replaced is listed once" {
+  set_time_limit(120s)
+  tab = with_waiting_pick()
+  tab.click("Paste")
+  paste_over(tab, "Reports", "{reports_heading}Darwan,Shurab,Kariz,11")
+  expect tab.is_visible("1 answer no longer applies, because its row was changed or removed.")
+  expect lapsed(tab) == ["Kariz, XA0102002 (Sar-e Pul)"]
 }

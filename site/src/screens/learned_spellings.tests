@@ -1,7 +1,8 @@
 import test_tabs { css }
 import ../rules/fixtures { places_heading, reports_heading }
 import ./visits {
-  answer, ledger, open_names, open_with, show_learned_spellings, start_new_day, table_rows,
+  answer, codes, download_lines, ledger, open_names, open_with, show_learned_spellings,
+  start_new_day, table_rows,
 }
 
 with test_tabs
@@ -62,4 +63,19 @@ test "a double click forgets only one spelling" {
   show_learned_spellings(tab)
   tab.double_click("Forget bog")
   expect table_rows(tab, 6) == ["varsaj|Warsaj|V6|Village|Darwan › Shorab|Forget"]
+}
+
+test "a list brings a spelling back in a district whose name stands in for its code" {
+  set_time_limit(120s)
+  gazetteer = "Province,District,Village,Village code\nNorth,East,Bagh,V1"
+  tab = open_with("North,East,Bog,1", "Confirm", gazetteer)
+  answer(tab, "Bagh, V1")
+  show_learned_spellings(tab)
+  expect download_lines(tab)[1..] == ["village,bog,Bagh,V1,district,East,North/East"]
+  tab.click("Forget bog")
+  expect ledger(tab) == "1 0 1 0 0"
+
+  tab.add_file("list.csv", "text/csv", tab.downloads()[0].text().bytes)
+  tab.type(css("input[type=file]"), "list.csv")
+  expect tab.is_visible("Added 1 spelling.") and codes(tab) == ["V1"]
 }

@@ -1,6 +1,6 @@
 import test_tabs { css }
 import ../example/example
-import ./visits { asked, codes, open_with, table_rows }
+import ./visits { asked, codes, download_lines, open_confirm, open_with, table_rows }
 
 with test_tabs
 
@@ -93,4 +93,18 @@ test "the totals that are sent on say how many reports have no count" {
   for target in ["Download CSV", "Copy all"] { tab.click(target) }
   expect tab.downloads()[0].text().replace("\u{feff}", "").lines().join("\n") == expected
   expect (tab.copied() else "").lines().join("\n") == expected.replace(",", "\t")
+}
+
+test "the largest counts add up, and one that's larger is no count" {
+  tab = open_confirm("""
+    Darwan,Shorab,Kariz,4294967295
+    Darwan,Shorab,Deh Now,4294967295
+    Darwan,Shorab,Sar-e Pul,4294967296
+    """)
+  tab.click("Paste")
+  expect tab.texts(css(".source .alert")) == [
+    "In row 4, the households aren’t a whole number, so they’re in no total until that’s corrected.",
+  ]
+  tab.click("Results")
+  expect download_lines(tab)[1..] == ["Darwan,XA01,Shorab,XA0102,8589934590,8589934590,1"]
 }
