@@ -159,9 +159,9 @@ pub fn correct_report(report: Report, layout: Layout, cells: List<Text>) fails U
 
 pub fn stop_typing() { @typing_in = none }
 
-pub fn pick_column(source: Source, column: Column, label: Str) {
+pub fn pick_column(source: Source, column: Column, pick: Str) {
   var changed = pasted(source)
-  changed.picked[column] = label
+  changed.picked[column] = pick
   change(it => it.set_pasted(source, changed), is_edit: true)
 }
 

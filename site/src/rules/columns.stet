@@ -1,10 +1,11 @@
 // Finds which of a sheet's columns holds what.
 import json { Json }
 import ./gazetteer { Level }
+import ./headings { Heading }
 import ./sheet { Row, Sheet, Unreadable }
 import ./spelling
 
-pub table Column | label: Str {
+pub table Column | title: Str {
   team           | "Team"
   province       | "Province"
   province_code  | "Province code"
@@ -55,72 +56,55 @@ pub table code_column(level: Level) -> Column {
   :village  => :village_code
 }
 
-// The labels of the columns that the person has picked in place of the guesses. "" says that
-// there's no such column.
-pub type Picked = Map<Column, Text>
+// The columns that the person has picked in place of the guesses. Each pick is a heading's `saved`
+// form, or else `no_column`.
+pub type ColumnPicks = Map<Column, Text>
 
-// A column's label is its heading, wherever it stands. Those that are headed alike can only be told
-// apart by their order, so a pick of one has gone once there are more or fewer of them.
-pub fn labels(source: Sheet) -> List<Text> {
-  claim result.size == source.headings.size and not result.has("")
-  claim every at, heading in source.written_headings {
-    heading.is_empty() or result[at] == heading or result[at].starts_with("{heading} (")
-  }
+// The pick of "(none)", which no heading is saved as.
+pub const no_column = ""
 
-  names = source.written_headings.map(it => if it.is_empty() { Text("(no heading)") } else { it })
-  var counts = Map<Text, Int>(), seen = Map<Text, Int>(), found = List<Text>()
-  for name in names { counts.increment(name) }
-
-  for name in names {
-    seen.increment(name)
-    found.push(if counts[name] == 1 { name } else { "{name} ({seen[name]} of {counts[name]})" })
-  }
-
-  found
-}
-
-// `rivals` has the headings that could each be a column, of which none was taken. `gone` has the
-// picks that the sheet has no label for.
+// `rivals` has the headings that could each be a column, as they're shown, of which none was taken.
+// `gone` has the picks that the sheet has no heading for.
 pub type Layout {
-  pub readonly labels: List<Text>,
   positions: Map<Column, Size> = Map(),
   rivals: Map<Column, List<Text>> = Map(),
-  pub readonly gone: Picked = Map(),
+  pub readonly gone: ColumnPicks = Map(),
 }
 
-pub fn Layout.new(source: Sheet, listing: Listing, picked: Picked) -> Layout {
-  claim result.labels == labels(source)
-  claim every column, label in result.gone {
-    picked.get(column) == label and not result.labels.has(label)
+pub fn Layout.new(source: Sheet, listing: Listing, picked: ColumnPicks) -> Layout {
+  claim every column, pick in result.gone {
+    picked.get(column) == pick and every heading in source.headings { heading.saved != pick }
   }
 
   // A pick is never replaced by a guess.
   claim every column, at in result.positions {
-    if picked.get(column) is some(label) { at < result.labels.size and result.labels[at] == label }
-  }
-
-  claim every column in wanted(listing) {
-    if picked.get(column) is some(label) {
-      label == "" or result.positions.has(column) or result.gone.has(column)
+    if picked.get(column) is some(pick) {
+      at < source.headings.size and source.headings[at].saved == pick
     }
   }
 
-  var layout = Layout { labels: labels(source) }
+  claim every column in wanted(listing) {
+    if picked.get(column) is some(pick) {
+      pick == no_column or result.positions.has(column) or result.gone.has(column)
+    }
+  }
+
+  var layout = Layout {}
   for column in wanted(listing) {
-    if picked.get(column) is some(label) {
-      if label == "" { continue }
-      if layout.labels.find(label) is some(at) {
+    if picked.get(column) is some(pick) {
+      if pick == no_column { continue }
+      if source.headings.find_where(it => it.saved == pick) is some(at) {
         layout.positions[column] = at
       } else {
-        layout.gone[column] = label
+        layout.gone[column] = pick
       }
 
       continue
     }
 
-    found = fitting(source.written_headings, listing, column)
+    found = fitting(source.headings, listing, column)
     if found.size > 1 and allows_no_rival(listing, column) {
-      layout.rivals[column] = found.sorted().map(at => source.headings[at])
+      layout.rivals[column] = found.sorted().map(at => source.headings[at].shown)
     } else if found.first() is some(best) {
       layout.positions[column] = best
     }
@@ -137,9 +121,9 @@ table allows_no_rival(listing: Listing, column: Column) -> Bool {
 }
 
 // Returns the position of each heading that could be this column, best first.
-fn fitting(headings: [Text], listing: Listing, column: Column) -> List<Size> {
+fn fitting(headings: [Heading], listing: Listing, column: Column) -> List<Size> {
   positions = List.filled_by(headings.size, at => Size(at))
-  spelled = headings.map(heading => spelling.plain(heading))
+  spelled = headings.map(heading => spelling.plain(heading.written))
   squeezed = spelled.map(heading => heading.replace(" ", ""))
   is_code = column is :province_code | :district_code | :village_code
   endings: List<Text> = if is_code { ["pcode", "code", "id"] } else { ["", "name", "en", "nameen"] }
@@ -175,9 +159,9 @@ pub fn Layout.insist_on(self, needed: [Column]) fails Unreadable {
   missing = needed.filter(column => not @positions.has(column))
   if missing.is_empty() { return }
 
-  var message = "Choose the column for: {missing.map(column => column.label).join(", ")}."
+  var message = "Choose the column for: {missing.map(column => column.title).join(", ")}."
   for column, headings in @rivals {
-    message.add(" {column.label} could be “{headings.join("” or “")}”.")
+    message.add(" {column.title} could be “{headings.join("” or “")}”.")
   }
 
   fail Unreadable { message }

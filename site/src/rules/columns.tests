@@ -16,9 +16,9 @@ test "the usual headings are recognized" {
 }
 
 test "a picked heading replaces the guess, even if the sheet no longer has it" {
-  var picked = Map<Column, Text>()
+  var picked = ColumnPicks()
   picked[:village] = "Ort"
-  picked[:district] = ""
+  picked[:district] = no_column
   picked[:households] = "Yesterday's heading"
   layout = Layout(Sheet.read("Village,District,Ort,HH\n1"), :reports, picked)
   expect layout.position(:village) == 2

@@ -33,7 +33,7 @@ pub fn coded_reports(list: Gazetteer, today: Day, all: [Placed]) -> Grid {
 
   sheets = today.sheets.filter(it => it.has_text())
   if sheets is [only] {
-    return outputs.coded_reports(list, only.reading.headings, all)
+    return outputs.coded_reports(list, only.reading.headings.map(it => it.shown), all)
   }
 
   (headings, widened) = line_up(sheets, all)
@@ -50,10 +50,10 @@ spec fn keeps_cells(headings: [Text], cells: [Text], sheet: ReadSheet, row: Row)
 }
 
 spec fn is_heading_for(heading: Text, sheet: ReadSheet, at: Int) -> Bool {
-  own = sheet.reading.headings[at]
+  own = sheet.reading.headings[at].shown
   heading == own
     or heading.starts_with("{own} (as sent)")
-    or any column in chosen { sheet.position(column) == at and heading == column.label }
+    or any column in chosen { sheet.position(column) == at and heading == column.title }
 }
 
 // Returns the headings that the sheets share, and the reports with their cells under those.
@@ -95,13 +95,15 @@ fn is_chosen(sheet: ReadSheet, at: Size) -> Bool {
 // Returns the headings of the columns that weren't chosen, in order of first appearance.
 fn other_headings(sheets: [ReadSheet]) -> List<Text> {
   claim every sheet in sheets {
-    every at, heading in sheet.reading.headings { is_chosen(sheet, at) or result.has(heading) }
+    every at, heading in sheet.reading.headings {
+      is_chosen(sheet, at) or result.has(heading.shown)
+    }
   }
 
   var found = List<Text>()
   for sheet in sheets {
     for at, heading in sheet.reading.headings {
-      if not is_chosen(sheet, at) and not found.has(heading) { found.push(heading) }
+      if not is_chosen(sheet, at) and not found.has(heading.shown) { found.push(heading.shown) }
     }
   }
 
@@ -124,7 +126,7 @@ fn find_columns(sheet: ReadSheet, others: [Text]) -> List<Size?> {
 }
 
 fn find_other(sheet: ReadSheet, heading: Text) -> Size? {
-  at = try sheet.reading.headings.find(heading)
+  at = try sheet.reading.headings.find_where(it => it.shown == heading)
   if is_chosen(sheet, at) { none } else { at }
 }
 

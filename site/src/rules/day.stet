@@ -1,5 +1,6 @@
 // The day's reports. Each sheet is read by itself, and only then are they put together.
 import ./columns { Column }
+import ./headings
 import ./reading { Pasted, Reading }
 import ./report_ids { SheetId, sheet_of }
 import ./reports { Batch, Report }
@@ -67,7 +68,7 @@ spec fn have_own_ids(all: [Report]) -> Bool {
 pub spec fn is_sound(id: SheetId, found: Reading<Batch>) -> Bool {
   batch = found.content else return true
   have_own_ids(batch.reports)
-    and (every at, heading in found.headings { not found.headings[..at].has(heading) })
+    and headings.are_told_apart(found.headings)
     and every report in batch.reports {
       report.sheet == id
         and sheet_of(report.id) == id

@@ -81,7 +81,7 @@ pub fn merge(edit given: Answers, list: Gazetteer, text: Str) -> Merged fails Un
   claim every topic, answer in old given { given.get(topic) == answer }
 
   source = Sheet.read(text)
-  if source.headings != headings {
+  if source.headings.map(it => it.shown) != headings {
     fail Unreadable { message: "That isn’t a list of learned spellings." }
   }
 

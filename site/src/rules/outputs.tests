@@ -78,7 +78,7 @@ test "every pasted report comes back in the download, whatever its note holds" (
   source = Sheet.read(pasted)
   batch = reports.read(first_sheet, source, Layout(source, :reports, Map()))
   placed = matcher.place_all(country_index(), Map(), batch.reports)
-  download = write(coded_reports(country(), source.headings, placed), ',')
+  download = write(coded_reports(country(), source.headings.map(it => it.shown), placed), ',')
   read_back = csv.rows(download, ',')[1..]
   expect read_back.map(cells => cells[..3].map(cell => Text(csv.unescape_formula(cell)))) == sent
   expect read_back.map(cells => cells[9]) == sent.map(cells => cells[1])

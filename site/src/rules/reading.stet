@@ -1,48 +1,18 @@
 // Some pasted text, the columns that were picked for it, and what's read from the two.
 import json { Json }
-import ./columns { Layout, Listing, Picked }
+import ./columns { ColumnPicks, Layout, Listing }
+import ./headings { Heading }
+import ./older_picks
 import ./sheet { Sheet, Unreadable }
 
-// Only older work has `picked_for`, the headings among which its columns were picked.
-pub data Pasted { text: Text = "", picked: Picked = Map(), picked_for: List<Text> = [] }
+// Only older work has `picked_for`. See older_picks.stet.
+pub data Pasted { text: Text = "", picked: ColumnPicks = Map(), picked_for: List<Text> = [] }
 pub Pasted is Json
-
-// Older picks are headings as they're shown, such as "Column 5", and not labels. Those still mean
-// the same columns if no column before them has changed.
-fn Pasted.picked_labels(self, source: Sheet) -> Picked {
-  claim every column, pick in @picked {
-    result.get(column) is some(label)
-      and @means(pick, label, source.headings, columns.labels(source))
-  }
-
-  labels = columns.labels(source)
-  var picks = Picked()
-  for column, pick in @picked {
-    picks[column] = if @picked_for.find(pick) is some(at)
-        and source.headings.starts_with(@picked_for[..=at]) {
-      labels[at]
-    } else {
-      pick
-    }
-  }
-
-  picks
-}
-
-// Whether a pick is this label, or is an older pick of the heading that has this label.
-spec fn Pasted.means(self, pick: Text, label: Text, headings: [Text], labels: [Text]) -> Bool {
-  label == pick
-    or (@picked_for.find(pick) is some(at)
-      and at < headings.size
-      and at < labels.size
-      and headings[at] == pick
-      and labels[at] == label)
-}
 
 // How far the reading of some pasted text got. It has its headings even if a row was refused, so
 // that the person can pick other columns.
 pub data Reading<T> {
-  headings: List<Text> = [],
+  headings: List<Heading> = [],
   may_hide_rows: List<Size> = [],
   layout: Layout? = none,
   content: T? = none,
@@ -59,9 +29,9 @@ pub fn read<T: Owned>(
     result.layout is some(used) and every column, pick in pasted.picked {
       if columns.wanted(listing).has(column) {
         if used.position(column) is some(at) {
-          pasted.means(pick, used.labels[at], result.headings, used.labels)
+          older_picks.means(pick, result.headings[at].saved, pasted.picked_for, result.headings)
         } else {
-          pick == ""
+          pick == columns.no_column
         }
       }
     }
@@ -69,7 +39,8 @@ pub fn read<T: Owned>(
 
   if pasted.text.is_blank() { return Reading {} }
   source = Sheet.read(pasted.text) catch problem { return Reading { problem: problem.message } }
-  layout = Layout(source, listing, pasted.picked_labels(source))
+  picks = older_picks.update(pasted.picked, pasted.picked_for, source.headings)
+  layout = Layout(source, listing, picks)
   split = Reading<T> { headings: source.headings, may_hide_rows: source.may_hide_rows, layout }
   if not layout.gone.is_empty() {
     return Reading { ..split, problem: describe_gone(layout.gone) }
@@ -82,9 +53,9 @@ pub fn read<T: Owned>(
   Reading { ..split, content }
 }
 
-fn describe_gone(gone: Picked) -> Text {
+fn describe_gone(gone: ColumnPicks) -> Text {
   lines = gone.map(
-    (column, pick) => "“{pick}” was picked for {column.label}, and has gone or is repeated."
+    (column, pick) => "“{pick}” was picked for {column.title}, and has gone or is repeated."
   )
   "{lines.join(" ")} Put {if gone.size == 1 { "it" } else { "them" }} back, or choose again."
 }

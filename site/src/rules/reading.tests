@@ -1,4 +1,4 @@
-import ./columns { Column, Picked }
+import ./columns { Column, ColumnPicks }
 import ./gazetteer_sheet
 import ./report_ids { first_sheet }
 import ./reports { Batch }
@@ -23,7 +23,7 @@ fn expect_no_guess<T>(found: Reading<T>, column: Column, could_be: [Bool]) {
   expect layout.position(column) is none and found.content is none
   for at, is_rival in could_be {
     if is_rival {
-      expect (found.problem else "").contains("“{found.headings[at]}”")
+      expect (found.problem else "").contains("“{found.headings[at].shown}”")
     }
   }
 }
@@ -83,8 +83,8 @@ test "whatever is done to another column, a pick is read, or refused if they wer
   var all = List.filled_by(4, at => DrawnColumn { heading: pool[drawn[at] % 3], cell: at })
   at = chosen % 4
   wanted = copy all[at]
-  var picked = Picked()
-  picked[:households] = columns.labels(Sheet.read(text_of(all)))[at]
+  var picked = ColumnPicks()
+  picked[:households] = Sheet.read(text_of(all)).headings[at].saved
 
   other = (at + 1 + from % 3) % 4
   heading = pool[name % 3]

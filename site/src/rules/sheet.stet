@@ -1,6 +1,7 @@
 // Rows that were pasted from a spreadsheet, or read from a CSV file.
 import csv
 import unicode
+import ./headings { Heading }
 
 // Why some pasted text can't be used, in words for the person who pasted it.
 pub data Unreadable { message: Text }
@@ -8,18 +9,15 @@ pub data Unreadable { message: Text }
 // `number` is the one that a spreadsheet shows beside the row.
 pub data Row { number: Size, cells: List<Text> }
 
-// Every row has a cell for each heading, and no two headings are the same, though those that were
-// written may be blank or repeated. `may_hide_rows` has the numbers of the rows with a quoted cell
-// that could be several rows, between two stray quotes.
+// Every row has a cell for each heading. `may_hide_rows` has the numbers of the rows with a quoted
+// cell that could be several rows, between two stray quotes.
 pub type Sheet {
-  pub readonly headings: List<Text>,
-  pub readonly written_headings: List<Text>,
+  pub readonly headings: List<Heading>,
   pub readonly rows: List<Row>,
   pub readonly may_hide_rows: List<Size>,
 }
-  claim @written_headings.size == @headings.size
   claim every row in @rows { row.cells.size == @headings.size }
-  claim every at, heading in @headings { not @headings[..at].has(heading) }
+  claim headings.are_told_apart(@headings)
 
 const leniency = csv.Leniency { quotes: :allow_stray, trim_around_quotes: true }
 
@@ -38,11 +36,10 @@ pub fn Sheet.read(text: Str) -> Sheet fails Unreadable {
     fail Unreadable { message: "Paste a row of headings, and at least one row under it." }
   }
 
-  written_headings = rows.remove(0).cells
-  headings = distinct_headings(written_headings)
+  top = headings.of(rows.remove(0).cells)
   if is_hashtags(rows[0]) { _ = rows.remove(0) }
-  for edit row in rows { row.fit(headings.size) }
-  Sheet { headings, written_headings, rows, may_hide_rows }
+  for edit row in rows { row.fit(top.size) }
+  Sheet { headings: top, rows, may_hide_rows }
 }
 
 // Returns the rows that aren't blank, and the numbers of those that may hide others.
@@ -94,17 +91,6 @@ fn is_run_together(cell: Str, separator: csv.Separator) -> Bool {
 // since its only line break may be at an end.
 fn could_hold_a_row(cell: Str, separator: csv.Separator, width: Size) -> Bool {
   (cell.has('\n') or cell.has('\r')) and cell.bytes.count(it => it == separator) >= width - 1
-}
-
-fn distinct_headings(cells: [Text]) -> List<Text> {
-  var headings = List<Text>()
-  for at, cell in cells {
-    var heading: Text = if cell.is_empty() { "Column {at + 1}" } else { cell }
-    while headings.has(heading) { heading.add(" ({at + 1})") }
-    headings.push(heading)
-  }
-
-  headings
 }
 
 // Humanitarian data often has a row of HXL tags, such as #adm1+name, under its headings.

@@ -22,7 +22,8 @@ test "a first row is skipped only if it really is HXL tags" {
 }
 
 test "every column gets a heading of its own" {
-  expect Sheet.read("Name,,Name\na,b,c").headings == ["Name", "Column 2", "Name (3)"]
+  expect Sheet.read("Name,,Name\na,b,c").headings.map(it => it.shown)
+    == ["Name", "Column 2", "Name (3)"]
 }
 
 test "a stray comma or quote is refused, so that no count is misread" {

@@ -2,6 +2,7 @@
 import widgets/dialog
 import ../desk
 import ../rules/columns { Layout }
+import ../rules/headings { Heading }
 import ../rules/reports { Report }
 import ../saved
 import ./names { row_label }
@@ -43,7 +44,7 @@ pub view CorrectionDialog() {
   }
 }
 
-view RowEditor(report: Report, headings: [Text], layout: Layout) {
+view RowEditor(report: Report, headings: [Heading], layout: Layout) {
   var cells = report.row.cells
   var problem: Text? = none
 
@@ -64,7 +65,7 @@ view RowEditor(report: Report, headings: [Text], layout: Layout) {
       </hgroup>
       for at, heading in headings key at {
         <label>
-          {heading}
+          {heading.shown}
           if report.row.cells[at].has('\n') {
             <textarea value={edit @cells[at]}></textarea>
           } else {

@@ -2,7 +2,8 @@
 import icons { Icon }
 import uploads
 import widgets/toasts
-import ../rules/columns { Column, Layout }
+import ../rules/columns { Column, Layout, no_column }
+import ../rules/headings { Heading }
 import ../saved { Source }
 
 // A browser takes seconds to lay out a text box that's much longer than this.
@@ -71,29 +72,29 @@ pub view SourceBox(source: Source, label: Str, placeholder: Str) {
   }
 }
 
-pub view ColumnPicker(source: Source, wanted: [Column], headings: [Text], layout: Layout) {
+pub view ColumnPicker(source: Source, wanted: [Column], headings: [Heading], layout: Layout) {
   <fieldset class="column-picker">
     <legend>"Which column is which"</legend>
     for column in wanted {
       gone = layout.gone.get(column)
       chosen: Text = if layout.position(column) is some(at) {
-        layout.labels[at]
+        headings[at].saved
       } else {
-        gone else ""
+        gone else no_column
       }
       <label>
-        {column.label}
+        {column.title}
         <select
-          aria-label="{column.label} column of the {noun(source)}"
+          aria-label="{column.title} column of the {noun(source)}"
           value={chosen}
           on.change={saved.pick_column(source, column, value)}
         >
-          if gone is some(label) {
-            <option value={label} disabled>"{label} (gone)"</option>
+          if gone is some(pick) {
+            <option value={pick} disabled>"{pick} (gone)"</option>
           }
-          <option value="">"(none)"</option>
-          for at, heading in headings key heading {
-            <option value={layout.labels[at]}>{heading}</option>
+          <option value={no_column}>"(none)"</option>
+          for heading in headings key heading.shown {
+            <option value={heading.saved}>{heading.shown}</option>
           }
         </select>
       </label>
