@@ -1,9 +1,8 @@
 // Finds which of a sheet's columns holds what.
 import json { Json }
+import ./column_guesses
 import ./gazetteer { Level }
-import ./headings { Heading }
 import ./sheet { Row, Sheet, Unreadable }
-import ./spelling
 
 pub table Column | title: Str {
   team           | "Team"
@@ -28,19 +27,6 @@ pub fn wanted(listing: Listing) -> List<Column> {
       :province, :province_code, :district, :district_code, :village, :village_code, :other_names,
     ]
     :reports => [:province, :district, :village, :households, :team]
-  }
-}
-
-// How a column's heading usually begins, best first and without its spaces.
-fn usual_headings(listing: Listing, column: Column) -> Text {
-  match column {
-    :team => "team agency organisation organization partner reportedby"
-    :province | :province_code => "province adm1 admin1 governorate state region"
-    :district | :district_code => "district adm2 admin2 county"
-    :village | :village_code => "village settlement community place location adm3 admin3"
-      + (if listing == :gazetteer { " adm4 admin4" } else { "" })
-    :other_names => "othernames alternatenames alternativenames altname aliases"
-    :households => ""
   }
 }
 
@@ -102,7 +88,7 @@ pub fn Layout.new(source: Sheet, listing: Listing, picked: ColumnPicks) -> Layou
       continue
     }
 
-    found = fitting(source.headings, listing, column)
+    found = column_guesses.fitting(source.headings, listing, column)
     if found.size > 1 and allows_no_rival(listing, column) {
       layout.rivals[column] = found.sorted().map(at => source.headings[at].shown)
     } else if found.first() is some(best) {
@@ -118,31 +104,6 @@ table allows_no_rival(listing: Listing, column: Column) -> Bool {
   :reports   | :households               => true
   :gazetteer | :village or :village_code => true
   _          | _                         => false
-}
-
-// Returns the position of each heading that could be this column, best first.
-fn fitting(headings: [Heading], listing: Listing, column: Column) -> List<Size> {
-  positions = List.filled_by(headings.size, at => Size(at))
-  spelled = headings.map(heading => spelling.plain(heading.written))
-  squeezed = spelled.map(heading => heading.replace(" ", ""))
-  is_code = column is :province_code | :district_code | :village_code
-  endings: List<Text> = if is_code { ["pcode", "code", "id"] } else { ["", "name", "en", "nameen"] }
-  var found = List<Size>()
-  for start in usual_headings(listing, column).words() {
-    found.append(positions.filter(at => endings.any(ending => squeezed[at] == start + ending)))
-  }
-
-  found + positions.filter(at => match column {
-    :village => squeezed[at] == "name"
-    :village_code => squeezed[at] is "pcode" | "code"
-    :households => squeezed[at] is "hh" | "hhs" or mentions_households(spelled[at])
-    else => false
-  })
-}
-
-// "Household size" doesn't, though its letters do once they're run together.
-fn mentions_households(spelled: Str) -> Bool {
-  spelled.words().list().any(word => word is "households" | "families")
 }
 
 pub fn Layout.position(self, column: Column) -> Size? { @positions.get(column) }

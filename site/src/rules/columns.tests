@@ -15,6 +15,10 @@ test "the usual headings are recognized" {
   expect guess(["Region", "Province"], :province) == 1
 }
 
+test "a heading that fits in two ways isn't its own rival" {
+  expect guess(["Village", "Households (families)"], :households) == 1
+}
+
 test "a picked heading replaces the guess, even if the sheet no longer has it" {
   var picked = ColumnPicks()
   picked[:village] = "Ort"
