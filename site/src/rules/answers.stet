@@ -17,6 +17,14 @@ pub data Topic {
 
 pub Topic is Json
 
+pub fn Topic.for_report(self, id: Str) -> Topic {
+  // Claims elsewhere name a report's own answer by this.
+  claim result.report == id and result.is_waiting == @is_waiting
+  claim result.level == @level and result.within == @within and result.spelling == @spelling
+
+  Topic { ..self, report: id }
+}
+
 pub fn Topic.for_every_report(self) -> Topic { Topic { ..self, report: none } }
 
 // A place as it was listed when it was picked. `level` and `text` are its code. `name` is none in

@@ -35,7 +35,7 @@ test "every answer is obeyed or listed, and a correction lists no more" (actions
         placed = before[row % counts.size]
         last = placed.placement.steps[2]
         if last.verdict != :left { answered += 1 }
-        given[Topic { ..last.topic, report: placed.report.id }] = :cannot_tell
+        given[last.topic.for_report(placed.report.id)] = :cannot_tell
       }
       else => {}
     }

@@ -10,7 +10,7 @@ fn a_days_answers() -> Answers {
   given[village_in("D2", "bog")] = pick("V3")
   given[Topic { level: :province, within: none, spelling: "darvan" }] = pick("P1")
   given[village_in("D2", "camp")] = :cannot_tell
-  given[Topic { ..village_in("D2", "aliabad"), report: "1" }] = pick("V4")
+  given[village_in("D2", "aliabad").for_report("1")] = pick("V4")
   given
 }
 

@@ -118,7 +118,7 @@ pub fn answer_all(edit given: Answers, names: Index, question: Question, answer:
     other == question.step.topic
       or given.get(other) == (old given).get(other)
       or (question.reports is [lone]
-        and other == Topic { ..question.step.topic, report: lone.id }
+        and other == question.step.topic.for_report(lone.id)
         and given.get(other) == answer)
   }
 
@@ -146,13 +146,11 @@ fn confirms_code(names: Index, asked: Step, answer: Answer) -> Bool {
 
 // Answers the question for just one report, and learns nothing from it.
 pub fn answer_one(edit given: Answers, question: Question, report_id: Str, answer: Answer) {
-  spec personal = Topic { ..question.step.topic, report: report_id }
-  claim given.get(personal) == answer
-  claim every other: Topic {
-    other == personal or given.get(other) == (old given).get(other)
-  }
+  spec own = question.step.topic.for_report(report_id)
+  claim given.get(own) == answer
+  claim every other: Topic { other == own or given.get(other) == (old given).get(other) }
 
-  given[Topic { ..question.step.topic, report: report_id }] = answer
+  given[question.step.topic.for_report(report_id)] = answer
 }
 
 // Removes an answer. A lone report's pick may have taught its spelling too, which goes with it.

@@ -146,7 +146,7 @@ pub fn follow(given: Answers, changes: Changes) -> Answers {
 
     if topic.report is some(id) and changes.get(id) is some(fate) {
       match fate {
-        :moved(new_id) => followed[Topic { ..topic, report: new_id }] = answer
+        :moved(new_id) => followed[topic.for_report(new_id)] = answer
         :set_aside => followed[put_aside(given, topic, id)] = answer
         :dropped => {}
       }
@@ -167,9 +167,9 @@ fn put_aside(given: Answers, topic: Topic, id: Str) -> Topic {
   claim is_for_row_of(result, sheet_of(id))
 
   var spare: Text = "{id}-"
-  while given.has(Topic { ..topic, report: spare }) { spare.add("-") }
+  while given.has(topic.for_report(spare)) { spare.add("-") }
 
-  Topic { ..topic, report: spare }
+  topic.for_report(spare)
 }
 
 fn rows_in(text: Str) -> List<Row> {

@@ -23,17 +23,18 @@ pub spec fn Step.is_in_bounds(self, list: Gazetteer) -> Bool {
 }
 
 pub fn decide(names: Index, given: Answers, report: Report, level: Level, area: PlaceId?) -> Step {
+  // An answer is for every report with this spelling here, or else is this report's own.
+  spec shared = topic_for(names.list, report.name(level), level, area)
+  spec own = shared.for_report(report.id)
   claim result.area == area and result.topic.level == level
-  spec asked = topic_for(names.list, report.name(level), level, area)
-  claim (result.verdict == :blank) == spelling.is_blank(asked.spelling)
-  claim result.verdict == :blank or result.contenders == find_contenders(names, given, asked, area)
+  claim (result.verdict == :blank) == spelling.is_blank(shared.spelling)
+  claim result.verdict == :blank or result.contenders == find_contenders(names, given, shared, area)
   claim every id in result.contenders { names.list.is_choice(id, level, area) }
 
   // Nothing is guessed. A match is the only contender, or else it was picked for this very report.
   claim if result.verdict is :matched(id) {
     names.list.is_choice(id, level, area)
-      and (result.contenders == [id]
-        or picks(given.get(Topic { ..result.topic, report: report.id }), names.list.places[id]))
+      and (result.contenders == [id] or picks(given.get(own), names.list.places[id]))
   }
 
   // A name that fits two places in its area is never matched without asking.
@@ -41,17 +42,17 @@ pub fn decide(names: Index, given: Answers, report: Report, level: Level, area: 
     if result.verdict is :matched(id)
         and other != id
         and names.list.is_choice(other, level, area)
-        and names.is_called(other, asked.spelling) {
-      picks(given.get(Topic { ..result.topic, report: report.id }), names.list.places[id])
+        and names.is_called(other, shared.spelling) {
+      picks(given.get(own), names.list.places[id])
     }
   }
 
   // A code is matched without asking, whatever namesakes its place has, unless the cell could mean
   // another place in the area too, or the person has said otherwise.
   claim every id: PlaceId {
-    if is_only_reading(names, asked, area, id)
-        and not given.has(Topic { ..asked, report: report.id })
-        and (not given.has(asked) or picks(given.get(asked), names.list.places[id])) {
+    if is_only_reading(names, shared, area, id)
+        and not given.has(own)
+        and (not given.has(shared) or picks(given.get(shared), names.list.places[id])) {
       result.verdict == :matched(id)
     }
   }
@@ -59,9 +60,9 @@ pub fn decide(names: Index, given: Answers, report: Report, level: Level, area: 
   // A code is never taken for another. With no answer, it's matched only to a place that has that
   // very text as its code or as a name, whatever the equivalences are.
   claim if result.verdict is :matched(id)
-      and names.list.is_code(asked.spelling, level)
-      and not given.has(asked)
-      and not given.has(Topic { ..asked, report: report.id }) {
+      and names.list.is_code(shared.spelling, level)
+      and not given.has(shared)
+      and not given.has(own) {
     spelling.plain(names.list.places[id].code.text) == spelling.plain(report.name(level))
       or names.list.places[id].has_name(spelling.plain(report.name(level)))
   }
@@ -71,36 +72,33 @@ pub fn decide(names: Index, given: Answers, report: Report, level: Level, area: 
     if result.verdict is :matched(id)
         and other != id
         and names.list.is_choice(other, level, area)
-        and names.list.places[other].has_code(asked.spelling) {
-      picks(given.get(Topic { ..asked, report: report.id }), names.list.places[id])
+        and names.list.places[other].has_code(shared.spelling) {
+      picks(given.get(own), names.list.places[id])
     }
   }
 
   // A pick or a "can't tell" for this report is obeyed, whatever the spelling fits or has been
   // taught, and it's the answer that a review of the step would change.
-  spec personal = Topic { ..asked, report: report.id }
   claim every id: PlaceId {
     if result.verdict != :blank
         and names.list.is_choice(id, level, area)
-        and picks(given.get(personal), names.list.places[id]) {
-      result.verdict == :matched(id) and result.topic == personal
+        and picks(given.get(own), names.list.places[id]) {
+      result.verdict == :matched(id) and result.topic == own
     }
   }
 
-  claim if result.verdict != :blank and given.get(personal) == :cannot_tell {
-    result.verdict == :left and result.topic == personal
+  claim if result.verdict != :blank and given.get(own) == :cannot_tell {
+    result.verdict == :left and result.topic == own
   }
 
   // So is a "can't tell" for the spelling, by each report that has no answer of its own.
-  claim if result.verdict != :blank
-      and given.get(asked) == :cannot_tell
-      and not given.has(personal) {
-    result.verdict == :left and result.topic == asked
+  claim if result.verdict != :blank and given.get(shared) == :cannot_tell and not given.has(own) {
+    result.verdict == :left and result.topic == shared
   }
 
   // Namesakes are asked about for each report, and an unknown name once for them all.
-  claim result.topic == asked or result.topic == personal
-  claim if result.verdict == :open { (result.topic == personal) == (result.contenders.size > 1) }
+  claim result.topic == shared or result.topic == own
+  claim if result.verdict == :open { (result.topic == own) == (result.contenders.size > 1) }
 
   // A name that only one place goes by is matched, unless the person has said otherwise.
   claim if result.verdict == :open { result.contenders.size != 1 }
@@ -113,7 +111,7 @@ pub fn decide(names: Index, given: Answers, report: Report, level: Level, area: 
   }
 
   contenders = find_contenders(names, given, shared, area)
-  own = Topic { ..shared, report: report.id }
+  own = shared.for_report(report.id)
   (topic, verdict): (Topic, Verdict) = if chosen(names.list, given, own, area) is some(id) {
     (own, :matched(id))
   } else if given.get(own) == :cannot_tell {
