@@ -6,15 +6,15 @@ import ./example/example
 import ./rules/answers { Answers, Topic }
 import ./rules/carrying
 import ./rules/columns { Column, Layout }
+import ./rules/following { Changes }
 import ./rules/lapses
 import ./rules/learned
 import ./rules/reading { Pasted }
-import ./rules/report_ids { Changes, SheetId }
 import ./rules/reports { Report, read_report }
 import ./rules/sheet { Row, Sheet, Unreadable }
 import ./rules/spelling { Equivalence }
 import ./rules/tuning { Setting }
-import ./rules/workbook { BadName, SentFile, Workbook }
+import ./rules/workbook { BadName, SentFile, SheetId, Workbook }
 
 pub type Source = gazetteer | reports(SheetId)
 
@@ -121,7 +121,7 @@ fn Snapshot.set_pasted(edit self, source: Source, take value: Pasted) {
     :gazetteer => @gazetteer = value
     :reports(id) => {
       if @reports.get(id) is some(before) and @given.any((topic, _) => topic.report is not none) {
-        @follow(report_ids.after_edit(id, before.pasted.text, value.text))
+        @follow(following.after_edit(id, before.pasted.text, value.text))
       }
 
       @reports.set_pasted(id, value)
@@ -130,8 +130,8 @@ fn Snapshot.set_pasted(edit self, source: Source, take value: Pasted) {
 }
 
 fn Snapshot.follow(edit self, changes: Changes) {
-  @given = report_ids.follow(@given, changes)
-  @watched = report_ids.follow(@watched, changes)
+  @given = following.follow(@given, changes)
+  @watched = following.follow(@watched, changes)
 }
 
 pub fn set_text(source: Source, text: Str, is_typed: Bool = false) {
@@ -152,7 +152,7 @@ pub fn correct_report(report: Report, layout: Layout, cells: List<Text>) fails U
   _ = Sheet.read(text)
   change(it => {
     carrying.carry(edit it.given, desk.names, report, read_report(id, report.id, row, layout))
-    it.follow(report_ids.after_correction(id, before.text, text))
+    it.follow(following.after_correction(id, before.text, text))
     it.reports.set_pasted(id, Pasted { ..before, text })
   })
 }

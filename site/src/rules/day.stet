@@ -2,10 +2,10 @@
 import ./columns { Column }
 import ./headings
 import ./reading { Pasted, Reading }
-import ./report_ids { SheetId, sheet_of }
+import ./report_ids { sheet_of }
 import ./reports { Batch, Report }
 import ./sheet { Sheet }
-import ./workbook { Workbook }
+import ./workbook { SheetId, Workbook }
 
 pub data ReadSheet { key id: SheetId, name: Text, reading: Reading<Batch> }
 

@@ -8,11 +8,10 @@ import ./matcher { Placed }
 import ./spelling { Equivalence, Speller }
 import ./gazetteer_sheet
 import ./reading { Pasted }
-import ./report_ids { first_sheet }
 import ./reports { Batch }
 import ./sheet { Sheet }
 import ./tuning
-import ./workbook { Workbook }
+import ./workbook { Workbook, first_sheet }
 
 pub const places_heading =
   "Province,Province code,District,District code,Village,Code,Other names\n"

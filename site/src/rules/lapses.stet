@@ -1,10 +1,10 @@
 // The answers for single rows that an edit has stopped from applying.
 import ./answers { Answer, Answers, Topic }
 import ./matcher { Placed }
-import ./report_ids { SheetId }
+import ./report_ids
 import ./spelling
 import ./step { Step }
-import ./workbook { Workbook }
+import ./workbook { SheetId, Workbook }
 
 // `written` is the name as its row had it. If that row is still there, it's the columns or the
 // gazetteer that changed.

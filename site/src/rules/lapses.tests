@@ -1,5 +1,6 @@
 import ./fixtures { match_rows, reports_heading, workbook_of }
-import ./report_ids { first_sheet }
+import ./following
+import ./workbook { first_sheet }
 
 // With so few kinds of row there are many twins, and a row often comes back as it was.
 type Count = Int where 0 <= it <= 2
@@ -20,16 +21,16 @@ test "every answer is obeyed or listed, and a correction lists no more" (actions
     before = placed_with(counts, given)
     old_text = reports_heading + as_rows(counts)
     watched = watch(given, watched, before, action is :edit_to(_))
-    var changes = report_ids.Changes()
+    var changes = following.Changes()
     match action {
       :edit_to(edited) => {
         counts = copy edited[..min(edited.size, 5)]
-        changes = report_ids.after_edit(first_sheet, old_text, reports_heading + as_rows(counts))
+        changes = following.after_edit(first_sheet, old_text, reports_heading + as_rows(counts))
       }
       :correct(row, count) if not counts.is_empty() => {
         counts[row % counts.size] = count
         changes =
-          report_ids.after_correction(first_sheet, old_text, reports_heading + as_rows(counts))
+          following.after_correction(first_sheet, old_text, reports_heading + as_rows(counts))
       }
       :doubt(row) if not counts.is_empty() => {
         placed = before[row % counts.size]
@@ -40,7 +41,7 @@ test "every answer is obeyed or listed, and a correction lists no more" (actions
       else => {}
     }
 
-    (given, watched) = (report_ids.follow(given, changes), report_ids.follow(watched, changes))
+    (given, watched) = (following.follow(given, changes), following.follow(watched, changes))
     after = placed_with(counts, given)
     listed = find(given, watched, workbook_of([reports_heading + as_rows(counts)]), after)
     expect doubted(after) + listed.size == answered

@@ -1,9 +1,9 @@
 import ./answers { Answers }
 import ./columns { Layout }
 import ./fixtures { country, country_index, match_rows }
-import ./report_ids { first_sheet }
 import ./reports
 import ./sheet { Sheet }
+import ./workbook { first_sheet }
 
 const rows = """
   ,,Bagh,64

@@ -1,7 +1,7 @@
 import ./columns { Column, ColumnPicks }
 import ./gazetteer_sheet
-import ./report_ids { first_sheet }
 import ./reports { Batch }
+import ./workbook { first_sheet }
 
 // Returns a list with these headings, and a row that has a 1 under each.
 fn text_under(headings: [Text]) -> Text {

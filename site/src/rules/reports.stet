@@ -2,9 +2,10 @@
 import unicode
 import ./columns { Column, Layout }
 import ./gazetteer { Level }
-import ./report_ids { SheetId }
+import ./report_ids
 import ./sheet { Row, Sheet, Unreadable }
 import ./spelling
+import ./workbook { SheetId }
 
 // `count` is none if the households weren't written as a whole number.
 pub data Report {

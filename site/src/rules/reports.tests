@@ -1,4 +1,5 @@
 import ./fixtures { read_batch }
+import ./workbook { first_sheet }
 
 test "a count is read however its thousands and digits are written" {
   expect read_count(each("1200", "1,200", "1 200", "1\u{a0}200", "1\u{2009}200", "1200.0", "۱۲۰۰"))
@@ -92,7 +93,7 @@ test "the sheet's sums are all named, and just the reports are counted" (rows: [
   source = Sheet.read(
     "Note,Team,Province,District,Village,Households\n" + rows.map(it => it.line()).join("")
   )
-  batch = read(report_ids.first_sheet, source, Layout(source, :reports, Map()))
+  batch = read(first_sheet, source, Layout(source, :reports, Map()))
   for at, row in rows { expect batch.total_rows.has(at + 2) == row.is_sum }
   expect batch.reports.map(it => it.households())
     == rows.filter(it => not it.is_sum).map(it => Int(it.count))

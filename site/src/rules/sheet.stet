@@ -42,6 +42,12 @@ pub fn Sheet.read(text: Str) -> Sheet fails Unreadable {
   Sheet { headings: top, rows, may_hide_rows }
 }
 
+// Text that can't be read has no rows.
+pub fn rows_in(text: Str) -> List<Row> {
+  source = Sheet.read(text) catch _ { return [] }
+  source.rows
+}
+
 // Returns the rows that aren't blank, and the numbers of those that may hide others.
 fn filled_rows(text: Str) -> (List<Row>, List<Size>) {
   separator = find_separator(text)

@@ -2,7 +2,11 @@
 import json { Json }
 import unicode
 import ./reading { Pasted }
-import ./report_ids { SheetId, first_sheet }
+
+// A sheet keeps its id when it's renamed.
+pub type SheetId = Size
+
+pub const first_sheet: SheetId = 1
 
 // Only the sheet that the page starts with can be untouched.
 pub data TeamSheet {

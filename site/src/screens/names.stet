@@ -2,8 +2,8 @@
 import ../desk
 import ../rules/gazetteer { Level, PlaceId }
 import ../rules/likeness
-import ../rules/report_ids { SheetId }
 import ../rules/reports { Report }
+import ../rules/workbook { SheetId }
 
 // Draws a name, with the letters marked that another spelling doesn't have.
 pub view Compared(name: Str, other: Str) {

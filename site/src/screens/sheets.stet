@@ -7,9 +7,8 @@ import widgets/toasts
 import ../desk
 import ../rules/columns
 import ../rules/day { ReadSheet }
-import ../rules/report_ids { SheetId }
 import ../rules/reports { Report }
-import ../rules/workbook { SentFile }
+import ../rules/workbook { SentFile, SheetId }
 import ../saved
 import ./lapse_notice { LapseNotice }
 import ./source_box { ColumnPicker, SourceBox, SourceButtons }

@@ -1,8 +1,8 @@
 // What Paste points out about a list.
 import ../desk
 import ../rules/day { ReadSheet }
-import ../rules/report_ids { SheetId }
 import ../rules/reports
+import ../rules/workbook { SheetId }
 import ./names { of_sheet }
 
 // This is worked out once for both the list of sheets and the one that's shown.
