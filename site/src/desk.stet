@@ -1,5 +1,5 @@
 // Everything that's worked out from what's saved. None of it is stored, so it can't go stale.
-import ./rules/answers { Answers }
+import ./rules/answers { Watched }
 import ./rules/day
 import ./rules/gazetteer { Gazetteer }
 import ./rules/gazetteer_sheet
@@ -40,7 +40,7 @@ pub live placed = if @is_ready { matcher.place_all(@names, saved.given, @reports
 
 // With no gazetteer no answer applies, so just those whose rows have gone are listed.
 pub live lapsed = if @today.reports is not none {
-  watched = if @is_ready { saved.watched } else { Answers() }
+  watched = if @is_ready { saved.watched } else { Watched() }
   lapses.find(saved.given, watched, saved.reports, @placed)
 } else {
   []

@@ -3,7 +3,7 @@ import storage
 import extra/undo
 import ./desk
 import ./example/example
-import ./rules/answers { Answers, Topic }
+import ./rules/answers { Answer, Answers, Topic, Watched }
 import ./rules/carrying
 import ./rules/columns { Column, Layout }
 import ./rules/following { Changes }
@@ -27,7 +27,8 @@ live settings_slot = storage.slot("settings", tuning.usual(), on.outside_change:
 live answers_slot =
   storage.slot("answers", Answers(), area: :unsent, on.outside_change: end_history())
 
-// The answers for single rows that applied until a list was edited. See rules/lapses.stet.
+// Only this slot's topics count. It keeps the form of answers, which every earlier page has saved
+// and can read, so `store` fills in a "can't tell" for each.
 live watched_slot =
   storage.slot("watched", Answers(), area: :unsent, on.outside_change: end_history())
 
@@ -35,7 +36,7 @@ pub live gazetteer = @gazetteer_slot.value
 pub live reports = @reports_slot.value
 pub live settings = @settings_slot.value
 pub live given = @answers_slot.value
-pub live watched = @watched_slot.value
+pub live watched: Watched = Set.of(@watched_slot.value.keys())
 
 pub fn pasted(source: Source) -> Pasted {
   match source {
@@ -49,7 +50,7 @@ data Snapshot {
   reports: Workbook = Workbook(),
   settings: List<Setting> = tuning.usual(),
   given: Answers = Map(),
-  watched: Answers = Map(),
+  watched: Watched = Set(),
 }
 
 var history = undo.History<Snapshot>.new(100)
@@ -75,7 +76,10 @@ fn store(wanted: Snapshot) {
   if wanted.reports != @reports { @reports_slot.set(wanted.reports) }
   if wanted.settings != @settings { @settings_slot.set(wanted.settings) }
   if wanted.given != @given { @answers_slot.set(wanted.given) }
-  if wanted.watched != @watched { @watched_slot.set(wanted.watched) }
+  if wanted.watched != @watched {
+    @watched_slot.set(Map.of(wanted.watched.keys(), topic => (topic, Answer.cannot_tell)))
+  }
+
   stop_typing()
 }
 
@@ -131,7 +135,7 @@ fn Snapshot.set_pasted(edit self, source: Source, take value: Pasted) {
 
 fn Snapshot.follow(edit self, changes: Changes) {
   @given = following.follow(@given, changes)
-  @watched = following.follow(@watched, changes)
+  @watched = following.follow_watched(@watched, changes)
 }
 
 pub fn set_text(source: Source, text: Str, is_typed: Bool = false) {
@@ -219,6 +223,6 @@ pub fn start_new_day() {
   change(it => {
     it.reports.start_new_day()
     it.given = learned.carry_over(it.given)
-    it.watched = Answers()
+    it.watched = Watched()
   })
 }

@@ -1,12 +1,24 @@
 // What the information officer has decided. Answers name places by their codes and names, so that
 // they still mean the same with tomorrow's reports, or a new edition of the gazetteer.
+//
+// An answer for one row is kept under a topic that has the row's id. It's in one of these states:
+//
+// - In use, while that row comes to that topic. If the row's id changes in a correction, or because
+//   its twins are renumbered, the answer moves to the new id (following.stet).
+// - Waiting, if its topic `is_waiting`. Correct has filled in or emptied the row's area, and this
+//   copy is put in use once the new area is settled (carrying.stet).
+// - Set aside, if its id ends in dashes, as no row's does. It's no longer clear which row it was
+//   for, so it's never used again, and is kept so that the person can be told (following.stet).
+// - Unused otherwise. Its row has gone, or no longer comes to that topic, but may do so again.
+//
+// Apart from that, an answer is `Watched` if it was in use when a list was edited on Paste. That
+// tells one that an edit ended, which Paste lists, from one that was meant to end (lapses.stet).
 import json { Json }
 import ./gazetteer { Code, Level, Place }
 import ./spelling
 
 // What an answer is about: a plain spelling at one level, within the area that was certain by then.
-// It covers every report that has the spelling there, unless it has one report's id. One that
-// `is_waiting` is being carried to its row's new area, and applies nowhere yet. See carrying.stet.
+// It covers every report that has the spelling there, unless it has one report's id.
 pub data Topic {
   level: Level,
   within: Code?,
@@ -38,6 +50,7 @@ pub type Answer = place(Pick) | cannot_tell
 pub Answer is Json
 
 pub type Answers = Map<Topic, Answer>
+pub type Watched = Set<Topic>
 
 pub fn pick(place: Place) -> Answer {
   claim picks(result, place)

@@ -1,11 +1,10 @@
 // Keeps each answer with its row when the rows' ids change, in an edit or a correction.
-import ./answers { Answers, Topic }
+import ./answers { Answers, Topic, Watched }
 import ./report_ids { sheet_of }
 import ./sheet { Row, rows_in }
 import ./workbook { SheetId }
 
-// What becomes of the answers for an id. If it isn't here they stay. One that's set aside never
-// applies again, and is kept only so that the person can be told.
+// What becomes of the answers for an id. If it isn't here they stay.
 pub type Changes = Map<Text, Fate>
 pub type Fate = moved(Text) | set_aside | dropped
 
@@ -72,29 +71,38 @@ pub fn follow(given: Answers, changes: Changes) -> Answers {
       }
     }
 
-    if topic.report is some(id) and changes.get(id) is some(fate) {
-      match fate {
-        :moved(new_id) => followed[topic.for_report(new_id)] = answer
-        :set_aside => followed[put_aside(given, topic, id)] = answer
-        :dropped => {}
-      }
-    } else {
-      followed[topic] = answer
-    }
+    if destination(topic, changes, it => given.has(it)) is some(next) { followed[next] = answer }
   }
 
   followed
 }
 
-spec fn is_for_row_of(topic: Topic, sheet: SheetId) -> Bool {
-  topic.report is some(id) and sheet_of(id) == sheet
+pub fn follow_watched(watched: Watched, changes: Changes) -> Watched {
+  claim every sheet: SheetId {
+    if are_within(changes, sheet) {
+      every topic: Topic {
+        is_for_row_of(topic, sheet) or result.has(topic) == watched.has(topic)
+      }
+    }
+  }
+
+  Set.of(watched.filter_map(topic => destination(topic, changes, it => watched.has(it))))
 }
 
-// An earlier answer for the same id may have been set aside too, and mustn't be written over.
-fn put_aside(given: Answers, topic: Topic, id: Str) -> Topic {
-  claim is_for_row_of(result, sheet_of(id))
+// Returns the topic that an answer is kept under after the changes, unless it's dropped. One that's
+// set aside mustn't take the place of another that was set aside earlier.
+fn destination(topic: Topic, changes: Changes, is_taken: fn(Topic) -> Bool) -> Topic? {
+  id = topic.report else return topic
+  fate = changes.get(id) else return topic
+  match fate {
+    :moved(new_id) => topic.for_report(new_id)
+    :set_aside => topic.for_report(report_ids.of_no_row(id, it => is_taken(topic.for_report(it))))
+    :dropped => none
+  }
+}
 
-  topic.for_report(report_ids.unused(id, spare => given.has(topic.for_report(spare))))
+spec fn is_for_row_of(topic: Topic, sheet: SheetId) -> Bool {
+  topic.report is some(id) and sheet_of(id) == sheet
 }
 
 fn changed_ids(sheet: SheetId, before: [Row], after: [Row]) -> Changes {

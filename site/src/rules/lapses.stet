@@ -1,5 +1,6 @@
-// The answers for single rows that an edit has stopped from applying.
-import ./answers { Answer, Answers, Topic }
+// The answers for single rows that an edit has stopped from applying. answers.stet has the
+// states that such an answer can be in.
+import ./answers { Answer, Answers, Topic, Watched }
 import ./matcher { Placed }
 import ./report_ids
 import ./spelling
@@ -13,16 +14,16 @@ pub data Lapse { key topic: Topic, answer: Answer, sheet: SheetId, written: Text
 // Returns the answers to watch through a change that's about to be made. One that applies now is
 // watched if a list is being edited. It isn't if the change is a correction or another answer,
 // which may be meant to end it.
-pub fn watch(given: Answers, watched: Answers, all: [Placed], is_edit: Bool) -> Answers {
+pub fn watch(given: Answers, watched: Watched, all: [Placed], is_edit: Bool) -> Watched {
   claim every topic, _ in given {
     result.has(topic) == if applies(all, topic) { is_edit } else { watched.has(topic) }
   }
 
   in_force = applying(all)
-  given.filter((topic, _) => if in_force.has(topic) { is_edit } else { watched.has(topic) })
+  Set.of(given.keys().filter(it => if in_force.has(it) { is_edit } else { watched.has(it) }))
 }
 
-pub fn find(given: Answers, watched: Answers, book: Workbook, all: [Placed]) -> List<Lapse> {
+pub fn find(given: Answers, watched: Watched, book: Workbook, all: [Placed]) -> List<Lapse> {
   // A watched answer either applies or is listed.
   claim every topic, _ in given {
     if topic.report is not none and watched.has(topic) {
@@ -38,25 +39,47 @@ pub fn find(given: Answers, watched: Answers, book: Workbook, all: [Placed]) -> 
   }
 
   in_force = applying(all)
-  idle = given.filter((topic, _) => topic.report is not none and not in_force.has(topic))
-  if idle.is_empty() { return [] }
+  unused = given.filter((topic, _) => topic.report is not none and not in_force.has(topic))
+  if unused.is_empty() { return [] }
 
   ids = Set.of(book.sheets.flat_map(it => report_ids.in_text(it.id, it.pasted.text)))
   var found = List<Lapse>()
-  for topic, answer in idle {
+  for topic, answer in unused {
     id = topic.report else panic("it's for a single row")
     has_row = ids.has(id)
-
-    // If no cell has the name, it was changed in Correct, and the answer ended then. One that's
-    // waiting is only a copy.
     written = report_ids.cells_in(id).first_where(cell => spelling.plain(cell) == topic.spelling)
-    if watched.has(topic) or (not has_row and written is not none and not topic.is_waiting) {
+    if why_unused(topic, watched, has_row, written is not none).is_listed {
       sheet = report_ids.sheet_of(id)
       found.push(Lapse { topic, answer, sheet, written: written else topic.spelling, has_row })
     }
   }
 
   found
+}
+
+// Why an answer for one row isn't in use, and whether Paste lists it.
+table Cause     | is_listed: Bool {
+  edit_on_paste | true
+  waiting       | false
+  on_purpose    | false
+  row_gone      | true
+}
+
+// `has_name` is whether the cells in the answer's id have the name that it's about.
+fn why_unused(topic: Topic, watched: Watched, has_row: Bool, has_name: Bool) -> Cause {
+  if watched.has(topic) { return :edit_on_paste }
+
+  // It's only a copy, of an answer that would then be listed twice.
+  if topic.is_waiting { return :waiting }
+
+  // No edit ended it, so a correction, an equivalence or another answer did.
+  if has_row { return :on_purpose }
+
+  // The name itself was changed in Correct, so the answer had ended before its row went.
+  if not has_name { return :on_purpose }
+
+  // One that was set aside comes here too, since no row has its id.
+  :row_gone
 }
 
 fn applying(all: [Placed]) -> Set<Topic> {

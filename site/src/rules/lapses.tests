@@ -16,7 +16,7 @@ fn doubted(all: [Placed]) -> Int { all.count(it => it.placement.steps[2].verdict
 
 test "every answer is obeyed or listed, and a correction lists no more" (actions: [Action; 8]) {
   set_time_limit(120s)
-  var counts: List<Count> = [0, 0, 1, 0], given = Answers(), watched = Answers(), answered = 0
+  var counts: List<Count> = [0, 0, 1, 0], given = Answers(), watched = Watched(), answered = 0
   for action in [Action.doubt(0), Action.doubt(3)][..] + actions {
     before = placed_with(counts, given)
     old_text = reports_heading + as_rows(counts)
@@ -41,7 +41,8 @@ test "every answer is obeyed or listed, and a correction lists no more" (actions
       else => {}
     }
 
-    (given, watched) = (following.follow(given, changes), following.follow(watched, changes))
+    given = following.follow(given, changes)
+    watched = following.follow_watched(watched, changes)
     after = placed_with(counts, given)
     listed = find(given, watched, workbook_of([reports_heading + as_rows(counts)]), after)
     expect doubted(after) + listed.size == answered

@@ -72,7 +72,7 @@ pub fn cells_in(id: Str) -> List<Text> {
 }
 
 // Returns an id that no row has, since none ends in a dash. It still gives the sheet and the cells.
-pub fn unused(id: Str, is_taken: fn(Str) -> Bool) -> Text {
+pub fn of_no_row(id: Str, is_taken: fn(Str) -> Bool) -> Text {
   claim sheet_of(result) == sheet_of(id)
 
   var spare: Text = "{id}-"
