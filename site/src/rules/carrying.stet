@@ -1,5 +1,6 @@
 // An answer is kept under the area where it was given. When Correct fills in or empties a row's
 // province or district, the row is looked for in another area, and takes its answers along.
+// `carry` makes a waiting copy of each, and `settle` puts it in use once the new area is known.
 import ./answers { Answers, Topic, picks }
 import ./gazetteer { Gazetteer, PlaceId }
 import ./index { Index }
@@ -15,23 +16,32 @@ pub fn carry(edit given: Answers, names: Index, before: Report, after: Report) {
     topic.report == after.id or given.get(topic) == (old given).get(topic)
   }
 
-  // A name that's replaced by another may move the report, which leaves its answers behind.
-  renamed = Report {
+  for reached in unmoved_steps(names, given, before, after) {
+    is_unchanged = spelling.plain(after.name(reached.topic.level)) == reached.topic.spelling
+    if is_unchanged and obeys_answer(names.list, given, reached) {
+      answer = copy given[reached.topic]
+      given[Topic { ..reached.topic.for_report(after.id), is_waiting: true }] = answer
+    }
+  }
+
+  settle_row(edit given, names, after)
+}
+
+// Returns the row's steps from before the correction, except those that it moved to another area.
+//
+// Replacing one name by another may be a move, or just a new spelling of the same place. Filling in
+// or emptying is never a move, but changes the area too, and one correction can do both. So the row
+// is placed as if only the replacing had been done. A step holds the area that it was taken in, so
+// one that comes out the same wasn't moved, and any change to its area is from filling or emptying.
+fn unmoved_steps(names: Index, given: Answers, before: Report, after: Report) -> List<Step> {
+  only_replaced = Report {
     ..after,
     province: only_if_replaced(before.province, after.province),
     district: only_if_replaced(before.district, after.district),
   }
 
-  unmoved = place(names, given, renamed).steps
-  for reached in place(names, given, before).steps {
-    is_unchanged = spelling.plain(after.name(reached.topic.level)) == reached.topic.spelling
-    if is_unchanged and unmoved.has(reached) and obeys_answer(names.list, given, reached) {
-      answer = copy given[reached.topic]
-      given[Topic { ..reached.topic, report: after.id, is_waiting: true }] = answer
-    }
-  }
-
-  settle_row(edit given, names, after)
+  still_taken = place(names, given, only_replaced).steps
+  place(names, given, before).steps.filter(it => still_taken.has(it))
 }
 
 fn only_if_replaced(before: Str, after: Str) -> Text {
