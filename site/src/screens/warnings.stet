@@ -1,7 +1,7 @@
 // What Paste points out about a list.
 import ../desk
 import ../rules/day { ReadSheet }
-import ../rules/reports
+import ../rules/totals_and_sums
 import ../rules/workbook { SheetId }
 import ./names { of_sheet }
 
@@ -32,7 +32,7 @@ fn find(sheet: ReadSheet, repeated: [Size]) -> List<Text> {
     found.push("Left out as the sheet’s own totals: {rows}.")
   }
 
-  if name_any(sheet, reports.likely_sums(batch)) is some(rows) {
+  if name_any(sheet, totals_and_sums.likely_sums(batch)) is some(rows) {
     found.push(
       "In {rows}, the households equal the sum of the rows above. "
         + "Remove any total that the sheet added up, or they’re counted twice."
