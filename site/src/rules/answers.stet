@@ -14,7 +14,7 @@
 // Apart from that, an answer is `Watched` if it was in use when a list was edited on Paste. That
 // tells one that an edit ended, which Paste lists, from one that was meant to end (lapses.stet).
 import json { Json }
-import ./gazetteer { Code, Level, Place }
+import ./gazetteer { Code, Gazetteer, Level, Place, PlaceId }
 import ./spelling
 
 // What an answer is about: a plain spelling at one level, within the area that was certain by then.
@@ -67,5 +67,18 @@ pub fn picks(answer: Answer?, place: Place) -> Bool {
   some(:place(picked)) = answer else return false
   if picked.code() != place.code { return false }
   name = picked.name else return true
-  place.names().any(listed => spelling.plain(listed) == spelling.plain(name))
+  place.has_name(spelling.plain(name))
+}
+
+// Returns the place that an answer names. It counts only if the place is inside the area, since the
+// answer may have come from a file, or the gazetteer may have changed.
+pub fn chosen(list: Gazetteer, answer: Answer?, level: Level, area: PlaceId?) -> PlaceId? {
+  claim if result is some(it) { picks(answer, list.places[it]) }
+  claim every it, place in list.places {
+    if picks(answer, place) and list.is_choice(it, level, area) { result == it }
+  }
+
+  some(:place(picked)) = answer else return none
+  id = try list.find(picked.code())
+  if list.is_choice(id, level, area) and picks(answer, list.places[id]) { id } else { none }
 }

@@ -1,13 +1,13 @@
 // An answer is kept under the area where it was given. When Correct fills in or empties a row's
 // province or district, the row is looked for in another area, and takes its answers along.
 // `carry` makes a waiting copy of each, and `settle` puts it in use once the new area is known.
-import ./answers { Answers, Topic, picks }
+import ./answers { Answers, Topic, chosen, picks }
 import ./gazetteer { Gazetteer, PlaceId }
 import ./index { Index }
 import ./matcher { place }
 import ./reports { Report }
 import ./spelling
-import ./step { Step, chosen }
+import ./step { Step }
 
 // The two reports are one row, with one id, before and after a correction.
 pub fn carry(edit given: Answers, names: Index, before: Report, after: Report) {
@@ -101,7 +101,8 @@ fn arrive(edit given: Answers, list: Gazetteer, waiting: Topic, reached: Step) {
   }
 
   answer = copy (given.get(waiting) else return)
-  still_fits = answer == :cannot_tell or chosen(list, given, waiting, reached.area) is not none
+  still_fits =
+    answer == :cannot_tell or chosen(list, answer, waiting.level, reached.area) is not none
   given.retain((topic, _) => topic != waiting)
   if not still_fits or reached.topic.within == waiting.within { return }
 

@@ -45,8 +45,8 @@ pub fn find_blurred(names: Index) -> List<(PlaceId, PlaceId)> {
 }
 
 fn share_a_plain_name(names: Index, first: PlaceId, second: PlaceId) -> Bool {
-  spellings = names.list.places[first].names().map(name => spelling.plain(name))
-  names.list.places[second].names().any(name => spellings.has(spelling.plain(name)))
+  places = names.list.places
+  places[second].names().any(name => places[first].has_name(spelling.plain(name)))
 }
 
 pub data Suggestion { equivalence: Equivalence, pairs: List<Pair> }

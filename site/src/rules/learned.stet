@@ -1,6 +1,6 @@
 // The spellings that carry over to tomorrow, and the list that takes them to another computer.
 import csv
-import ./answers { Answers, Pick, Topic, picks }
+import ./answers { Answer, Answers, Pick, Topic, chosen, picks }
 import ./gazetteer { Code, Gazetteer, Level, PlaceId }
 import ./outputs { Grid }
 import ./sheet { Sheet, Unreadable }
@@ -34,15 +34,13 @@ pub fn lessons(list: Gazetteer, given: Answers) -> List<Lesson> {
 }
 
 pub fn lesson_for(list: Gazetteer, given: Answers, topic: Topic) -> Lesson? {
-  :place(picked) = try given.get(topic) else return none
-  check(list, topic, picked)
+  to_lesson(list, topic, try given.get(topic))
 }
 
-fn check(list: Gazetteer, topic: Topic, picked: Pick) -> Lesson? {
-  place = try list.find(picked.code())
-  if not picks(:place(picked), list.places[place]) { return none }
+// It's none unless the gazetteer has the topic's area, and the answer picks a place there.
+fn to_lesson(list: Gazetteer, topic: Topic, answer: Answer) -> Lesson? {
   area: PlaceId? = if topic.within is some(within) { try list.find(within) } else { none }
-  if list.is_choice(place, topic.level, area) { Lesson { topic, area, place } } else { none }
+  Lesson { topic, area, place: try chosen(list, answer, topic.level, area) }
 }
 
 const headings: List<Text> = [
@@ -114,5 +112,5 @@ fn read_lesson(list: Gazetteer, cells: [Text]) -> Lesson? {
   }
 
   topic = Topic { level, within, spelling: spelling.plain(written) }
-  check(list, topic, Pick { level, text: code, name })
+  to_lesson(list, topic, :place(Pick { level, text: code, name }))
 }

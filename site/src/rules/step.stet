@@ -1,5 +1,5 @@
 // Decides what one of a report's names stands for, inside the area that's certain so far.
-import ./answers { Answers, Topic, picks }
+import ./answers { Answers, Topic, chosen, picks }
 import ./gazetteer { Gazetteer, Level, PlaceId }
 import ./index { Index }
 import ./reports { Report }
@@ -112,7 +112,8 @@ pub fn decide(names: Index, given: Answers, report: Report, level: Level, area: 
 
   contenders = find_contenders(names, given, shared, area)
   own = shared.for_report(report.id)
-  (topic, verdict): (Topic, Verdict) = if chosen(names.list, given, own, area) is some(id) {
+  (topic, verdict): (Topic, Verdict) = if chosen(names.list, given.get(own), level, area)
+      is some(id) {
     (own, :matched(id))
   } else if given.get(own) == :cannot_tell {
     (own, :left)
@@ -168,7 +169,7 @@ pub fn find_contenders(
         and not names.list.is_code(topic.spelling, topic.level) {
       result.has(id)
         == (names.is_called(id, topic.spelling)
-          or (chosen(names.list, given, topic, area) is some(taught)
+          or (chosen(names.list, given.get(topic), topic.level, area) is some(taught)
             and names.is_called(id, names.list.places[taught].name)))
     }
   }
@@ -181,7 +182,7 @@ pub fn find_contenders(
       result.has(id)
         == (names.list.places[id].has_code(topic.spelling)
           or names.is_called(id, topic.spelling)
-          or (chosen(names.list, given, topic, area) is some(taught)
+          or (chosen(names.list, given.get(topic), topic.level, area) is some(taught)
             and not names.list.places[taught].has_code(topic.spelling)
             and names.is_called(id, names.list.places[taught].name)))
     }
@@ -199,7 +200,7 @@ pub fn find_contenders(
   if given.get(topic) == :cannot_tell { return [] }
 
   var spellings: List<Text> = [topic.spelling]
-  answered = chosen(names.list, given, topic, area)
+  answered = chosen(names.list, given.get(topic), topic.level, area)
   if answered is some(id) and not names.list.places[id].has_code(topic.spelling) {
     spellings.push(names.list.places[id].name)
   }
@@ -213,21 +214,4 @@ pub fn find_contenders(
   is_listed = named.any(id => names.list.places[id].has_name(topic.spelling))
   if coded.is_empty() and answered is none and not is_listed { return [] }
   coded + named.filter(id => not coded.has(id))
-}
-
-// Returns the place that an answer names. It counts only if the place is inside the area, since the
-// answer may have come from a file, or the gazetteer may have changed.
-pub fn chosen(list: Gazetteer, given: Answers, topic: Topic, area: PlaceId?) -> PlaceId? {
-  claim if result is some(it) { picks(given.get(topic), list.places[it]) }
-  claim every it, place in list.places {
-    if picks(given.get(topic), place) and list.is_choice(it, topic.level, area) { result == it }
-  }
-
-  :place(picked) = try given.get(topic) else return none
-  id = try list.find(picked.code())
-  if list.is_choice(id, topic.level, area) and picks(given.get(topic), list.places[id]) {
-    id
-  } else {
-    none
-  }
 }
