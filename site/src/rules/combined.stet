@@ -4,15 +4,13 @@ import ./day { Day, ReadSheet }
 import ./gazetteer { Gazetteer }
 import ./matcher { Placed }
 import ./outputs { Grid }
-import ./reports { Report }
 import ./sheet { Row }
 import ./totals { households }
 
-const chosen: List<Column> = [:team, :province, :district, :village, :households]
+// The reports' own columns, in the order that `Column` has them, which puts the team first.
+const chosen: List<Column> = Column.all.filter(it => columns.wanted(:reports).has(it))
 
-const first_headings: List<Text> = [
-  "Sheet", "Row", "Team", "Province", "District", "Village", "Households",
-]
+const first_headings: List<Text> = [Text("Sheet"), "Row"] + chosen.map(it => Text(it.title))
 
 // `all` has the day's reports, as they were placed.
 pub fn coded_reports(list: Gazetteer, today: Day, all: [Placed]) -> Grid {
@@ -33,11 +31,10 @@ pub fn coded_reports(list: Gazetteer, today: Day, all: [Placed]) -> Grid {
 
   sheets = today.sheets.filter(it => it.has_text())
   if sheets is [only] {
-    return outputs.coded_reports(list, only.reading.headings.map(it => it.shown), all)
+    return outputs.coded_sheet(list, only.reading.headings.map(it => it.shown), all)
   }
 
-  (headings, widened) = line_up(sheets, all)
-  outputs.coded_reports(list, headings, widened)
+  line_up(list, sheets, all)
 }
 
 // Whether each of the row's cells is under its own heading, or the one that it was chosen for.
@@ -56,36 +53,35 @@ spec fn is_heading_for(heading: Text, sheet: ReadSheet, at: Int) -> Bool {
     or any column in chosen { sheet.position(column) == at and heading == column.title }
 }
 
-// Returns the headings that the sheets share, and the reports with their cells under those.
-fn line_up(sheets: [ReadSheet], all: [Placed]) -> (List<Text>, List<Placed>) {
+// The coded reports of several sheets, with their cells under the headings that the sheets share.
+fn line_up(list: Gazetteer, sheets: [ReadSheet], all: [Placed]) -> Grid {
   proved require every sheet in sheets { day.is_sound(sheet.id, sheet.reading) }
   proved require every sheet in sheets {
     every other in sheets { other.id != sheet.id or identical(other, sheet) }
   }
 
-  claim result.1.size == all.size
-  claim every at, placed in all {
-    result.1[at].placement == placed.placement and result.1[at].report.count == placed.report.count
-  }
-
+  claim result.size == all.size + 1 and result[0].ends_with(outputs.added_headings)
+  claim result[1..].sum(cells => outputs.number_in(cells, cells.size - 3) else 0)
+    == all.sum(households)
+  claim every at, placed in all { outputs.ends_coded(list, result[at + 1], placed) }
   claim every at, placed in all {
     every sheet in sheets {
       if sheet.reports().has(placed.report) {
-        keeps_cells(result.0, result.1[at].report.row.cells, sheet, placed.report.row)
+        keeps_cells(result[0], result[at + 1], sheet, placed.report.row)
       }
     }
   }
 
   others = other_headings(sheets)
   positions = sheets.map(sheet => find_columns(sheet, others))
-  widened = all.map(placed => {
+  var grid: Grid = [first_headings + others.map(it => as_sent(it, others)) + outputs.added_headings]
+  for placed in all {
     report = placed.report
     at = sheets.find_where(it => it.id == report.sheet) else panic("it was read from a sheet")
-    cells = widen(sheets[at].name, report.row, positions[at])
-    Placed { ..placed, report: Report { ..report, row: Row { ..report.row, cells } } }
-  })
+    grid.push(outputs.coded_row(list, widen(sheets[at].name, report.row, positions[at]), placed))
+  }
 
-  (first_headings + others.map(it => as_sent(it, others)), widened)
+  grid
 }
 
 fn is_chosen(sheet: ReadSheet, at: Size) -> Bool {

@@ -143,7 +143,7 @@ test "4,000 reports are coded and totaled rightly among 39,600 villages" {
   }
 
   placed = matcher.place_all(names, given, all)
-  coded = downloaded(outputs.coded_reports(names.list, ["P", "D", "V", "HH"], placed))
+  coded = downloaded(outputs.coded_sheet(names.list, ["P", "D", "V", "HH"], placed))
   expect coded.size == report_count
 
   // By its two codes, an area's households and those of them that are in a village.

@@ -52,8 +52,8 @@ pub const added_headings: List<Text> = [
   "Official village", "Official village code", "Households counted", "Placed at", "Why no deeper",
 ]
 
-// Every column that the teams sent is kept, and the official names and codes follow it.
-pub fn coded_reports(list: Gazetteer, headings: [Text], all: [Placed]) -> Grid {
+// The coded reports of one sheet. Each column that was sent is kept, and the added ones follow.
+pub fn coded_sheet(list: Gazetteer, headings: [Text], all: [Placed]) -> Grid {
   claim result[0]
     == headings + [
       "Official province", "Official province code", "Official district", "Official district code",
@@ -67,19 +67,23 @@ pub fn coded_reports(list: Gazetteer, headings: [Text], all: [Placed]) -> Grid {
   claim result[1..].sum(cells => number_in(cells, cells.size - 3) else 0) == all.sum(households)
 
   var grid: Grid = [headings + added_headings]
-  for placed in all {
-    var cells = placed.report.row.cells
-    place = placed.placement.place
-    for level in Level.all {
-      cells.append([list.name_at(place, level), list.code_at(place, level)])
-    }
+  for placed in all { grid.push(coded_row(list, placed.report.row.cells, placed)) }
+  grid
+}
 
-    counted = placed.report.count.map(count => "{count}") else ""
-    cells.append([counted, placed_at(list, placed), shortfall(placed)])
-    grid.push(cells)
+// Returns a report's cells, however they've been laid out, and then one for each added heading.
+pub fn coded_row(list: Gazetteer, take cells: List<Text>, placed: Placed) -> List<Text> {
+  claim result.size == (old cells).size + 9 and (old cells).is_prefix_of(result)
+  claim ends_coded(list, result, placed)
+
+  place = placed.placement.place
+  for level in Level.all {
+    cells.append([list.name_at(place, level), list.code_at(place, level)])
   }
 
-  grid
+  counted = placed.report.count.map(count => "{count}") else ""
+  cells.append([counted, placed_at(list, placed), shortfall(placed)])
+  cells
 }
 
 spec fn is_coded_row(list: Gazetteer, cells: [Text], placed: Placed) -> Bool {

@@ -15,7 +15,7 @@ const rows = """
   """
 
 test "a coded report has codes only as deep as is certain" {
-  grid = coded_reports(country(), ["P", "D", "V", "HH"], match_rows(rows))
+  grid = coded_sheet(country(), ["P", "D", "V", "HH"], match_rows(rows))
   expect grid.all(cells => cells.size == 13)
   expect write(grid, ',').lines()[1..] == [
     ",,Bagh,64,,,,,,,64,Unplaced,Village not yet confirmed",
@@ -78,7 +78,7 @@ test "every pasted report comes back in the download, whatever its note holds" (
   source = Sheet.read(pasted)
   batch = reports.read(first_sheet, source, Layout(source, :reports, Map()))
   placed = matcher.place_all(country_index(), Map(), batch.reports)
-  download = write(coded_reports(country(), source.headings.map(it => it.shown), placed), ',')
+  download = write(coded_sheet(country(), source.headings.map(it => it.shown), placed), ',')
   read_back = csv.rows(download, ',')[1..]
   expect read_back.map(cells => cells[..3].map(cell => Text(csv.unescape_formula(cell)))) == sent
   expect read_back.map(cells => cells[9]) == sent.map(cells => cells[1])
