@@ -222,7 +222,7 @@ pub fn set_ignored_words(typed: [Text]) {
 pub fn start_new_day() {
   change(it => {
     it.reports.start_new_day()
-    it.given = learned.carry_over(it.given)
+    it.given = learned.keep_for_new_day(it.given)
     it.watched = Watched()
   })
 }

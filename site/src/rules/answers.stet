@@ -41,12 +41,12 @@ pub fn Topic.for_every_report(self) -> Topic { Topic { ..self, report: none } }
 
 // A place as it was listed when it was picked. `level` and `text` are its code. `name` is none in
 // an answer that was saved before names were kept.
-pub data Pick { level: Level, text: Text, name: Text? = none }
-pub Pick is Json
+pub data PickedPlace { level: Level, text: Text, name: Text? = none }
+pub PickedPlace is Json
 
-pub fn Pick.code(self) -> Code { Code { level: @level, text: @text } }
+pub fn PickedPlace.code(self) -> Code { Code { level: @level, text: @text } }
 
-pub type Answer = place(Pick) | cannot_tell
+pub type Answer = place(PickedPlace) | cannot_tell
 pub Answer is Json
 
 pub type Answers = Map<Topic, Answer>
@@ -56,7 +56,7 @@ pub fn pick(place: Place) -> Answer {
   claim picks(result, place)
   claim result is :place(picked) and picked.name == place.name
 
-  :place(Pick { level: place.code.level, text: place.code.text, name: place.name })
+  :place(PickedPlace { level: place.code.level, text: place.code.text, name: place.name })
 }
 
 // Whether the answer is this place. The code isn't enough, since another edition of the gazetteer

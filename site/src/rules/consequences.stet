@@ -93,5 +93,5 @@ pub fn of_a_new_day(names: Index, take given: Answers, lookup: Lookup) -> Step {
   claim result.verdict != :left
   claim if result.verdict is :matched(id) { result.contenders == [id] }
 
-  lookup.step(names, learned.carry_over(given))
+  lookup.step(names, learned.keep_for_new_day(given))
 }

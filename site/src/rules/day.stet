@@ -1,4 +1,8 @@
 // The day's reports. Each sheet is read by itself, and only then are they put together.
+//
+// A `TeamSheet` (workbook.stet) is what's saved: a name, the pasted text and the column picks. Its
+// text is split into a `Sheet` (sheet.stet) of headings and rows, just as the gazetteer's is. Those
+// rows become reports, and a `ReadSheet` has them, or why they were refused, under the same id.
 import ./columns { Column }
 import ./headings
 import ./reading { Pasted, Reading }

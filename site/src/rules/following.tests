@@ -23,7 +23,7 @@ fn topics(text: Str) -> List<Topic> {
 }
 
 fn picked(pick: Int?) -> answers.Answer? {
-  :place(answers.Pick { level: :village, text: "{try pick}" })
+  :place(answers.PickedPlace { level: :village, text: "{try pick}" })
 }
 
 test "adding, changing or removing a row leaves every other with its own answer" (

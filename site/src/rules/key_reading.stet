@@ -9,9 +9,9 @@ pub const label_mark = '#'
 // A reading that doesn't take a label as the name's end `needs_word`, which has to come later.
 type Ending = ordinary | labeled | needs_word
 
-// One way of reading a name, as far as it has got. A word's letters go from `unread` to `waiting`,
+// The key for one way of reading a name, so far. A word's letters go from `unread` to `waiting`,
 // where they stay while they could begin a run such as "ou", and from there into the key.
-pub type Reading {
+pub type PartialKey {
   words_begun: Size = 0,
   unread: Text = "",
   waiting: Text = "",
@@ -22,10 +22,10 @@ pub type Reading {
   pub readonly is_done: Bool = false,
 }
 
-pub fn Reading.new() -> Reading { Reading {} }
+pub fn PartialKey.new() -> PartialKey { PartialKey {} }
 
 // Returns each way to take the next step. Always taking the first drops every word that it can.
-pub fn Reading.go_on(take self, speller: Speller, words: [Text]) -> List<Reading> {
+pub fn PartialKey.go_on(take self, speller: Speller, words: [Text]) -> List<PartialKey> {
   if not @unread.is_empty() { return @read_double(speller) }
   if @words_begun < words.size { return @begin_word(speller, words) }
   if @ending == :needs_word { return [] }
@@ -35,7 +35,7 @@ pub fn Reading.go_on(take self, speller: Speller, words: [Text]) -> List<Reading
 }
 
 // Removes the start of the key.
-pub fn Reading.forget(edit self, bytes: Size) { @key.replace_range(0, bytes, "") }
+pub fn PartialKey.forget(edit self, bytes: Size) { @key.replace_range(0, bytes, "") }
 
 // A letter or a Roman numeral that ends a name, as in "Block E" or "Ward II", is all that tells the
 // place from its neighbors. So no equivalence applies to it.
@@ -97,7 +97,7 @@ fn may_drop(speller: Speller, word: Str) -> Bool {
   speller.ignored_words.has(word) and not always_has_label(word)
 }
 
-fn Reading.begin_word(take self, speller: Speller, words: [Text]) -> List<Reading> {
+fn PartialKey.begin_word(take self, speller: Speller, words: [Text]) -> List<PartialKey> {
   word = words[@words_begun]
   @words_begun += 1
   later = words[@words_begun..]
@@ -110,9 +110,9 @@ fn Reading.begin_word(take self, speller: Speller, words: [Text]) -> List<Readin
     and is_number(next)
   is_protected = always_has_label(word) or (leads_to_number and is_number(later[0]))
 
-  var ways = List<Reading>()
+  var ways = List<PartialKey>()
   if may_end_name {
-    ways.push(Reading { ..self, ending: :labeled }.keep_label(speller, word))
+    ways.push(PartialKey { ..self, ending: :labeled }.keep_label(speller, word))
     @ending = :needs_word
   }
 
@@ -140,7 +140,7 @@ fn Reading.begin_word(take self, speller: Speller, words: [Text]) -> List<Readin
 }
 
 // Puts a word's letters in the key as they are. Any number after them is read as usual.
-fn Reading.keep_label(take self, speller: Speller, word: Str) -> Reading {
+fn PartialKey.keep_label(take self, speller: Speller, word: Str) -> PartialKey {
   label = before_number(word)
   @replace_letters(speller, is_last: true)
   @key.add("{label_mark}{label}")
@@ -149,7 +149,7 @@ fn Reading.keep_label(take self, speller: Speller, word: Str) -> Reading {
   @read_letters(speller, word[label.size..])
 }
 
-fn Reading.keep_word(take self, speller: Speller, word: Str) -> Reading {
+fn PartialKey.keep_word(take self, speller: Speller, word: Str) -> PartialKey {
   previous = @last_read else return @read_letters(speller, word)
 
   // "Block 1-2" isn't "Block 12", and "Ward II Iman" isn't "Ward III Man".
@@ -159,7 +159,7 @@ fn Reading.keep_word(take self, speller: Speller, word: Str) -> Reading {
 }
 
 // Stops at a doubled letter, if it could matter whether that's read once or twice.
-fn Reading.read_letters(take self, speller: Speller, letters: Str) -> Reading {
+fn PartialKey.read_letters(take self, speller: Speller, letters: Str) -> PartialKey {
   var stop = letters.size
   for (at, letter) in unicode.char_indices(letters) {
     if is_double(speller, @last_read, letter) and speller.is_in_a_run(letter) {
@@ -176,10 +176,10 @@ fn Reading.read_letters(take self, speller: Speller, letters: Str) -> Reading {
   self
 }
 
-fn Reading.read_double(self, speller: Speller) -> List<Reading> {
+fn PartialKey.read_double(self, speller: Speller) -> List<PartialKey> {
   double = @unread.first_chars(1)
   rest = @unread[double.size..]
-  twice = Reading { ..self, waiting: @waiting + double }
+  twice = PartialKey { ..self, waiting: @waiting + double }
   [twice.read_letters(speller, rest), @read_letters(speller, rest)]
 }
 
@@ -189,7 +189,7 @@ fn is_double(speller: Speller, previous: Char?, letter: Char) -> Bool {
 }
 
 // Moves the waiting letters into the key, up to any that the next ones could make a longer run of.
-fn Reading.replace_letters(edit self, speller: Speller, is_last: Bool = false) {
+fn PartialKey.replace_letters(edit self, speller: Speller, is_last: Bool = false) {
   letters = replace(edit @waiting, "")
   var done = 0
   for (at, letter) in unicode.char_indices(letters) {
@@ -215,7 +215,7 @@ fn may_start_with(letters: Str, run: Str, is_last: Bool) -> Bool {
   letters.starts_with(run) or (not is_last and run.starts_with(letters))
 }
 
-fn Reading.write(edit self, speller: Speller, letter: Char) {
+fn PartialKey.write(edit self, speller: Speller, letter: Char) {
   if not is_double(speller, @last_written, letter) { @key.push_char(letter) }
   @last_written = letter
 }

@@ -1,6 +1,6 @@
 // The spellings that carry over to tomorrow, and the list that takes them to another computer.
 import csv
-import ./answers { Answer, Answers, Pick, Topic, chosen, picks }
+import ./answers { Answer, Answers, PickedPlace, Topic, chosen, picks }
 import ./gazetteer { Code, Gazetteer, Level, PlaceId }
 import ./outputs { Grid }
 import ./sheet { Sheet, Unreadable }
@@ -10,7 +10,7 @@ pub data Lesson { topic: Topic, area: PlaceId?, place: PlaceId }
 
 // Returns what's left for a new day. A choice for one report says nothing about the next, and a
 // name that couldn't be told today is worth asking about again.
-pub fn carry_over(take given: Answers) -> Answers {
+pub fn keep_for_new_day(take given: Answers) -> Answers {
   // Every learned spelling is kept as it was.
   claim every topic, answer in old given {
     if topic.report is none and answer is :place(_) { result.get(topic) == answer }
@@ -28,7 +28,9 @@ pub fn carry_over(take given: Answers) -> Answers {
 // Returns the learned spellings that make sense with this gazetteer.
 pub fn lessons(list: Gazetteer, given: Answers) -> List<Lesson> {
   var found = List<Lesson>()
-  for topic, _ in carry_over(given) { found.push(lesson_for(list, given, topic) else continue) }
+  for topic, _ in keep_for_new_day(given) {
+    found.push(lesson_for(list, given, topic) else continue)
+  }
 
   found.sorted_by(it => (it.topic.level.depth, it.topic.spelling[..]))
 }
@@ -112,5 +114,5 @@ fn read_lesson(list: Gazetteer, cells: [Text]) -> Lesson? {
   }
 
   topic = Topic { level, within, spelling: spelling.plain(written) }
-  to_lesson(list, topic, :place(Pick { level, text: code, name }))
+  to_lesson(list, topic, :place(PickedPlace { level, text: code, name }))
 }

@@ -26,7 +26,7 @@ test "only spellings are listed, each with the area that it holds in" {
 test "the list reads back, and reading it again adds nothing" {
   var given = Answers()
   expect merge(edit given, country(), as_text(a_days_answers())) == Merged { added: 2 }
-  expect given == carry_over(a_days_answers())
+  expect given == keep_for_new_day(a_days_answers())
   expect merge(edit given, country(), as_text(a_days_answers())) == Merged {}
 }
 

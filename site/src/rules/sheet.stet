@@ -1,4 +1,5 @@
-// Rows that were pasted from a spreadsheet, or read from a CSV file.
+// Rows that were pasted from a spreadsheet, or read from a CSV file. A `Sheet` is either
+// list once it's split into cells, and is never saved. day.stet has the steps before and after.
 import csv
 import unicode
 import ./headings { Heading }

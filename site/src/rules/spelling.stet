@@ -2,7 +2,7 @@
 import json { Json }
 import text_search
 import unicode
-import ./key_reading { Reading, label_mark }
+import ./key_reading { PartialKey, label_mark }
 
 // One way in which spellings may differ and still be the same name.
 pub type Equivalence = letters(List<Text>) | ignored_word(Text) | doubled_letters | spacing
@@ -111,14 +111,14 @@ pub fn Speller.spell(self, name: Str) -> Spelling {
 }
 
 fn Speller.list_openings(self, words: [Text]) -> List<Text>? {
-  var openings = List<Text>(), readings: List<Reading> = [Reading()]
+  var openings = List<Text>(), unfinished: List<PartialKey> = [PartialKey()]
   for _ in 0..max_listing_steps {
-    reading = readings.pop() else return openings
-    if reading.is_done or reading.key.size >= opening_bytes {
-      opening = reading.key.first_bytes(opening_bytes)
+    partial = unfinished.pop() else return openings
+    if partial.is_done or partial.key.size >= opening_bytes {
+      opening = partial.key.first_bytes(opening_bytes)
       if not openings.has(opening) { openings.push(opening) }
     } else {
-      readings.append(reading.go_on(self, words))
+      unfinished.append(partial.go_on(self, words))
     }
   }
 
@@ -159,7 +159,8 @@ fn has_letter(text: Str, letter: Char) -> Bool { text.chars.any(it => it == lett
 // Reads two names side by side. What their keys agree on is forgotten, so that choices which lead
 // to the same point are followed only once, where a list would double with each of them.
 fn Speller.have_common_key(self, first: [Text], second: [Text]) -> Bool {
-  var pairs: List<(Reading, Reading)> = [(Reading(), Reading())], seen = Set<(Reading, Reading)>()
+  var pairs: List<(PartialKey, PartialKey)> = [(PartialKey(), PartialKey())]
+  var seen = Set<(PartialKey, PartialKey)>()
   while pairs.pop() is some(pair) {
     var (ours, theirs) = pair
     agreed = ours.key.common_prefix(theirs.key).size
@@ -183,7 +184,7 @@ fn Speller.have_common_key(self, first: [Text], second: [Text]) -> Bool {
 // Returns the key that leaves out the ignored words, for judging how near two names are.
 pub fn Speller.bare_key(self, name: Str) -> Text {
   words = plain_words(name)
-  var reading = Reading()
-  while not reading.is_done { reading = reading.go_on(self, words)[0] }
-  reading.key.replace("{label_mark}", " ")
+  var partial = PartialKey()
+  while not partial.is_done { partial = partial.go_on(self, words)[0] }
+  partial.key.replace("{label_mark}", " ")
 }

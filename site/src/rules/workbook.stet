@@ -1,4 +1,4 @@
-// The day's sheets of reports, as they were pasted and named.
+// The day's sheets of reports, as they were pasted and named. day.stet says how they're read.
 import json { Json }
 import unicode
 import ./reading { Pasted }
