@@ -15,7 +15,7 @@ const first_headings: List<Text> = [Text("Sheet"), "Row"] + chosen.map(it => Tex
 // `all` has the day's reports, as they were placed.
 pub fn coded_reports(list: Gazetteer, today: Day, all: [Placed]) -> Grid {
   // Each report has one row, in its order, and the column of households adds up to their total.
-  claim result.size == all.size + 1
+  claim result.size == all.size + 1 and result[0].ends_with(outputs.added_headings)
   claim result[1..].sum(cells => outputs.number_in(cells, cells.size - 3) else 0)
     == all.sum(households)
   claim every at, placed in all { outputs.ends_coded(list, result[at + 1], placed) }
@@ -34,7 +34,14 @@ pub fn coded_reports(list: Gazetteer, today: Day, all: [Placed]) -> Grid {
     return outputs.coded_sheet(list, only.reading.headings.map(it => it.shown), all)
   }
 
-  line_up(list, sheets, all)
+  (shared, lined_up) = line_up(sheets, all)
+  spec sent = lined_up
+  var grid: Grid = [shared + outputs.added_headings]
+  for at, cells in take lined_up { grid.push(outputs.coded_row(list, cells, all[at])) }
+
+  // The added columns come last, so they move no cell from under its heading.
+  prove every at, cells in sent { cells.is_prefix_of(grid[at + 1]) }
+  grid
 }
 
 // Whether each of the row's cells is under its own heading, or the one that it was chosen for.
@@ -53,35 +60,31 @@ spec fn is_heading_for(heading: Text, sheet: ReadSheet, at: Int) -> Bool {
     or any column in chosen { sheet.position(column) == at and heading == column.title }
 }
 
-// The coded reports of several sheets, with their cells under the headings that the sheets share.
-fn line_up(list: Gazetteer, sheets: [ReadSheet], all: [Placed]) -> Grid {
+// Returns the headings that the sheets share, and each report's cells under those.
+fn line_up(sheets: [ReadSheet], all: [Placed]) -> (List<Text>, List<List<Text>>) {
   proved require every sheet in sheets { day.is_sound(sheet.id, sheet.reading) }
   proved require every sheet in sheets {
     every other in sheets { other.id != sheet.id or identical(other, sheet) }
   }
 
-  claim result.size == all.size + 1 and result[0].ends_with(outputs.added_headings)
-  claim result[1..].sum(cells => outputs.number_in(cells, cells.size - 3) else 0)
-    == all.sum(households)
-  claim every at, placed in all { outputs.ends_coded(list, result[at + 1], placed) }
+  claim result.1.size == all.size
   claim every at, placed in all {
     every sheet in sheets {
       if sheet.reports().has(placed.report) {
-        keeps_cells(result[0], result[at + 1], sheet, placed.report.row)
+        keeps_cells(result.0, result.1[at], sheet, placed.report.row)
       }
     }
   }
 
   others = other_headings(sheets)
   positions = sheets.map(sheet => find_columns(sheet, others))
-  var grid: Grid = [first_headings + others.map(it => as_sent(it, others)) + outputs.added_headings]
-  for placed in all {
+  widened = all.map(placed => {
     report = placed.report
     at = sheets.find_where(it => it.id == report.sheet) else panic("it was read from a sheet")
-    grid.push(outputs.coded_row(list, widen(sheets[at].name, report.row, positions[at]), placed))
-  }
+    widen(sheets[at].name, report.row, positions[at])
+  })
 
-  grid
+  (first_headings + others.map(it => as_sent(it, others)), widened)
 }
 
 fn is_chosen(sheet: ReadSheet, at: Size) -> Bool {
