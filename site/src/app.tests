@@ -1,6 +1,9 @@
 import test_tabs { css, open_tab, wait }
 import ./example/example
-import ./screens/visits { ledger, sheet_list, table_rows }
+import ./rules/fixtures { reports_heading }
+import ./screens/visits {
+  asked, codes, grand_total, ledger, open_with, sheet_list, start_new_day, table_rows,
+}
 
 with test_tabs
 
@@ -8,6 +11,49 @@ test "a wrong address leads back to the start" {
   tab = open_tab("/nowhere")
   tab.click("Back to the start")
   expect tab.is_visible("Try it with an example")
+}
+
+test "the first day in README.md goes as it says" {
+  set_time_limit(120s)
+  gazetteer = """
+    Province,Province code,District,District code,Village,Village code
+    Darwan,XA01,Markaz,XA0101,Deh Now,XA0101001
+    Darwan,XA01,Markaz,XA0101,Qala,XA0101002
+    Darwan,XA01,Shorab,XA0102,Deh Now,XA0102001
+    Darwan,XA01,Shorab,XA0102,Kariz,XA0102002
+    """
+  rows = """
+    Darwan,Markaz,Kala,12
+    Darwan,Shurab,Deh Naw,30
+    Darwan,Shorab,Kareez,8
+    Darwan,,Deh Now,5
+    """
+  tab = open_with(rows, "Paste", gazetteer)
+  expect grand_total(tab) == "4 reports of 55 households"
+  tab.click("Tune the spellings")
+  expect table_rows(tab, 5) == ["Kala|Qala|q = k|12|Review", "Kareez|Kariz|ee = i|8|Review"]
+
+  tab.click("Confirm the rest")
+  for (question, key) in [
+    ("Which district is Shurab?", "1"),
+    ("Which village is Deh Naw?", "1"),
+    ("Which village is Deh Now?", "0"),
+  ] {
+    expect asked(tab) == question
+    for pressed in [key, "enter"] { tab.press(pressed) }
+  }
+
+  tab.click("See the results")
+  expect ledger(tab) == "55 50 0 5 0"
+  expect table_rows(tab, 6) == [
+    "Shorab|Darwan|XA0102|38|38|",
+    "Markaz|Darwan|XA0101|12|12|",
+    "District not known|Darwan||5|0|",
+  ]
+
+  start_new_day(tab)
+  tab.paste("Reports", "{reports_heading}Darwan,Shurab,Deh Naw,4")
+  expect codes(tab) == ["XA0102001"]
 }
 
 // The key that someone who knew the valley would press for a name in the example.
